@@ -1,0 +1,58 @@
+// Exact times. Two tips seldom cross on a whole tick, so a time is kept as a fraction.
+
+// The limits are chosen together, so that a speed times a tick, and the gap between two tips, fit
+// in an Int. Only comparing two fractions needs more.
+pub const max_tick = 4_000_000_000
+pub const max_speed = 1_000_000_000
+
+pub type Tick = Int where 0 <= it <= max_tick
+
+// The denominator of a crossing time is the difference between two speeds.
+pub type Denominator = u32 where 1 <= it <= max_speed
+pub type Numerator = Int where 0 <= it <= max_tick * max_speed
+
+// A time of numerator / denominator ticks. `==` compares the two parts, so inside the package,
+// where fractions aren't reduced, use is_before. Callers only ever get one in lowest terms.
+pub type Instant { pub readonly numerator: Numerator, pub readonly denominator: Denominator }
+  where numerator <= max_tick * Int(denominator)
+
+pub Instant is Equal
+
+pub Instant is Shown {
+  fn text(self) -> Text {
+    if @denominator == 1 { "{@numerator}" } else { "{@numerator}/{@denominator}" }
+  }
+}
+
+pub fn Instant.of_tick(tick: Tick) -> Instant { Instant { numerator: tick, denominator: 1 } }
+
+pub fn fraction(numerator: Numerator, denominator: Denominator) -> Instant {
+  require numerator <= max_tick * Int(denominator)
+
+  Instant { numerator, denominator }
+}
+
+pub fn Instant.is_before(self, other: Instant) -> Bool {
+  claim result == (@numerator * other.denominator < other.numerator * @denominator)
+  claim never panics
+
+  i128(@numerator) * i128(other.denominator) < i128(other.numerator) * i128(@denominator)
+}
+
+// Returns the first whole tick that isn't before this time.
+pub fn Instant.ceil(self) -> Tick {
+  claim (result - 1) * @denominator < @numerator <= result * @denominator
+
+  @numerator.ceil_div(Int(@denominator))
+}
+
+// Returns the time in ticks, rounded, for drawing.
+pub fn Instant.to_float(self) -> F64 { F64(@numerator) / F64(@denominator) }
+
+pub fn lowest_terms(time: Instant) -> Instant {
+  claim result.numerator * time.denominator == time.numerator * result.denominator
+  tested claim result.numerator.gcd(Int(result.denominator)) == 1
+
+  common = time.numerator.gcd(Int(time.denominator))
+  fraction(time.numerator / common, u32(Int(time.denominator) / common))
+}
