@@ -113,6 +113,19 @@ pub fn Tracker.advance(edit self, to: Tick) fails InThePast {
   @now = to
 }
 
+// Changes a crystal's speed from now on. Its tip stays where it is.
+pub fn Tracker.set_speed(edit self, crystal: Size, speed: Speed) {
+  require crystal < @size
+  claim @now == old @now
+  claim never allocates
+
+  // A timer depends only on its match's two tips, and every match that the old tip played in is
+  // replayed, so none is left stale.
+  node = @size + crystal
+  @winners[node] = @winners[node].with_speed(speed, @now)
+  @repair(node / 2, Instant.of_tick(@now))
+}
+
 // Fires each timer that's due by a time, earliest first.
 fn Tracker.fire_timers(edit self, until: Instant) {
   while @timers.earliest() is some(timer) and not until.is_before(timer.time()) {

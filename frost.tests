@@ -1,5 +1,5 @@
 import random
-import ./plain { Grower, Window }
+import ./plain { Fraction, Grower, Window }
 
 fn tracker_of(crystals: [(Start, Speed)]) -> Tracker {
   Tracker.new(crystals.map(((reach, speed)) => Crystal { reach, speed }))
@@ -21,6 +21,47 @@ fn Pair.compare(self) {
   for number, crystal in @window.crystals {
     expect @tracker.reach(number) == crystal.reach and @tracker.speed(number) == crystal.speed
   }
+
+  expect pending_timers(@tracker) == expected_timers(@window)
+}
+
+fn fraction_of(time: Instant) -> Fraction { (time.numerator, Int(time.denominator)) }
+
+fn pending_timers(tracker: Tracker) -> Map<Int, Fraction> {
+  var queue = copy tracker.timers, pending = Map<Int, Fraction>()
+  while queue.earliest() is some(timer) {
+    expect not pending.has(timer.key)
+    pending[timer.key] = fraction_of(instant.lowest_terms(timer.time()))
+    queue.cancel(timer.key)
+  }
+
+  pending
+}
+
+// Each match should have a timer just when the leaders of its two halves will cross.
+fn expected_timers(window: Window) -> Map<Int, Fraction> {
+  size = window.crystals.size
+  var expected = Map<Int, Fraction>()
+  for node in 1..size {
+    left = window.leader_of(crystals_under(2 * node, size))
+    right = window.leader_of(crystals_under(2 * node + 1, size))
+    if window.crossing(left, right) is some(time) and plain.is_by(time, max_tick) {
+      expected[node] = time
+    }
+  }
+
+  expected
+}
+
+fn crystals_under(node: Int, size: Int) -> List<Int> {
+  if node >= size { return [node - size] }
+  crystals_under(2 * node, size) + crystals_under(2 * node + 1, size)
+}
+
+fn Pair.set_speed(edit self, crystal: Size, speed: Speed) {
+  @tracker.set_speed(crystal, speed)
+  @window.crystals[crystal].speed = speed
+  @compare()
 }
 
 fn Pair.advance(edit self, to: Tick) {
@@ -67,6 +108,40 @@ test "a caller can jump from one overtaking to the next" {
   expect times == ["200000"] and tracker.overtakings == 1
 }
 
+test "an overtaking that's called off never happens" {
+  var tracker = tracker_of([(10, 1), (0, 3)])
+  tracker.advance(2)
+  tracker.set_speed(1, 1)
+  expect tracker.reach(1) == 6 and tracker.next_overtaking() is none
+  tracker.advance(max_tick)
+  expect tracker.leader() == 0 and tracker.overtakings == 0
+}
+
+test "an overtaking that's put off happens only at its new time" {
+  var tracker = tracker_of([(10, 1), (0, 3)])
+  tracker.advance(2)
+  tracker.set_speed(0, 2)
+  tracker.advance(7)
+  expect tracker.leader() == 0 and tracker.overtakings == 0
+  tracker.advance(8)
+  expect tracker.leader() == 1 and tracker.overtakings == 1
+}
+
+test "the extremes of every range work together" {
+  extreme = Crystal { reach: each(0, max_start), speed: each(0, 1, max_speed) }
+  var pair = Pair.new([
+    extreme,
+    Crystal { reach: max_start, speed: max_speed },
+    Crystal { reach: 0, speed: 0 },
+  ])
+
+  pair.advance(each(1, max_tick - 1, max_tick))
+  pair.set_speed(1, 0)
+  pair.set_speed(2, max_speed)
+  pair.set_speed(0, each(0, max_speed - 1, max_speed))
+  pair.advance(max_tick)
+}
+
 // The bounds of a random window. Small ones are full of ties and simultaneous overtakings.
 table Scale | reach: Start | speed: Speed | step: Tick {
   tiny      | 6            | 3            | 1
@@ -75,13 +150,21 @@ table Scale | reach: Start | speed: Speed | step: Tick {
   largest   | max_start    | max_speed    | max_tick / 40
 }
 
-test "the leader is the one that a scan finds" (seed: u32, scale: Scale) {
+test "the leader and every timer are the ones that a scan finds" (seed: u32, scale: Scale) {
   var rng = random.new(seed)
   crystals = List.filled_by(rng.between(1, 70), _ => {
     Crystal { reach: rng.between(0, scale.reach), speed: rng.between(0, scale.speed) }
   })
 
   var pair = Pair.new(crystals)
-  for _ in 0..40 { pair.advance(pair.window.now + rng.between(0, scale.step)) }
+  for _ in 0..40 {
+    pair.advance(pair.window.now + rng.between(0, scale.step))
+    while rng.chance(0.5) {
+      // The leader plays in the most matches, so its changes repair the most.
+      crystal = if rng.chance(0.4) { pair.window.leader() } else { rng.below(crystals.size) }
+      pair.set_speed(crystal, rng.between(0, scale.speed))
+    }
+  }
+
   pair.advance(max_tick)
 }

@@ -5,7 +5,7 @@ const max_growth = max_tick * max_speed
 pub const max_start = 1_000_000_000_000_000_000
 
 pub type Speed = Int where 0 <= it <= max_speed
-pub type Origin = Int where -max_growth <= it <= max_start
+pub type Origin = Int where -max_growth <= it <= max_start + max_growth
 
 // A tip reaches origin + speed * time. The origin is where it would have been at time 0 if it had
 // always had this speed, so two tips can be compared without knowing when their speeds changed.
@@ -15,6 +15,14 @@ pub data Tip { origin: Origin, speed: u32 where it <= max_speed, crystal: u32 }
 pub data Outcome { winner: Tip, overtaken_at: Instant? }
 
 pub fn Tip.reach(self, tick: Tick) -> Int { @origin + Int(@speed) * tick }
+
+// Returns the tip as it moves after a change of speed.
+pub fn Tip.with_speed(self, speed: Speed, now: Tick) -> Tip {
+  claim result.reach(now) == @reach(now)
+  claim result.speed == speed and result.crystal == @crystal
+
+  Tip { origin: @reach(now) - speed * now, speed: u32(speed), crystal: @crystal }
+}
 
 // Plays a match. An overtaking after max_tick is left out, since the clock can't get there.
 pub inline fn play(a: Tip, b: Tip, now: Instant) -> Outcome {
