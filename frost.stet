@@ -7,7 +7,7 @@
 pub module
 
 import ./instant
-import ./timers { TimerQueue }
+import ./timers { Timer, TimerQueue }
 import ./tips { Tip }
 
 pub const max_tick: Int = instant.max_tick
@@ -24,6 +24,9 @@ pub type Start = Int where 0 <= it <= max_start
 
 // A crystal at tick 0: how far it reaches, and how far it grows in each tick.
 pub data Crystal { reach: Start, speed: Speed }
+
+// From this exact time, `leader` leads in place of `previous`.
+pub data LeadChange { at: Instant, previous: Size, leader: Size }
 
 pub type BadCount = no_crystals | too_many_crystals
 
@@ -107,30 +110,60 @@ pub fn Tracker.advance(edit self, to: Tick) fails InThePast {
   claim if fails { identical(self, old self) } else { @now == to }
   claim never allocates
 
+  @follow(to, _ => {})
+}
+
+// Does what advance does, and calls on_change for each new leader on the way, in order. If several
+// crystals overtake at one instant, it's called once, for the one that comes out ahead.
+pub fn Tracker.follow(edit self, to: Tick, on_change: fn(LeadChange)) fails InThePast {
+  claim fails == (to < old @now)
+  claim if fails { identical(self, old self) } else { @now == to }
+
   if to < @now { fail InThePast { now: @now, asked: to } }
 
-  @fire_timers(Instant.of_tick(to))
+  while @timer_due(Instant.of_tick(to)) is some(timer) {
+    previous = @leader()
+    @fire_timers(timer.time())
+    if @change_from(previous, timer.time()) is some(change) { on_change(change) }
+  }
+
   @now = to
 }
 
-// Changes a crystal's speed from now on. Its tip stays where it is.
-pub fn Tracker.set_speed(edit self, crystal: Size, speed: Speed) {
+// Changes a crystal's speed from now on. Its tip stays where it is, so the lead changes at once
+// only if there's a tie for it. That change is returned, and follow won't report it again.
+pub fn Tracker.set_speed(edit self, crystal: Size, speed: Speed) -> LeadChange? {
   require crystal < @size
   claim @now == old @now
   claim never allocates
+
+  previous = @leader()
 
   // A timer depends only on its match's two tips, and every match that the old tip played in is
   // replayed, so none is left stale.
   node = @size + crystal
   @winners[node] = @winners[node].with_speed(speed, @now)
   @repair(node / 2, Instant.of_tick(@now))
+  @change_from(previous, Instant.of_tick(@now))
 }
 
-// Fires each timer that's due by a time, earliest first.
-fn Tracker.fire_timers(edit self, until: Instant) {
-  while @timers.earliest() is some(timer) and not until.is_before(timer.time()) {
+fn Tracker.change_from(self, previous: Size, time: Instant) -> LeadChange? {
+  if @leader() == previous { return none }
+  LeadChange { at: instant.lowest_terms(time), previous, leader: @leader() }
+}
+
+// Returns the earliest timer, if it's due by a time.
+fn Tracker.timer_due(self, by: Instant) -> Timer? {
+  timer = try @timers.earliest()
+  if by.is_before(timer.time()) { none } else { timer }
+}
+
+// Fires all the timers of the earliest instant. Their order doesn't matter: a match that's played
+// before one below it is played again, and the leader isn't looked at until they've all fired.
+fn Tracker.fire_timers(edit self, time: Instant) {
+  while @timer_due(time) is some(timer) {
     @overtakings += 1
-    @repair(timer.key, timer.time())
+    @repair(timer.key, time)
   }
 }
 

@@ -1,5 +1,5 @@
 import random
-import ./plain { Fraction, Grower, Window }
+import ./plain { Change, Fraction, Grower, Window }
 
 fn tracker_of(crystals: [(Start, Speed)]) -> Tracker {
   Tracker.new(crystals.map(((reach, speed)) => Crystal { reach, speed }))
@@ -59,15 +59,23 @@ fn crystals_under(node: Int, size: Int) -> List<Int> {
 }
 
 fn Pair.set_speed(edit self, crystal: Size, speed: Speed) {
-  @tracker.set_speed(crystal, speed)
-  @window.crystals[crystal].speed = speed
+  expect @tracker.set_speed(crystal, speed).map(plain_change) == @window.set_speed(crystal, speed)
   @compare()
 }
 
 fn Pair.advance(edit self, to: Tick) {
-  @tracker.advance(to)
-  @window.advance(to)
+  expect changes_until(edit @tracker, to) == @window.advance(to)
   @compare()
+}
+
+fn plain_change(change: LeadChange) -> Change {
+  Change { at: fraction_of(change.at), previous: change.previous, leader: change.leader }
+}
+
+fn changes_until(edit tracker: Tracker, to: Tick) -> List<Change> {
+  var changes = List<Change>()
+  tracker.follow(to, change => changes.push(plain_change(change)))
+  changes
 }
 
 test "a faster crystal takes the lead on the tick that it draws level" {
@@ -111,7 +119,7 @@ test "a caller can jump from one overtaking to the next" {
 test "an overtaking that's called off never happens" {
   var tracker = tracker_of([(10, 1), (0, 3)])
   tracker.advance(2)
-  tracker.set_speed(1, 1)
+  expect tracker.set_speed(1, 1) is none
   expect tracker.reach(1) == 6 and tracker.next_overtaking() is none
   tracker.advance(max_tick)
   expect tracker.leader() == 0 and tracker.overtakings == 0
@@ -120,11 +128,59 @@ test "an overtaking that's called off never happens" {
 test "an overtaking that's put off happens only at its new time" {
   var tracker = tracker_of([(10, 1), (0, 3)])
   tracker.advance(2)
-  tracker.set_speed(0, 2)
+  expect tracker.set_speed(0, 2) is none
   tracker.advance(7)
   expect tracker.leader() == 0 and tracker.overtakings == 0
   tracker.advance(8)
   expect tracker.leader() == 1 and tracker.overtakings == 1
+}
+
+test "a crystal that leads only between two ticks is reported" {
+  var tracker = tracker_of([(10, 0), (8, 6), (0, 18)])
+  expect changes_until(edit tracker, 1) == [
+    Change { at: (1, 3), previous: 0, leader: 1 },
+    Change { at: (2, 3), previous: 1, leader: 2 },
+  ]
+}
+
+test "crystals that all meet at one instant give one change, to the fastest" {
+  var speeds = List.filled_by(50, n => n), rng = random.new(each(0..20))
+  rng.shuffle(edit speeds)
+  var tracker = Tracker.new(speeds.map(n => Crystal { reach: 1000 - 7 * n, speed: 2 * n }))
+  changes = changes_until(edit tracker, max_tick)
+  expect changes.map(change => (change.at, speeds[change.previous], speeds[change.leader]))
+    == [((7, 2), 0, 49)]
+}
+
+test "a change of speed that breaks a tie reports the new leader, once" {
+  var tracker = tracker_of([(10, 1), (0, 3)])
+  tracker.advance(5)
+  expect tracker.set_speed(1, 0) == LeadChange { at: Instant.of_tick(5), previous: 1, leader: 0 }
+  expect changes_until(edit tracker, max_tick).is_empty()
+}
+
+test "two changes that no float can tell apart are reported in order" {
+  // All three are nearly level at tick `late`, and cross just after it.
+  late = max_tick - 1
+  level = late * 200_000_000
+  var tracker = tracker_of([(level + 3, 0), (level / 2 + 2, 100_000_000), (0, 200_000_000)])
+  expect changes_until(edit tracker, max_tick) == [
+    Change { at: (late * 100_000_000 + 1, 100_000_000), previous: 0, leader: 1 },
+    Change { at: (late * 50_000_000 + 1, 50_000_000), previous: 1, leader: 2 },
+  ]
+}
+
+test "every window of four small crystals agrees with a scan, through any one change of speed" {
+  for code in 0..9.pow(4) {
+    digits = List.filled_by(4, place => code / 9.pow(place) % 9)
+    var start = Pair.new(digits.map(digit => Crystal { reach: digit / 3, speed: digit % 3 }))
+    start.advance(1)
+    for change in 0..12 {
+      var pair = copy start
+      pair.set_speed(change / 3, change % 3)
+      pair.advance(9)
+    }
+  }
 }
 
 test "the extremes of every range work together" {
@@ -150,7 +206,10 @@ table Scale | reach: Start | speed: Speed | step: Tick {
   largest   | max_start    | max_speed    | max_tick / 40
 }
 
-test "the leader and every timer are the ones that a scan finds" (seed: u32, scale: Scale) {
+test "the leader, its changes and every timer are the ones that a scan finds" (
+  seed: u32,
+  scale: Scale,
+) {
   var rng = random.new(seed)
   crystals = List.filled_by(rng.between(1, 70), _ => {
     Crystal { reach: rng.between(0, scale.reach), speed: rng.between(0, scale.speed) }

@@ -7,6 +7,8 @@ pub data Window { crystals: List<Grower>, now: Int = 0 }
 // A time, as a numerator and a denominator in lowest terms.
 pub type Fraction = (Int, Int)
 
+pub data Change { at: Fraction, previous: Int, leader: Int }
+
 pub fn Window.leader(self) -> Int { @leader_of(List.filled_by(@crystals.size, number => number)) }
 
 pub fn Window.leader_of(self, numbers: [Int]) -> Int {
@@ -25,7 +27,40 @@ pub fn Window.crossing(self, a: Int, b: Int) -> Fraction? {
 
 pub fn is_by(time: Fraction, tick: Int) -> Bool { time.0 <= tick * time.1 }
 
-pub fn Window.advance(edit self, to: Int) {
+fn Window.leader_at(self, time: Fraction) -> Int {
+  elapsed = i128(time.0) - i128(@now) * time.1
+  ranks = @crystals.map(c => (i128(c.reach) * time.1 + elapsed * c.speed, c.speed))
+  best = ranks.max()
+  ranks.find_where(rank => rank == best) else panic("no crystals")
+}
+
+// Returns the first time at which a faster crystal draws level with this one.
+fn Window.first_caught(self, leader: Int) -> Fraction? {
+  var first: Fraction? = none
+  for number, crystal in @crystals {
+    if crystal.speed <= @crystals[leader].speed { continue }
+    time = @crossing(leader, number) else continue
+    if first is some(best) and i128(best.0) * time.1 <= i128(time.0) * best.1 { continue }
+    first = time
+  }
+
+  first
+}
+
+pub fn Window.advance(edit self, to: Int) -> List<Change> {
+  var changes = List<Change>(), leader = @leader()
+  while @first_caught(leader) is some(at) and is_by(at, to) {
+    changes.push(Change { at, previous: leader, leader: @leader_at(at) })
+    leader = @leader_at(at)
+  }
+
   for edit crystal in @crystals { crystal.reach += crystal.speed * (to - @now) }
   @now = to
+  changes
+}
+
+pub fn Window.set_speed(edit self, crystal: Int, speed: Int) -> Change? {
+  previous = @leader()
+  @crystals[crystal].speed = speed
+  if @leader() == previous { none } else { Change { at: (@now, 1), previous, leader: @leader() } }
 }
