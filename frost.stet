@@ -169,6 +169,12 @@ fn Tracker.fire_timers(edit self, time: Instant) {
 
 // Replays a match, and those above it for as long as a different tip comes up to them.
 fn Tracker.repair(edit self, start: Size, time: Instant) {
+  // The first few matches on the way up are far apart in memory, so load them all at once.
+  for level in 0..4 {
+    @winners.prefetch(start >> level)
+    @timers.prefetch(start >> level)
+  }
+
   var node = start
   while node >= final and @replay(node, time) { node /= 2 }
 }

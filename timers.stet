@@ -38,6 +38,9 @@ pub fn TimerQueue.earliest(self) -> Timer? {
   if @size == 0 { none } else { @heap[0] }
 }
 
+// Hints that a key's timer will soon be set or canceled.
+pub fn TimerQueue.prefetch(self, key: Int) { @positions.prefetch(key) }
+
 // Sets a key's timer, in place of any that it had.
 pub fn TimerQueue.set(edit self, key: u32, time: Instant) {
   timer = Timer { numerator: time.numerator, denominator: time.denominator, key }
@@ -81,6 +84,9 @@ fn TimerQueue.sift_up(edit self, start: Size, timer: Timer) {
 fn TimerQueue.sift_down(edit self, start: Size, timer: Timer) {
   var hole = start
   while first_child(hole) < @size {
+    // Start loading all 16 grandchildren, since the next level would otherwise wait for memory.
+    for offset in 0..=16 by 4 { @heap.prefetch(first_child(first_child(hole)) + offset) }
+
     child = @earliest_of_four(first_child(hole))
     if not @heap[child].is_before(timer) { break }
     @put(hole, @heap[child])
