@@ -29,6 +29,7 @@ pub inline fn play(a: Tip, b: Tip, now: Instant) -> Outcome {
   spec loser = if result.winner == a { b } else { a }
 
   claim result.winner == a or result.winner == b
+  claim never panics
 
   // The winner stays ahead from now until the overtaking, and is behind from then on.
   claim if result.overtaken_at is some(at) { now.is_before(at) }
