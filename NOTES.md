@@ -12,3 +12,6 @@
 5. I hear of every new leader once, in order and at its exact time, and never of one that didn't lead.
 6. Memory is proportional to the number of crystals, and nothing is allocated after the start.
 7. A million crystals go through a few million overtakings in seconds.
+
+## Other rules
+- Timers of one instant fire from the bottom of the tournament up. A match that's replayed on the way loses its timer, so `overtakings` doesn't count it.

@@ -13,7 +13,7 @@ import ./tips { Tip }
 pub const max_tick: Int = instant.max_tick
 pub const max_speed: Int = instant.max_speed
 pub const max_start: Int = tips.max_start
-pub const max_crystals: Int = timers.max_keys
+pub const max_crystals: Int = 0xffff_ffff
 
 pub type Tick = instant.Tick
 pub type Instant = instant.Instant
@@ -55,7 +55,6 @@ pub type Tracker {
   // node size + c, and node 0 is unused. A node holds its winner's whole tip, so that a match reads
   // two neighbors and nothing else.
   winners: List<Tip>,
-  // A timer's key is its match's node.
   timers: TimerQueue,
 }
 
@@ -79,7 +78,11 @@ pub fn Tracker.new(crystals: [Crystal]) -> Tracker fails BadCount {
   }
 
   var tracker = Tracker { size, now: 0, overtakings: 0, winners, timers: TimerQueue.new(size) }
-  for node in reverse final..size { _ = tracker.replay(node, Instant.of_tick(0)) }
+  for node in reverse final..size {
+    _ = tracker.replay(node, Instant.of_tick(0))
+    tracker.timers.settle_node(node)
+  }
+
   tracker
 }
 
@@ -101,7 +104,8 @@ pub fn Tracker.speed(self, crystal: Size) -> Speed {
 // Returns the time of the earliest timer, which is always after now. The leader can't change before
 // then unless a speed does. It's none if no timer will fire by max_tick.
 pub fn Tracker.next_overtaking(self) -> Instant? {
-  @timers.earliest().map(timer => instant.lowest_terms(timer.time()))
+  if @timers.first() == timers.unset { return none }
+  instant.lowest_terms(@time_of(@timers.first()))
 }
 
 // Moves the clock to a tick, through every overtaking up to and including it.
@@ -121,10 +125,11 @@ pub fn Tracker.follow(edit self, to: Tick, on_change: fn(LeadChange)) fails InTh
 
   if to < @now { fail InThePast { now: @now, asked: to } }
 
-  while @timer_due(Instant.of_tick(to)) is some(timer) {
+  while @timers.first() <= timers.end_of_tick(to) {
     previous = @leader()
-    @fire_timers(timer.time())
-    if @change_from(previous, timer.time()) is some(change) { on_change(change) }
+    time = @time_of(@timers.first())
+    @fire_timers(time)
+    if @change_from(previous, time) is some(change) { on_change(change) }
   }
 
   @now = to
@@ -143,7 +148,10 @@ pub fn Tracker.set_speed(edit self, crystal: Size, speed: Speed) -> LeadChange? 
   // replayed, so none is left stale.
   node = @size + crystal
   @winners[node] = @winners[node].with_speed(speed, @now)
-  @repair(node / 2, Instant.of_tick(@now))
+  if node > final {
+    @timers.settle_to(node / 2, @repair(node / 2, Instant.of_tick(@now)))
+  }
+
   @change_from(previous, Instant.of_tick(@now))
 }
 
@@ -152,40 +160,38 @@ fn Tracker.change_from(self, previous: Size, time: Instant) -> LeadChange? {
   LeadChange { at: instant.lowest_terms(time), previous, leader: @leader() }
 }
 
-// Returns the earliest timer, if it's due by a time.
-fn Tracker.timer_due(self, by: Instant) -> Timer? {
-  timer = try @timers.earliest()
-  if by.is_before(timer.time()) { none } else { timer }
+// Returns when a timer will fire, as a fraction.
+fn Tracker.time_of(self, timer: Timer) -> Instant {
+  node = Int(timers.node_of(timer))
+  tips.crossing(@winners[2 * node], @winners[2 * node + 1])
 }
 
-// Fires all the timers of the earliest instant. Their order doesn't matter: a match that's played
-// before one below it is played again, and the leader isn't looked at until they've all fired.
+// Fires all the timers of the earliest instant, from the bottom of the tournament up.
 fn Tracker.fire_timers(edit self, time: Instant) {
-  while @timer_due(time) is some(timer) {
+  end = timers.end_of_instant(@timers.first())
+  while @timers.first() <= end {
+    node = Int(timers.node_of(@timers.first()))
     @overtakings += 1
-    @repair(timer.key, time)
+    _ = @repair(node, time)
+    @timers.settle(node)
   }
 }
 
-// Replays a match, and those above it for as long as a different tip comes up to them.
-fn Tracker.repair(edit self, start: Size, time: Instant) {
-  // The first few matches on the way up are far apart in memory, so load them all at once.
-  for level in 0..4 {
-    @winners.prefetch(start >> level)
-    @timers.prefetch(start >> level)
-  }
-
+// Replays a match, and those above it for as long as a different tip comes up to them. Returns the
+// last that it replayed, and leaves their timers to be settled.
+inline fn Tracker.repair(edit self, start: Size, time: Instant) -> Size {
   var node = start
-  while node >= final and @replay(node, time) { node /= 2 }
+  while @replay(node, time) and node > final { node /= 2 }
+  node
 }
 
 // Plays a match and replaces its timer. Returns whether its winning tip has changed.
 inline fn Tracker.replay(edit self, node: Size, time: Instant) -> Bool {
   outcome = tips.play(@winners[2 * node], @winners[2 * node + 1], time)
-  match outcome.overtaken_at {
-    some(at) => @timers.set(u32(node), at)
-    none => @timers.cancel(u32(node))
-  }
+  @timers.put(node, match outcome.overtaken_at {
+    some(at) => timers.timer_at(at.numerator, at.denominator, u32(node))
+    none => timers.unset
+  })
 
   replace(edit @winners[node], outcome.winner) != outcome.winner
 }

@@ -29,10 +29,14 @@ fn fraction_of(time: Instant) -> Fraction { (time.numerator, Int(time.denominato
 
 fn pending_timers(tracker: Tracker) -> Map<Int, Fraction> {
   var queue = copy tracker.timers, pending = Map<Int, Fraction>()
-  while queue.earliest() is some(timer) {
-    expect not pending.has(timer.key)
-    pending[timer.key] = fraction_of(instant.lowest_terms(timer.time()))
-    queue.cancel(timer.key)
+  while queue.first() != timers.unset {
+    node = timers.node_of(queue.first())
+    time = tracker.time_of(queue.first())
+    expect queue.first() == timers.timer_at(time.numerator, time.denominator, node)
+    expect not pending.has(node)
+    pending[node] = fraction_of(instant.lowest_terms(time))
+    queue.put(node, timers.unset)
+    queue.settle(node)
   }
 
   pending
@@ -53,6 +57,22 @@ fn expected_timers(window: Window) -> Map<Int, Fraction> {
   expected
 }
 
+// A match's timer fires when its leader changes, unless the leader of one of its halves changes at
+// the same instant, since then it's replayed first.
+fn expected_overtakings(window: Window, to: Tick) -> Int {
+  size = window.crystals.size
+  var times = List.filled(2 * size, List<Fraction>()), total = 0
+  for node in reverse 1..size {
+    var part = window.with_only(crystals_under(node, size))
+    times[node] = part.advance(to).map(change => change.at)
+    total += times[node].count(
+      at => not times[2 * node].has(at) and not times[2 * node + 1].has(at)
+    )
+  }
+
+  total
+}
+
 fn crystals_under(node: Int, size: Int) -> List<Int> {
   if node >= size { return [node - size] }
   crystals_under(2 * node, size) + crystals_under(2 * node + 1, size)
@@ -64,7 +84,9 @@ fn Pair.set_speed(edit self, crystal: Size, speed: Speed) {
 }
 
 fn Pair.advance(edit self, to: Tick) {
+  overtakings = @tracker.overtakings + expected_overtakings(@window, to)
   expect changes_until(edit @tracker, to) == @window.advance(to)
+  expect @tracker.overtakings == overtakings
   @compare()
 }
 

@@ -15,6 +15,10 @@ pub fn Window.leader_of(self, numbers: [Int]) -> Int {
   numbers.max_by(n => (@crystals[n].reach, @crystals[n].speed, -n)) else panic("no crystals")
 }
 
+pub fn Window.with_only(self, numbers: [Int]) -> Window {
+  Window { crystals: numbers.sorted().map(number => @crystals[number]), now: @now }
+}
+
 // Returns when two crystals will draw level, if that's after now.
 pub fn Window.crossing(self, a: Int, b: Int) -> Fraction? {
   gap = @crystals[a].reach - @crystals[b].reach

@@ -1,113 +1,72 @@
-// An indexed priority queue of timers. Each key has at most one, which is moved or removed in
-// place, so the queue never holds a timer that has been replaced.
+// An indexed priority queue of timers. Each node of the tournament has one timer, which is replaced
+// in place, so the queue never holds one that is stale.
 //
-// It's a heap with four children to a node, which halves the levels that miss the cache.
-import ./instant { Denominator, Instant, Numerator, max_tick }
+// The queue is a tree of the tournament's own shape, in which a node knows the earliest timer at or
+// below it. So the timers that one repair replaces are all on one path, and are settled in one
+// pass.
+import ./instant { Denominator, Numerator, Tick }
 
-const unset: u32 = 0xffff_ffff
-pub const max_keys = Int(unset)
+// A timer is one number, so that comparing two takes neither a multiplication nor a branch. Its
+// top 96 bits are its time, rounded down to a 2^63rd of a tick. That orders times exactly, since
+// two that differ are at least 1 / max_speed^2 apart, which is more than a 2^60th. Its low 32 bits
+// are its node, inverted, so that of two timers at one instant the lower in the tree comes first.
+pub type Timer = i128
 
-// The time is stored as its two parts, since an Instant's padding would make this 24 bytes, not 16.
-pub type Timer { numerator: Numerator, denominator: Denominator, pub readonly key: u32 }
+const node_bits: u64 = 0xffff_ffff
 
-// Fills the heap past its last timer. It's never before a real one, so a node's four children can
-// be compared without asking how many of them exist.
-const filler = Timer { numerator: max_tick, denominator: 1, key: unset }
+// This is after every timer that's set.
+pub const unset: Timer = i128.max_value()
 
-pub type TimerQueue { heap: List<Timer>, positions: List<u32>, size: Size }
+pub type TimerQueue { timers: List<Timer>, earliest: List<Timer> }
 
-pub fn Timer.time(self) -> Instant { instant.fraction(@numerator, @denominator) }
-
-// This is Instant.is_before, without the cost of checking an Instant's range on each comparison.
-fn Timer.is_before(self, other: Timer) -> Bool {
-  i128(@numerator) * i128(other.denominator) < i128(other.numerator) * i128(@denominator)
+// Returns a node's timer for numerator / denominator ticks, which is at most max_tick.
+pub inline fn timer_at(numerator: Numerator, denominator: Denominator, node: u32) -> Timer {
+  (high, rest) = (u64(numerator) >> 33).div_wide(u64(numerator) <<% 31, denominator)
+  low = ((rest << 32) / denominator) << 32
+  (i128(high) << 64) | (low | (node_bits ^ node))
 }
 
-// Makes an empty queue for the keys 0..key_count.
-pub fn TimerQueue.new(key_count: Size) -> TimerQueue {
-  require key_count <= max_keys
+pub fn node_of(timer: Timer) -> u32 { ~u32.wrap(timer) }
 
-  TimerQueue {
-    heap: List.filled(key_count + 3, filler),
-    positions: List.filled(key_count, unset),
-    size: 0,
+// A timer is due by a tick just if it's at most this.
+pub fn end_of_tick(tick: Tick) -> Timer { (i128(tick) << 95) | node_bits }
+
+// A timer is due by another's instant just if it's at most this.
+pub fn end_of_instant(timer: Timer) -> Timer { timer | node_bits }
+
+// Makes a queue for the nodes 1..2 * size, of which those from `size` on have no children.
+pub fn TimerQueue.new(size: Size) -> TimerQueue {
+  TimerQueue { timers: List.filled(size, unset), earliest: List.filled(2 * size, unset) }
+}
+
+pub fn TimerQueue.first(self) -> Timer { @earliest[1] }
+
+// Replaces the timer of a node that has children. The queue is out of order until that's settled.
+pub fn TimerQueue.put(edit self, node: Size, timer: Timer) { @timers[node] = timer }
+
+// Settles a timer that was put at a node, and any on its way to the root.
+pub inline fn TimerQueue.settle(edit self, start: Size) {
+  var node = start, earliest = @settle_node(start)
+  while node > 1 {
+    earliest = min(earliest, min(@earliest[node ^ 1], @timers[node >> 1]))
+    node >>= 1
+    @earliest[node] = earliest
   }
 }
 
-pub fn TimerQueue.earliest(self) -> Timer? {
-  if @size == 0 { none } else { @heap[0] }
-}
-
-// Hints that a key's timer will soon be set or canceled.
-pub fn TimerQueue.prefetch(self, key: Int) { @positions.prefetch(key) }
-
-// Sets a key's timer, in place of any that it had.
-pub fn TimerQueue.set(edit self, key: u32, time: Instant) {
-  timer = Timer { numerator: time.numerator, denominator: time.denominator, key }
-  if @positions[key] == unset {
-    @size += 1
-    @sift_up(@size - 1, timer)
-  } else {
-    @settle(@positions[key], timer)
+// Does the same if none was put above `top`, and stops once nothing changes.
+pub inline fn TimerQueue.settle_to(edit self, start: Size, top: Size) {
+  var node = start
+  while node >= 1 {
+    previous = @earliest[node]
+    if @settle_node(node) == previous and node <= top { return }
+    node >>= 1
   }
 }
 
-// Removes a key's timer, if it has one.
-pub fn TimerQueue.cancel(edit self, key: u32) {
-  hole = replace(edit @positions[key], unset)
-  if hole == unset { return }
-
-  @size -= 1
-  last = replace(edit @heap[@size], filler)
-  if hole < @size { @settle(hole, last) }
+// Settles one node, whose children have been settled.
+pub inline fn TimerQueue.settle_node(edit self, node: Size) -> ignorable Timer {
+  earliest = min(@timers[node], min(@earliest[2 * node], @earliest[2 * node + 1]))
+  @earliest[node] = earliest
+  earliest
 }
-
-// Puts a timer in a hole in the heap, after moving the hole to where the timer belongs.
-fn TimerQueue.settle(edit self, hole: Size, timer: Timer) {
-  if hole > 0 and timer.is_before(@heap[parent(hole)]) {
-    @sift_up(hole, timer)
-  } else {
-    @sift_down(hole, timer)
-  }
-}
-
-fn TimerQueue.sift_up(edit self, start: Size, timer: Timer) {
-  var hole = start
-  while hole > 0 and timer.is_before(@heap[parent(hole)]) {
-    @put(hole, @heap[parent(hole)])
-    hole = parent(hole)
-  }
-
-  @put(hole, timer)
-}
-
-fn TimerQueue.sift_down(edit self, start: Size, timer: Timer) {
-  var hole = start
-  while first_child(hole) < @size {
-    // Start loading all 16 grandchildren, since the next level would otherwise wait for memory.
-    for offset in 0..=16 by 4 { @heap.prefetch(first_child(first_child(hole)) + offset) }
-
-    child = @earliest_of_four(first_child(hole))
-    if not @heap[child].is_before(timer) { break }
-    @put(hole, @heap[child])
-    hole = child
-  }
-
-  @put(hole, timer)
-}
-
-// Which is earliest can't be predicted, so this uses arithmetic in place of branches.
-inline fn TimerQueue.earliest_of_four(self, first: Size) -> Size {
-  four = @heap[first..first + 4]
-  left = Int(four[1].is_before(four[0]))
-  right = 2 + Int(four[3].is_before(four[2]))
-  first + left + (right - left) * Int(four[right].is_before(four[left]))
-}
-
-fn TimerQueue.put(edit self, position: Size, timer: Timer) {
-  @heap[position] = timer
-  @positions[timer.key] = u32(position)
-}
-
-fn parent(position: Size) -> Int { (position - 1) >> 2 }
-fn first_child(position: Size) -> Int { 4 * position + 1 }

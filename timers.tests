@@ -1,57 +1,85 @@
 import random
-import ./instant { max_speed }
+import ./instant { Instant, max_speed, max_tick }
+
+fn timer_of(time: Instant, node: Int) -> Timer {
+  timer_at(time.numerator, time.denominator, u32(node))
+}
+
+fn TimerQueue.set(edit self, node: Int, timer: Timer) {
+  @put(node, timer)
+  @settle(node)
+}
 
 // Every time here is a whole number of twelfths, so the model needs no fractions.
 fn twelfths(time: Instant) -> Int { time.numerator * 12 / Int(time.denominator) }
 
-fn expect_same_earliest(queue: TimerQueue, model: Map<u32, Int>) {
-  expect queue.earliest().map(timer => twelfths(timer.time())) == model.values().min()
-  if queue.earliest() is some(timer) { expect model.get(timer.key) == twelfths(timer.time()) }
+fn expect_same_first(queue: TimerQueue, model: Map<Int, Instant>) {
+  first = model.keys().min_by(node => (twelfths(model[node]), -node))
+  expect queue.first() == (first.map(node => timer_of(model[node], node)) else unset)
 }
 
 test "the queue agrees with a Map that's searched for its earliest time" (seed: u32) {
   var rng = random.new(seed)
-  key_count = rng.between(1, 100)
-  var queue = TimerQueue.new(key_count), model = Map<u32, Int>()
+  size = rng.between(2, 100)
+  var queue = TimerQueue.new(size), model = Map<Int, Instant>()
   for _ in 0..300 {
-    key = u32(rng.below(key_count))
-    if rng.chance(0.3) {
-      queue.cancel(key)
-      _ = model.swap_remove(key)
-    } else {
-      time = instant.fraction(rng.below(50), u32(rng.between(1, 4)))
-      queue.set(key, time)
-      model[key] = twelfths(time)
+    // Replace the timers of a node and of a few above it, as a repair does.
+    start = rng.between(1, size - 1)
+    var top = start
+    loop {
+      if rng.chance(0.3) {
+        queue.put(top, unset)
+        _ = model.swap_remove(top)
+      } else {
+        model[top] = instant.fraction(rng.below(50), u32(rng.between(1, 4)))
+        queue.put(top, timer_of(model[top], top))
+      }
+
+      if top == 1 or rng.chance(0.5) { break }
+      top /= 2
     }
 
-    expect_same_earliest(queue, model)
+    if rng.chance(0.5) { queue.settle(start) } else { queue.settle_to(start, top) }
+    expect_same_first(queue, model)
   }
 
-  while queue.earliest() is some(timer) {
-    queue.cancel(timer.key)
-    _ = model.swap_remove(timer.key)
-    expect_same_earliest(queue, model)
+  while queue.first() != unset {
+    node = node_of(queue.first())
+    queue.set(node, unset)
+    _ = model.swap_remove(node)
+    expect_same_first(queue, model)
   }
 }
 
-test "a full queue of timers on the last tick isn't confused with its filler" {
-  key_count = each(1..=22)
-  var queue = TimerQueue.new(key_count), fired = List<Int>()
-  for key in 0..key_count { queue.set(u32(key), Instant.of_tick(max_tick)) }
-  while queue.earliest() is some(timer) {
-    fired.push(timer.key)
-    queue.cancel(timer.key)
+test "a full queue of timers on the last tick isn't confused with an empty one" {
+  size = each(2..=23)
+  var queue = TimerQueue.new(size), fired = List<Int>()
+  for node in 1..size { queue.set(node, timer_of(Instant.of_tick(max_tick), node)) }
+  while queue.first() <= end_of_tick(max_tick) {
+    node = node_of(queue.first())
+    fired.push(node)
+    queue.set(node, unset)
   }
 
-  expect fired.sorted() == List.filled_by(key_count, key => key)
+  expect fired == List.filled_by(size - 1, n => size - 1 - n)
 }
 
-test "timers that no float can tell apart fire in order" {
-  late = max_tick - 1
-  var queue = TimerQueue.new(2)
-  queue.set(0, instant.fraction(late * (max_speed - 1) + 1, max_speed - 1))
-  queue.set(1, instant.fraction(late * max_speed + 1, max_speed))
-  expect queue.earliest()?.key == 1
+test "timers that are as close as two can be fire in order" {
+  tick = each(0, 1, max_tick - 1)
+  (early, late) = each((1, 2), (2, 1))
+  var queue = TimerQueue.new(3)
+  queue.set(late, timer_at(tick * (max_speed - 1) + 1, max_speed - 1, u32(late)))
+  queue.set(early, timer_at(tick * max_speed + 1, max_speed, u32(early)))
+  expect node_of(queue.first()) == early
 }
 
-expect TimerQueue.new(0).earliest() is none
+test "timers are in the order of their exact times" (a: Instant, denominator: Denominator) {
+  // This is as near to a as its denominator allows.
+  b = instant.fraction(Int(i128(a.numerator) * denominator / a.denominator), denominator)
+  expect b.is_before(a) == (end_of_instant(timer_of(b, 1)) < timer_of(a, 0xffff_ffff))
+  expect timer_of(b, 1) <= end_of_instant(timer_of(a, 2))
+  expect timer_of(a, 1) <= end_of_tick(a.ceil())
+  expect a.ceil() == 0 or end_of_tick(a.ceil() - 1) < timer_of(a, 0xffff_ffff)
+}
+
+expect TimerQueue.new(1).first() == unset

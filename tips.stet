@@ -55,12 +55,17 @@ pub inline fn play(a: Tip, b: Tip, now: Instant) -> Outcome {
 
   // The faster tip wins a tie, so a match that's replayed at its crossing never sets that timer
   // again.
-  crossing = instant.fraction(gap, gain)
-  if now.is_before(crossing) {
-    Outcome { winner: slow, overtaken_at: crossing }
+  level = instant.fraction(gap, gain)
+  if now.is_before(level) {
+    Outcome { winner: slow, overtaken_at: level }
   } else {
     Outcome { winner: fast, overtaken_at: none }
   }
+}
+
+// Returns when two tips draw level, for a match that has a timer.
+pub inline fn crossing(a: Tip, b: Tip) -> Instant {
+  instant.fraction((a.origin - b.origin).abs(), u32((Int(a.speed) - b.speed).abs()))
 }
 
 // The order of the crystals: the farthest, then the fastest, then the lowest number.

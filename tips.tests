@@ -3,9 +3,10 @@ const fast = Tip { origin: 0, speed: 3, crystal: 1 }
 
 test "the slower tip leads until the crossing, and the faster one from then on" {
   (a, b) = each((slow, fast), (fast, slow))
-  crossing = instant.fraction(7, 2)
-  expect play(a, b, Instant.of_tick(3)) == Outcome { winner: slow, overtaken_at: crossing }
-  expect play(a, b, crossing) == Outcome { winner: fast, overtaken_at: none }
+  level = instant.fraction(7, 2)
+  expect crossing(a, b) == level
+  expect play(a, b, Instant.of_tick(3)) == Outcome { winner: slow, overtaken_at: level }
+  expect play(a, b, level) == Outcome { winner: fast, overtaken_at: none }
   expect play(a, b, Instant.of_tick(4)) == Outcome { winner: fast, overtaken_at: none }
 }
 
