@@ -6,8 +6,11 @@
 
 pub module
 
+import ./bracket { Bracket, Standing, final }
+import ./heats { Heat, heat_size }
 import ./instant
-import ./timers { Timer, TimerQueue }
+import ./seating { Seating }
+import ./timers
 import ./tips { Tip }
 
 pub const max_tick: Int = instant.max_tick
@@ -51,14 +54,10 @@ pub type Tracker {
   pub readonly now: Tick,
   // How many timers have fired, anywhere in the tournament. It measures the work done.
   pub readonly overtakings: Int,
-  // Node 1 is the final, and match m is between the winners of nodes 2m and 2m + 1. Crystal c is
-  // node size + c, and node 0 is unused. A node holds its winner's whole tip, so that a match reads
-  // two neighbors and nothing else.
-  winners: List<Tip>,
-  timers: TimerQueue,
+  seating: Seating,
+  heats: List<Heat>,
+  bracket: Bracket,
 }
-
-const final = 1
 
 // Starts the clock at tick 0. This allocates all the memory that the tracker will use.
 pub fn Tracker.new(crystals: [Crystal]) -> Tracker fails BadCount {
@@ -68,44 +67,45 @@ pub fn Tracker.new(crystals: [Crystal]) -> Tracker fails BadCount {
   if size == 0 { fail :no_crystals }
   if size > max_crystals { fail :too_many_crystals }
 
-  var winners = List.filled(2 * size, Tip { origin: 0, speed: 0, crystal: 0 })
+  seats = Seating.new(size)
+  var all_heats = List.filled(seats.heat_count(), heats.empty)
   for number, crystal in crystals {
-    winners[size + number] = Tip {
-      origin: crystal.reach,
-      speed: u32(crystal.speed),
-      crystal: u32(number),
-    }
+    seat = seats.seat_of(number)
+    tip = Tip { origin: crystal.reach, speed: u32(crystal.speed), rank: 0 }
+    all_heats[seat / heat_size].put(seat % heat_size, tip)
   }
 
-  var tracker = Tracker { size, now: 0, overtakings: 0, winners, timers: TimerQueue.new(size) }
-  for node in reverse final..size {
-    _ = tracker.replay(node, Instant.of_tick(0))
-    tracker.timers.settle_node(node)
-  }
+  later_rounds = Bracket.new(seats.heat_count(), node => {
+    heat = node - seats.heat_count()
+    all_heats[heat].play_all(seats.first_rank(heat))
+    standing_of(edit all_heats[heat], node, seats.first_rank(heat))
+  })
 
-  tracker
+  Tracker { size, now: 0, overtakings: 0, seating: seats, heats: all_heats, bracket: later_rounds }
 }
 
 // Returns the crystal that reaches farthest. A tie goes to the faster, and then the lower number.
-pub fn Tracker.leader(self) -> Size { @winners[final].crystal }
+pub fn Tracker.leader(self) -> Size { @seating.crystal_of(@bracket.winner(final).rank) }
 
 pub fn Tracker.reach(self, crystal: Size) -> Int {
   require crystal < @size
 
-  @winners[@size + crystal].reach(@now)
+  @tip(crystal).reach(@now)
 }
 
 pub fn Tracker.speed(self, crystal: Size) -> Speed {
   require crystal < @size
 
-  @winners[@size + crystal].speed
+  @tip(crystal).speed
 }
 
 // Returns the time of the earliest timer, which is always after now. The leader can't change before
 // then unless a speed does. It's none if no timer will fire by max_tick.
 pub fn Tracker.next_overtaking(self) -> Instant? {
-  if @timers.first() == timers.unset { return none }
-  instant.lowest_terms(@time_of(@timers.first()))
+  if @bracket.first_timer() == timers.unset { return none }
+  node = Int(timers.node_of(@bracket.first_timer()))
+  if node < @heats.size { return instant.lowest_terms(@bracket.time_of(node)) }
+  @heats[node - @heats.size].earliest().map(instant.lowest_terms)
 }
 
 // Moves the clock to a tick, through every overtaking up to and including it.
@@ -125,11 +125,15 @@ pub fn Tracker.follow(edit self, to: Tick, on_change: fn(LeadChange)) fails InTh
 
   if to < @now { fail InThePast { now: @now, asked: to } }
 
-  while @timers.first() <= timers.end_of_tick(to) {
-    previous = @leader()
-    time = @time_of(@timers.first())
-    @fire_timers(time)
-    if @change_from(previous, time) is some(change) { on_change(change) }
+  while @bracket.first_timer() <= timers.end_of_tick(to) {
+    previous = @bracket.winner(final).rank
+    timer = @bracket.first_timer()
+    time = @fire_first()
+    if @bracket.winner(final).rank == previous { continue }
+
+    // Only the one that comes out ahead of all this instant's overtakings is reported.
+    while @bracket.first_timer() <= timers.end_of_instant(timer) { _ = @fire_first() }
+    on_change(@change_from(previous, time))
   }
 
   @now = to
@@ -142,56 +146,47 @@ pub fn Tracker.set_speed(edit self, crystal: Size, speed: Speed) -> LeadChange? 
   claim @now == old @now
   claim never allocates
 
-  previous = @leader()
+  previous = @bracket.winner(final).rank
 
   // A timer depends only on its match's two tips, and every match that the old tip played in is
   // replayed, so none is left stale.
-  node = @size + crystal
-  @winners[node] = @winners[node].with_speed(speed, @now)
-  if node > final {
-    @timers.settle_to(node / 2, @repair(node / 2, Instant.of_tick(@now)))
-  }
+  seat = @seating.seat_of(crystal)
+  heat = seat / heat_size
+  node = @heats.size + heat
+  @heats[heat].set_speed(seat % heat_size, speed, @now, @seating.first_rank(heat))
+  standing = standing_of(edit @heats[heat], node, @seating.first_rank(heat))
+  @bracket.heat_changed(node, standing, Instant.of_tick(@now))
 
+  if @bracket.winner(final).rank == previous { return none }
   @change_from(previous, Instant.of_tick(@now))
 }
 
-fn Tracker.change_from(self, previous: Size, time: Instant) -> LeadChange? {
-  if @leader() == previous { return none }
-  LeadChange { at: instant.lowest_terms(time), previous, leader: @leader() }
+fn Tracker.tip(self, crystal: Size) -> Tip {
+  seat = @seating.seat_of(crystal)
+  @heats[seat / heat_size].tip(seat % heat_size, @seating.first_rank(seat / heat_size))
 }
 
-// Returns when a timer will fire, as a fraction.
-fn Tracker.time_of(self, timer: Timer) -> Instant {
-  node = Int(timers.node_of(timer))
-  tips.crossing(@winners[2 * node], @winners[2 * node + 1])
-}
-
-// Fires all the timers of the earliest instant, from the bottom of the tournament up.
-fn Tracker.fire_timers(edit self, time: Instant) {
-  end = timers.end_of_instant(@timers.first())
-  while @timers.first() <= end {
-    node = Int(timers.node_of(@timers.first()))
-    @overtakings += 1
-    _ = @repair(node, time)
-    @timers.settle(node)
+fn Tracker.change_from(self, rank: u32, time: Instant) -> LeadChange {
+  LeadChange {
+    at: instant.lowest_terms(time),
+    previous: @seating.crystal_of(rank),
+    leader: @leader(),
   }
 }
 
-// Replays a match, and those above it for as long as a different tip comes up to them. Returns the
-// last that it replayed, and leaves their timers to be settled.
-inline fn Tracker.repair(edit self, start: Size, time: Instant) -> Size {
-  var node = start
-  while @replay(node, time) and node > final { node /= 2 }
-  node
+// Fires the earliest timer, and returns its time.
+fn Tracker.fire_first(edit self) -> Instant {
+  @overtakings += 1
+  node = Int(timers.node_of(@bracket.first_timer()))
+  if node < @heats.size { return @bracket.fire(node) }
+
+  heat = node - @heats.size
+  time = @heats[heat].fire(@seating.first_rank(heat))
+  @bracket.heat_fired(node, standing_of(edit @heats[heat], node, @seating.first_rank(heat)), time)
+  time
 }
 
-// Plays a match and replaces its timer. Returns whether its winning tip has changed.
-inline fn Tracker.replay(edit self, node: Size, time: Instant) -> Bool {
-  outcome = tips.play(@winners[2 * node], @winners[2 * node + 1], time)
-  @timers.put(node, match outcome.overtaken_at {
-    some(at) => timers.timer_at(at.numerator, at.denominator, u32(node))
-    none => timers.unset
-  })
-
-  replace(edit @winners[node], outcome.winner) != outcome.winner
+inline fn standing_of(edit heat: Heat, node: Size, first_rank: u32) -> Standing {
+  heat.find_earliest()
+  Standing { winner: heat.winner(first_rank), earliest: timers.timer_for(heat.earliest(), node) }
 }

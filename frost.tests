@@ -22,24 +22,48 @@ fn Pair.compare(self) {
     expect @tracker.reach(number) == crystal.reach and @tracker.speed(number) == crystal.speed
   }
 
-  expect pending_timers(@tracker) == expected_timers(@window)
+  expected = expected_timers(@window)
+  expect pending_timers(@tracker) == expected
+  expect @tracker.next_overtaking().map(parts_of) == plain.earliest(expected.values())
 }
 
-fn fraction_of(time: Instant) -> Fraction { (time.numerator, Int(time.denominator)) }
+fn parts_of(time: Instant) -> Fraction { (time.numerator, Int(time.denominator)) }
+fn fraction_of(time: Instant) -> Fraction { parts_of(instant.lowest_terms(time)) }
 
+// Empties a copy of the queue, and returns every timer by its match's node in the whole tree.
 fn pending_timers(tracker: Tracker) -> Map<Int, Fraction> {
-  var queue = copy tracker.timers, pending = Map<Int, Fraction>()
+  var queue = copy tracker.bracket.timers, pending = Map<Int, Fraction>()
   while queue.first() != timers.unset {
-    node = timers.node_of(queue.first())
-    time = tracker.time_of(queue.first())
-    expect queue.first() == timers.timer_at(time.numerator, time.denominator, node)
-    expect not pending.has(node)
-    pending[node] = fraction_of(instant.lowest_terms(time))
-    queue.put(node, timers.unset)
-    queue.settle(node)
+    node = Int(timers.node_of(queue.first()))
+    if node < tracker.heats.size {
+      time = tracker.bracket.time_of(node)
+      expect queue.first() == timers.timer_for(time, node) and not pending.has(node)
+      pending[node] = fraction_of(time)
+      queue.put(node, timers.unset)
+      queue.settle(node)
+    } else {
+      earliest = add_timers(edit pending, tracker.heats[node - tracker.heats.size], node)
+      expect queue.first() == timers.timer_for(earliest, node)
+      queue.put_leaf(node, timers.unset)
+      queue.settle_to(node / 2, node)
+    }
   }
 
   pending
+}
+
+// Adds the timers of the heat at a node, and returns the earliest.
+fn add_timers(edit pending: Map<Int, Fraction>, heat: Heat, node: Int) -> Instant? {
+  var earliest: Instant? = none
+  for inner in 1..heat_size {
+    if heat.matches[inner] >= heats.no_timer { continue }
+    time = heat.crossing(inner).time() else continue
+    expect (F64(F32.from_bits(heat.matches[inner])) / time.to_float() - 1.0).abs() < 0.000005
+    pending[((node - 1) << (inner.bit_width() - 1)) + inner] = fraction_of(time)
+    if time.is_before(earliest else time) or earliest is none { earliest = time }
+  }
+
+  earliest
 }
 
 // Each match should have a timer just when the leaders of its two halves will cross.
@@ -91,7 +115,7 @@ fn Pair.advance(edit self, to: Tick) {
 }
 
 fn plain_change(change: LeadChange) -> Change {
-  Change { at: fraction_of(change.at), previous: change.previous, leader: change.leader }
+  Change { at: parts_of(change.at), previous: change.previous, leader: change.leader }
 }
 
 fn changes_until(edit tracker: Tracker, to: Tick) -> List<Change> {
@@ -192,6 +216,28 @@ test "two changes that no float can tell apart are reported in order" {
   ]
 }
 
+test "a tie goes to the lower number, however the crystals are seated" {
+  size = each(1..=100)
+  var tracker = Tracker.new(List.filled(size, Crystal { reach: 5, speed: 1 }))
+  for number in 0..size {
+    expect tracker.leader() == number
+    _ = tracker.set_speed(number, 0)
+  }
+}
+
+test "overtakings in one heat that no float can tell apart happen in order" {
+  // Each pair crosses just after tick `late`, and the pairs are in no order.
+  late = each(0, 1000, 999_999_999)
+  var gains = List.filled_by(16, n => max_speed - n), rng = random.new(each(0..4))
+  rng.shuffle(edit gains)
+  var pair = Pair.new(gains.flat_map(gain => {
+    [Crystal { reach: late * gain + 1, speed: 0 }, Crystal { reach: 0, speed: gain }].map(c => c)
+  }))
+
+  pair.advance(late)
+  pair.advance(late + 1)
+}
+
 test "every window of four small crystals agrees with a scan, through any one change of speed" {
   for code in 0..9.pow(4) {
     digits = List.filled_by(4, place => code / 9.pow(place) % 9)
@@ -233,7 +279,7 @@ test "the leader, its changes and every timer are the ones that a scan finds" (
   scale: Scale,
 ) {
   var rng = random.new(seed)
-  crystals = List.filled_by(rng.between(1, 70), _ => {
+  crystals = List.filled_by(rng.between(1, if rng.chance(0.7) { 70 } else { 300 }), _ => {
     Crystal { reach: rng.between(0, scale.reach), speed: rng.between(0, scale.speed) }
   })
 

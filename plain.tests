@@ -31,6 +31,10 @@ pub fn Window.crossing(self, a: Int, b: Int) -> Fraction? {
 
 pub fn is_by(time: Fraction, tick: Int) -> Bool { time.0 <= tick * time.1 }
 
+pub fn earliest(times: [Fraction]) -> Fraction? {
+  times.first_where(a => times.all(b => i128(a.0) * b.1 <= i128(b.0) * a.1))
+}
+
 fn Window.leader_at(self, time: Fraction) -> Int {
   elapsed = i128(time.0) - i128(@now) * time.1
   ranks = @crystals.map(c => (i128(c.reach) * time.1 + elapsed * c.speed, c.speed))

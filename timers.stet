@@ -4,7 +4,7 @@
 // The queue is a tree of the tournament's own shape, in which a node knows the earliest timer at or
 // below it. So the timers that one repair replaces are all on one path, and are settled in one
 // pass.
-import ./instant { Denominator, Numerator, Tick }
+import ./instant { Denominator, Instant, Numerator, Tick }
 
 // A timer is one number, so that comparing two takes neither a multiplication nor a branch. Its
 // top 96 bits are its time, rounded down to a 2^63rd of a tick. That orders times exactly, since
@@ -26,6 +26,10 @@ pub inline fn timer_at(numerator: Numerator, denominator: Denominator, node: u32
   (i128(high) << 64) | (low | (node_bits ^ node))
 }
 
+pub inline fn timer_for(time: Instant?, node: Size) -> Timer {
+  if time is some(at) { timer_at(at.numerator, at.denominator, u32(node)) } else { unset }
+}
+
 pub fn node_of(timer: Timer) -> u32 { ~u32.wrap(timer) }
 
 // A timer is due by a tick just if it's at most this.
@@ -43,6 +47,9 @@ pub fn TimerQueue.first(self) -> Timer { @earliest[1] }
 
 // Replaces the timer of a node that has children. The queue is out of order until that's settled.
 pub fn TimerQueue.put(edit self, node: Size, timer: Timer) { @timers[node] = timer }
+
+// Does the same for a node that has none.
+pub fn TimerQueue.put_leaf(edit self, node: Size, timer: Timer) { @earliest[node] = timer }
 
 // Settles a timer that was put at a node, and any on its way to the root.
 pub inline fn TimerQueue.settle(edit self, start: Size) {

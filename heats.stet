@@ -1,0 +1,139 @@
+// The first five rounds of the tournament, for 32 neighboring crystals. Nearly all matches are in
+// these rounds, so they're packed tightly, and a heat has only its earliest timer in the main
+// queue.
+//
+// Node 1 is the heat's final, match m is between nodes 2m and 2m + 1, and lane l is node 32 + l.
+import masks
+import ./instant { Instant, Tick }
+import ./tips { Crossing, Origin, Speed, Tip, TipSpeed }
+
+pub const heat_size = 32
+
+pub type Lane = Int where 0 <= it < heat_size
+type Node = Int where 0 <= it < 2 * heat_size
+
+// A match is one word. Its low five bits are its winner's lane, and the rest are its timer, as the
+// top 27 bits of an F32. Three roundings move that by less than one step, so timers that are two
+// steps apart are in the right order. Closer ones are compared exactly.
+const lane_bits: u32 = heat_size - 1
+const time_step: u32 = heat_size
+pub const no_timer = F32.infinity().bits()
+
+pub type Heat {
+  // There's no match 0. That word names the match with the earliest timer in its low bits, and has
+  // the latest rough time that's too close to call against it in the rest.
+  pub readonly matches: [u32; heat_size],
+  origins: [Origin; heat_size],
+  speeds: [TipSpeed; heat_size],
+}
+
+// An empty seat is behind every crystal, and never moves.
+pub const empty = Heat {
+  matches: [no_timer; heat_size],
+  origins: [-1; heat_size],
+  speeds: [0; heat_size],
+}
+
+// The rank of a heat's first lane is passed in, as `first_rank`, wherever a tie may be broken.
+pub inline fn Heat.tip(self, lane: Lane, first_rank: u32) -> Tip {
+  Tip { origin: @origins[lane], speed: @speeds[lane], rank: first_rank +% u32(lane) }
+}
+
+// Puts a tip in a lane, without playing its matches.
+pub inline fn Heat.put(edit self, lane: Lane, tip: Tip) {
+  @origins[lane] = tip.origin
+  @speeds[lane] = tip.speed
+}
+
+pub inline fn Heat.winner(self, first_rank: u32) -> Tip { @tip(@winner_of(1), first_rank) }
+
+inline fn Heat.winner_of(self, node: Node) -> Lane {
+  lane = node & (heat_size - 1)
+  recorded = Int(@matches[lane] & lane_bits)
+  if node >= heat_size { lane } else { recorded }
+}
+
+pub fn Heat.play_all(edit self, first_rank: u32) {
+  for node in reverse 1..heat_size {
+    _ = @play(node, @winner_of(2 * node), @winner_of(2 * node + 1), Instant.of_tick(0), first_rank)
+  }
+}
+
+pub fn Heat.set_speed(edit self, lane: Lane, speed: Speed, now: Tick, first_rank: u32) {
+  @put(lane, @tip(lane, first_rank).with_speed(speed, now))
+  @repair(heat_size + lane, lane, Instant.of_tick(now), first_rank)
+}
+
+// Fires the timer that find_earliest chose, and returns its time.
+pub inline fn Heat.fire(edit self, first_rank: u32) -> Instant {
+  node = Int(@matches[0] & lane_bits)
+  time = @earliest() else panic("a heat without a timer was fired")
+  overtaker = @winner_of(2 * node) ^ @winner_of(2 * node + 1) ^ @winner_of(node)
+  @matches[node] = no_timer | u32(overtaker)
+  @repair(node, overtaker, time, first_rank)
+  time
+}
+
+// Replays the matches above a node that has a new tip, for as long as a different tip comes up.
+inline fn Heat.repair(edit self, start: Node, new_tip: Lane, time: Instant, first_rank: u32) {
+  var node = start, lane = new_tip
+  while node > 1 {
+    rival = @winner_of(node ^ 1)
+    node >>= 1
+    previous = @winner_of(node)
+    lane = @play(node, lane, rival, time, first_rank)
+    if (lane == rival) & (previous == rival) { return }
+  }
+}
+
+// Plays a match between two lanes, replaces its timer, and returns the winner.
+inline fn Heat.play(
+  edit self,
+  node: Lane,
+  a: Lane,
+  b: Lane,
+  time: Instant,
+  first_rank: u32,
+) -> Lane {
+  outcome = tips.play(@tip(a, first_rank), @tip(b, first_rank), time)
+  winner = if outcome.a_wins { a } else { b }
+  rough_time = (F32(outcome.gap) / F32(outcome.gain)).bits() & ~lane_bits
+  @matches[node] = (if outcome.is_closing { rough_time } else { no_timer }) | u32(winner)
+  winner
+}
+
+// Chooses the earliest timer, or of several the lowest in the tree, or match 0 if there's none.
+pub inline fn Heat.find_earliest(edit self) {
+  (limit, close) = close_to_earliest(@matches)
+  var earliest = masks.first_set_bit(close) & (heat_size - 1)
+  var others = masks.clear_first_set_bit(close)
+  while others != 0 {
+    node = masks.first_set_bit(others)
+    if not @crossing(earliest).is_before(@crossing(node)) { earliest = node }
+    others = masks.clear_first_set_bit(others)
+  }
+
+  @matches[0] = (limit & ~lane_bits) | u32(earliest)
+}
+
+// Returns the last word whose timer could be the earliest, and a bit for each match up to that.
+simd fn close_to_earliest(matches: [u32; heat_size]) -> (u32, u32) {
+  var words = matches, least = no_timer - 2 * time_step
+  for node in 0..heat_size {
+    words[node] |= if node == 0 { no_timer } else { 0 }
+  }
+
+  for node in 0..heat_size { least = min(least, words[node]) }
+  limit = (least + time_step) | lane_bits
+  (limit, masks.bitmask_x32(node => words[node] <= limit))
+}
+
+// Returns the time of the timer that find_earliest chose, unless that's after max_tick.
+pub inline fn Heat.earliest(self) -> Instant? {
+  node = Int(@matches[0] & lane_bits)
+  if node == 0 { none } else { @crossing(node).time() }
+}
+
+pub inline fn Heat.crossing(self, node: Lane) -> Crossing {
+  tips.crossing(@tip(@winner_of(2 * node), 0), @tip(@winner_of(2 * node + 1), 0))
+}
