@@ -37,6 +37,20 @@ pub fn Bracket.new(heat_count: Size, heat: fn(Size) -> Standing) -> Bracket {
 pub inline fn Bracket.winner(self, node: Size) -> Tip { @winners[node] }
 pub inline fn Bracket.first_timer(self) -> Timer { @timers.first() }
 
+pub fn Bracket.standing(self, node: Size) -> Standing {
+  Standing { winner: @winners[node], earliest: @timers.earliest[node] }
+}
+
+// Returns the standing that a match would have, if its two sides had these.
+pub fn standing_above(left: Standing, right: Standing, node: Size, time: Instant) -> Standing {
+  outcome = tips.play(left.winner, right.winner, time)
+  timer = timers.timer_for(outcome.overtaken_at(), node)
+  Standing {
+    winner: if outcome.a_wins { left.winner } else { right.winner },
+    earliest: min(timer, min(left.earliest, right.earliest)),
+  }
+}
+
 // Returns when a match's timer will fire, as a fraction.
 pub inline fn Bracket.time_of(self, node: Size) -> Instant {
   tips.crossing(@winners[2 * node], @winners[2 * node + 1]).time() else panic("it has no timer")

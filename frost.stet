@@ -6,12 +6,10 @@
 
 pub module
 
-import ./bracket { Bracket, Standing, final }
-import ./heats { Heat, heat_size }
 import ./instant
-import ./seating { Seating }
 import ./timers
 import ./tips { Tip }
+import ./tournament { SpeedChange, Tournament, batch_size }
 
 pub const max_tick: Int = instant.max_tick
 pub const max_speed: Int = instant.max_speed
@@ -54,9 +52,11 @@ pub type Tracker {
   pub readonly now: Tick,
   // How many timers have fired, anywhere in the tournament. It measures the work done.
   pub readonly overtakings: Int,
-  seating: Seating,
-  heats: List<Heat>,
-  bracket: Bracket,
+  tournament: Tournament,
+  // Changes of speed that can't change the leader wait here, to be made together. They're all made
+  // before the clock moves, so no reach depends on them.
+  batch: [SpeedChange; batch_size],
+  waiting: Size where it <= batch_size,
 }
 
 // Starts the clock at tick 0. This allocates all the memory that the tracker will use.
@@ -67,45 +67,40 @@ pub fn Tracker.new(crystals: [Crystal]) -> Tracker fails BadCount {
   if size == 0 { fail :no_crystals }
   if size > max_crystals { fail :too_many_crystals }
 
-  seats = Seating.new(size)
-  var all_heats = List.filled(seats.heat_count(), heats.empty)
-  for number, crystal in crystals {
-    seat = seats.seat_of(number)
-    tip = Tip { origin: crystal.reach, speed: u32(crystal.speed), rank: 0 }
-    all_heats[seat / heat_size].put(seat % heat_size, tip)
+  Tracker {
+    size,
+    now: 0,
+    overtakings: 0,
+    tournament: Tournament.new(size, number => (crystals[number].reach, crystals[number].speed)),
+    batch: [SpeedChange { seat: 0, speed: 0 }; batch_size],
+    waiting: 0,
   }
-
-  later_rounds = Bracket.new(seats.heat_count(), node => {
-    heat = node - seats.heat_count()
-    all_heats[heat].play_all(seats.first_rank(heat))
-    standing_of(edit all_heats[heat], node, seats.first_rank(heat))
-  })
-
-  Tracker { size, now: 0, overtakings: 0, seating: seats, heats: all_heats, bracket: later_rounds }
 }
 
 // Returns the crystal that reaches farthest. A tie goes to the faster, and then the lower number.
-pub fn Tracker.leader(self) -> Size { @seating.crystal_of(@bracket.winner(final).rank) }
+pub fn Tracker.leader(self) -> Size { @tournament.seating.crystal_of(@tournament.leader().rank) }
 
 pub fn Tracker.reach(self, crystal: Size) -> Int {
   require crystal < @size
 
-  @tip(crystal).reach(@now)
+  @tournament.tip(@seat_of(crystal)).reach(@now)
 }
 
 pub fn Tracker.speed(self, crystal: Size) -> Speed {
   require crystal < @size
 
-  @tip(crystal).speed
+  seat = @seat_of(crystal)
+  if @batch[..@waiting].last_where(change => change.seat == seat) is some(change) {
+    return change.speed
+  }
+
+  @tournament.tip(seat).speed
 }
 
 // Returns the time of the earliest timer, which is always after now. The leader can't change before
 // then unless a speed does. It's none if no timer will fire by max_tick.
 pub fn Tracker.next_overtaking(self) -> Instant? {
-  if @bracket.first_timer() == timers.unset { return none }
-  node = Int(timers.node_of(@bracket.first_timer()))
-  if node < @heats.size { return instant.lowest_terms(@bracket.time_of(node)) }
-  @heats[node - @heats.size].earliest().map(instant.lowest_terms)
+  @tournament.next_time(@batch[..@waiting], @now).map(instant.lowest_terms)
 }
 
 // Moves the clock to a tick, through every overtaking up to and including it.
@@ -125,14 +120,15 @@ pub fn Tracker.follow(edit self, to: Tick, on_change: fn(LeadChange)) fails InTh
 
   if to < @now { fail InThePast { now: @now, asked: to } }
 
-  while @bracket.first_timer() <= timers.end_of_tick(to) {
-    previous = @bracket.winner(final).rank
-    timer = @bracket.first_timer()
+  @apply_batch()
+  while @tournament.first_timer() <= timers.end_of_tick(to) {
+    previous = @tournament.leader().rank
+    timer = @tournament.first_timer()
     time = @fire_first()
-    if @bracket.winner(final).rank == previous { continue }
+    if @tournament.leader().rank == previous { continue }
 
     // Only the one that comes out ahead of all this instant's overtakings is reported.
-    while @bracket.first_timer() <= timers.end_of_instant(timer) { _ = @fire_first() }
+    while @tournament.first_timer() <= timers.end_of_instant(timer) { _ = @fire_first() }
     on_change(@change_from(previous, time))
   }
 
@@ -141,52 +137,51 @@ pub fn Tracker.follow(edit self, to: Tick, on_change: fn(LeadChange)) fails InTh
 
 // Changes a crystal's speed from now on. Its tip stays where it is, so the lead changes at once
 // only if there's a tie for it. That change is returned, and follow won't report it again.
-pub fn Tracker.set_speed(edit self, crystal: Size, speed: Speed) -> LeadChange? {
+pub inline fn Tracker.set_speed(edit self, crystal: Size, speed: Speed) -> LeadChange? {
   require crystal < @size
   claim @now == old @now
   claim never allocates
 
-  previous = @bracket.winner(final).rank
+  change = SpeedChange { seat: @seat_of(crystal), speed: u32(speed) }
+  @tournament.prefetch(change.seat)
+  @batch[@waiting] = change
+  @waiting += 1
 
-  // A timer depends only on its match's two tips, and every match that the old tip played in is
-  // replayed, so none is left stale.
-  seat = @seating.seat_of(crystal)
-  heat = seat / heat_size
-  node = @heats.size + heat
-  @heats[heat].set_speed(seat % heat_size, speed, @now, @seating.first_rank(heat))
-  standing = standing_of(edit @heats[heat], node, @seating.first_rank(heat))
-  @bracket.heat_changed(node, standing, Instant.of_tick(@now))
+  if @may_change_leader(change) { return @apply_at_once() }
+  if @waiting == batch_size { @apply_batch() }
+  none
+}
 
-  if @bracket.winner(final).rank == previous { return none }
+// A crystal can take the lead only if it's level with the leader, and would win the tie. That's
+// tested first, since it's seldom true and doesn't have to wait for the crystal to be loaded.
+inline fn Tracker.may_change_leader(self, change: SpeedChange) -> Bool {
+  leader = @tournament.leader()
+  rank = @tournament.seating.rank_of(change.seat)
+  if rank == leader.rank { return true }
+  wins_tie = Int(change.speed) + Int(rank < leader.rank) > leader.speed
+  wins_tie and @tournament.tip(change.seat).reach(@now) == leader.reach(@now)
+}
+
+fn Tracker.apply_at_once(edit self) -> LeadChange? {
+  previous = @tournament.leader().rank
+  @apply_batch()
+  if @tournament.leader().rank == previous { return none }
   @change_from(previous, Instant.of_tick(@now))
 }
 
-fn Tracker.tip(self, crystal: Size) -> Tip {
-  seat = @seating.seat_of(crystal)
-  @heats[seat / heat_size].tip(seat % heat_size, @seating.first_rank(seat / heat_size))
+inline fn Tracker.apply_batch(edit self) {
+  if @waiting > 0 { @tournament.change_speeds(@batch[..@waiting], @now) }
+  @waiting = 0
 }
+
+inline fn Tracker.seat_of(self, crystal: Size) -> u32 { u32(@tournament.seating.seat_of(crystal)) }
 
 fn Tracker.change_from(self, rank: u32, time: Instant) -> LeadChange {
-  LeadChange {
-    at: instant.lowest_terms(time),
-    previous: @seating.crystal_of(rank),
-    leader: @leader(),
-  }
+  previous = @tournament.seating.crystal_of(rank)
+  LeadChange { at: instant.lowest_terms(time), previous, leader: @leader() }
 }
 
-// Fires the earliest timer, and returns its time.
-fn Tracker.fire_first(edit self) -> Instant {
+inline fn Tracker.fire_first(edit self) -> Instant {
   @overtakings += 1
-  node = Int(timers.node_of(@bracket.first_timer()))
-  if node < @heats.size { return @bracket.fire(node) }
-
-  heat = node - @heats.size
-  time = @heats[heat].fire(@seating.first_rank(heat))
-  @bracket.heat_fired(node, standing_of(edit @heats[heat], node, @seating.first_rank(heat)), time)
-  time
-}
-
-inline fn standing_of(edit heat: Heat, node: Size, first_rank: u32) -> Standing {
-  heat.find_earliest()
-  Standing { winner: heat.winner(first_rank), earliest: timers.timer_for(heat.earliest(), node) }
+  @tournament.fire_first()
 }

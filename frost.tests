@@ -1,4 +1,5 @@
 import random
+import ./heats { Heat, heat_size }
 import ./plain { Change, Fraction, Grower, Window }
 
 fn tracker_of(crystals: [(Start, Speed)]) -> Tracker {
@@ -22,8 +23,12 @@ fn Pair.compare(self) {
     expect @tracker.reach(number) == crystal.reach and @tracker.speed(number) == crystal.speed
   }
 
+  // The tracker itself keeps its waiting changes, so that later ones join them.
+  var settled = copy @tracker
+  settled.apply_batch()
   expected = expected_timers(@window)
-  expect pending_timers(@tracker) == expected
+  expect pending_timers(settled.tournament) == expected
+  expect settled.leader() == @window.leader()
   expect @tracker.next_overtaking().map(parts_of) == plain.earliest(expected.values())
 }
 
@@ -31,18 +36,18 @@ fn parts_of(time: Instant) -> Fraction { (time.numerator, Int(time.denominator))
 fn fraction_of(time: Instant) -> Fraction { parts_of(instant.lowest_terms(time)) }
 
 // Empties a copy of the queue, and returns every timer by its match's node in the whole tree.
-fn pending_timers(tracker: Tracker) -> Map<Int, Fraction> {
-  var queue = copy tracker.bracket.timers, pending = Map<Int, Fraction>()
+fn pending_timers(tree: Tournament) -> Map<Int, Fraction> {
+  var queue = copy tree.bracket.timers, pending = Map<Int, Fraction>()
   while queue.first() != timers.unset {
     node = Int(timers.node_of(queue.first()))
-    if node < tracker.heats.size {
-      time = tracker.bracket.time_of(node)
+    if node < tree.heats.size {
+      time = tree.bracket.time_of(node)
       expect queue.first() == timers.timer_for(time, node) and not pending.has(node)
       pending[node] = fraction_of(time)
       queue.put(node, timers.unset)
       queue.settle(node)
     } else {
-      earliest = add_timers(edit pending, tracker.heats[node - tracker.heats.size], node)
+      earliest = add_timers(edit pending, tree.heats[node - tree.heats.size], node)
       expect queue.first() == timers.timer_for(earliest, node)
       queue.put_leaf(node, timers.unset)
       queue.settle_to(node / 2, node)
@@ -294,4 +299,31 @@ test "the leader, its changes and every timer are the ones that a scan finds" (
   }
 
   pair.advance(max_tick)
+}
+
+test "a long run of changes on one tick agrees with a scan" (seed: u32, scale: Scale) {
+  var rng = random.new(seed)
+  crystals = List.filled_by(rng.between(1, 400), _ => {
+    Crystal { reach: rng.between(0, scale.reach), speed: rng.between(0, scale.speed) }
+  })
+
+  var pair = Pair.new(crystals)
+  for _ in 0..4 {
+    for _ in 0..rng.below(3 * batch_size) {
+      (crystal, speed) = (rng.below(crystals.size), rng.between(0, scale.speed))
+      change = pair.tracker.set_speed(crystal, speed)
+      expect change.map(plain_change) == pair.window.set_speed(crystal, speed)
+    }
+
+    pair.compare()
+    pair.advance(pair.window.now + rng.between(0, scale.step))
+  }
+}
+
+test "a change that's still waiting is seen by speed and next_overtaking" {
+  var tracker = tracker_of([(10, 1), (0, 3), (0, 0)])
+  _ = tracker.set_speed(2, 9)
+  _ = tracker.set_speed(2, 5)
+  expect tracker.waiting == 2 and tracker.speed(2) == 5
+  expect tracker.next_overtaking() == instant.fraction(5, 2)
 }

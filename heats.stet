@@ -7,7 +7,8 @@ import masks
 import ./instant { Instant, Tick }
 import ./tips { Crossing, Origin, Speed, Tip, TipSpeed }
 
-pub const heat_size = 32
+pub const rounds = 5
+pub const heat_size = 1 << rounds
 
 pub type Lane = Int where 0 <= it < heat_size
 type Node = Int where 0 <= it < 2 * heat_size
@@ -62,6 +63,34 @@ pub fn Heat.play_all(edit self, first_rank: u32) {
 pub fn Heat.set_speed(edit self, lane: Lane, speed: Speed, now: Tick, first_rank: u32) {
   @put(lane, @tip(lane, first_rank).with_speed(speed, now))
   @repair(heat_size + lane, lane, Instant.of_tick(now), first_rank)
+}
+
+// What's left to do after a match is replayed. If it `rises`, the match above has to be replayed
+// too. If it `stirs`, the heat's earliest timer may have changed.
+pub data Effect { rises: Bool, stirs: Bool }
+
+// Replays the match of one round that's above a lane, after a change of speed on that side of it.
+pub inline fn Heat.replay(edit self, lane: Lane, round: Int, now: Tick, first_rank: u32) -> Effect {
+  require 1 <= round <= rounds
+
+  side = (heat_size + lane) >> (round - 1)
+  node = side >> 1
+  own = if round == 1 { lane } else { Int(@matches[side] & lane_bits) }
+  rival = if round == 1 { lane ^ 1 } else { Int(@matches[side ^ 1] & lane_bits) }
+  before = @matches[node]
+  winner = @play(node, own, rival, Instant.of_tick(now), first_rank)
+  Effect {
+    rises: (winner == own) | (Int(before & lane_bits) != rival),
+    stirs: min(before, @matches[node]) <= (@matches[0] | lane_bits),
+  }
+}
+
+// Hints that a lane's first few matches will soon be replayed.
+pub inline fn Heat.prefetch(self, lane: Lane) {
+  @matches.prefetch(0)
+  @matches.prefetch(16)
+  @origins.prefetch(lane)
+  @speeds.prefetch(lane)
 }
 
 // Fires the timer that find_earliest chose, and returns its time.

@@ -27,6 +27,8 @@ pub inline fn Seating.seat_of(self, crystal: Size) -> Size {
 // A seat's place in that order is its rank. This returns the rank of a heat's first seat.
 pub fn Seating.first_rank(self, heat: Size) -> u32 { u32.wrap(heat * heat_size - @first_seat) }
 
+pub fn Seating.rank_of(self, seat: Size) -> u32 { u32.wrap(seat - @first_seat) }
+
 pub fn Seating.crystal_of(self, rank: u32) -> Size {
   var node = @seats + Int(rank +% u32.wrap(@first_seat))
   while node >= 2 * @size { node /= 2 }

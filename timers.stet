@@ -17,7 +17,7 @@ const node_bits: u64 = 0xffff_ffff
 // This is after every timer that's set.
 pub const unset: Timer = i128.max_value()
 
-pub type TimerQueue { timers: List<Timer>, earliest: List<Timer> }
+pub type TimerQueue { timers: List<Timer>, pub readonly earliest: List<Timer> }
 
 // Returns a node's timer for numerator / denominator ticks, which is at most max_tick.
 pub inline fn timer_at(numerator: Numerator, denominator: Denominator, node: u32) -> Timer {

@@ -1,0 +1,173 @@
+// The whole tournament: the heats, and the bracket that's played between their winners.
+import masks
+import ./bracket { Bracket, Standing, final }
+import ./heats { Heat, Lane, heat_size, rounds }
+import ./instant { Instant, Tick }
+import ./seating { Seating }
+import ./timers { Timer }
+import ./tips { Tip, TipSpeed }
+
+// The most changes of speed that are made together.
+pub const batch_size = 64
+
+pub data SpeedChange { seat: u32, speed: TipSpeed }
+
+pub type Tournament {
+  pub readonly seating: Seating,
+  pub readonly heats: List<Heat>,
+  pub readonly bracket: Bracket,
+}
+
+// Plays every match at tick 0. `start` returns a crystal's reach and speed.
+pub fn Tournament.new(size: Size, start: fn(Size) -> (Int, Int)) -> Tournament {
+  seats = Seating.new(size)
+  var all_heats = List.filled(seats.heat_count(), heats.empty)
+  for crystal in 0..size {
+    seat = seats.seat_of(crystal)
+    (reach, speed) = start(crystal)
+    all_heats[seat / heat_size].put(seat % heat_size, Tip {
+      origin: reach,
+      speed: u32(speed),
+      rank: 0,
+    })
+  }
+
+  later_rounds = Bracket.new(seats.heat_count(), node => {
+    heat = node - seats.heat_count()
+    all_heats[heat].play_all(seats.first_rank(heat))
+    standing_of(edit all_heats[heat], node, seats.first_rank(heat))
+  })
+
+  Tournament { seating: seats, heats: all_heats, bracket: later_rounds }
+}
+
+pub inline fn Tournament.leader(self) -> Tip { @bracket.winner(final) }
+pub inline fn Tournament.first_timer(self) -> Timer { @bracket.first_timer() }
+
+pub inline fn Tournament.tip(self, seat: u32) -> Tip {
+  @heats[heat_of(seat)].tip(lane_of(seat), @seating.first_rank(heat_of(seat)))
+}
+
+// Hints that a seat's speed will soon be changed.
+pub inline fn Tournament.prefetch(self, seat: u32) { @heats[heat_of(seat)].prefetch(lane_of(seat)) }
+
+// Fires the earliest timer, and returns its time.
+pub fn Tournament.fire_first(edit self) -> Instant {
+  node = Int(timers.node_of(@first_timer()))
+  if node < @heats.size { return @bracket.fire(node) }
+
+  heat = node - @heats.size
+  time = @heats[heat].fire(@seating.first_rank(heat))
+  @bracket.heat_fired(node, standing_of(edit @heats[heat], node, @seating.first_rank(heat)), time)
+  time
+}
+
+// Makes some changes of speed, in order. A timer depends only on its match's two tips, and every
+// match that an old tip played in is replayed, so none is left stale.
+//
+// How many matches a crystal plays in can't be predicted. So the changes go through the heats a
+// round at a time, and each is added to the next round's list or not without a branch.
+pub fn Tournament.change_speeds(edit self, changes: [SpeedChange], now: Tick) {
+  require changes.size <= batch_size
+
+  var rising = [u32(0); batch_size], rising_count = 0
+  var stirred = [u32(0); batch_size * rounds], stirred_count = 0
+  seats = @seating
+  edit all_heats = @heats[..]
+  for change in changes {
+    seat = change.seat
+    edit heat = all_heats[heat_of(seat)]
+    heat.put(lane_of(seat), heat.tip(lane_of(seat), 0).with_speed(change.speed, now))
+    effect = heat.replay(lane_of(seat), 1, now, seats.first_rank(heat_of(seat)))
+    rising[rising_count] = seat
+    rising_count += Int(effect.rises)
+    stirred[stirred_count] = seat
+    stirred_count += Int(effect.stirs)
+  }
+
+  for round in 2..=rounds {
+    count = replace(edit rising_count, 0)
+    for i in 0..count {
+      seat = rising[i]
+      effect =
+        all_heats[heat_of(seat)].replay(lane_of(seat), round, now, seats.first_rank(heat_of(seat)))
+      rising[rising_count] = seat
+      rising_count += Int(effect.rises)
+      stirred[stirred_count] = seat
+      stirred_count += Int(effect.stirs | (effect.rises & (round == rounds)))
+    }
+  }
+
+  for seat in stirred[..stirred_count] {
+    heat = heat_of(seat)
+    node = @heats.size + heat
+    standing = standing_of(edit @heats[heat], node, @seating.first_rank(heat))
+    @bracket.heat_changed(node, standing, Instant.of_tick(now))
+  }
+}
+
+// Returns the time of the earliest timer, as it would be after some changes of speed.
+pub fn Tournament.next_time(self, changes: [SpeedChange], now: Tick) -> Instant? {
+  require changes.size <= batch_size
+
+  all = masks.bitmask_x64(i => i < changes.size)
+  timer = @preview(final, changes, all, now).earliest
+  if timer == timers.unset { return none }
+
+  node = Int(timers.node_of(timer))
+  if node >= @heats.size { return @preview_heat(node, changes, now).earliest() }
+  left = @preview(2 * node, changes, all, now)
+  right = @preview(2 * node + 1, changes, all, now)
+  tips.crossing(left.winner, right.winner).time()
+}
+
+// Returns a node's standing after some changes. `nearby` has a bit for each that may be below it.
+fn Tournament.preview(
+  self,
+  node: Size,
+  changes: [SpeedChange],
+  nearby: u64,
+  now: Tick,
+) -> Standing {
+  var below: u64 = 0, rest = nearby
+  while rest != 0 {
+    i = masks.first_set_bit(rest)
+    below |= u64(is_below(@heats.size + heat_of(changes[i].seat), node)) << i
+    rest = masks.clear_first_set_bit(rest)
+  }
+
+  if below == 0 { return @bracket.standing(node) }
+  if node >= @heats.size {
+    var heat = @preview_heat(node, changes, now)
+    return standing_of(edit heat, node, @seating.first_rank(node - @heats.size))
+  }
+
+  left = @preview(2 * node, changes, below, now)
+  right = @preview(2 * node + 1, changes, below, now)
+  bracket.standing_above(left, right, node, Instant.of_tick(now))
+}
+
+// Returns a copy of the heat at a node, with those of the changes that are its own.
+fn Tournament.preview_heat(self, node: Size, changes: [SpeedChange], now: Tick) -> Heat {
+  number = node - @heats.size
+  var heat = copy @heats[number]
+  for change in changes {
+    if heat_of(change.seat) != number { continue }
+    heat.set_speed(lane_of(change.seat), change.speed, now, @seating.first_rank(number))
+  }
+
+  heat.find_earliest()
+  heat
+}
+
+fn is_below(leaf: Size, node: Size) -> Bool {
+  leaf >= node and leaf >> (leaf.bit_width() - node.bit_width()) == node
+}
+
+inline fn standing_of(edit heat: Heat, node: Size, first_rank: u32) -> Standing {
+  heat.find_earliest()
+  Standing { winner: heat.winner(first_rank), earliest: timers.timer_for(heat.earliest(), node) }
+}
+
+fn heat_of(seat: u32) -> Size { Int(seat) >> rounds }
+fn lane_of(seat: u32) -> Lane { Int(seat) & (heat_size - 1) }
