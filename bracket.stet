@@ -51,6 +51,17 @@ pub fn standing_above(left: Standing, right: Standing, node: Size, time: Instant
   }
 }
 
+// Hints that a node's timer will soon fire.
+pub inline fn Bracket.prefetch(self, node: Size) {
+  child = if node < @heat_count { 2 * node } else { node }
+  @winners.prefetch(child)
+  @timers.earliest.prefetch(child)
+  for level in 0..3 {
+    @winners.prefetch(node >> level)
+    @timers.prefetch(node >> level)
+  }
+}
+
 // Returns when a match's timer will fire, as a fraction.
 pub inline fn Bracket.time_of(self, node: Size) -> Instant {
   tips.crossing(@winners[2 * node], @winners[2 * node + 1]).time() else panic("it has no timer")

@@ -45,6 +45,11 @@ pub fn TimerQueue.new(size: Size) -> TimerQueue {
 
 pub fn TimerQueue.first(self) -> Timer { @earliest[1] }
 
+pub inline fn TimerQueue.prefetch(self, node: Size) {
+  @earliest.prefetch(node)
+  @timers.prefetch(node >> 1)
+}
+
 // Replaces the timer of a node that has children. The queue is out of order until that's settled.
 pub fn TimerQueue.put(edit self, node: Size, timer: Timer) { @timers[node] = timer }
 

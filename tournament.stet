@@ -10,6 +10,8 @@ import ./tips { Tip, TipSpeed }
 // The most changes of speed that are made together.
 pub const batch_size = 64
 
+const branch_depth = 5
+
 pub data SpeedChange { seat: u32, speed: TipSpeed }
 
 pub type Tournament {
@@ -54,12 +56,27 @@ pub inline fn Tournament.prefetch(self, seat: u32) { @heats[heat_of(seat)].prefe
 // Fires the earliest timer, and returns its time.
 pub fn Tournament.fire_first(edit self) -> Instant {
   node = Int(timers.node_of(@first_timer()))
-  if node < @heats.size { return @bracket.fire(node) }
+  time = if node < @heats.size { @bracket.fire(node) } else { @fire_in_heat(node) }
+  @prefetch_successor(node)
+  time
+}
 
+inline fn Tournament.fire_in_heat(edit self, node: Size) -> Instant {
   heat = node - @heats.size
   time = @heats[heat].fire(@seating.first_rank(heat))
   @bracket.heat_fired(node, standing_of(edit @heats[heat], node, @seating.first_rank(heat)), time)
   time
+}
+
+// Starts loading what the next timer in the same branch of the bracket will need. There are 32
+// branches, so other timers usually fire in the meantime.
+inline fn Tournament.prefetch_successor(self, fired: Size) {
+  branch = fired >> max(fired.bit_width() - 1 - branch_depth, 0)
+  next = Int(timers.node_of(@bracket.timers.earliest[branch]))
+
+  // A hint for an item that doesn't exist is slow, so a match stands in the first heat.
+  @heats.prefetch(max(next - @heats.size, 0))
+  @bracket.prefetch(next)
 }
 
 // Makes some changes of speed, in order. A timer depends only on its match's two tips, and every
