@@ -1,7 +1,8 @@
 // The later rounds of the tournament, between the winners of the heats.
 //
 // Node 1 is the final, match m is between nodes 2m and 2m + 1, and heat h is node heat_count + h.
-import ./instant { Instant }
+import hint
+import ./instant { Instant, Tick }
 import ./timers { Timer, TimerQueue }
 import ./tips { Tip }
 
@@ -27,7 +28,9 @@ pub fn Bracket.new(heat_count: Size, heat: fn(Size) -> Standing) -> Bracket {
 
   for node in heat_count..2 * heat_count { _ = bracket.put(node, heat(node)) }
   for node in reverse final..heat_count {
-    _ = bracket.replay(node, Instant.of_tick(0))
+    (winner, timer) = play(bracket.winners[2 * node], bracket.winners[2 * node + 1], node, 0)
+    bracket.winners[node] = winner
+    bracket.timers.put(node, timer)
     bracket.timers.settle_node(node)
   }
 
@@ -42,13 +45,19 @@ pub fn Bracket.standing(self, node: Size) -> Standing {
 }
 
 // Returns the standing that a match would have, if its two sides had these.
-pub fn standing_above(left: Standing, right: Standing, node: Size, time: Instant) -> Standing {
-  outcome = tips.play(left.winner, right.winner, time)
-  timer = timers.timer_for(outcome.overtaken_at(), node)
-  Standing {
-    winner: if outcome.a_wins { left.winner } else { right.winner },
-    earliest: min(timer, min(left.earliest, right.earliest)),
-  }
+pub fn standing_above(left: Standing, right: Standing, node: Size, now: Tick) -> Standing {
+  (winner, timer) = play(left.winner, right.winner, node, now)
+  Standing { winner, earliest: min(timer, min(left.earliest, right.earliest)) }
+}
+
+// Plays a match afresh, and returns its winner and its timer.
+fn play(a: Tip, b: Tip, node: Size, now: Tick) -> (Tip, Timer) {
+  (winner, loser) = if tips.play(a, b, Instant.of_tick(now)).a_wins { (a, b) } else { (b, a) }
+  (winner, timer_between(winner, loser, node))
+}
+
+inline fn timer_between(winner: Tip, loser: Tip, node: Size) -> Timer {
+  timers.timer_for(winner.origin - loser.origin, Int(loser.speed) - Int(winner.speed), node)
 }
 
 // Hints that a node's timer will soon fire.
@@ -62,28 +71,25 @@ pub inline fn Bracket.prefetch(self, node: Size) {
   }
 }
 
-// Returns when a match's timer will fire, as a fraction.
-pub inline fn Bracket.time_of(self, node: Size) -> Instant {
-  tips.crossing(@winners[2 * node], @winners[2 * node + 1]).time() else panic("it has no timer")
-}
-
-// Fires a match's timer, which has to be the first, and returns its time.
-pub inline fn Bracket.fire(edit self, node: Size) -> Instant {
-  time = @time_of(node)
-  _ = @repair(node, time)
+// Fires a match's timer, which has to be the first.
+pub inline fn Bracket.fire(edit self, node: Size, now: Timer) {
+  left_led = @winners[2 * node].rank == @winners[node].rank
+  @timers.put(node, timers.unset)
+  _ = @repair(node, @winners[2 * node + Int(left_led)], now)
   @timers.settle(node)
-  time
 }
 
 // Takes a heat's standing after its timer, which was the first, has fired.
-pub inline fn Bracket.heat_fired(edit self, node: Size, standing: Standing, time: Instant) {
-  if @put(node, standing) and node > final { _ = @repair(node >> 1, time) }
+pub inline fn Bracket.heat_fired(edit self, node: Size, standing: Standing, now: Timer) {
+  @timers.put_leaf(node, standing.earliest)
+  if standing.winner.rank != @winners[node].rank { _ = @repair(node, standing.winner, now) }
   if node > final { @timers.settle(node >> 1) }
 }
 
 // Takes a heat's standing after a change of speed.
-pub inline fn Bracket.heat_changed(edit self, node: Size, standing: Standing, time: Instant) {
-  top = if @put(node, standing) and node > final { @repair(node >> 1, time) } else { node }
+pub inline fn Bracket.heat_changed(edit self, node: Size, standing: Standing, now: Timer) {
+  @timers.put_leaf(node, standing.earliest)
+  top = if standing.winner != @winners[node] { @repair(node, standing.winner, now) } else { node }
   @timers.settle_to(node >> 1, top)
 }
 
@@ -93,18 +99,35 @@ inline fn Bracket.put(edit self, node: Size, standing: Standing) -> Bool {
   replace(edit @winners[node], standing.winner) != standing.winner
 }
 
-// Replays a match, and those above it for as long as a different tip comes up to them. Returns the
-// last that it replayed, and leaves their timers to be settled.
-inline fn Bracket.repair(edit self, start: Size, time: Instant) -> Size {
-  var node = start
-  while @replay(node, time) and node > final { node >>= 1 }
-  node
+// Gives a node a new winner, and replays the matches above it for as long as a different tip comes
+// up to them. Returns the last that it replayed, and leaves their timers to be settled.
+//
+// The new tip is level with the one that it replaces, whether it has overtaken it or changed speed.
+// So the same side still wins each match, unless the other is level too and wins the tie.
+inline fn Bracket.repair(edit self, start: Size, new_tip: Tip, now: Timer) -> Size {
+  var node = start, tip = new_tip
+  loop {
+    @winners[node] = tip
+    if node <= final { return node }
+
+    rival = @winners[node ^ 1]
+    node >>= 1
+    if rival.rank == @winners[node].rank {
+      if @holds_lead(node, rival, tip, now) { return node }
+    } else if not @holds_lead(node, tip, rival, now) {
+      tip = rival
+    }
+  }
 }
 
-// Plays a match and replaces its timer. Returns whether its winning tip has changed.
-inline fn Bracket.replay(edit self, node: Size, time: Instant) -> Bool {
-  outcome = tips.play(@winners[2 * node], @winners[2 * node + 1], time)
-  @timers.put(node, timers.timer_for(outcome.overtaken_at(), node))
-  winner = @winners[2 * node + Int(not outcome.a_wins)]
-  replace(edit @winners[node], winner) != winner
+// Replaces a match's timer, and returns whether the side that was winning still is.
+inline fn Bracket.holds_lead(edit self, node: Size, winner: Tip, loser: Tip, now: Timer) -> Bool {
+  timer = timer_between(winner, loser, node)
+  @timers.put(node, timer)
+  is_twin = winner.origin == loser.origin and winner.speed == loser.speed
+  if now < timer and not (is_twin and loser.rank < winner.rank) { return true }
+
+  hint.cold_path()
+  @timers.put(node, timers.unset)
+  false
 }

@@ -121,15 +121,17 @@ pub fn Tracker.follow(edit self, to: Tick, on_change: fn(LeadChange)) fails InTh
   if to < @now { fail InThePast { now: @now, asked: to } }
 
   @apply_batch()
-  while @tournament.first_timer() <= timers.end_of_tick(to) {
-    previous = @tournament.leader().rank
-    timer = @tournament.first_timer()
-    time = @fire_first()
-    if @tournament.leader().rank == previous { continue }
+  while @tournament.first_timer() <= timers.end_of_tick(u32(to)) {
+    previous = @tournament.leader()
+    instant_end = timers.end_of_instant(@tournament.first_timer())
+    @fire_first()
+    if @tournament.leader().rank == previous.rank { continue }
 
     // Only the one that comes out ahead of all this instant's overtakings is reported.
-    while @tournament.first_timer() <= timers.end_of_instant(timer) { _ = @fire_first() }
-    on_change(@change_from(previous, time))
+    while @tournament.first_timer() <= instant_end { @fire_first() }
+    time =
+      tips.crossing(previous, @tournament.leader()).time() else panic("it fired after max_tick")
+    on_change(@change_from(previous.rank, time))
   }
 
   @now = to
@@ -158,8 +160,8 @@ inline fn Tracker.may_change_leader(self, change: SpeedChange) -> Bool {
   leader = @tournament.leader()
   rank = @tournament.seating.rank_of(change.seat)
   if rank == leader.rank { return true }
-  wins_tie = Int(change.speed) + Int(rank < leader.rank) > leader.speed
-  wins_tie and @tournament.tip(change.seat).reach(@now) == leader.reach(@now)
+  tips.wins_tie(Tip { origin: 0, speed: change.speed, rank }, leader)
+    and @tournament.tip(change.seat).reach(@now) == leader.reach(@now)
 }
 
 fn Tracker.apply_at_once(edit self) -> LeadChange? {
@@ -181,7 +183,7 @@ fn Tracker.change_from(self, rank: u32, time: Instant) -> LeadChange {
   LeadChange { at: instant.lowest_terms(time), previous, leader: @leader() }
 }
 
-inline fn Tracker.fire_first(edit self) -> Instant {
+inline fn Tracker.fire_first(edit self) {
   @overtakings += 1
   @tournament.fire_first()
 }

@@ -38,23 +38,28 @@ fn fraction_of(time: Instant) -> Fraction { parts_of(instant.lowest_terms(time))
 // Empties a copy of the queue, and returns every timer by its match's node in the whole tree.
 fn pending_timers(tree: Tournament) -> Map<Int, Fraction> {
   var queue = copy tree.bracket.timers, pending = Map<Int, Fraction>()
-  while queue.first() != timers.unset {
+  while timers.will_fire(queue.first()) {
     node = Int(timers.node_of(queue.first()))
     if node < tree.heats.size {
-      time = tree.bracket.time_of(node)
-      expect queue.first() == timers.timer_for(time, node) and not pending.has(node)
+      sides = (tree.bracket.winner(2 * node), tree.bracket.winner(2 * node + 1))
+      time = tips.crossing(sides.0, sides.1).time() else panic("it's after max_tick")
+      expect queue.first() == timer_at(time, node) and not pending.has(node)
       pending[node] = fraction_of(time)
       queue.put(node, timers.unset)
       queue.settle(node)
     } else {
       earliest = add_timers(edit pending, tree.heats[node - tree.heats.size], node)
-      expect queue.first() == timers.timer_for(earliest, node)
+      expect queue.first() == earliest.map(time => timer_at(time, node))
       queue.put_leaf(node, timers.unset)
       queue.settle_to(node / 2, node)
     }
   }
 
   pending
+}
+
+fn timer_at(time: Instant, node: Int) -> timers.Timer {
+  timers.timer_for(time.numerator, time.denominator, node)
 }
 
 // Adds the timers of the heat at a node, and returns the earliest.

@@ -3,6 +3,7 @@
 // queue.
 //
 // Node 1 is the heat's final, match m is between nodes 2m and 2m + 1, and lane l is node 32 + l.
+import hint
 import masks
 import ./instant { Instant, Tick }
 import ./tips { Crossing, Origin, Speed, Tip, TipSpeed }
@@ -62,7 +63,9 @@ pub fn Heat.play_all(edit self, first_rank: u32) {
 
 pub fn Heat.set_speed(edit self, lane: Lane, speed: Speed, now: Tick, first_rank: u32) {
   @put(lane, @tip(lane, first_rank).with_speed(speed, now))
-  @repair(heat_size + lane, lane, Instant.of_tick(now), first_rank)
+  for round in 1..=rounds {
+    if not @replay(lane, round, now, first_rank).rises { return }
+  }
 }
 
 // What's left to do after a match is replayed. If it `rises`, the match above has to be replayed
@@ -78,11 +81,22 @@ pub inline fn Heat.replay(edit self, lane: Lane, round: Int, now: Tick, first_ra
   own = if round == 1 { lane } else { Int(@matches[side] & lane_bits) }
   rival = if round == 1 { lane ^ 1 } else { Int(@matches[side ^ 1] & lane_bits) }
   before = @matches[node]
-  winner = @play(node, own, rival, Instant.of_tick(now), first_rank)
-  Effect {
-    rises: (winner == own) | (Int(before & lane_bits) != rival),
-    stirs: min(before, @matches[node]) <= (@matches[0] | lane_bits),
+  limit = @matches[0] | lane_bits
+  gap = @origins[own] - @origins[rival]
+  gain = Int(@speeds[rival]) - Int(@speeds[own])
+  lead = gap - gain * now
+  if lead == 0 {
+    hint.cold_path()
+    winner = @break_tie(node, own, rival, first_rank)
+    return Effect {
+      rises: winner == own or winner != Int(before & lane_bits),
+      stirs: before <= limit,
+    }
   }
+
+  after = rough_timer(gap, gain, (lead ^ gain) >= 0) | u32(if lead > 0 { own } else { rival })
+  @matches[node] = after
+  Effect { rises: lead > 0, stirs: min(before, after) <= limit }
 }
 
 // Hints that a lane's first few matches will soon be replayed.
@@ -93,26 +107,45 @@ pub inline fn Heat.prefetch(self, lane: Lane) {
   @speeds.prefetch(lane)
 }
 
-// Fires the timer that find_earliest chose, and returns its time.
-pub inline fn Heat.fire(edit self, first_rank: u32) -> Instant {
-  node = Int(@matches[0] & lane_bits)
-  time = @earliest() else panic("a heat without a timer was fired")
-  overtaker = @winner_of(2 * node) ^ @winner_of(2 * node + 1) ^ @winner_of(node)
-  @matches[node] = no_timer | u32(overtaker)
-  @repair(node, overtaker, time, first_rank)
-  time
-}
+// Fires the timer that find_earliest chose, and replays the matches above it for as long as a
+// different tip comes up to them. As in Bracket.repair, the same side wins each, except in a tie.
+pub inline fn Heat.fire(edit self, first_rank: u32) {
+  var node = Int(@matches[0] & lane_bits)
+  loser = @winner_of(node)
+  var lane = @winner_of(2 * node) ^ @winner_of(2 * node + 1) ^ loser
+  @matches[node] = no_timer | u32(lane)
 
-// Replays the matches above a node that has a new tip, for as long as a different tip comes up.
-inline fn Heat.repair(edit self, start: Node, new_tip: Lane, time: Instant, first_rank: u32) {
-  var node = start, lane = new_tip
+  numerator = @origins[loser] - @origins[lane]
+  denominator = Int(@speeds[lane]) - Int(@speeds[loser])
   while node > 1 {
     rival = @winner_of(node ^ 1)
     node >>= 1
-    previous = @winner_of(node)
-    lane = @play(node, lane, rival, time, first_rank)
-    if (lane == rival) & (previous == rival) { return }
+    rival_led = @winner_of(node) == rival
+    gap = @origins[lane] - @origins[rival]
+    gain = Int(@speeds[rival]) - Int(@speeds[lane])
+    if i128(gap) * denominator == i128(gain) * numerator {
+      hint.cold_path()
+      lane = @break_tie(node, lane, rival, first_rank)
+      if rival_led and lane == rival { return }
+    } else if rival_led {
+      @matches[node] = rough_timer(gap, gain, gain < 0) | u32(rival)
+      return
+    } else {
+      @matches[node] = rough_timer(gap, gain, gain > 0) | u32(lane)
+    }
   }
+}
+
+// Plays a match between two tips that are level, which leaves it no timer. Returns the winner.
+inline fn Heat.break_tie(edit self, node: Lane, a: Lane, b: Lane, first_rank: u32) -> Lane {
+  winner = if tips.wins_tie(@tip(a, first_rank), @tip(b, first_rank)) { a } else { b }
+  @matches[node] = no_timer | u32(winner)
+  winner
+}
+
+inline fn rough_timer(gap: Int, gain: Int, is_closing: Bool) -> u32 {
+  time = (F32(gap) / F32(gain)).bits() & ~lane_bits
+  if is_closing { time } else { no_timer }
 }
 
 // Plays a match between two lanes, replaces its timer, and returns the winner.
@@ -126,8 +159,7 @@ inline fn Heat.play(
 ) -> Lane {
   outcome = tips.play(@tip(a, first_rank), @tip(b, first_rank), time)
   winner = if outcome.a_wins { a } else { b }
-  rough_time = (F32(outcome.gap) / F32(outcome.gain)).bits() & ~lane_bits
-  @matches[node] = (if outcome.is_closing { rough_time } else { no_timer }) | u32(winner)
+  @matches[node] = rough_timer(outcome.gap, outcome.gain, outcome.is_closing) | u32(winner)
   winner
 }
 
@@ -157,10 +189,10 @@ simd fn close_to_earliest(matches: [u32; heat_size]) -> (u32, u32) {
   (limit, masks.bitmask_x32(node => words[node] <= limit))
 }
 
-// Returns the time of the timer that find_earliest chose, unless that's after max_tick.
-pub inline fn Heat.earliest(self) -> Instant? {
+// Returns the time of the timer that find_earliest chose.
+pub inline fn Heat.earliest(self) -> Crossing? {
   node = Int(@matches[0] & lane_bits)
-  if node == 0 { none } else { @crossing(node).time() }
+  if node == 0 { none } else { @crossing(node) }
 }
 
 pub inline fn Heat.crossing(self, node: Lane) -> Crossing {

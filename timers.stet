@@ -4,7 +4,8 @@
 // The queue is a tree of the tournament's own shape, in which a node knows the earliest timer at or
 // below it. So the timers that one repair replaces are all on one path, and are settled in one
 // pass.
-import ./instant { Denominator, Instant, Numerator, Tick }
+import ./instant { max_tick }
+import ./tips { Gain }
 
 // A timer is one number, so that comparing two takes neither a multiplication nor a branch. Its
 // top 96 bits are its time, rounded down to a 2^63rd of a tick. That orders times exactly, since
@@ -14,26 +15,30 @@ pub type Timer = i128
 
 const node_bits: u64 = 0xffff_ffff
 
-// This is after every timer that's set.
-pub const unset: Timer = i128.max_value()
+// A timer that will never fire is parked on this tick, or at least after max_tick.
+const parked: u32 = 0xffff_ffff
+pub const unset: Timer = end_of_tick(parked)
 
 pub type TimerQueue { timers: List<Timer>, pub readonly earliest: List<Timer> }
 
-// Returns a node's timer for numerator / denominator ticks, which is at most max_tick.
-pub inline fn timer_at(numerator: Numerator, denominator: Denominator, node: u32) -> Timer {
-  (high, rest) = (u64(numerator) >> 33).div_wide(u64(numerator) <<% 31, denominator)
-  low = ((rest << 32) / denominator) << 32
-  (i128(high) << 64) | (low | (node_bits ^ node))
+// Returns a node's timer for when a tip that's `gap` behind at time 0 will draw level, if it gains
+// that much in each tick. If it doesn't gain, the timer is parked. That can't be predicted, so it's
+// decided without a branch.
+pub inline fn timer_for(gap: Int, gain: Gain, node: Size) -> Timer {
+  is_near = Int(u64.wrap(gap) >> 32) < gain
+  numerator = u64(if is_near { gap } else { parked })
+  denominator = u64(if is_near { gain } else { 1 })
+  (high, rest) = (numerator >> 33).div_wide(numerator <<% 31, denominator)
+  (low, _) = rest.div_wide(0, denominator)
+  (i128(high) << 64) | ((low | node_bits) ^ u64(node))
 }
 
-pub inline fn timer_for(time: Instant?, node: Size) -> Timer {
-  if time is some(at) { timer_at(at.numerator, at.denominator, u32(node)) } else { unset }
-}
+pub fn will_fire(timer: Timer) -> Bool { timer <= end_of_tick(u32(max_tick)) }
 
 pub fn node_of(timer: Timer) -> u32 { ~u32.wrap(timer) }
 
 // A timer is due by a tick just if it's at most this.
-pub fn end_of_tick(tick: Tick) -> Timer { (i128(tick) << 95) | node_bits }
+pub fn end_of_tick(tick: u32) -> Timer { (i128(tick) << 95) | node_bits }
 
 // A timer is due by another's instant just if it's at most this.
 pub fn end_of_instant(timer: Timer) -> Timer { timer | node_bits }

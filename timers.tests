@@ -1,9 +1,7 @@
 import random
-import ./instant { Instant, max_speed, max_tick }
+import ./instant { Denominator, Instant, max_speed, max_tick }
 
-fn timer_of(time: Instant, node: Int) -> Timer {
-  timer_at(time.numerator, time.denominator, u32(node))
-}
+fn timer_of(time: Instant, node: Int) -> Timer { timer_for(time.numerator, time.denominator, node) }
 
 fn TimerQueue.set(edit self, node: Int, timer: Timer) {
   @put(node, timer)
@@ -55,7 +53,7 @@ test "a full queue of timers on the last tick isn't confused with an empty one" 
   size = each(2..=23)
   var queue = TimerQueue.new(size), fired = List<Int>()
   for node in 1..size { queue.set(node, timer_of(Instant.of_tick(max_tick), node)) }
-  while queue.first() <= end_of_tick(max_tick) {
+  while will_fire(queue.first()) {
     node = node_of(queue.first())
     fired.push(node)
     queue.set(node, unset)
@@ -68,8 +66,8 @@ test "timers that are as close as two can be fire in order" {
   tick = each(0, 1, max_tick - 1)
   (early, late) = each((1, 2), (2, 1))
   var queue = TimerQueue.new(3)
-  queue.set(late, timer_at(tick * (max_speed - 1) + 1, max_speed - 1, u32(late)))
-  queue.set(early, timer_at(tick * max_speed + 1, max_speed, u32(early)))
+  queue.set(late, timer_for(tick * (max_speed - 1) + 1, max_speed - 1, late))
+  queue.set(early, timer_for(tick * max_speed + 1, max_speed, early))
   expect node_of(queue.first()) == early
 }
 
@@ -78,8 +76,18 @@ test "timers are in the order of their exact times" (a: Instant, denominator: De
   b = instant.fraction(Int(i128(a.numerator) * denominator / a.denominator), denominator)
   expect b.is_before(a) == (end_of_instant(timer_of(b, 1)) < timer_of(a, 0xffff_ffff))
   expect timer_of(b, 1) <= end_of_instant(timer_of(a, 2))
-  expect timer_of(a, 1) <= end_of_tick(a.ceil())
-  expect a.ceil() == 0 or end_of_tick(a.ceil() - 1) < timer_of(a, 0xffff_ffff)
+  expect timer_of(a, 1) <= end_of_tick(u32(a.ceil()))
+  expect a.ceil() == 0 or end_of_tick(u32(a.ceil() - 1)) < timer_of(a, 0xffff_ffff)
 }
 
 expect TimerQueue.new(1).first() == unset
+
+test "a timer never fires if its tip doesn't gain, or draws level after the last tick" {
+  expect not will_fire(timer_for(each(Int.min_value(), -1, 0, 1, Int.max_value()), each(0, -1), 1))
+
+  gain = each(1, 7, max_speed)
+  expect will_fire(timer_for(max_tick * gain, gain, 1))
+  for gap in [max_tick * gain + 1, (gain << 32) - 1, gain << 32, Int.max_value()] {
+    expect not will_fire(timer_for(gap, gain, 1))
+  }
+}

@@ -10,7 +10,7 @@ pub type Origin = Int where -max_growth <= it <= max_start + max_growth
 
 const max_gap = max_start + 2 * max_growth
 type Gap = Int where -max_gap <= it <= max_gap
-type Gain = Int where -max_speed <= it <= max_speed
+pub type Gain = Int where -max_speed <= it <= max_speed
 
 // A tip reaches origin + speed * time. The origin is where it would have been at time 0 if it had
 // always had this speed, so two tips can be compared without knowing when their speeds changed.
@@ -58,17 +58,15 @@ pub inline fn play(a: Tip, b: Tip, now: Instant) -> Outcome {
   // The faster tip wins a tie, so a match that's replayed at its crossing never sets that timer
   // again.
   if lead == 0 {
-    return Outcome {
-      a_wins: gain < 0 or (gain == 0 and a.rank < b.rank),
-      is_closing: false,
-      gap,
-      gain,
-    }
+    return Outcome { a_wins: wins_tie(a, b), is_closing: false, gap, gain }
   }
 
   a_wins = lead >= 0
   Outcome { a_wins, is_closing: (if a_wins { gain } else { -gain }) > 0, gap, gain }
 }
+
+// Of two tips that are level, the faster wins, and then the lower number.
+pub inline fn wins_tie(a: Tip, b: Tip) -> Bool { Int(a.speed) + Int(a.rank < b.rank) > b.speed }
 
 pub inline fn Outcome.overtaken_at(self) -> Instant? {
   if @is_closing { Crossing { gap: @gap.abs(), gain: @gain.abs() }.time() } else { none }

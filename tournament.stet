@@ -1,4 +1,5 @@
 // The whole tournament: the heats, and the bracket that's played between their winners.
+import hint
 import masks
 import ./bracket { Bracket, Standing, final }
 import ./heats { Heat, Lane, heat_size, rounds }
@@ -53,19 +54,20 @@ pub inline fn Tournament.tip(self, seat: u32) -> Tip {
 // Hints that a seat's speed will soon be changed.
 pub inline fn Tournament.prefetch(self, seat: u32) { @heats[heat_of(seat)].prefetch(lane_of(seat)) }
 
-// Fires the earliest timer, and returns its time.
-pub fn Tournament.fire_first(edit self) -> Instant {
+// Fires the earliest timer.
+pub fn Tournament.fire_first(edit self) {
   node = Int(timers.node_of(@first_timer()))
-  time = if node < @heats.size { @bracket.fire(node) } else { @fire_in_heat(node) }
+  now = timers.end_of_instant(@first_timer())
+  if node < @heats.size { @bracket.fire(node, now) } else { @fire_in_heat(node, now) }
   @prefetch_successor(node)
-  time
 }
 
-inline fn Tournament.fire_in_heat(edit self, node: Size) -> Instant {
-  heat = node - @heats.size
-  time = @heats[heat].fire(@seating.first_rank(heat))
-  @bracket.heat_fired(node, standing_of(edit @heats[heat], node, @seating.first_rank(heat)), time)
-  time
+fn Tournament.fire_in_heat(edit self, node: Size, now: Timer) {
+  hint.no_inline()
+  first_rank = @seating.first_rank(node - @heats.size)
+  edit heat = @heats[node - @heats.size]
+  heat.fire(first_rank)
+  @bracket.heat_fired(node, standing_of(edit heat, node, first_rank), now)
 }
 
 // Starts loading what the next timer in the same branch of the bracket will need. There are 32
@@ -119,7 +121,7 @@ pub fn Tournament.change_speeds(edit self, changes: [SpeedChange], now: Tick) {
     heat = heat_of(seat)
     node = @heats.size + heat
     standing = standing_of(edit @heats[heat], node, @seating.first_rank(heat))
-    @bracket.heat_changed(node, standing, Instant.of_tick(now))
+    @bracket.heat_changed(node, standing, timers.end_of_tick(u32(now)))
   }
 }
 
@@ -129,10 +131,10 @@ pub fn Tournament.next_time(self, changes: [SpeedChange], now: Tick) -> Instant?
 
   all = masks.bitmask_x64(i => i < changes.size)
   timer = @preview(final, changes, all, now).earliest
-  if timer == timers.unset { return none }
+  if not timers.will_fire(timer) { return none }
 
   node = Int(timers.node_of(timer))
-  if node >= @heats.size { return @preview_heat(node, changes, now).earliest() }
+  if node >= @heats.size { return @preview_heat(node, changes, now).earliest()?.time() }
   left = @preview(2 * node, changes, all, now)
   right = @preview(2 * node + 1, changes, all, now)
   tips.crossing(left.winner, right.winner).time()
@@ -161,7 +163,7 @@ fn Tournament.preview(
 
   left = @preview(2 * node, changes, below, now)
   right = @preview(2 * node + 1, changes, below, now)
-  bracket.standing_above(left, right, node, Instant.of_tick(now))
+  bracket.standing_above(left, right, node, now)
 }
 
 // Returns a copy of the heat at a node, with those of the changes that are its own.
@@ -183,7 +185,13 @@ fn is_below(leaf: Size, node: Size) -> Bool {
 
 inline fn standing_of(edit heat: Heat, node: Size, first_rank: u32) -> Standing {
   heat.find_earliest()
-  Standing { winner: heat.winner(first_rank), earliest: timers.timer_for(heat.earliest(), node) }
+  earliest = if heat.earliest() is some(at) {
+    timers.timer_for(at.gap, at.gain, node)
+  } else {
+    timers.unset
+  }
+
+  Standing { winner: heat.winner(first_rank), earliest }
 }
 
 fn heat_of(seat: u32) -> Size { Int(seat) >> rounds }
