@@ -106,6 +106,12 @@ pub fn Tournament.change_speeds(edit self, changes: [SpeedChange], now: Tick) {
 
   for round in 2..=rounds {
     count = replace(edit rising_count, 0)
+
+    // Until round 4 a crystal only meets near neighbors, which were loaded with it.
+    if round == 4 {
+      for seat in rising[..count] { all_heats.prefetch(heat_of(seat)) }
+    }
+
     for i in 0..count {
       seat = rising[i]
       effect =
@@ -115,6 +121,11 @@ pub fn Tournament.change_speeds(edit self, changes: [SpeedChange], now: Tick) {
       stirred[stirred_count] = seat
       stirred_count += Int(effect.stirs | (effect.rises & (round == rounds)))
     }
+  }
+
+  for seat in stirred[..stirred_count] {
+    @heats.prefetch(heat_of(seat))
+    @bracket.prefetch(@heats.size + heat_of(seat))
   }
 
   for seat in stirred[..stirred_count] {
