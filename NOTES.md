@@ -14,4 +14,4 @@
 7. A million crystals go through a few million overtakings in seconds.
 
 ## Other rules
-- Timers of one instant fire from the bottom of the tournament up. A match that's replayed on the way loses its timer, so `overtakings` doesn't count it.
+- Every timer that comes due fires, and is counted in `overtakings`, even if others are due at the same instant.

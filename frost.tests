@@ -91,17 +91,18 @@ fn expected_timers(window: Window) -> Map<Int, Fraction> {
   expected
 }
 
-// A match's timer fires when its leader changes, unless the leader of one of its halves changes at
-// the same instant, since then it's replayed first.
+// A match's timer fires whenever the two that have been leading its halves cross.
 fn expected_overtakings(window: Window, to: Tick) -> Int {
   size = window.crystals.size
-  var times = List.filled(2 * size, List<Fraction>()), total = 0
-  for node in reverse 1..size {
-    var part = window.with_only(crystals_under(node, size))
-    times[node] = part.advance(to).map(change => change.at)
-    total += times[node].count(
-      at => not times[2 * node].has(at) and not times[2 * node + 1].has(at)
-    )
+  var total = 0
+  for node in 1..size {
+    left = window.reigns(crystals_under(2 * node, size), to)
+    right = window.reigns(crystals_under(2 * node + 1, size), to)
+    for a in left {
+      total += right.count(b => {
+        window.crossing(a.leader, b.leader) is some(time) and a.covers(time) and b.covers(time)
+      })
+    }
   }
 
   total
@@ -206,6 +207,7 @@ test "crystals that all meet at one instant give one change, to the fastest" {
   changes = changes_until(edit tracker, max_tick)
   expect changes.map(change => (change.at, speeds[change.previous], speeds[change.leader]))
     == [((7, 2), 0, 49)]
+  expect tracker.overtakings == 49
 }
 
 test "a change of speed that breaks a tie reports the new leader, once" {

@@ -6,7 +6,7 @@
 import hint
 import masks
 import ./instant { Instant, Tick }
-import ./tips { Crossing, Origin, Speed, Tip, TipSpeed }
+import ./tips { Crossing, Gain, Gap, Origin, Speed, Tip, TipSpeed }
 
 pub const rounds = 5
 pub const heat_size = 1 << rounds
@@ -82,8 +82,7 @@ pub inline fn Heat.replay(edit self, lane: Lane, round: Int, now: Tick, first_ra
   rival = if round == 1 { lane ^ 1 } else { Int(@matches[side ^ 1] & lane_bits) }
   before = @matches[node]
   limit = @matches[0] | lane_bits
-  gap = @origins[own] - @origins[rival]
-  gain = Int(@speeds[rival]) - Int(@speeds[own])
+  (gap, gain) = (@gap(own, rival), @gain(own, rival))
   lead = gap - gain * now
   if lead == 0 {
     hint.cold_path()
@@ -109,32 +108,37 @@ pub inline fn Heat.prefetch(self, lane: Lane) {
 
 // Fires the timer that find_earliest chose, and replays the matches above it for as long as a
 // different tip comes up to them. As in Bracket.repair, the same side wins each, except in a tie.
-pub inline fn Heat.fire(edit self, first_rank: u32) {
+// Returns the timer's time.
+pub inline fn Heat.fire(edit self, first_rank: u32) -> Crossing {
   var node = Int(@matches[0] & lane_bits)
   loser = @winner_of(node)
   var lane = @winner_of(2 * node) ^ @winner_of(2 * node + 1) ^ loser
   @matches[node] = no_timer | u32(lane)
 
-  numerator = @origins[loser] - @origins[lane]
-  denominator = Int(@speeds[lane]) - Int(@speeds[loser])
+  now = Crossing { gap: @gap(loser, lane), gain: @gain(loser, lane) }
   while node > 1 {
     rival = @winner_of(node ^ 1)
     node >>= 1
     rival_led = @winner_of(node) == rival
-    gap = @origins[lane] - @origins[rival]
-    gain = Int(@speeds[rival]) - Int(@speeds[lane])
-    if i128(gap) * denominator == i128(gain) * numerator {
+    (gap, gain) = (@gap(lane, rival), @gain(lane, rival))
+    if i128(gap) * now.gain == i128(gain) * now.gap {
       hint.cold_path()
       lane = @break_tie(node, lane, rival, first_rank)
-      if rival_led and lane == rival { return }
+      if rival_led and lane == rival { break }
     } else if rival_led {
       @matches[node] = rough_timer(gap, gain, gain < 0) | u32(rival)
-      return
+      break
     } else {
       @matches[node] = rough_timer(gap, gain, gain > 0) | u32(lane)
     }
   }
+
+  now
 }
+
+// How far a is ahead of b at time 0, and how much of that b makes up in each tick.
+inline fn Heat.gap(self, a: Lane, b: Lane) -> Gap { @origins[a] - @origins[b] }
+inline fn Heat.gain(self, a: Lane, b: Lane) -> Gain { Int(@speeds[b]) - Int(@speeds[a]) }
 
 // Plays a match between two tips that are level, which leaves it no timer. Returns the winner.
 inline fn Heat.break_tie(edit self, node: Lane, a: Lane, b: Lane, first_rank: u32) -> Lane {
@@ -163,14 +167,15 @@ inline fn Heat.play(
   winner
 }
 
-// Chooses the earliest timer, or of several the lowest in the tree, or match 0 if there's none.
-pub inline fn Heat.find_earliest(edit self) {
+// Chooses the earliest timer, or of several the highest in the tree, or match 0 if there's none.
+// No timer is before `now`, so the search can stop at one that's due then.
+pub inline fn Heat.find_earliest(edit self, now: Crossing) {
   (limit, close) = close_to_earliest(@matches)
   var earliest = masks.first_set_bit(close) & (heat_size - 1)
   var others = masks.clear_first_set_bit(close)
-  while others != 0 {
+  while others != 0 and now.is_before(@crossing(earliest)) {
     node = masks.first_set_bit(others)
-    if not @crossing(earliest).is_before(@crossing(node)) { earliest = node }
+    if @crossing(node).is_before(@crossing(earliest)) { earliest = node }
     others = masks.clear_first_set_bit(others)
   }
 

@@ -15,10 +15,6 @@ pub fn Window.leader_of(self, numbers: [Int]) -> Int {
   numbers.max_by(n => (@crystals[n].reach, @crystals[n].speed, -n)) else panic("no crystals")
 }
 
-pub fn Window.with_only(self, numbers: [Int]) -> Window {
-  Window { crystals: numbers.sorted().map(number => @crystals[number]), now: @now }
-}
-
 // Returns when two crystals will draw level, if that's after now.
 pub fn Window.crossing(self, a: Int, b: Int) -> Fraction? {
   gap = @crystals[a].reach - @crystals[b].reach
@@ -31,8 +27,10 @@ pub fn Window.crossing(self, a: Int, b: Int) -> Fraction? {
 
 pub fn is_by(time: Fraction, tick: Int) -> Bool { time.0 <= tick * time.1 }
 
+fn is_before(a: Fraction, b: Fraction) -> Bool { i128(a.0) * b.1 < i128(b.0) * a.1 }
+
 pub fn earliest(times: [Fraction]) -> Fraction? {
-  times.first_where(a => times.all(b => i128(a.0) * b.1 <= i128(b.0) * a.1))
+  times.first_where(a => not times.any(b => is_before(b, a)))
 }
 
 fn Window.leader_at(self, time: Fraction) -> Int {
@@ -71,4 +69,25 @@ pub fn Window.set_speed(edit self, crystal: Int, speed: Int) -> Change? {
   previous = @leader()
   @crystals[crystal].speed = speed
   if @leader() == previous { none } else { Change { at: (@now, 1), previous, leader: @leader() } }
+}
+
+// A crystal leads from just after one time, up to and including the time that it's caught.
+pub data Reign { leader: Int, from: Fraction, to: Fraction }
+
+pub fn Reign.covers(self, time: Fraction) -> Bool {
+  is_before(@from, time) and not is_before(@to, time)
+}
+
+// Returns who leads among some of the crystals, from now until a tick.
+pub fn Window.reigns(self, among: [Int], to: Int) -> List<Reign> {
+  numbers = among.sorted()
+  var part = Window { crystals: numbers.map(number => @crystals[number]), now: @now }
+  var reigns = List<Reign>()
+  var reign = Reign { leader: @leader_of(numbers), from: (@now, 1), to: (to, 1) }
+  for change in part.advance(to) {
+    reigns.push(Reign { ..reign, to: change.at })
+    reign = Reign { ..reign, leader: numbers[change.leader], from: change.at }
+  }
+
+  reigns + [reign]
 }

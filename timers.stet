@@ -10,14 +10,14 @@ import ./tips { Gain }
 // A timer is one number, so that comparing two takes neither a multiplication nor a branch. Its
 // top 96 bits are its time, rounded down to a 2^63rd of a tick. That orders times exactly, since
 // two that differ are at least 1 / max_speed^2 apart, which is more than a 2^60th. Its low 32 bits
-// are its node, inverted, so that of two timers at one instant the lower in the tree comes first.
+// are its node, so that of two timers at one instant the higher in the tree comes first.
 pub type Timer = i128
 
 const node_bits: u64 = 0xffff_ffff
 
 // A timer that will never fire is parked on this tick, or at least after max_tick.
 const parked: u32 = 0xffff_ffff
-pub const unset: Timer = end_of_tick(parked)
+pub const unset: Timer = i128(parked) << 95
 
 pub type TimerQueue { timers: List<Timer>, pub readonly earliest: List<Timer> }
 
@@ -30,12 +30,12 @@ pub inline fn timer_for(gap: Int, gain: Gain, node: Size) -> Timer {
   denominator = u64(if is_near { gain } else { 1 })
   (high, rest) = (numerator >> 33).div_wide(numerator <<% 31, denominator)
   (low, _) = rest.div_wide(0, denominator)
-  (i128(high) << 64) | ((low | node_bits) ^ u64(node))
+  (i128(high) << 64) | ((low & ~node_bits) | u64(node))
 }
 
 pub fn will_fire(timer: Timer) -> Bool { timer <= end_of_tick(u32(max_tick)) }
 
-pub fn node_of(timer: Timer) -> u32 { ~u32.wrap(timer) }
+pub fn node_of(timer: Timer) -> u32 { u32.wrap(timer) }
 
 // A timer is due by a tick just if it's at most this.
 pub fn end_of_tick(tick: u32) -> Timer { (i128(tick) << 95) | node_bits }

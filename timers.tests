@@ -12,7 +12,7 @@ fn TimerQueue.set(edit self, node: Int, timer: Timer) {
 fn twelfths(time: Instant) -> Int { time.numerator * 12 / Int(time.denominator) }
 
 fn expect_same_first(queue: TimerQueue, model: Map<Int, Instant>) {
-  first = model.keys().min_by(node => (twelfths(model[node]), -node))
+  first = model.keys().min_by(node => (twelfths(model[node]), node))
   expect queue.first() == (first.map(node => timer_of(model[node], node)) else unset)
 }
 
@@ -59,7 +59,7 @@ test "a full queue of timers on the last tick isn't confused with an empty one" 
     queue.set(node, unset)
   }
 
-  expect fired == List.filled_by(size - 1, n => size - 1 - n)
+  expect fired == List.filled_by(size - 1, n => n + 1)
 }
 
 test "timers that are as close as two can be fire in order" {
@@ -74,10 +74,10 @@ test "timers that are as close as two can be fire in order" {
 test "timers are in the order of their exact times" (a: Instant, denominator: Denominator) {
   // This is as near to a as its denominator allows.
   b = instant.fraction(Int(i128(a.numerator) * denominator / a.denominator), denominator)
-  expect b.is_before(a) == (end_of_instant(timer_of(b, 1)) < timer_of(a, 0xffff_ffff))
-  expect timer_of(b, 1) <= end_of_instant(timer_of(a, 2))
-  expect timer_of(a, 1) <= end_of_tick(u32(a.ceil()))
-  expect a.ceil() == 0 or end_of_tick(u32(a.ceil() - 1)) < timer_of(a, 0xffff_ffff)
+  expect b.is_before(a) == (end_of_instant(timer_of(b, 1)) < timer_of(a, 0))
+  expect timer_of(b, 0xffff_ffff) <= end_of_instant(timer_of(a, 2))
+  expect timer_of(a, 0xffff_ffff) <= end_of_tick(u32(a.ceil()))
+  expect a.ceil() == 0 or end_of_tick(u32(a.ceil() - 1)) < timer_of(a, 0)
 }
 
 expect TimerQueue.new(1).first() == unset

@@ -9,7 +9,7 @@ pub type TipSpeed = u32 where it <= max_speed
 pub type Origin = Int where -max_growth <= it <= max_start + max_growth
 
 const max_gap = max_start + 2 * max_growth
-type Gap = Int where -max_gap <= it <= max_gap
+pub type Gap = Int where -max_gap <= it <= max_gap
 pub type Gain = Int where -max_speed <= it <= max_speed
 
 // A tip reaches origin + speed * time. The origin is where it would have been at time 0 if it had
@@ -76,6 +76,8 @@ pub inline fn Outcome.overtaken_at(self) -> Instant? {
 pub inline fn crossing(a: Tip, b: Tip) -> Crossing {
   Crossing { gap: (a.origin - b.origin).abs(), gain: (Int(a.speed) - b.speed).abs() }
 }
+
+pub fn Crossing.of_tick(tick: Tick) -> Crossing { Crossing { gap: tick, gain: 1 } }
 
 pub inline fn Crossing.is_before(self, other: Crossing) -> Bool {
   i128(@gap) * other.gain < i128(other.gap) * @gain

@@ -6,7 +6,7 @@ import ./heats { Heat, Lane, heat_size, rounds }
 import ./instant { Instant, Tick }
 import ./seating { Seating }
 import ./timers { Timer }
-import ./tips { Tip, TipSpeed }
+import ./tips { Crossing, Tip, TipSpeed }
 
 // The most changes of speed that are made together.
 pub const batch_size = 64
@@ -38,7 +38,8 @@ pub fn Tournament.new(size: Size, start: fn(Size) -> (Int, Int)) -> Tournament {
   later_rounds = Bracket.new(seats.heat_count(), node => {
     heat = node - seats.heat_count()
     all_heats[heat].play_all(seats.first_rank(heat))
-    standing_of(edit all_heats[heat], node, seats.first_rank(heat))
+    all_heats[heat].find_earliest(Crossing.of_tick(0))
+    standing_of(all_heats[heat], node, seats.first_rank(heat))
   })
 
   Tournament { seating: seats, heats: all_heats, bracket: later_rounds }
@@ -66,8 +67,9 @@ fn Tournament.fire_in_heat(edit self, node: Size, now: Timer) {
   hint.no_inline()
   first_rank = @seating.first_rank(node - @heats.size)
   edit heat = @heats[node - @heats.size]
-  heat.fire(first_rank)
-  @bracket.heat_fired(node, standing_of(edit heat, node, first_rank), now)
+  time = heat.fire(first_rank)
+  heat.find_earliest(time)
+  @bracket.heat_fired(node, standing_of(heat, node, first_rank), now)
 }
 
 // Starts loading what the next timer in the same branch of the bracket will need. There are 32
@@ -131,7 +133,8 @@ pub fn Tournament.change_speeds(edit self, changes: [SpeedChange], now: Tick) {
   for seat in stirred[..stirred_count] {
     heat = heat_of(seat)
     node = @heats.size + heat
-    standing = standing_of(edit @heats[heat], node, @seating.first_rank(heat))
+    @heats[heat].find_earliest(Crossing.of_tick(now))
+    standing = standing_of(@heats[heat], node, @seating.first_rank(heat))
     @bracket.heat_changed(node, standing, timers.end_of_tick(u32(now)))
   }
 }
@@ -168,8 +171,8 @@ fn Tournament.preview(
 
   if below == 0 { return @bracket.standing(node) }
   if node >= @heats.size {
-    var heat = @preview_heat(node, changes, now)
-    return standing_of(edit heat, node, @seating.first_rank(node - @heats.size))
+    heat = @preview_heat(node, changes, now)
+    return standing_of(heat, node, @seating.first_rank(node - @heats.size))
   }
 
   left = @preview(2 * node, changes, below, now)
@@ -186,7 +189,7 @@ fn Tournament.preview_heat(self, node: Size, changes: [SpeedChange], now: Tick) 
     heat.set_speed(lane_of(change.seat), change.speed, now, @seating.first_rank(number))
   }
 
-  heat.find_earliest()
+  heat.find_earliest(Crossing.of_tick(now))
   heat
 }
 
@@ -194,8 +197,7 @@ fn is_below(leaf: Size, node: Size) -> Bool {
   leaf >= node and leaf >> (leaf.bit_width() - node.bit_width()) == node
 }
 
-inline fn standing_of(edit heat: Heat, node: Size, first_rank: u32) -> Standing {
-  heat.find_earliest()
+inline fn standing_of(heat: Heat, node: Size, first_rank: u32) -> Standing {
   earliest = if heat.earliest() is some(at) {
     timers.timer_for(at.gap, at.gain, node)
   } else {
