@@ -6,10 +6,11 @@
 
 pub module
 
+import ./batch { Batch, batch_size }
 import ./instant
 import ./timers
 import ./tips { Tip }
-import ./tournament { SpeedChange, Tournament, batch_size }
+import ./tournament { Tournament }
 
 pub const max_tick: Int = instant.max_tick
 pub const max_speed: Int = instant.max_speed
@@ -55,8 +56,7 @@ pub type Tracker {
   tournament: Tournament,
   // Changes of speed that can't change the leader wait here, to be made together. They're all made
   // before the clock moves, so no reach depends on them.
-  batch: [SpeedChange; batch_size],
-  waiting: Size where it <= batch_size,
+  waiting: Batch,
 }
 
 // Starts the clock at tick 0. This allocates all the memory that the tracker will use.
@@ -72,8 +72,7 @@ pub fn Tracker.new(crystals: [Crystal]) -> Tracker fails BadCount {
     now: 0,
     overtakings: 0,
     tournament: Tournament.new(size, number => (crystals[number].reach, crystals[number].speed)),
-    batch: [SpeedChange { seat: 0, speed: 0 }; batch_size],
-    waiting: 0,
+    waiting: batch.empty,
   }
 }
 
@@ -90,17 +89,13 @@ pub fn Tracker.speed(self, crystal: Size) -> Speed {
   require crystal < @size
 
   seat = @seat_of(crystal)
-  if @batch[..@waiting].last_where(change => change.seat == seat) is some(change) {
-    return change.speed
-  }
-
-  @tournament.tip(seat).speed
+  @waiting.speed_of(seat) else @tournament.tip(seat).speed
 }
 
 // Returns the time of the earliest timer, which is always after now. The leader can't change before
 // then unless a speed does. It's none if no timer will fire by max_tick.
 pub fn Tracker.next_overtaking(self) -> Instant? {
-  @tournament.next_time(@batch[..@waiting], @now).map(instant.lowest_terms)
+  @tournament.next_time(@waiting, @now).map(instant.lowest_terms)
 }
 
 // Moves the clock to a tick, through every overtaking up to and including it.
@@ -144,24 +139,23 @@ pub inline fn Tracker.set_speed(edit self, crystal: Size, speed: Speed) -> LeadC
   claim @now == old @now
   claim never allocates
 
-  change = SpeedChange { seat: @seat_of(crystal), speed: u32(speed) }
-  @tournament.prefetch(change.seat)
-  @batch[@waiting] = change
-  @waiting += 1
+  seat = @seat_of(crystal)
+  @tournament.prefetch(seat)
+  @waiting.add(seat, u32(speed))
 
-  if @may_change_leader(change) { return @apply_at_once() }
-  if @waiting == batch_size { @apply_batch() }
+  if @may_change_leader(seat, speed) { return @apply_at_once() }
+  if @waiting.size == batch_size { @apply_batch() }
   none
 }
 
 // A crystal can take the lead only if it's level with the leader, and would win the tie. That's
 // tested first, since it's seldom true and doesn't have to wait for the crystal to be loaded.
-inline fn Tracker.may_change_leader(self, change: SpeedChange) -> Bool {
+inline fn Tracker.may_change_leader(self, seat: u32, speed: Speed) -> Bool {
   leader = @tournament.leader()
-  rank = @tournament.seating.rank_of(change.seat)
+  rank = @tournament.seating.rank_of(seat)
   if rank == leader.rank { return true }
-  tips.wins_tie(Tip { origin: 0, speed: change.speed, rank }, leader)
-    and @tournament.tip(change.seat).reach(@now) == leader.reach(@now)
+  tips.wins_tie(Tip { origin: 0, speed: u32(speed), rank }, leader)
+    and @tournament.tip(seat).reach(@now) == leader.reach(@now)
 }
 
 fn Tracker.apply_at_once(edit self) -> LeadChange? {
@@ -172,8 +166,8 @@ fn Tracker.apply_at_once(edit self) -> LeadChange? {
 }
 
 inline fn Tracker.apply_batch(edit self) {
-  if @waiting > 0 { @tournament.change_speeds(@batch[..@waiting], @now) }
-  @waiting = 0
+  if @waiting.size > 0 { @tournament.change_speeds(@waiting, @now) }
+  @waiting.clear()
 }
 
 inline fn Tracker.seat_of(self, crystal: Size) -> u32 { u32(@tournament.seating.seat_of(crystal)) }

@@ -331,6 +331,6 @@ test "a change that's still waiting is seen by speed and next_overtaking" {
   var tracker = tracker_of([(10, 1), (0, 3), (0, 0)])
   _ = tracker.set_speed(2, 9)
   _ = tracker.set_speed(2, 5)
-  expect tracker.waiting == 2 and tracker.speed(2) == 5
+  expect tracker.waiting.size == 2 and tracker.speed(2) == 5
   expect tracker.next_overtaking() == instant.fraction(5, 2)
 }

@@ -61,11 +61,18 @@ pub fn Heat.play_all(edit self, first_rank: u32) {
   }
 }
 
+// Makes one change of speed, and keeps the heat's earliest timer up to date.
 pub fn Heat.set_speed(edit self, lane: Lane, speed: Speed, now: Tick, first_rank: u32) {
   @put(lane, @tip(lane, first_rank).with_speed(speed, now))
+
+  var is_stirred = false
   for round in 1..=rounds {
-    if not @replay(lane, round, now, first_rank).rises { return }
+    effect = @replay(lane, round, now, first_rank)
+    is_stirred = is_stirred or effect.stirs
+    if not effect.rises { break }
   }
+
+  if is_stirred { @find_earliest(Crossing.of_tick(now)) }
 }
 
 // What's left to do after a match is replayed. If it `rises`, the match above has to be replayed

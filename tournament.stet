@@ -1,19 +1,16 @@
 // The whole tournament: the heats, and the bracket that's played between their winners.
+part preview
+
 import hint
-import masks
+import ./batch { Batch, Selection, batch_size }
 import ./bracket { Bracket, Standing, final }
 import ./heats { Heat, Lane, heat_size, rounds }
 import ./instant { Instant, Tick }
 import ./seating { Seating }
 import ./timers { Timer }
-import ./tips { Crossing, Tip, TipSpeed }
-
-// The most changes of speed that are made together.
-pub const batch_size = 64
+import ./tips { Crossing, Tip }
 
 const branch_depth = 5
-
-pub data SpeedChange { seat: u32, speed: TipSpeed }
 
 pub type Tournament {
   pub readonly seating: Seating,
@@ -88,17 +85,15 @@ inline fn Tournament.prefetch_successor(self, fired: Size) {
 //
 // How many matches a crystal plays in can't be predicted. So the changes go through the heats a
 // round at a time, and each is added to the next round's list or not without a branch.
-pub fn Tournament.change_speeds(edit self, changes: [SpeedChange], now: Tick) {
-  require changes.size <= batch_size
-
+pub fn Tournament.change_speeds(edit self, changes: Batch, now: Tick) {
   var rising = [u32(0); batch_size], rising_count = 0
   var stirred = [u32(0); batch_size * rounds], stirred_count = 0
   seats = @seating
   edit all_heats = @heats[..]
-  for change in changes {
-    seat = change.seat
+  for i in 0..changes.size {
+    seat = changes.seats[i]
     edit heat = all_heats[heat_of(seat)]
-    heat.put(lane_of(seat), heat.tip(lane_of(seat), 0).with_speed(change.speed, now))
+    heat.put(lane_of(seat), heat.tip(lane_of(seat), 0).with_speed(changes.speeds[i], now))
     effect = heat.replay(lane_of(seat), 1, now, seats.first_rank(heat_of(seat)))
     rising[rising_count] = seat
     rising_count += Int(effect.rises)
@@ -137,64 +132,6 @@ pub fn Tournament.change_speeds(edit self, changes: [SpeedChange], now: Tick) {
     standing = standing_of(@heats[heat], node, @seating.first_rank(heat))
     @bracket.heat_changed(node, standing, timers.end_of_tick(u32(now)))
   }
-}
-
-// Returns the time of the earliest timer, as it would be after some changes of speed.
-pub fn Tournament.next_time(self, changes: [SpeedChange], now: Tick) -> Instant? {
-  require changes.size <= batch_size
-
-  all = masks.bitmask_x64(i => i < changes.size)
-  timer = @preview(final, changes, all, now).earliest
-  if not timers.will_fire(timer) { return none }
-
-  node = Int(timers.node_of(timer))
-  if node >= @heats.size { return @preview_heat(node, changes, now).earliest()?.time() }
-  left = @preview(2 * node, changes, all, now)
-  right = @preview(2 * node + 1, changes, all, now)
-  tips.crossing(left.winner, right.winner).time()
-}
-
-// Returns a node's standing after some changes. `nearby` has a bit for each that may be below it.
-fn Tournament.preview(
-  self,
-  node: Size,
-  changes: [SpeedChange],
-  nearby: u64,
-  now: Tick,
-) -> Standing {
-  var below: u64 = 0, rest = nearby
-  while rest != 0 {
-    i = masks.first_set_bit(rest)
-    below |= u64(is_below(@heats.size + heat_of(changes[i].seat), node)) << i
-    rest = masks.clear_first_set_bit(rest)
-  }
-
-  if below == 0 { return @bracket.standing(node) }
-  if node >= @heats.size {
-    heat = @preview_heat(node, changes, now)
-    return standing_of(heat, node, @seating.first_rank(node - @heats.size))
-  }
-
-  left = @preview(2 * node, changes, below, now)
-  right = @preview(2 * node + 1, changes, below, now)
-  bracket.standing_above(left, right, node, now)
-}
-
-// Returns a copy of the heat at a node, with those of the changes that are its own.
-fn Tournament.preview_heat(self, node: Size, changes: [SpeedChange], now: Tick) -> Heat {
-  number = node - @heats.size
-  var heat = copy @heats[number]
-  for change in changes {
-    if heat_of(change.seat) != number { continue }
-    heat.set_speed(lane_of(change.seat), change.speed, now, @seating.first_rank(number))
-  }
-
-  heat.find_earliest(Crossing.of_tick(now))
-  heat
-}
-
-fn is_below(leaf: Size, node: Size) -> Bool {
-  leaf >= node and leaf >> (leaf.bit_width() - node.bit_width()) == node
 }
 
 inline fn standing_of(heat: Heat, node: Size, first_rank: u32) -> Standing {

@@ -1,0 +1,45 @@
+// Changes of speed that are waiting to be made together, in the order that they were asked for.
+import masks
+import ./tips { TipSpeed }
+
+pub const batch_size = 64
+
+// A set of a batch's changes, as a bit for each one's position.
+pub type Selection = u64
+
+pub type Batch {
+  pub readonly seats: [u32; batch_size],
+  pub readonly speeds: [TipSpeed; batch_size],
+  pub readonly size: Size where it <= batch_size,
+}
+
+pub const empty = Batch { seats: [0; batch_size], speeds: [0; batch_size], size: 0 }
+
+pub inline fn Batch.add(edit self, seat: u32, speed: TipSpeed) {
+  @seats[@size] = seat
+  @speeds[@size] = speed
+  @size += 1
+}
+
+pub inline fn Batch.clear(edit self) { @size = 0 }
+
+// Returns the last speed that a seat was given, if it has a change waiting.
+pub fn Batch.speed_of(self, seat: u32) -> TipSpeed? {
+  changes = @between(seat, seat)
+  if changes == 0 { none } else { @speeds[changes.bit_width() - 1] }
+}
+
+// Returns the changes to the seats first..=last.
+pub simd fn Batch.between(self, first: u32, last: u32) -> Selection {
+  if @size == 0 { return 0 }
+  matching = masks.bitmask_x64(i => (first <= @seats[i]) & (@seats[i] <= last))
+  matching & (u64.max_value() >> (batch_size - @size))
+}
+
+pub inline fn for_each(selection: Selection, visit: fn(Int)) {
+  var rest = selection
+  while rest != 0 {
+    visit(masks.first_set_bit(rest))
+    rest = masks.clear_first_set_bit(rest)
+  }
+}
