@@ -170,7 +170,7 @@ inline fn Tracker.apply_batch(edit self) {
   @waiting.clear()
 }
 
-inline fn Tracker.seat_of(self, crystal: Size) -> u32 { u32(@tournament.seating.seat_of(crystal)) }
+inline fn Tracker.seat_of(self, crystal: Size) -> u32 { @tournament.seating.seat_of(crystal) }
 
 fn Tracker.change_from(self, rank: u32, time: Instant) -> LeadChange {
   previous = @tournament.seating.crystal_of(rank)

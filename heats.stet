@@ -42,9 +42,15 @@ pub inline fn Heat.tip(self, lane: Lane, first_rank: u32) -> Tip {
 }
 
 // Puts a tip in a lane, without playing its matches.
-pub inline fn Heat.put(edit self, lane: Lane, tip: Tip) {
-  @origins[lane] = tip.origin
-  @speeds[lane] = tip.speed
+pub inline fn Heat.put(edit self, lane: Lane, origin: Origin, speed: TipSpeed) {
+  @origins[lane] = origin
+  @speeds[lane] = speed
+}
+
+// Changes a tip's speed, without playing its matches.
+pub inline fn Heat.put_speed(edit self, lane: Lane, speed: Speed, now: Tick) {
+  tip = @tip(lane, 0).with_speed(speed, now)
+  @put(lane, tip.origin, tip.speed)
 }
 
 pub inline fn Heat.winner(self, first_rank: u32) -> Tip { @tip(@winner_of(1), first_rank) }
@@ -55,15 +61,21 @@ inline fn Heat.winner_of(self, node: Node) -> Lane {
   if node >= heat_size { lane } else { recorded }
 }
 
+// Plays every match at tick 0.
 pub fn Heat.play_all(edit self, first_rank: u32) {
   for node in reverse 1..heat_size {
-    _ = @play(node, @winner_of(2 * node), @winner_of(2 * node + 1), Instant.of_tick(0), first_rank)
+    (a, b) = (@winner_of(2 * node), @winner_of(2 * node + 1))
+    outcome = tips.play(@tip(a, first_rank), @tip(b, first_rank), Instant.of_tick(0))
+    timer = rough_timer(outcome.gap, outcome.gain, outcome.is_closing)
+    @matches[node] = timer | u32(if outcome.a_wins { a } else { b })
   }
+
+  @find_earliest(Crossing.of_tick(0))
 }
 
 // Makes one change of speed, and keeps the heat's earliest timer up to date.
 pub fn Heat.set_speed(edit self, lane: Lane, speed: Speed, now: Tick, first_rank: u32) {
-  @put(lane, @tip(lane, first_rank).with_speed(speed, now))
+  @put_speed(lane, speed, now)
 
   var is_stirred = false
   for round in 1..=rounds {
@@ -157,21 +169,6 @@ inline fn Heat.break_tie(edit self, node: Lane, a: Lane, b: Lane, first_rank: u3
 inline fn rough_timer(gap: Int, gain: Int, is_closing: Bool) -> u32 {
   time = (F32(gap) / F32(gain)).bits() & ~lane_bits
   if is_closing { time } else { no_timer }
-}
-
-// Plays a match between two lanes, replaces its timer, and returns the winner.
-inline fn Heat.play(
-  edit self,
-  node: Lane,
-  a: Lane,
-  b: Lane,
-  time: Instant,
-  first_rank: u32,
-) -> Lane {
-  outcome = tips.play(@tip(a, first_rank), @tip(b, first_rank), time)
-  winner = if outcome.a_wins { a } else { b }
-  @matches[node] = rough_timer(outcome.gap, outcome.gain, outcome.is_closing) | u32(winner)
-  winner
 }
 
 // Chooses the earliest timer, or of several the highest in the tree, or match 0 if there's none.

@@ -4,11 +4,17 @@ part preview
 import hint
 import ./batch { Batch, Selection, batch_size }
 import ./bracket { Bracket, Standing, final }
-import ./heats { Heat, Lane, heat_size, rounds }
+import ./heats { Effect, Heat, Lane, heat_size, rounds }
 import ./instant { Instant, Tick }
 import ./seating { Seating }
 import ./timers { Timer }
 import ./tips { Crossing, Tip }
+
+// This many changes are quicker to make one by one.
+const few_changes = 3
+
+// A change can stir its heat once in each round.
+const most_stirs = batch_size * rounds
 
 const branch_depth = 5
 
@@ -25,17 +31,12 @@ pub fn Tournament.new(size: Size, start: fn(Size) -> (Int, Int)) -> Tournament {
   for crystal in 0..size {
     seat = seats.seat_of(crystal)
     (reach, speed) = start(crystal)
-    all_heats[seat / heat_size].put(seat % heat_size, Tip {
-      origin: reach,
-      speed: u32(speed),
-      rank: 0,
-    })
+    all_heats[heat_of(seat)].put(lane_of(seat), reach, u32(speed))
   }
 
   later_rounds = Bracket.new(seats.heat_count(), node => {
     heat = node - seats.heat_count()
     all_heats[heat].play_all(seats.first_rank(heat))
-    all_heats[heat].find_earliest(Crossing.of_tick(0))
     standing_of(all_heats[heat], node, seats.first_rank(heat))
   })
 
@@ -82,56 +83,64 @@ inline fn Tournament.prefetch_successor(self, fired: Size) {
 
 // Makes some changes of speed, in order. A timer depends only on its match's two tips, and every
 // match that an old tip played in is replayed, so none is left stale.
-//
+pub fn Tournament.change_speeds(edit self, changes: Batch, now: Tick) {
+  if changes.size > few_changes { return @change_by_rounds(changes, now) }
+
+  for i in 0..changes.size {
+    heat = heat_of(changes.seats[i])
+    lane = lane_of(changes.seats[i])
+    @heats[heat].set_speed(lane, changes.speeds[i], now, @seating.first_rank(heat))
+    @take_standing(heat, now)
+  }
+}
+
 // How many matches a crystal plays in can't be predicted. So the changes go through the heats a
 // round at a time, and each is added to the next round's list or not without a branch.
-pub fn Tournament.change_speeds(edit self, changes: Batch, now: Tick) {
-  var rising = [u32(0); batch_size], rising_count = 0
-  var stirred = [u32(0); batch_size * rounds], stirred_count = 0
-  seats = @seating
-  edit all_heats = @heats[..]
+fn Tournament.change_by_rounds(edit self, changes: Batch, now: Tick) {
+  var rising = Seats<batch_size>.new(), stirred = Seats<most_stirs>.new()
   for i in 0..changes.size {
     seat = changes.seats[i]
-    edit heat = all_heats[heat_of(seat)]
-    heat.put(lane_of(seat), heat.tip(lane_of(seat), 0).with_speed(changes.speeds[i], now))
-    effect = heat.replay(lane_of(seat), 1, now, seats.first_rank(heat_of(seat)))
-    rising[rising_count] = seat
-    rising_count += Int(effect.rises)
-    stirred[stirred_count] = seat
-    stirred_count += Int(effect.stirs)
+    @heats[heat_of(seat)].put_speed(lane_of(seat), changes.speeds[i], now)
+    effect = @replay(seat, 1, now)
+    rising.add_if(effect.rises, seat)
+    stirred.add_if(effect.stirs, seat)
   }
 
   for round in 2..=rounds {
-    count = replace(edit rising_count, 0)
-
     // Until round 4 a crystal only meets near neighbors, which were loaded with it.
     if round == 4 {
-      for seat in rising[..count] { all_heats.prefetch(heat_of(seat)) }
+      for seat in rising.all() { @heats.prefetch(heat_of(seat)) }
     }
 
-    for i in 0..count {
-      seat = rising[i]
-      effect =
-        all_heats[heat_of(seat)].replay(lane_of(seat), round, now, seats.first_rank(heat_of(seat)))
-      rising[rising_count] = seat
-      rising_count += Int(effect.rises)
-      stirred[stirred_count] = seat
-      stirred_count += Int(effect.stirs | (effect.rises & (round == rounds)))
+    // The list is refilled as it's read, which never overtakes the reading.
+    for i in 0..replace(edit rising.size, 0) {
+      seat = rising.items[i]
+      effect = @replay(seat, round, now)
+      rising.add_if(effect.rises, seat)
+      stirred.add_if(effect.stirs | (effect.rises & (round == rounds)), seat)
     }
   }
 
-  for seat in stirred[..stirred_count] {
+  for seat in stirred.all() {
     @heats.prefetch(heat_of(seat))
     @bracket.prefetch(@heats.size + heat_of(seat))
   }
 
-  for seat in stirred[..stirred_count] {
-    heat = heat_of(seat)
-    node = @heats.size + heat
-    @heats[heat].find_earliest(Crossing.of_tick(now))
-    standing = standing_of(@heats[heat], node, @seating.first_rank(heat))
-    @bracket.heat_changed(node, standing, timers.end_of_tick(u32(now)))
+  for seat in stirred.all() {
+    @heats[heat_of(seat)].find_earliest(Crossing.of_tick(now))
+    @take_standing(heat_of(seat), now)
   }
+}
+
+inline fn Tournament.replay(edit self, seat: u32, round: Int, now: Tick) -> Effect {
+  @heats[heat_of(seat)].replay(lane_of(seat), round, now, @seating.first_rank(heat_of(seat)))
+}
+
+// Passes a heat's standing to the bracket, after a change of speed.
+inline fn Tournament.take_standing(edit self, heat: Size, now: Tick) {
+  node = @heats.size + heat
+  standing = standing_of(@heats[heat], node, @seating.first_rank(heat))
+  @bracket.heat_changed(node, standing, timers.end_of_tick(u32(now)))
 }
 
 inline fn standing_of(heat: Heat, node: Size, first_rank: u32) -> Standing {
@@ -146,3 +155,14 @@ inline fn standing_of(heat: Heat, node: Size, first_rank: u32) -> Standing {
 
 fn heat_of(seat: u32) -> Size { Int(seat) >> rounds }
 fn lane_of(seat: u32) -> Lane { Int(seat) & (heat_size - 1) }
+
+// A list of seats on the stack.
+type Seats<capacity> { items: [u32; capacity], size: Int }
+
+inline fn Seats.new() -> Seats<capacity> { Seats { items: [0; capacity], size: 0 } }
+inline fn Seats.all(self) -> [u32] { @items[..@size] }
+
+inline fn Seats.add_if(edit self, is_wanted: Bool, seat: u32) {
+  @items[@size] = seat
+  @size += Int(is_wanted)
+}
