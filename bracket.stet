@@ -1,7 +1,6 @@
 // The later rounds of the tournament, between the winners of the heats.
 //
 // Node 1 is the final, match m is between nodes 2m and 2m + 1, and heat h is node heat_count + h.
-import hint
 import ./instant { Instant, Tick }
 import ./timers { Timer, TimerQueue }
 import ./tips { Tip }
@@ -12,7 +11,7 @@ pub const final = 1
 pub data Standing { winner: Tip, earliest: Timer }
 
 pub type Bracket {
-  pub readonly heat_count: Size,
+  heat_count: Size,
   // A node holds its winner's whole tip, so that a match reads two neighbors and nothing else.
   winners: List<Tip>,
   pub readonly timers: TimerQueue,
@@ -26,7 +25,12 @@ pub fn Bracket.new(heat_count: Size, heat: fn(Size) -> Standing) -> Bracket {
     timers: TimerQueue.new(heat_count),
   }
 
-  for node in heat_count..2 * heat_count { _ = bracket.put(node, heat(node)) }
+  for node in heat_count..2 * heat_count {
+    standing = heat(node)
+    bracket.winners[node] = standing.winner
+    bracket.timers.put_leaf(node, standing.earliest)
+  }
+
   for node in reverse final..heat_count {
     (winner, timer) = play(bracket.winners[2 * node], bracket.winners[2 * node + 1], node, 0)
     bracket.winners[node] = winner
@@ -71,7 +75,8 @@ pub inline fn Bracket.prefetch(self, node: Size) {
   }
 }
 
-// Fires a match's timer, which has to be the first.
+// Fires a match's timer, which has to be the first. Here and below, `now` is the end of the present
+// instant, as a timer.
 pub inline fn Bracket.fire(edit self, node: Size, now: Timer) {
   left_led = @winners[2 * node].rank == @winners[node].rank
   @timers.put(node, timers.unset)
@@ -91,12 +96,6 @@ pub inline fn Bracket.heat_changed(edit self, node: Size, standing: Standing, no
   @timers.put_leaf(node, standing.earliest)
   top = if standing.winner != @winners[node] { @repair(node, standing.winner, now) } else { node }
   @timers.settle_to(node >> 1, top)
-}
-
-// Returns whether the heat's winning tip has changed.
-inline fn Bracket.put(edit self, node: Size, standing: Standing) -> Bool {
-  @timers.put_leaf(node, standing.earliest)
-  replace(edit @winners[node], standing.winner) != standing.winner
 }
 
 // Gives a node a new winner, and replays the matches above it for as long as a different tip comes
@@ -127,7 +126,6 @@ inline fn Bracket.holds_lead(edit self, node: Size, winner: Tip, loser: Tip, now
   is_twin = winner.origin == loser.origin and winner.speed == loser.speed
   if now < timer and not (is_twin and loser.rank < winner.rank) { return true }
 
-  hint.cold_path()
   @timers.put(node, timers.unset)
   false
 }

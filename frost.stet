@@ -2,7 +2,7 @@
 //
 // Each match of a knockout tournament holds its winner, and a timer for when the loser will
 // overtake. Nothing is done between timers, so moving the clock costs only the overtakings on the
-// way, however far it goes.
+// way, however far it goes. tournament.stet has the tree, and timers.stet the priority queue.
 
 pub module
 

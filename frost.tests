@@ -243,7 +243,7 @@ test "overtakings in one heat that no float can tell apart happen in order" {
   var gains = List.filled_by(16, n => max_speed - n), rng = random.new(each(0..4))
   rng.shuffle(edit gains)
   var pair = Pair.new(gains.flat_map(gain => {
-    [Crystal { reach: late * gain + 1, speed: 0 }, Crystal { reach: 0, speed: gain }].map(c => c)
+    [Crystal { reach: late * gain + 1, speed: 0 }, Crystal { reach: 0, speed: gain }]
   }))
 
   pair.advance(late)
@@ -333,4 +333,24 @@ test "a change that's still waiting is seen by speed and next_overtaking" {
   _ = tracker.set_speed(2, 5)
   expect tracker.waiting.size == 2 and tracker.speed(2) == 5
   expect tracker.next_overtaking() == instant.fraction(5, 2)
+}
+
+// Rounding to a float puts these times on either side of `late`, whatever their true order.
+test "crystals that nearly meet at one instant agree with a scan" (seed: u32) {
+  var rng = random.new(seed)
+  late = 1 << rng.between(1, 28)
+  crystals = List.filled_by(rng.between(2, 100), _ => {
+    speed = rng.between(0, max_speed)
+    Crystal { reach: (max_speed - speed) * late + rng.below(3), speed }
+  })
+
+  var pair = Pair.new(crystals)
+  pair.advance(late - 1)
+  for _ in 0..rng.below(10) {
+    crystal = rng.below(crystals.size)
+    pair.set_speed(crystal, max(pair.tracker.speed(crystal) - rng.below(3), 0))
+  }
+
+  pair.advance(late)
+  pair.advance(late + 1)
 }

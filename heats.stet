@@ -3,7 +3,6 @@
 // queue.
 //
 // Node 1 is the heat's final, match m is between nodes 2m and 2m + 1, and lane l is node 32 + l.
-import hint
 import masks
 import ./instant { Instant, Tick }
 import ./tips { Crossing, Gain, Gap, Origin, Speed, Tip, TipSpeed }
@@ -104,14 +103,13 @@ pub inline fn Heat.replay(edit self, lane: Lane, round: Int, now: Tick, first_ra
   (gap, gain) = (@gap(own, rival), @gain(own, rival))
   lead = gap - gain * now
   if lead == 0 {
-    hint.cold_path()
     winner = @break_tie(node, own, rival, first_rank)
-    return Effect {
-      rises: winner == own or winner != Int(before & lane_bits),
-      stirs: before <= limit,
-    }
+
+    // No tip has moved, so the match was level before too, and had no timer.
+    return Effect { rises: winner == own or winner != Int(before & lane_bits), stirs: false }
   }
 
+  // They're closing if the one behind is faster. At equal speeds, the time comes out as no_timer.
   after = rough_timer(gap, gain, (lead ^ gain) >= 0) | u32(if lead > 0 { own } else { rival })
   @matches[node] = after
   Effect { rises: lead > 0, stirs: min(before, after) <= limit }
@@ -141,7 +139,6 @@ pub inline fn Heat.fire(edit self, first_rank: u32) -> Crossing {
     rival_led = @winner_of(node) == rival
     (gap, gain) = (@gap(lane, rival), @gain(lane, rival))
     if i128(gap) * now.gain == i128(gain) * now.gap {
-      hint.cold_path()
       lane = @break_tie(node, lane, rival, first_rank)
       if rival_led and lane == rival { break }
     } else if rival_led {

@@ -25,6 +25,9 @@ pub fn Tournament.next_time(self, changes: Batch, now: Tick) -> Instant? {
 
 // Returns a node's standing after the changes. Only those in `nearby` can have altered it.
 fn Tournament.preview(self, node: Size, changes: Batch, nearby: Selection, now: Tick) -> Standing {
+  require node >= final
+  decreases 2 * @heats.size - node
+
   var below: Selection = 0
   batch.for_each(nearby, i => {
     below |= u64(is_below(@heats.size + heat_of(changes.seats[i]), node)) << i
@@ -32,6 +35,8 @@ fn Tournament.preview(self, node: Size, changes: Batch, nearby: Selection, now: 
 
   if below == 0 { return @bracket.standing(node) }
   if node >= @heats.size { return @preview_standing(node, changes, now) }
+
+  // allow(deep-input): each call goes one round down the bracket, which has at most 27.
   left = @preview(2 * node, changes, below, now)
   right = @preview(2 * node + 1, changes, below, now)
   bracket.standing_above(left, right, node, now)

@@ -1,7 +1,7 @@
-// An indexed priority queue of timers. Each node of the tournament has one timer, which is replaced
+// An indexed priority queue of timers. Each node of the bracket has one timer, which is replaced
 // in place, so the queue never holds one that is stale.
 //
-// The queue is a tree of the tournament's own shape, in which a node knows the earliest timer at or
+// The queue is a tree of the bracket's own shape, in which a node knows the earliest timer at or
 // below it. So the timers that one repair replaces are all on one path, and are settled in one
 // pass.
 import ./instant { max_tick }
@@ -25,9 +25,12 @@ pub type TimerQueue { timers: List<Timer>, pub readonly earliest: List<Timer> }
 // that much in each tick. If it doesn't gain, the timer is parked. That can't be predicted, so it's
 // decided without a branch.
 pub inline fn timer_for(gap: Int, gain: Gain, node: Size) -> Timer {
+  // Read as unsigned, a negative gap is too far off as well.
   is_near = Int(u64.wrap(gap) >> 32) < gain
   numerator = u64(if is_near { gap } else { parked })
   denominator = u64(if is_near { gain } else { 1 })
+
+  // This is a long division of the numerator, shifted up by 95 bits.
   (high, rest) = (numerator >> 33).div_wide(numerator <<% 31, denominator)
   (low, _) = rest.div_wide(0, denominator)
   (i128(high) << 64) | ((low & ~node_bits) | u64(node))

@@ -38,11 +38,11 @@ pub inline fn play(a: Tip, b: Tip, now: Instant) -> Outcome {
   spec winner = if result.a_wins { a } else { b }
   spec loser = if result.a_wins { b } else { a }
 
-  tested claim never panics
+  claim never panics
 
   // The winner stays ahead from now until the overtaking, and is behind from then on.
-  tested claim if result.overtaken_at() is some(at) { now.is_before(at) }
-  tested claim if a.rank != b.rank {
+  claim if result.overtaken_at() is some(at) { now.is_before(at) }
+  claim if a.rank != b.rank {
     every time: Instant {
       if not time.is_before(now) {
         is_ahead(winner, loser, time)

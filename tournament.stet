@@ -1,7 +1,6 @@
 // The whole tournament: the heats, and the bracket that's played between their winners.
 part preview
 
-import hint
 import ./batch { Batch, Selection, batch_size }
 import ./bracket { Bracket, Standing, final }
 import ./heats { Effect, Heat, Lane, heat_size, rounds }
@@ -16,6 +15,7 @@ const few_changes = 3
 // A change can stir its heat once in each round.
 const most_stirs = batch_size * rounds
 
+// A branch is all that's below one of the nodes this many rounds before the final.
 const branch_depth = 5
 
 pub type Tournament {
@@ -62,7 +62,6 @@ pub fn Tournament.fire_first(edit self) {
 }
 
 fn Tournament.fire_in_heat(edit self, node: Size, now: Timer) {
-  hint.no_inline()
   first_rank = @seating.first_rank(node - @heats.size)
   edit heat = @heats[node - @heats.size]
   time = heat.fire(first_rank)
@@ -76,7 +75,7 @@ inline fn Tournament.prefetch_successor(self, fired: Size) {
   branch = fired >> max(fired.bit_width() - 1 - branch_depth, 0)
   next = Int(timers.node_of(@bracket.timers.earliest[branch]))
 
-  // A hint for an item that doesn't exist is slow, so a match stands in the first heat.
+  // A hint for an item that doesn't exist is slow, so if it's a match's timer, name the first heat.
   @heats.prefetch(max(next - @heats.size, 0))
   @bracket.prefetch(next)
 }
