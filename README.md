@@ -39,24 +39,36 @@ The clock stops only on whole ticks, but a change's time is an `Instant`: an exa
 You choose the units. A `Tick` is 0 to 4×10^9 (46 days of milliseconds), a `Speed` is 0 to 10^9 per tick, and a starting reach, a `Start`, is 0 to 10^18. A number outside its range, or a crystal that doesn't exist, is a panic, so check outside input first, as with `Speed.of(n)`.
 
 ## Speed and memory
-A tracker takes 52 bytes a crystal, all allocated by `new`. These are test/million.stet's loads, with a million crystals on one core of a shared Xeon:
+A tracker takes 18.5 bytes a crystal and about 1 KB besides, all allocated by `new`. These loads have a million crystals, on one core of a shared Xeon. The first three are test/animations.stet's, and are timed from `new` through 3,600 frames. The last is from test/million.stet.
 
 | Load | Overtakings | Time |
 |-|-:|-:|
-| Random crystals, with 3 million changes of speed | 1.0 million | 1 s |
-| Every crystal leads in turn | 10.0 million | 2.7 s |
-| All meet at one instant | 1.0 million | 0.04 s |
+| Random crystals, with 7 million changes of speed | 1.8 million | 0.6 s |
+| A level start and ten speeds, with 7 million changes | 1.2 million | 0.55 s |
+| Every crystal leads in turn | 10.0 million | 0.9 s |
+| All meet at one instant | 1.0 million | 0.1 s |
+
+Changes of speed that can't change the leader are made in batches of up to 64. No answer depends on that, but `next_overtaking` has to work through those that are waiting, at about 0.1 µs each. So ask for it after a run of changes, and not after each one.
+
+## How it works
+| File | What it holds |
+|-|-|
+| heats.stet | The first five rounds, for 32 crystals at a time. A match is one word, with its winner and a rough timer. Timers that are too close to call are compared exactly. |
+| bracket.stet | The later rounds, between the heats' winners. |
+| timers.stet | The indexed priority queue, with a timer for each heat and each later match. A timer is one number that sorts as its exact time does. |
+| tournament.stet | Firing the earliest timer, and making a batch of changes (batch.stet). preview.stet answers `next_overtaking` while a batch waits. |
+| seating.stet | Which crystal sits where. |
 
 ## What's proved
-- A single match picks the tip that's ahead under the tie rule, without overflow. Its timer is later than the time that it was played at, and is exactly when the winner stops being ahead. If it has none, the winner stays ahead to the last tick.
+- The rule that plays every match at the start (`tips.play`) picks the tip that's ahead under the tie rule, without overflow. The overtaking that it gives is later than the time that it was played at, and is exactly when the winner stops being ahead. If it gives none, the winner stays ahead to the last tick. The timers that are stored, and every replay of a match, use quicker forms of that rule, which are only tested.
 - `Instant.is_before` is exact.
 - `advance` and `follow` refuse a tick just when it's in the past, and then change nothing. Otherwise they leave the clock on that tick. `set_speed` doesn't move the clock.
 - A tip that's given a new speed starts from where it was.
 - `advance` and `set_speed` never allocate. `advance` is `follow` with a closure that does nothing.
 
 ## What's only tested
-- The whole tournament: the leader is the one that a scan finds, each change is reported once, in order and at its exact time, and no stale timer is left. After every step of random and exhaustive small runs, the leader, its changes and every pending timer are compared with a plain version (plain.tests).
-- The priority queue, including its own comparison of times, and that times are returned in lowest terms.
-- The answers for a million crystals, and that each load above takes under a minute. The times and the memory were measured by hand.
+- The whole tournament: the leader is the one that a scan finds, each change is reported once, in order and at its exact time, and no stale timer is left. After every step of random and exhaustive small runs, the leader, its changes, every pending timer, `next_overtaking` and `overtakings` are compared with a plain version (plain.tests). Some runs have long batches of changes, and some have crossings that no float can tell apart.
+- The priority queue, that its timers and the heats' sort as their exact times do, and that times are returned in lowest terms.
+- The answers for a million crystals, and that test/million.stet's loads each take under a minute. The times and the memory were measured by hand.
 
-The indexes in the tournament and the queue, and the range of a tip after a change of speed, are checked at run time.
+The indexes and most of the arithmetic in the tournament and the queue, and the range of a tip after a change of speed, are checked at run time.
