@@ -327,6 +327,21 @@ test "a long run of changes on one tick agrees with a scan" (seed: u32, scale: S
   }
 }
 
+test "a full batch in which every change stirs its heat in every round agrees with a scan" {
+  var pair =
+    Pair.new(List.filled_by(2 * batch_size * heat_size, reach => Crystal { reach, speed: 5 }))
+
+  // Each of these has won its heat, so stopping it sets a timer in every round.
+  for heat in 0..batch_size {
+    crystal = (heat + 1) * heat_size - 1
+    expect pair.tracker.waiting.size == heat
+    expect pair.tracker.set_speed(crystal, 0) is none and pair.window.set_speed(crystal, 0) is none
+  }
+
+  pair.compare()
+  pair.advance(max_tick)
+}
+
 test "a change that's still waiting is seen by speed and next_overtaking" {
   var tracker = tracker_of([(10, 1), (0, 3), (0, 0)])
   _ = tracker.set_speed(2, 9)
