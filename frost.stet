@@ -6,6 +6,7 @@
 
 pub module
 
+import cost
 import ./batch { Batch, batch_size }
 import ./instant
 import ./timers
@@ -63,6 +64,9 @@ pub type Tracker {
 pub fn Tracker.new(crystals: [Crystal]) -> Tracker fails BadCount {
   claim fails == not (1 <= crystals.size <= max_crystals)
 
+  // It asks for half of this. The proof allows for each list's block being rounded up.
+  claim cost.memory() <= 37 * crystals.size + 4000
+
   size = crystals.size
   if size == 0 { fail :no_crystals }
   if size > max_crystals { fail :too_many_crystals }
@@ -77,16 +81,22 @@ pub fn Tracker.new(crystals: [Crystal]) -> Tracker fails BadCount {
 }
 
 // Returns the crystal that reaches farthest. A tie goes to the faster, and then the lower number.
-pub fn Tracker.leader(self) -> Size { @tournament.seating.crystal_of(@tournament.leader().rank) }
+pub fn Tracker.leader(self) -> Size {
+  claim never allocates
+
+  @tournament.seating.crystal_of(@tournament.leader().rank)
+}
 
 pub fn Tracker.reach(self, crystal: Size) -> Int {
   require crystal < @size
+  claim never allocates
 
   @tournament.tip(@seat_of(crystal)).reach(@now)
 }
 
 pub fn Tracker.speed(self, crystal: Size) -> Speed {
   require crystal < @size
+  claim never allocates
 
   seat = @seat_of(crystal)
   @waiting.speed_of(seat) else @tournament.tip(seat).speed
@@ -95,6 +105,8 @@ pub fn Tracker.speed(self, crystal: Size) -> Speed {
 // Returns the time of the earliest timer, which is always after now. The leader can't change before
 // then unless a speed does. It's none if no timer will fire by max_tick.
 pub fn Tracker.next_overtaking(self) -> Instant? {
+  claim never allocates
+
   @tournament.next_time(@waiting, @now).map(instant.lowest_terms)
 }
 

@@ -1,4 +1,5 @@
 import random
+import sim
 import ./heats { Heat, heat_size }
 import ./plain { Change, Fraction, Grower, Window }
 
@@ -162,6 +163,13 @@ test "a lone crystal always leads" {
 }
 
 expect tracker_of([]) fails BadCount.no_crystals
+
+test "a tracker takes at most 18.5 bytes a crystal, and 1 KB besides" {
+  size = each(1, 32, 33, 1000, 65_537, 1_000_000)
+  crystals = List.filled_by(size, reach => Crystal { reach, speed: 1 })
+  bytes = sim.bytes_allocated(() => expect Tracker.new(crystals).leader() == size - 1)
+  expect bytes <= 37 * size / 2 + 1000
+}
 
 test "a caller can jump from one overtaking to the next" {
   var tracker = tracker_of([(0, 5), (1_000_000, 0), (14, 1), (0, 0)]), times = List<Text>()
