@@ -6,6 +6,7 @@
 // pass.
 import ./instant { Instant, max_speed, max_tick }
 import ./tips { Gain }
+import ./tree { is_under }
 
 // A timer is one number, so that comparing two takes neither a multiplication nor a branch. Its
 // top 96 bits are its time, rounded down to a 2^63rd of a tick, which still orders times exactly.
@@ -70,8 +71,6 @@ proof fn rounding_keeps_order(a: Int, b: Int, c: Int, d: Int) {
 
 pub proof fn is_by_last_tick(time: Instant) { claim 0 <= start_of(time) <= max_tick << 95 }
 
-pub type TimerQueue { timers: List<Timer>, pub readonly earliest: List<Timer> }
-
 // Returns a node's timer for when a tip that's `gap` behind at time 0 will draw level, if it gains
 // that much in each tick. If it doesn't gain, the timer is parked. That can't be predicted, so it's
 // decided without a branch.
@@ -129,12 +128,98 @@ pub fn end_of_instant(timer: Timer) -> Timer {
   ((timer >> 32) << 32) | node_bits
 }
 
+pub type TimerQueue { pub readonly timers: List<Timer>, pub readonly earliest: List<Timer> }
+  claim @timers.size >= 1 and @earliest.size == 2 * @timers.size
+
+// The timer that was last put at a node.
+pub spec fn TimerQueue.timer(self, node: Int) -> Timer {
+  require 0 <= node < 2 * @timers.size
+
+  if node < @timers.size { @timers[node] } else { @earliest[node] }
+}
+
+// True if a node has the earliest of its own timer and its children's.
+pub spec fn TimerQueue.is_settled(self, node: Int) -> Bool {
+  require 0 <= node < @timers.size
+
+  @earliest[node] == min(@timers[node], min(@earliest[2 * node], @earliest[2 * node + 1]))
+}
+
+pub spec fn TimerQueue.is_in_order(self) -> Bool {
+  opaque
+  every node in 1..@timers.size { @is_settled(node) }
+}
+
+// True if it's in order, except on the path from `start` up to `top`.
+pub spec fn TimerQueue.is_in_order_off(self, start: Int, top: Int) -> Bool {
+  opaque
+  every node in 1..@timers.size {
+    @is_settled(node) or node == start or (node >= top and is_under(start, node))
+  }
+}
+
+pub spec fn TimerQueue.has_timers_of(self, other: TimerQueue) -> Bool {
+  @timers == other.timers
+    and every leaf in @timers.size..@earliest.size { @earliest[leaf] == other.earliest[leaf] }
+}
+
 // Makes a queue for the nodes 1..2 * size, of which those from `size` on have no children.
 pub fn TimerQueue.new(size: Size) -> TimerQueue {
+  proved require 1 <= size <= 1 << 31
+  claim result.timers.size == size
+
   TimerQueue { timers: List.filled(size, unset), earliest: List.filled(2 * size, unset) }
 }
 
 pub fn TimerQueue.first(self) -> Timer { @earliest[1] }
+
+// The queue gives the earliest of its timers.
+pub proof fn first_is_earliest(queue: TimerQueue) {
+  require queue.is_in_order()
+  claim every node in 1..2 * queue.timers.size { queue.first() <= queue.timer(node) }
+  claim 1 <= queue.source(1) < 2 * queue.timers.size
+  claim queue.first() == queue.timer(queue.source(1))
+
+  prove every node in 1..2 * queue.timers.size { queue.first() <= queue.timer(node) } by {
+    first_is_no_later(queue, node)
+  }
+
+  source_has_earliest(queue, 1)
+}
+
+// The node whose timer is the earliest at or below this one.
+pub spec fn TimerQueue.source(self, node: Int) -> Int {
+  require 1 <= node < 2 * @timers.size
+  decreases 2 * @timers.size - node
+  claim node <= result < 2 * @timers.size
+
+  if @earliest[node] == @timer(node) { return node }
+  @source(if @earliest[node] == @earliest[2 * node] { 2 * node } else { 2 * node + 1 })
+}
+
+proof fn source_has_earliest(queue: TimerQueue, node: Int) {
+  require queue.is_in_order(), 1 <= node < 2 * queue.timers.size
+  decreases 2 * queue.timers.size - node
+  claim queue.earliest[node] == queue.timer(queue.source(node))
+
+  if node < queue.timers.size {
+    prove queue.is_settled(node)
+    source_has_earliest(queue, 2 * node)
+    source_has_earliest(queue, 2 * node + 1)
+  }
+}
+
+proof fn first_is_no_later(queue: TimerQueue, node: Int) {
+  require queue.is_in_order(), 1 <= node < 2 * queue.timers.size
+  decreases node
+  claim queue.first() <= queue.earliest[node] <= queue.timer(node)
+
+  if node < queue.timers.size { prove queue.is_settled(node) }
+  if node > 1 {
+    first_is_no_later(queue, node / 2)
+    prove queue.is_settled(node / 2)
+  }
+}
 
 pub inline fn TimerQueue.prefetch(self, node: Size) {
   @earliest.prefetch(node)
@@ -142,15 +227,30 @@ pub inline fn TimerQueue.prefetch(self, node: Size) {
 }
 
 // Replaces the timer of a node that has children. The queue is out of order until that's settled.
-pub fn TimerQueue.put(edit self, node: Size, timer: Timer) { @timers[node] = timer }
+pub fn TimerQueue.put(edit self, node: Size, timer: Timer) {
+  proved require node < @timers.size
+
+  @timers[node] = timer
+}
 
 // Does the same for a node that has none.
-pub fn TimerQueue.put_leaf(edit self, node: Size, timer: Timer) { @earliest[node] = timer }
+pub fn TimerQueue.put_leaf(edit self, node: Size, timer: Timer) {
+  proved require @timers.size <= node < @earliest.size
+
+  @earliest[node] = timer
+}
 
 // Settles a timer that was put at a node, and any on its way to the root.
 pub inline fn TimerQueue.settle(edit self, start: Size) {
+  proved require 1 <= start < @timers.size and @is_in_order_off(start, 1)
+  claim @is_in_order() and @has_timers_of(old self)
+
   var node = start, earliest = @settle_node(start)
   while node > 1 {
+    invariant 1 <= node < @timers.size and earliest == @earliest[node]
+    invariant @has_timers_of(old self) and @is_in_order_off(node / 2, 1)
+
+    prove node ^ 1 == 4 * (node / 2) + 1 - node
     earliest = min(earliest, min(@earliest[node ^ 1], @timers[node >> 1]))
     node >>= 1
     @earliest[node] = earliest
@@ -159,8 +259,14 @@ pub inline fn TimerQueue.settle(edit self, start: Size) {
 
 // Does the same if none was put above `top`, and stops once nothing changes.
 pub inline fn TimerQueue.settle_to(edit self, start: Size, top: Size) {
+  proved require start < @timers.size and @is_in_order_off(start, top)
+  claim @is_in_order() and @has_timers_of(old self)
+
   var node = start
   while node >= 1 {
+    invariant 0 <= node < @timers.size
+    invariant @has_timers_of(old self) and @is_in_order_off(node, top)
+
     previous = @earliest[node]
     if @settle_node(node) == previous and node <= top { return }
     node >>= 1
@@ -169,6 +275,8 @@ pub inline fn TimerQueue.settle_to(edit self, start: Size, top: Size) {
 
 // Settles one node, whose children have been settled.
 pub inline fn TimerQueue.settle_node(edit self, node: Size) -> ignorable Timer {
+  proved require 1 <= node < @timers.size
+
   earliest = min(@timers[node], min(@earliest[2 * node], @earliest[2 * node + 1]))
   @earliest[node] = earliest
   earliest
