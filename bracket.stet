@@ -1,9 +1,14 @@
 // The later rounds of the tournament, between the winners of the heats.
 //
 // Node 1 is the final, match m is between nodes 2m and 2m + 1, and heat h is node heat_count + h.
-import ./instant { Instant, Tick }
-import ./timers { Timer, TimerQueue }
-import ./tips { Tip }
+part proofs/bracket
+
+import ./heats { heat_size }
+import ./instant { Instant, Tick, max_speed }
+import ./seating { Seating }
+import ./timers { Timer, TimerQueue, end_of, start_of }
+import ./tips { Tip, are_level, is_ahead, may_lead, scaled_reach }
+import ./tree { is_under }
 
 pub const final = 1
 
@@ -11,34 +16,95 @@ pub const final = 1
 pub data Standing { winner: Tip, earliest: Timer }
 
 pub type Bracket {
-  heat_count: Size,
+  pub readonly heat_count: Size,
   // A node holds its winner's whole tip, so that a match reads two neighbors and nothing else.
-  winners: List<Tip>,
+  pub readonly winners: List<Tip>,
   pub readonly timers: TimerQueue,
+  pub readonly seating: ProofOnly<Seating>,
+}
+  claim 1 <= @heat_count <= 1 << 27
+  claim @winners.size == 2 * @heat_count and @timers.timers.size == @heat_count
+
+// True if this is the timer for when a match's loser will overtake its winner.
+pub spec fn is_timer_between(timer: Timer, winner: Tip, loser: Tip, node: Int) -> Bool {
+  opaque
+  timers.is_set_for(timer, tips.gap_between(winner, loser), tips.gain_between(winner, loser), node)
 }
 
-// Plays every match at tick 0. `heat` returns the standing of a heat's node.
-pub fn Bracket.new(heat_count: Size, heat: fn(Size) -> Standing) -> Bracket {
-  var bracket = Bracket {
+// True if a match between a and b has this winner and this timer.
+pub spec fn is_result(winner: Tip, timer: Timer, a: Tip, b: Tip, node: Int, time: Instant) -> Bool {
+  opaque
+  loser = if winner == a { b } else { a }
+  (winner == a or winner == b)
+    and may_lead(winner, loser, time)
+    and is_timer_between(timer, winner, loser, node)
+}
+
+// True if every match has the right winner and the right timer, and the queue is in order.
+pub spec fn Bracket.is_right(self, time: Instant) -> Bool {
+  opaque
+  @has_own_winners() and @is_played_except(0, time) and @timers.is_in_order()
+}
+
+// True if the heats' standings are the same in both, apart from one node's.
+pub spec fn Bracket.has_heats_of(self, other: Bracket, changed: Int) -> Bool {
+  @heat_count == other.heat_count
+    and identical(@seating, other.seating)
+    and every node in @heat_count..2 * @heat_count {
+      node == changed or @standing(node) == other.standing(node)
+    }
+}
+
+// The node of the heat that a tip sits in.
+pub spec fn Bracket.home(self, tip: Tip) -> Int {
+  @heat_count + @seating.seat_at(tip.rank) / heat_size
+}
+
+// Every overtaking gives a match a faster winner, and so makes this smaller.
+pub spec fn Bracket.slack(self) -> Int {
+  claim result >= 0
+
+  @winners.sum(tip => max_speed - tip.speed)
+}
+
+// Makes room for the matches. Each heat then has to be entered, before they're played.
+pub fn Bracket.new(heat_count: Size, seats: ProofOnly<Seating>) -> Bracket {
+  proved require 1 <= heat_count <= 1 << 27
+  claim result.heat_count == heat_count and identical(result.seating, seats)
+
+  Bracket {
     heat_count,
     winners: List.filled(2 * heat_count, Tip { origin: 0, speed: 0, rank: 0 }),
     timers: TimerQueue.new(heat_count),
+    seating: seats,
   }
+}
 
-  for node in heat_count..2 * heat_count {
-    standing = heat(node)
-    bracket.winners[node] = standing.winner
-    bracket.timers.put_leaf(node, standing.earliest)
+pub inline fn Bracket.enter(edit self, node: Size, standing: Standing) {
+  proved require @heat_count <= node < 2 * @heat_count
+  claim @has_heats_of(old self, node) and @standing(node) == standing
+
+  @winners[node] = standing.winner
+  @timers.put_leaf(node, standing.earliest)
+}
+
+// Plays every match at tick 0.
+pub fn Bracket.play_all(edit self) {
+  proved require every node in @heat_count..2 * @heat_count { @home(@winners[node]) == node }
+  claim @is_right(Instant.of_tick(0)) and @has_heats_of(old self, 0)
+
+  for node in reverse final..@heat_count {
+    invariant @has_heats_of(old self, 0)
+    invariant every below in node..2 * @heat_count { @belongs(@winners[below], below) }
+    invariant every below in node..@heat_count { @is_played(below, Instant.of_tick(0)) }
+    invariant every below in node..@heat_count { @timers.is_settled(below) }
+
+    proof can_meet(self, @winners[2 * node], @winners[2 * node + 1], 2 * node)
+    (winner, timer) = play(@winners[2 * node], @winners[2 * node + 1], node, 0)
+    @winners[node] = winner
+    @timers.put(node, timer)
+    @timers.settle_node(node)
   }
-
-  for node in reverse final..heat_count {
-    (winner, timer) = play(bracket.winners[2 * node], bracket.winners[2 * node + 1], node, 0)
-    bracket.winners[node] = winner
-    bracket.timers.put(node, timer)
-    bracket.timers.settle_node(node)
-  }
-
-  bracket
 }
 
 pub inline fn Bracket.winner(self, node: Size) -> Tip { @winners[node] }
@@ -56,11 +122,17 @@ pub fn standing_above(left: Standing, right: Standing, node: Size, now: Tick) ->
 
 // Plays a match afresh, and returns its winner and its timer.
 fn play(a: Tip, b: Tip, node: Size, now: Tick) -> (Tip, Timer) {
+  claim if a.rank != b.rank and node < 1 << 32 {
+    is_result(result.0, result.1, a, b, node, Instant.of_tick(now))
+  }
+
   (winner, loser) = if tips.play(a, b, Instant.of_tick(now)).a_wins { (a, b) } else { (b, a) }
   (winner, timer_between(winner, loser, node))
 }
 
 inline fn timer_between(winner: Tip, loser: Tip, node: Size) -> Timer {
+  claim if node < 1 << 32 { is_timer_between(result, winner, loser, node) }
+
   timers.timer_for(winner.origin - loser.origin, Int(loser.speed) - Int(winner.speed), node)
 }
 
@@ -75,27 +147,67 @@ pub inline fn Bracket.prefetch(self, node: Size) {
   }
 }
 
-// Fires a match's timer, which has to be the first. Here and below, `now` is the end of the present
-// instant, as a timer.
-pub inline fn Bracket.fire(edit self, node: Size, now: Timer) {
+// Fires a match's timer, which has to be due. Here and below, `time` is the present instant, and
+// `now` is its end, as a timer.
+pub inline fn Bracket.fire(edit self, node: Size, now: Timer, time: ProofOnly<Instant>) {
+  proved require @is_right(time) and now == end_of(time)
+  proved require final <= node < @heat_count and @timers.timers[node] <= now
+  claim @is_right(time) and @has_heats_of(old self, 0)
+  claim @slack() < (old self).slack()
+
+  proof is_overtaken(self, node, time)
   left_led = @winners[2 * node].rank == @winners[node].rank
   @timers.put(node, timers.unset)
-  _ = @repair(node, @winners[2 * node + Int(left_led)], now)
+  _ = @repair(node, @winners[2 * node + Int(left_led)], now, time)
   @timers.settle(node)
 }
 
 // Takes a heat's standing after its timer, which was the first, has fired.
-pub inline fn Bracket.heat_fired(edit self, node: Size, standing: Standing, now: Timer) {
+pub inline fn Bracket.heat_fired(
+  edit self,
+  node: Size,
+  standing: Standing,
+  now: Timer,
+  time: ProofOnly<Instant>,
+) {
+  proved require @is_right(time) and now == end_of(time) and @can_take(node, standing.winner, time)
+  proved require standing.winner.speed >= @winners[node].speed
+  proved require standing.winner.rank != @winners[node].rank or standing.winner == @winners[node]
+  claim @is_right(time) and @has_heats_of(old self, node) and @standing(node) == standing
+  claim @slack() <= (old self).slack()
+
   @timers.put_leaf(node, standing.earliest)
-  if standing.winner.rank != @winners[node].rank { _ = @repair(node, standing.winner, now) }
+  if standing.winner.rank != @winners[node].rank { _ = @repair(node, standing.winner, now, time) }
   if node > final { @timers.settle(node >> 1) }
 }
 
 // Takes a heat's standing after a change of speed.
-pub inline fn Bracket.heat_changed(edit self, node: Size, standing: Standing, now: Timer) {
+pub inline fn Bracket.heat_changed(
+  edit self,
+  node: Size,
+  standing: Standing,
+  now: Timer,
+  time: ProofOnly<Instant>,
+) {
+  proved require @is_right(time) and now == end_of(time) and @can_take(node, standing.winner, time)
+  claim @is_right(time) and @has_heats_of(old self, node) and @standing(node) == standing
+  claim if (old self).has_none_due(now) { @has_none_due(now) }
+
   @timers.put_leaf(node, standing.earliest)
-  top = if standing.winner != @winners[node] { @repair(node, standing.winner, now) } else { node }
+  is_same = standing.winner == @winners[node]
+  top = if is_same { node } else { @repair(node, standing.winner, now, time) }
   @timers.settle_to(node >> 1, top)
+}
+
+// True if a tip can take over as a heat's winner. It sits there, and is level with the last one.
+pub spec fn Bracket.can_take(self, node: Int, tip: Tip, time: Instant) -> Bool {
+  @heat_count <= node < 2 * @heat_count
+    and @home(tip) == node
+    and are_level(tip, @winners[node], time)
+}
+
+pub spec fn Bracket.has_none_due(self, now: Int) -> Bool {
+  every node in final..@heat_count { @timers.timers[node] > now }
 }
 
 // Gives a node a new winner, and replays the matches above it for as long as a different tip comes
@@ -103,27 +215,82 @@ pub inline fn Bracket.heat_changed(edit self, node: Size, standing: Standing, no
 //
 // The new tip is level with the one that it replaces, whether it has overtaken it or changed speed.
 // So the same side still wins each match, unless the other is level too and wins the tie.
-inline fn Bracket.repair(edit self, start: Size, new_tip: Tip, now: Timer) -> Size {
+inline fn Bracket.repair(
+  edit self,
+  start: Size,
+  new_tip: Tip,
+  now: Timer,
+  time: ProofOnly<Instant>,
+) -> Size {
+  proved require now == end_of(time) and @awaits(start, new_tip, time)
+  claim @has_own_winners() and @is_played_except(0, time)
+  claim @has_heats_of(old self, start) and @winners[start] == new_tip
+  claim @has_new_timers(old self, start, result, now)
+  claim if new_tip.speed >= (old @winners)[start].speed {
+    @slack() <= (old self).slack() - (new_tip.speed - (old @winners)[start].speed)
+  }
+
+  spec speedup = new_tip.speed - @winners[start].speed
   var node = start, tip = new_tip
   loop {
+    invariant is_under(start, node) and @has_new_timers(old self, start, node, now)
+    invariant @awaits(node, tip, time)
+    invariant @has_heats_of(old self, start)
+    invariant if node == start { tip == new_tip } else { @winners[start] == new_tip }
+    invariant if node == start { @winners == old @winners }
+    invariant if speedup >= 0 and node != start {
+      tip.speed >= @winners[node].speed and @slack() <= (old self).slack() - speedup
+    }
+
+    decreases node
+
+    proof if node > final {
+      meets_rival(self, node, tip, time)
+      tree.climb(start, node)
+    }
+
     @winners[node] = tip
     if node <= final { return node }
 
     rival = @winners[node ^ 1]
     node >>= 1
     if rival.rank == @winners[node].rank {
-      if @holds_lead(node, rival, tip, now) { return node }
-    } else if not @holds_lead(node, tip, rival, now) {
+      if @holds_lead(node, rival, tip, now, time) { return node }
+    } else if not @holds_lead(node, tip, rival, now, time) {
       tip = rival
     }
   }
 }
 
 // Replaces a match's timer, and returns whether the side that was winning still is.
-inline fn Bracket.holds_lead(edit self, node: Size, winner: Tip, loser: Tip, now: Timer) -> Bool {
+inline fn Bracket.holds_lead(
+  edit self,
+  node: Size,
+  winner: Tip,
+  loser: Tip,
+  now: Timer,
+  time: ProofOnly<Instant>,
+) -> Bool {
+  proved require node < @heat_count and now == end_of(time) and winner.rank != loser.rank
+  proved require scaled_reach(winner, time) >= scaled_reach(loser, time)
+  claim result == is_ahead(winner, loser, time)
+  claim @timers.timers == (old @timers.timers).with_item_at(node, @timers.timers[node])
+  claim @timers.earliest == old @timers.earliest and @timers.timers[node] > now
+  claim if result {
+    is_timer_between(@timers.timers[node], winner, loser, node)
+  } else {
+    is_timer_between(@timers.timers[node], loser, winner, node)
+  }
+
   timer = timer_between(winner, loser, node)
+  proof {
+    timer_is_exact(timer, winner, loser, node, time, time)
+    timers.is_by_last_tick(time)
+  }
+
   @timers.put(node, timer)
   is_twin = winner.origin == loser.origin and winner.speed == loser.speed
+  proof tips.lead_at(winner, loser, time)
   if now < timer and not (is_twin and loser.rank < winner.rank) { return true }
 
   @timers.put(node, timers.unset)

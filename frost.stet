@@ -191,5 +191,5 @@ fn Tracker.change_from(self, rank: u32, time: Instant) -> LeadChange {
 
 inline fn Tracker.fire_first(edit self) {
   @overtakings += 1
-  @tournament.fire_first()
+  @tournament.fire_first(proof_only(Instant.of_tick(@now)))
 }

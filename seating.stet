@@ -29,6 +29,8 @@ pub fn Seating.first_rank(self, heat: Size) -> u32 { u32.wrap(heat * heat_size -
 
 pub fn Seating.rank_of(self, seat: u32) -> u32 { seat -% @first_seat }
 
+pub spec fn Seating.seat_at(self, rank: u32) -> u32 { rank +% @first_seat }
+
 pub fn Seating.crystal_of(self, rank: u32) -> Size {
   var node = @seats + Int(rank +% @first_seat)
   while node >= 2 * @size { node /= 2 }

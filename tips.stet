@@ -95,6 +95,47 @@ pub spec fn is_ahead(a: Tip, b: Tip, time: Instant) -> Bool {
 }
 
 // A tip's reach, times the time's denominator.
-spec fn scaled_reach(tip: Tip, time: Instant) -> Int {
+pub spec fn scaled_reach(tip: Tip, time: Instant) -> Int {
+  opaque
   tip.origin * time.denominator + tip.speed * time.numerator
+}
+
+pub spec fn are_level(a: Tip, b: Tip, time: Instant) -> Bool {
+  scaled_reach(a, time) == scaled_reach(b, time)
+}
+
+// True if a match may have this winner. It's ahead, or else it's being overtaken at this very
+// instant, and the match's timer is about to fire.
+pub spec fn may_lead(winner: Tip, loser: Tip, time: Instant) -> Bool {
+  is_ahead(winner, loser, time) or (are_level(winner, loser, time) and loser.speed > winner.speed)
+}
+
+// How far a is ahead of b at time 0, and how much of that b makes up in each tick.
+pub spec fn gap_between(a: Tip, b: Tip) -> Int { a.origin - b.origin }
+pub spec fn gain_between(a: Tip, b: Tip) -> Int { b.speed - a.speed }
+
+// Comparing two tips at a time is the same as comparing that time with their crossing.
+pub proof fn lead_at(a: Tip, b: Tip, time: Instant) {
+  claim scaled_reach(a, time) - scaled_reach(b, time)
+    == gap_between(a, b) * time.denominator - time.numerator * gain_between(a, b)
+  claim if gain_between(a, b) >= 0 and may_lead(a, b, time) { gap_between(a, b) >= 0 }
+  claim if gain_between(a, b) >= 0 and scaled_reach(a, time) > scaled_reach(b, time) {
+    gap_between(a, b) > 0
+  }
+}
+
+// A winner stays ahead unless the loser is faster.
+pub proof fn stays_ahead(winner: Tip, loser: Tip, now: Instant, later: Instant) {
+  require may_lead(winner, loser, now), not later.is_before(now)
+  claim if loser.speed <= winner.speed { is_ahead(winner, loser, later) }
+
+  lead_at(winner, loser, now)
+  lead_at(winner, loser, later)
+  if loser.speed <= winner.speed {
+    gap = gap_between(winner, loser)
+    gain = gain_between(winner, loser)
+    prove gain * (later.numerator * now.denominator) <= gain * (now.numerator * later.denominator)
+    prove (gap * later.denominator - later.numerator * gain) * now.denominator
+      >= (gap * now.denominator - now.numerator * gain) * later.denominator
+  }
 }

@@ -34,12 +34,14 @@ pub fn Tournament.new(size: Size, start: fn(Size) -> (Int, Int)) -> Tournament {
     all_heats[heat_of(seat)].put(lane_of(seat), reach, u32(speed))
   }
 
-  later_rounds = Bracket.new(seats.heat_count(), node => {
-    heat = node - seats.heat_count()
+  var later_rounds = Bracket.new(seats.heat_count(), proof_only(seats))
+  for heat in 0..all_heats.size {
+    node = all_heats.size + heat
     all_heats[heat].play_all(seats.first_rank(heat))
-    standing_of(all_heats[heat], node, seats.first_rank(heat))
-  })
+    later_rounds.enter(node, standing_of(all_heats[heat], node, seats.first_rank(heat)))
+  }
 
+  later_rounds.play_all()
   Tournament { seating: seats, heats: all_heats, bracket: later_rounds }
 }
 
@@ -54,19 +56,19 @@ pub inline fn Tournament.tip(self, seat: u32) -> Tip {
 pub inline fn Tournament.prefetch(self, seat: u32) { @heats[heat_of(seat)].prefetch(lane_of(seat)) }
 
 // Fires the earliest timer.
-pub fn Tournament.fire_first(edit self) {
+pub fn Tournament.fire_first(edit self, time: ProofOnly<Instant>) {
   node = Int(timers.node_of(@first_timer()))
   now = timers.end_of_instant(@first_timer())
-  if node < @heats.size { @bracket.fire(node, now) } else { @fire_in_heat(node, now) }
+  if node < @heats.size { @bracket.fire(node, now, time) } else { @fire_in_heat(node, now, time) }
   @prefetch_successor(node)
 }
 
-fn Tournament.fire_in_heat(edit self, node: Size, now: Timer) {
+fn Tournament.fire_in_heat(edit self, node: Size, now: Timer, time: ProofOnly<Instant>) {
   first_rank = @seating.first_rank(node - @heats.size)
   edit heat = @heats[node - @heats.size]
-  time = heat.fire(first_rank)
-  heat.find_earliest(time)
-  @bracket.heat_fired(node, standing_of(heat, node, first_rank), now)
+  crossing = heat.fire(first_rank)
+  heat.find_earliest(crossing)
+  @bracket.heat_fired(node, standing_of(heat, node, first_rank), now, time)
 }
 
 // Starts loading what the next timer in the same branch of the bracket will need. There are 32
@@ -139,7 +141,12 @@ inline fn Tournament.replay(edit self, seat: u32, round: Int, now: Tick) -> Effe
 inline fn Tournament.take_standing(edit self, heat: Size, now: Tick) {
   node = @heats.size + heat
   standing = standing_of(@heats[heat], node, @seating.first_rank(heat))
-  @bracket.heat_changed(node, standing, timers.end_of_tick(u32(now)))
+  @bracket.heat_changed(
+    node,
+    standing,
+    timers.end_of_tick(u32(now)),
+    proof_only(Instant.of_tick(now)),
+  )
 }
 
 inline fn standing_of(heat: Heat, node: Size, first_rank: u32) -> Standing {

@@ -1,0 +1,139 @@
+// Why the bracket stays right.
+part of bracket
+
+spec fn Bracket.is_played(self, node: Int, time: Instant) -> Bool {
+  require 0 <= node < @heat_count
+
+  is_result(
+    @winners[node],
+    @timers.timers[node],
+    @winners[2 * node],
+    @winners[2 * node + 1],
+    node,
+    time,
+  )
+}
+
+spec fn Bracket.is_played_except(self, unplayed: Int, time: Instant) -> Bool {
+  every node in final..@heat_count { node == unplayed or @is_played(node, time) }
+}
+
+// True if a tip sits in one of the heats under a node.
+spec fn Bracket.belongs(self, tip: Tip, node: Int) -> Bool {
+  @home(tip) < 2 * @heat_count and is_under(@home(tip), node)
+}
+
+spec fn Bracket.has_own_winners(self) -> Bool {
+  every node in final..2 * @heat_count { @belongs(@winners[node], node) }
+}
+
+// True if all would be right at and below a node if this tip took over from its winner.
+spec fn Bracket.awaits(self, node: Int, tip: Tip, time: Instant) -> Bool {
+  final <= node < 2 * @heat_count
+    and @has_own_winners()
+    and @is_played_except(node, time)
+    and @belongs(tip, node)
+    and are_level(tip, @winners[node], time)
+    and (node >= @heat_count
+      or is_result(
+        tip,
+        @timers.timers[node],
+        @winners[2 * node],
+        @winners[2 * node + 1],
+        node,
+        time,
+      ))
+}
+
+// True if timers were only replaced above `start` and up to `top`, by ones that aren't yet due.
+spec fn Bracket.has_new_timers(self, before: Bracket, start: Int, top: Int, now: Int) -> Bool {
+  @heat_count == before.heat_count
+    and @timers.earliest == before.timers.earliest
+    and every node in final..@heat_count {
+      @timers.timers[node] == before.timers.timers[node]
+        or (top <= node < start and is_under(start, node) and @timers.timers[node] > now)
+    }
+}
+
+spec fn other_side(node: Int) -> Int {
+  if node % 2 == 0 { node + 1 } else { node - 1 }
+}
+
+// The tips on the two sides of a match are different crystals, and either can win it.
+proof fn can_meet(bracket: Bracket, a: Tip, b: Tip, side: Int) {
+  require side > final, bracket.belongs(a, side), bracket.belongs(b, other_side(side))
+  claim a.rank != b.rank and bracket.belongs(a, side / 2) and bracket.belongs(b, side / 2)
+
+  tree.on_one_side(bracket.home(a), side / 2)
+  tree.climb(bracket.home(a), side)
+  tree.climb(bracket.home(b), other_side(side))
+}
+
+proof fn meets_rival(bracket: Bracket, node: Int, tip: Tip, time: Instant) {
+  require node > final, bracket.awaits(node, tip, time)
+
+  spec rival = bracket.winners[other_side(node)]
+  spec winner = bracket.winners[node / 2]
+  claim node ^ 1 == other_side(node)
+  claim tip.rank != rival.rank
+    and bracket.belongs(tip, node / 2)
+    and bracket.belongs(rival, node / 2)
+  claim if winner.rank == rival.rank {
+    winner == rival and scaled_reach(rival, time) >= scaled_reach(tip, time)
+  } else {
+    winner == bracket.winners[node] and scaled_reach(tip, time) >= scaled_reach(rival, time)
+  }
+
+  can_meet(bracket, tip, rival, node)
+  can_meet(bracket, bracket.winners[node], rival, node)
+  prove bracket.is_played(node / 2, time)
+}
+
+// A timer is due from just when its match's loser draws level.
+pub proof fn timer_is_exact(
+  timer: Timer,
+  winner: Tip,
+  loser: Tip,
+  node: Int,
+  now: Instant,
+  time: Instant,
+) {
+  require is_timer_between(timer, winner, loser, node)
+  require scaled_reach(winner, now) >= scaled_reach(loser, now)
+
+  spec is_closing = loser.speed > winner.speed
+  claim (timer < start_of(time))
+    == (is_closing and scaled_reach(loser, time) > scaled_reach(winner, time))
+  claim (timer <= end_of(time))
+    == (is_closing and scaled_reach(loser, time) >= scaled_reach(winner, time))
+
+  tips.lead_at(winner, loser, now)
+  tips.lead_at(winner, loser, time)
+  timers.sorts_exactly(
+    timer,
+    tips.gap_between(winner, loser),
+    tips.gain_between(winner, loser),
+    node,
+    time,
+  )
+}
+
+// When a match's timer is due, its loser has drawn level, and will be ahead for good.
+proof fn is_overtaken(bracket: Bracket, node: Int, time: Instant) {
+  require bracket.is_right(time), final <= node < bracket.heat_count
+  require bracket.timers.timers[node] <= end_of(time)
+
+  spec left = bracket.winners[2 * node]
+  spec right = bracket.winners[2 * node + 1]
+  spec winner = bracket.winners[node]
+  spec loser = if left.rank == winner.rank { right } else { left }
+  claim are_level(loser, winner, time)
+    and loser.speed > winner.speed
+    and bracket.belongs(loser, node)
+  claim is_result(loser, timers.unset, left, right, node, time)
+
+  prove bracket.is_played(node, time)
+  can_meet(bracket, left, right, 2 * node)
+  timer_is_exact(bracket.timers.timers[node], winner, loser, node, time, time)
+  prove is_timer_between(timers.unset, loser, winner, node)
+}
