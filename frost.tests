@@ -2,6 +2,7 @@ import random
 import sim
 import ./heats { Heat, heat_size }
 import ./plain { Change, Fraction, Grower, Window }
+import ./rough
 
 fn tracker_of(crystals: [(Start, Speed)]) -> Tracker {
   Tracker.new(crystals.map(((reach, speed)) => Crystal { reach, speed }))
@@ -67,7 +68,7 @@ fn timer_at(time: Instant, node: Int) -> timers.Timer {
 fn add_timers(edit pending: Map<Int, Fraction>, heat: Heat, node: Int) -> Instant? {
   var earliest: Instant? = none
   for inner in 1..heat_size {
-    if heat.matches[inner] >= heats.no_timer { continue }
+    if heat.matches[inner] >= rough.no_timer { continue }
     time = heat.crossing(inner).time() else continue
     expect (F64(F32.from_bits(heat.matches[inner])) / time.to_float() - 1.0).abs() < 0.000005
     pending[((node - 1) << (inner.bit_width() - 1)) + inner] = fraction_of(time)

@@ -5,6 +5,7 @@
 // Node 1 is the heat's final, match m is between nodes 2m and 2m + 1, and lane l is node 32 + l.
 import masks
 import ./instant { Instant, Tick }
+import ./rough { lane_bits, no_timer }
 import ./tips { Crossing, Gain, Gap, Origin, Speed, Tip, TipSpeed }
 
 pub const rounds = 5
@@ -12,13 +13,6 @@ pub const heat_size = 1 << rounds
 
 pub type Lane = Int where 0 <= it < heat_size
 type Node = Int where 0 <= it < 2 * heat_size
-
-// A match is one word. Its low five bits are its winner's lane, and the rest are its timer, as the
-// top 27 bits of an F32. Three roundings move that by less than one step, so timers that are two
-// steps apart are in the right order. Closer ones are compared exactly.
-const lane_bits: u32 = heat_size - 1
-const time_step: u32 = heat_size
-pub const no_timer = F32.infinity().bits()
 
 pub type Heat {
   // There's no match 0. That word names the match with the earliest timer in its low bits, and has
@@ -65,8 +59,8 @@ pub fn Heat.play_all(edit self, first_rank: u32) {
   for node in reverse 1..heat_size {
     (a, b) = (@winner_of(2 * node), @winner_of(2 * node + 1))
     outcome = tips.play(@tip(a, first_rank), @tip(b, first_rank), Instant.of_tick(0))
-    timer = rough_timer(outcome.gap, outcome.gain, outcome.is_closing)
-    @matches[node] = timer | u32(if outcome.a_wins { a } else { b })
+    winner = u32(if outcome.a_wins { a } else { b })
+    @matches[node] = rough.word_for(outcome.gap, outcome.gain, outcome.is_closing, winner)
   }
 
   @find_earliest(Crossing.of_tick(0))
@@ -110,7 +104,7 @@ pub inline fn Heat.replay(edit self, lane: Lane, round: Int, now: Tick, first_ra
   }
 
   // They're closing if the one behind is faster. At equal speeds, the time comes out as no_timer.
-  after = rough_timer(gap, gain, (lead ^ gain) >= 0) | u32(if lead > 0 { own } else { rival })
+  after = rough.word_for(gap, gain, (lead ^ gain) >= 0, u32(if lead > 0 { own } else { rival }))
   @matches[node] = after
   Effect { rises: lead > 0, stirs: min(before, after) <= limit }
 }
@@ -142,10 +136,10 @@ pub inline fn Heat.fire(edit self, first_rank: u32) -> Crossing {
       lane = @break_tie(node, lane, rival, first_rank)
       if rival_led and lane == rival { break }
     } else if rival_led {
-      @matches[node] = rough_timer(gap, gain, gain < 0) | u32(rival)
+      @matches[node] = rough.word_for(gap, gain, gain < 0, u32(rival))
       break
     } else {
-      @matches[node] = rough_timer(gap, gain, gain > 0) | u32(lane)
+      @matches[node] = rough.word_for(gap, gain, gain > 0, u32(lane))
     }
   }
 
@@ -161,11 +155,6 @@ inline fn Heat.break_tie(edit self, node: Lane, a: Lane, b: Lane, first_rank: u3
   winner = if tips.wins_tie(@tip(a, first_rank), @tip(b, first_rank)) { a } else { b }
   @matches[node] = no_timer | u32(winner)
   winner
-}
-
-inline fn rough_timer(gap: Int, gain: Int, is_closing: Bool) -> u32 {
-  time = (F32(gap) / F32(gain)).bits() & ~lane_bits
-  if is_closing { time } else { no_timer }
 }
 
 // Chooses the earliest timer, or of several the highest in the tree, or match 0 if there's none.
@@ -185,13 +174,13 @@ pub inline fn Heat.find_earliest(edit self, now: Crossing) {
 
 // Returns the last word whose timer could be the earliest, and a bit for each match up to that.
 simd fn close_to_earliest(matches: [u32; heat_size]) -> (u32, u32) {
-  var words = matches, least = no_timer - 2 * time_step
+  var words = matches, least = rough.too_late
   for node in 0..heat_size {
     words[node] |= if node == 0 { no_timer } else { 0 }
   }
 
   for node in 0..heat_size { least = min(least, words[node]) }
-  limit = (least + time_step) | lane_bits
+  limit = rough.limit_after(least)
   (limit, masks.bitmask_x32(node => words[node] <= limit))
 }
 
