@@ -8,7 +8,7 @@ import ./instant { Instant, Tick, max_speed }
 import ./seating { Seating }
 import ./timers { Timer, TimerQueue, end_of, start_of }
 import ./tips { Tip, are_level, is_ahead, may_lead, scaled_reach }
-import ./tree { is_under }
+import ./tree { is_under, other_side }
 
 pub const final = 1
 

@@ -3,10 +3,15 @@
 // queue.
 //
 // Node 1 is the heat's final, match m is between nodes 2m and 2m + 1, and lane l is node 32 + l.
+part proofs/heats
+
 import masks
 import ./instant { Instant, Tick }
 import ./rough { lane_bits, no_timer }
-import ./tips { Crossing, Gain, Gap, Origin, Speed, Tip, TipSpeed }
+import ./tips {
+  Crossing, Gain, Gap, Origin, Speed, Tip, TipSpeed, are_level, is_ahead, precedes, scaled_reach,
+}
+import ./tree { is_under, other_side }
 
 pub const rounds = 5
 pub const heat_size = 1 << rounds
@@ -18,8 +23,8 @@ pub type Heat {
   // There's no match 0. That word names the match with the earliest timer in its low bits, and has
   // the latest rough time that's too close to call against it in the rest.
   pub readonly matches: [u32; heat_size],
-  origins: [Origin; heat_size],
-  speeds: [TipSpeed; heat_size],
+  pub readonly origins: [Origin; heat_size],
+  pub readonly speeds: [TipSpeed; heat_size],
 }
 
 // An empty seat is behind every crystal, and never moves.
@@ -27,6 +32,32 @@ pub const empty = Heat {
   matches: [no_timer; heat_size],
   origins: [-1; heat_size],
   speeds: [0; heat_size],
+}
+
+// True if every match has the right winner and the right timer.
+pub spec fn Heat.is_right(self, time: Instant, first_rank: u32) -> Bool {
+  opaque
+  @has_own_winners() and every node in 1..heat_size { @is_played(node, time, first_rank) }
+}
+
+// True if word 0 is up to date.
+pub spec fn Heat.knows_earliest(self) -> Bool {
+  opaque
+  node = Int(@matches[0] & lane_bits)
+  limit = @matches[0] | lane_bits
+  limit < no_timer
+    and (if node == 0 {
+      limit >= rough.too_late
+    } else {
+      @matches[node] <= limit and rough.is_limit_for(limit, @crossing(node))
+    })
+    and every other in 1..heat_size {
+      @matches[other] >= no_timer or (node != 0 and not precedes(@crossing(other), @crossing(node)))
+    }
+}
+
+pub spec fn Heat.has_tips_of(self, other: Heat) -> Bool {
+  @origins == other.origins and @speeds == other.speeds
 }
 
 // The rank of a heat's first lane is passed in, as `first_rank`, wherever a tie may be broken.
@@ -56,14 +87,26 @@ inline fn Heat.winner_of(self, node: Node) -> Lane {
 
 // Plays every match at tick 0.
 pub fn Heat.play_all(edit self, first_rank: u32) {
+  spec start = Instant.of_tick(0)
+  claim @is_right(start, first_rank) and @knows_earliest() and @has_none_due(start)
+  claim @has_tips_of(old self)
+
   for node in reverse 1..heat_size {
+    invariant @has_tips_of(old self)
+    invariant every below in node..2 * heat_size { is_under(heat_size + @winner_of(below), below) }
+    invariant every below in node..heat_size { @is_decided(below, start, first_rank) }
+
     (a, b) = (@winner_of(2 * node), @winner_of(2 * node + 1))
+    proof can_meet(a, b, 2 * node, first_rank)
+    proof tips.lead_at(@tip(a, first_rank), @tip(b, first_rank), start)
     outcome = tips.play(@tip(a, first_rank), @tip(b, first_rank), Instant.of_tick(0))
     winner = u32(if outcome.a_wins { a } else { b })
     @matches[node] = rough.word_for(outcome.gap, outcome.gain, outcome.is_closing, winner)
+    prove @is_decided(node, start, first_rank)
   }
 
-  @find_earliest(Crossing.of_tick(0))
+  proof have_none_due(self, start, first_rank)
+  @find_earliest(Crossing.of_tick(0), proof_only(start), proof_only(first_rank))
 }
 
 // Makes one change of speed, and keeps the heat's earliest timer up to date.
@@ -77,7 +120,9 @@ pub fn Heat.set_speed(edit self, lane: Lane, speed: Speed, now: Tick, first_rank
     if not effect.rises { break }
   }
 
-  if is_stirred { @find_earliest(Crossing.of_tick(now)) }
+  if is_stirred {
+    @find_earliest(Crossing.of_tick(now), proof_only(Instant.of_tick(now)), proof_only(first_rank))
+  }
 }
 
 // What's left to do after a match is replayed. If it `rises`, the match above has to be replayed
@@ -159,29 +204,83 @@ inline fn Heat.break_tie(edit self, node: Lane, a: Lane, b: Lane, first_rank: u3
 
 // Chooses the earliest timer, or of several the highest in the tree, or match 0 if there's none.
 // No timer is before `now`, so the search can stop at one that's due then.
-pub inline fn Heat.find_earliest(edit self, now: Crossing) {
-  (limit, close) = close_to_earliest(@matches)
+pub inline fn Heat.find_earliest(
+  edit self,
+  now: Crossing,
+  time: ProofOnly<Instant>,
+  first_rank: ProofOnly<u32>,
+) {
+  proved require @is_right(time, first_rank) and tips.is_same_time(now, time)
+  claim @is_right(time, first_rank) and @knows_earliest() and @has_matches_of(old self)
+  claim if (old self).has_none_due(time) { @has_none_due(time) }
+
+  proof have_rough_timers(self, now, time, first_rank)
+  (limit, close, least) = close_to_earliest(@matches)
   var earliest = masks.first_set_bit(close) & (heat_size - 1)
   var others = masks.clear_first_set_bit(close)
   while others != 0 and now.is_before(@crossing(earliest)) {
+    invariant 0 <= earliest < heat_size
+    invariant if close == 0 { earliest == 0 and others == 0 } else { has_bit(close, earliest) }
+    invariant every node in 0..64 {
+      if has_bit(others, node) { has_bit(close, node) }
+    }
+
+    invariant every node in 1..heat_size {
+      if has_bit(close, node) and not has_bit(others, node) {
+        not precedes(@crossing(node), @crossing(earliest))
+      }
+    }
+
+    decreases others
+
     node = masks.first_set_bit(others)
+    prove has_bit(close, node) and 1 <= node < heat_size
     if @crossing(node).is_before(@crossing(earliest)) { earliest = node }
     others = masks.clear_first_set_bit(others)
   }
 
+  prove every node in 1..heat_size {
+    if @matches[node] <= limit { not precedes(@crossing(node), @crossing(earliest)) }
+  } by {
+    prove has_bit(close, node) and has_bit(close, earliest)
+  }
+
+  spec before = self
   @matches[0] = (limit & ~lane_bits) | u32(earliest)
+  prove @matches[0] | lane_bits == limit and @matches[0] & lane_bits == earliest
+  proof {
+    only_word_zero(self, before, time, first_rank)
+    is_earliest(self, now, least)
+  }
 }
 
-// Returns the last word whose timer could be the earliest, and a bit for each match up to that.
-simd fn close_to_earliest(matches: [u32; heat_size]) -> (u32, u32) {
+// Returns the last word whose timer could be the earliest, and a bit for each match up to that. The
+// proof also gets the least word.
+simd fn close_to_earliest(matches: [u32; heat_size]) -> (u32, u32, ProofOnly<u32>) {
+  proved require every node in 1..heat_size { matches[node] > rough.too_early }
+  claim is_least(result.2, matches) and result.0 == rough.limit_after(result.2)
+  claim every node in 0..64 {
+    has_bit(result.1, node) == (1 <= node < heat_size and matches[node] <= result.0)
+  }
+
   var words = matches, least = rough.too_late
   for node in 0..heat_size {
+    invariant every other in 1..heat_size { words[other] == matches[other] }
+    invariant node == 0 or words[0] >= no_timer
+
     words[node] |= if node == 0 { no_timer } else { 0 }
   }
 
-  for node in 0..heat_size { least = min(least, words[node]) }
+  for node in 0..heat_size {
+    invariant rough.too_early < least <= rough.too_late
+    invariant every other in 0..node { least <= words[other] }
+    invariant least == rough.too_late or any other in 1..heat_size { least == matches[other] }
+
+    least = min(least, words[node])
+  }
+
   limit = rough.limit_after(least)
-  (limit, masks.bitmask_x32(node => words[node] <= limit))
+  (limit, masks.bitmask_x32(node => words[node] <= limit), proof_only(least))
 }
 
 // Returns the time of the timer that find_earliest chose.

@@ -2,13 +2,13 @@
 //
 // A match is one word. Its low five bits are its winner's lane, and the rest are its timer, as the
 // top 27 bits of an F32. Timers that are too close to call that way are compared exactly.
-import ./tips { Crossing, Gain, Gap }
+import ./tips { Crossing, Gain, Gap, precedes }
 
 pub const lane_bits: u32 = 31
 pub const no_timer = F32.infinity().bits()
 
 // Every timer is between these, with room to spare.
-const too_early = F32(1e-10).bits()
+pub const too_early = F32(1e-10).bits()
 pub const too_late = F32(1e20).bits()
 
 // True if a word's timer is a crossing's time, give or take its last five bits and three roundings.
@@ -27,7 +27,7 @@ spec fn ticks(time: Crossing) -> F64 { F64(time.gap) / F64(time.gain) }
 pub spec fn is_limit_for(limit: u32, time: Crossing) -> Bool {
   opaque
   every word: u32, other: Crossing {
-    if word > limit and is_timer_for(word, other) { time.is_before(other) }
+    if word > limit and is_timer_for(word, other) { precedes(time, other) }
   }
 }
 
@@ -70,7 +70,7 @@ pub inline fn limit_after(word: u32) -> u32 {
     if is_timer_for(word, time) { is_limit_for(limit, time) }
   } by {
     prove every later: u32, other: Crossing {
-      if later > limit and is_timer_for(later, other) { time.is_before(other) }
+      if later > limit and is_timer_for(later, other) { precedes(time, other) }
     } by {
       margin_is_enough(word, time, later, other)
     }
@@ -83,6 +83,24 @@ pub proof fn is_in_range(word: u32, time: Crossing) {
   about is_timer_for(word, time)
   claim if is_timer_for(word, time) {
     too_early < word < too_late and time.gap > 0 and time.gain > 0
+  }
+}
+
+pub proof fn is_later(limit: u32, time: Crossing, word: u32, other: Crossing) {
+  require is_limit_for(limit, time), is_timer_for(word, other), word > limit
+  claim not precedes(other, time)
+
+  prove precedes(time, other)
+}
+
+pub proof fn limit_covers_earlier(limit: u32, time: Crossing, earlier: Crossing) {
+  require is_limit_for(limit, time), not precedes(time, earlier), time.gain > 0, earlier.gain > 0
+  claim is_limit_for(limit, earlier)
+
+  prove every word: u32, other: Crossing {
+    if word > limit and is_timer_for(word, other) { precedes(earlier, other) }
+  } by {
+    tips.times_are_ordered(time, earlier, other)
   }
 }
 
@@ -107,7 +125,7 @@ proof fn keeps_top_bits(time: F32, word: u32, exact: Crossing) {
 proof fn margin_is_enough(word: u32, time: Crossing, later: u32, other: Crossing) {
   require is_timer_for(word, time), is_timer_for(later, other)
   require later > (F32.from_bits(word | lane_bits) * 1.000001).bits() | lane_bits
-  claim time.is_before(other)
+  claim precedes(time, other)
 
   latest = F32.from_bits(word | lane_bits)
   earliest = F32.from_bits(later & ~lane_bits)

@@ -80,6 +80,8 @@ pub inline fn crossing(a: Tip, b: Tip) -> Crossing {
 pub fn Crossing.of_tick(tick: Tick) -> Crossing { Crossing { gap: tick, gain: 1 } }
 
 pub inline fn Crossing.is_before(self, other: Crossing) -> Bool {
+  claim result == precedes(self, other)
+
   i128(@gap) * other.gain < i128(other.gap) * @gain
 }
 
@@ -138,4 +140,29 @@ pub proof fn stays_ahead(winner: Tip, loser: Tip, now: Instant, later: Instant) 
     prove (gap * later.denominator - later.numerator * gain) * now.denominator
       >= (gap * now.denominator - now.numerator * gain) * later.denominator
   }
+}
+
+pub spec fn precedes(a: Crossing, b: Crossing) -> Bool {
+  opaque
+  a.gap * b.gain < b.gap * a.gain
+}
+
+pub spec fn is_same_time(crossing: Crossing, time: Instant) -> Bool {
+  crossing.gain > 0 and crossing.gap * time.denominator == time.numerator * crossing.gain
+}
+
+pub proof fn times_are_ordered(a: Crossing, b: Crossing, c: Crossing) {
+  require a.gain > 0, b.gain > 0, c.gain > 0
+  claim if precedes(a, c) { precedes(a, b) or precedes(b, c) }
+  claim not (precedes(a, b) and precedes(b, a))
+
+  if not precedes(a, b) and not precedes(b, c) {
+    prove (a.gap * b.gain) * c.gain >= (b.gap * a.gain) * c.gain
+    prove (b.gap * c.gain) * a.gain >= (c.gap * b.gain) * a.gain
+    prove (a.gap * c.gain) * b.gain >= (c.gap * a.gain) * b.gain
+  }
+}
+
+pub spec fn as_crossing(time: Instant) -> Crossing {
+  Crossing { gap: time.numerator, gain: time.denominator }
 }

@@ -67,7 +67,7 @@ fn Tournament.fire_in_heat(edit self, node: Size, now: Timer, time: ProofOnly<In
   first_rank = @seating.first_rank(node - @heats.size)
   edit heat = @heats[node - @heats.size]
   crossing = heat.fire(first_rank)
-  heat.find_earliest(crossing)
+  heat.find_earliest(crossing, time, proof_only(first_rank))
   @bracket.heat_fired(node, standing_of(heat, node, first_rank), now, time)
 }
 
@@ -128,7 +128,11 @@ fn Tournament.change_by_rounds(edit self, changes: Batch, now: Tick) {
   }
 
   for seat in stirred.all() {
-    @heats[heat_of(seat)].find_earliest(Crossing.of_tick(now))
+    @heats[heat_of(seat)].find_earliest(
+      Crossing.of_tick(now),
+      proof_only(Instant.of_tick(now)),
+      proof_only(@seating.first_rank(heat_of(seat))),
+    )
     @take_standing(heat_of(seat), now)
   }
 }

@@ -32,3 +32,7 @@ pub proof fn on_one_side(low: Int, node: Int) {
     one_path(low, 2 * node + 1, 2 * node)
   }
 }
+
+pub spec fn other_side(node: Int) -> Int {
+  if node % 2 == 0 { node + 1 } else { node - 1 }
+}

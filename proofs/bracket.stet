@@ -55,10 +55,6 @@ spec fn Bracket.has_new_timers(self, before: Bracket, start: Int, top: Int, now:
     }
 }
 
-spec fn other_side(node: Int) -> Int {
-  if node % 2 == 0 { node + 1 } else { node - 1 }
-}
-
 // The tips on the two sides of a match are different crystals, and either can win it.
 proof fn can_meet(bracket: Bracket, a: Tip, b: Tip, side: Int) {
   require side > final, bracket.belongs(a, side), bracket.belongs(b, other_side(side))

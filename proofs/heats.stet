@@ -1,0 +1,172 @@
+// What it means for a heat to be right, and why it finds its earliest timer.
+part of heats
+
+// True if a word has the timer for when this loser will overtake this winner.
+spec fn is_word_for(word: u32, winner: Tip, loser: Tip) -> Bool {
+  if loser.speed > winner.speed {
+    winner.origin > loser.origin and rough.is_timer_for(word, tips.crossing(winner, loser))
+  } else {
+    word >= no_timer
+  }
+}
+
+// True if a word is the result of a match between the tips a and b, which are in these lanes.
+spec fn is_result(word: u32, a_lane: Int, a: Tip, b_lane: Int, b: Tip, time: Instant) -> Bool {
+  opaque
+  (word & lane_bits == a_lane and tips.may_lead(a, b, time) and is_word_for(word, a, b))
+    or (word & lane_bits == b_lane and tips.may_lead(b, a, time) and is_word_for(word, b, a))
+}
+
+spec fn Heat.contender(self, node: Node, first_rank: u32) -> Tip {
+  @tip(@winner_of(node), first_rank)
+}
+
+spec fn Heat.is_played(self, node: Lane, time: Instant, first_rank: u32) -> Bool {
+  (a, b) = (@winner_of(2 * node), @winner_of(2 * node + 1))
+  is_result(@matches[node], a, @tip(a, first_rank), b, @tip(b, first_rank), time)
+}
+
+spec fn Heat.is_level(self, node: Lane, time: Instant, first_rank: u32) -> Bool {
+  are_level(@contender(2 * node, first_rank), @contender(2 * node + 1, first_rank), time)
+}
+
+// True if a match is played, and its timer isn't due.
+spec fn Heat.is_decided(self, node: Lane, time: Instant, first_rank: u32) -> Bool {
+  @is_played(node, time, first_rank)
+    and (@matches[node] >= no_timer or not @is_level(node, time, first_rank))
+}
+
+pub spec fn Heat.has_none_due(self, time: Instant) -> Bool {
+  opaque
+  every node in 1..heat_size {
+    @matches[node] >= no_timer or precedes(tips.as_crossing(time), @crossing(node))
+  }
+}
+
+spec fn Heat.has_own_winners(self) -> Bool {
+  every node in 1..2 * heat_size { is_under(heat_size + @winner_of(node), node) }
+}
+
+pub spec fn Heat.has_matches_of(self, other: Heat) -> Bool {
+  @has_tips_of(other) and every node in 1..heat_size { @matches[node] == other.matches[node] }
+}
+
+// True if no timer is before `now`, and each is near its exact time.
+spec fn Heat.has_rough_timers(self, now: Crossing) -> Bool {
+  every node in 1..heat_size {
+    @matches[node] >= no_timer
+      or (rough.is_timer_for(@matches[node], @crossing(node))
+        and not precedes(@crossing(node), now))
+  }
+}
+
+spec fn is_least(least: u32, matches: [u32; heat_size]) -> Bool {
+  rough.too_early < least <= rough.too_late
+    and (every node in 1..heat_size { least <= matches[node] })
+    and (least == rough.too_late or any node in 1..heat_size { least == matches[node] })
+}
+
+// The tips on the two sides of a match are different crystals, and either can win it.
+proof fn can_meet(a: Lane, b: Lane, side: Int, first_rank: u32) {
+  require side > 1, is_under(heat_size + a, side), is_under(heat_size + b, other_side(side))
+  claim a != b and first_rank +% u32(a) != first_rank +% u32(b)
+  claim is_under(heat_size + a, side / 2) and is_under(heat_size + b, side / 2)
+
+  tree.on_one_side(heat_size + a, side / 2)
+  tree.climb(heat_size + a, side)
+  tree.climb(heat_size + b, other_side(side))
+}
+
+// A match that has a timer is level just at that timer's time, and is never played after it.
+proof fn has_exact_timer(heat: Heat, node: Lane, time: Instant, first_rank: u32) {
+  require node >= 1, heat.is_played(node, time, first_rank), heat.matches[node] < no_timer
+  claim rough.is_timer_for(heat.matches[node], heat.crossing(node))
+  claim not precedes(heat.crossing(node), tips.as_crossing(time))
+  claim precedes(tips.as_crossing(time), heat.crossing(node))
+    == not heat.is_level(node, time, first_rank)
+
+  (a, b) = (heat.contender(2 * node, first_rank), heat.contender(2 * node + 1, first_rank))
+  prove heat.crossing(node) == tips.crossing(a, b) and heat.crossing(node) == tips.crossing(b, a)
+  tips.lead_at(a, b, time)
+  tips.lead_at(b, a, time)
+}
+
+proof fn have_none_due(heat: Heat, time: Instant, first_rank: u32) {
+  require every node in 1..heat_size { heat.is_played(node, time, first_rank) }
+  claim heat.has_none_due(time)
+    == every node in 1..heat_size { heat.is_decided(node, time, first_rank) }
+
+  prove every node in 1..heat_size {
+    if heat.matches[node] < no_timer {
+      precedes(tips.as_crossing(time), heat.crossing(node))
+        == not heat.is_level(node, time, first_rank)
+    }
+  } by {
+    has_exact_timer(heat, node, time, first_rank)
+  }
+}
+
+proof fn have_rough_timers(heat: Heat, now: Crossing, time: Instant, first_rank: u32) {
+  require heat.is_right(time, first_rank), tips.is_same_time(now, time)
+  claim heat.has_rough_timers(now)
+
+  prove not precedes(tips.as_crossing(time), now)
+  prove every node in 1..heat_size {
+    if heat.matches[node] < no_timer {
+      rough.is_timer_for(heat.matches[node], heat.crossing(node))
+        and not precedes(heat.crossing(node), now)
+    }
+  } by {
+    has_exact_timer(heat, node, time, first_rank)
+    tips.times_are_ordered(heat.crossing(node), tips.as_crossing(time), now)
+  }
+}
+
+proof fn only_word_zero(heat: Heat, before: Heat, time: Instant, first_rank: u32) {
+  require heat.has_matches_of(before), before.is_right(time, first_rank)
+  claim heat.is_right(time, first_rank)
+  claim every node in 1..heat_size { heat.crossing(node) == before.crossing(node) }
+  claim if before.has_none_due(time) { heat.has_none_due(time) }
+
+  prove every node in 1..2 * heat_size { heat.winner_of(node) == before.winner_of(node) }
+  prove every node in 1..heat_size { heat.crossing(node) == before.crossing(node) }
+  prove every node in 1..heat_size { heat.is_played(node, time, first_rank) } by {
+    prove before.is_played(node, time, first_rank)
+  }
+}
+
+// The earliest of the timers that are too close to call is the earliest of all.
+proof fn is_earliest(heat: Heat, now: Crossing, least: u32) {
+  spec earliest = Int(heat.matches[0] & lane_bits)
+  spec limit = heat.matches[0] | lane_bits
+
+  require heat.has_rough_timers(now),
+    is_least(least, heat.matches),
+    limit == rough.limit_after(least)
+  require earliest == 0 or heat.matches[earliest] <= limit
+  require every node in 1..heat_size {
+    if heat.matches[node] <= limit {
+      earliest != 0 and not precedes(heat.crossing(node), heat.crossing(earliest))
+    }
+  }
+
+  claim heat.knows_earliest()
+
+  if earliest != 0 {
+    prove rough.is_timer_for(heat.matches[earliest], heat.crossing(earliest))
+    prove every node in 1..heat_size {
+      if heat.matches[node] == least { rough.is_limit_for(limit, heat.crossing(earliest)) }
+    } by {
+      rough.limit_covers_earlier(limit, heat.crossing(node), heat.crossing(earliest))
+    }
+
+    prove rough.is_limit_for(limit, heat.crossing(earliest))
+    prove every node in 1..heat_size {
+      if limit < heat.matches[node] < no_timer {
+        not precedes(heat.crossing(node), heat.crossing(earliest))
+      }
+    } by {
+      rough.is_later(limit, heat.crossing(earliest), heat.matches[node], heat.crossing(node))
+    }
+  }
+}
