@@ -3,10 +3,10 @@
 // queue.
 //
 // Node 1 is the heat's final, match m is between nodes 2m and 2m + 1, and lane l is node 32 + l.
-part proofs/heats
+part proofs/heats, proofs/firing
 
 import masks
-import ./instant { Instant, Tick }
+import ./instant { Instant, Tick, max_speed }
 import ./rough { lane_bits, no_timer }
 import ./tips {
   Crossing, Gain, Gap, Origin, Speed, Tip, TipSpeed, are_level, is_ahead, precedes, scaled_reach,
@@ -43,7 +43,7 @@ pub spec fn Heat.is_right(self, time: Instant, first_rank: u32) -> Bool {
 // True if word 0 is up to date.
 pub spec fn Heat.knows_earliest(self) -> Bool {
   opaque
-  node = Int(@matches[0] & lane_bits)
+  node = @first_match()
   limit = @matches[0] | lane_bits
   limit < no_timer
     and (if node == 0 {
@@ -55,6 +55,9 @@ pub spec fn Heat.knows_earliest(self) -> Bool {
       @matches[other] >= no_timer or (node != 0 and not precedes(@crossing(other), @crossing(node)))
     }
 }
+
+// The match whose timer is the earliest, or 0.
+pub spec fn Heat.first_match(self) -> Lane { Int(@matches[0] & lane_bits) }
 
 pub spec fn Heat.has_tips_of(self, other: Heat) -> Bool {
   @origins == other.origins and @speeds == other.speeds
@@ -165,29 +168,52 @@ pub inline fn Heat.prefetch(self, lane: Lane) {
 // Fires the timer that find_earliest chose, and replays the matches above it for as long as a
 // different tip comes up to them. As in Bracket.repair, the same side wins each, except in a tie.
 // Returns the timer's time.
-pub inline fn Heat.fire(edit self, first_rank: u32) -> Crossing {
+pub inline fn Heat.fire(edit self, first_rank: u32, time: ProofOnly<Instant>) -> Crossing {
+  proved require @is_right(time, first_rank) and @knows_earliest()
+  proved require @earliest() is some(at) and tips.is_same_time(at, time)
+  claim @is_right(time, first_rank) and @has_tips_of(old self) and tips.is_same_time(result, time)
+  claim are_level(@winner(first_rank), (old self).winner(first_rank), time)
+  claim @is_no_slower_than(old self)
+  claim @winning_speed((old self).first_match())
+    > (old self).winning_speed((old self).first_match())
+
+  spec first = @first_match()
+  proof is_overtaken(self, first, time, first_rank)
   var node = Int(@matches[0] & lane_bits)
   loser = @winner_of(node)
   var lane = @winner_of(2 * node) ^ @winner_of(2 * node + 1) ^ loser
   @matches[node] = no_timer | u32(lane)
 
   now = Crossing { gap: @gap(loser, lane), gain: @gain(loser, lane) }
+  proof starts_rising(self, old self, node, time, first_rank)
   while node > 1 {
+    invariant 1 <= node <= first and lane == @winner_of(node)
+    invariant @is_rising(old self, node, time, first_rank)
+    invariant @winning_speed(first) > (old self).winning_speed(first)
+
+    spec before = self
+    spec side = node
+    proof meets_rival(self, old self, node, time, first_rank)
     rival = @winner_of(node ^ 1)
     node >>= 1
     rival_led = @winner_of(node) == rival
     (gap, gain) = (@gap(lane, rival), @gain(lane, rival))
+    proof tips.cross_at(@tip(lane, first_rank), @tip(rival, first_rank), now, time)
     if i128(gap) * now.gain == i128(gain) * now.gap {
       lane = @break_tie(node, lane, rival, first_rank)
+      proof keeps_rising(self, before, old self, side, time, first_rank)
       if rival_led and lane == rival { break }
     } else if rival_led {
       @matches[node] = rough.word_for(gap, gain, gain < 0, u32(rival))
+      proof keeps_rising(self, before, old self, side, time, first_rank)
       break
     } else {
       @matches[node] = rough.word_for(gap, gain, gain > 0, u32(lane))
+      proof keeps_rising(self, before, old self, side, time, first_rank)
     }
   }
 
+  proof stops_rising(self, old self, node, time, first_rank)
   now
 }
 

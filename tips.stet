@@ -151,6 +151,23 @@ pub spec fn is_same_time(crossing: Crossing, time: Instant) -> Bool {
   crossing.gain > 0 and crossing.gap * time.denominator == time.numerator * crossing.gain
 }
 
+// Two tips are level just when it's the time of their crossing, however that time is written.
+pub proof fn cross_at(a: Tip, b: Tip, now: Crossing, time: Instant) {
+  require is_same_time(now, time)
+
+  spec gap = gap_between(a, b)
+  spec gain = gain_between(a, b)
+  claim are_level(a, b, time) == (gap * now.gain == gain * now.gap)
+  claim if scaled_reach(a, time) > scaled_reach(b, time) and gain >= 0 { gap > 0 }
+  claim if scaled_reach(a, time) < scaled_reach(b, time) and gain <= 0 { gap < 0 }
+
+  lead_at(a, b, time)
+  lead_at(b, a, time)
+  prove gain * (now.gap * time.denominator) == gain * (time.numerator * now.gain)
+  prove (gap * now.gain - gain * now.gap) * time.denominator
+    == (gap * time.denominator - time.numerator * gain) * now.gain
+}
+
 pub proof fn times_are_ordered(a: Crossing, b: Crossing, c: Crossing) {
   require a.gain > 0, b.gain > 0, c.gain > 0
   claim if precedes(a, c) { precedes(a, b) or precedes(b, c) }

@@ -66,7 +66,7 @@ pub fn Tournament.fire_first(edit self, time: ProofOnly<Instant>) {
 fn Tournament.fire_in_heat(edit self, node: Size, now: Timer, time: ProofOnly<Instant>) {
   first_rank = @seating.first_rank(node - @heats.size)
   edit heat = @heats[node - @heats.size]
-  crossing = heat.fire(first_rank)
+  crossing = heat.fire(first_rank, time)
   heat.find_earliest(crossing, time, proof_only(first_rank))
   @bracket.heat_fired(node, standing_of(heat, node, first_rank), now, time)
 }

@@ -66,6 +66,61 @@ spec fn is_least(least: u32, matches: [u32; heat_size]) -> Bool {
     and (least == rough.too_late or any node in 1..heat_size { least == matches[node] })
 }
 
+// True if the two differ only in one match.
+spec fn Heat.is_same_except(self, before: Heat, node: Lane) -> Bool {
+  @has_tips_of(before)
+    and every other in 0..heat_size { other == node or @matches[other] == before.matches[other] }
+}
+
+// True if a match has just been played between a side's winner and its rival.
+spec fn Heat.has_replayed(self, before: Heat, side: Node, time: Instant, first_rank: u32) -> Bool {
+  require side > 1
+
+  (a, b) = (before.winner_of(side), before.winner_of(other_side(side)))
+  word = @matches[side / 2]
+  @is_same_except(before, side / 2)
+    and ((word & lane_bits == a
+        and is_win(word, before.tip(a, first_rank), before.tip(b, first_rank), time))
+      or (word & lane_bits == b
+        and is_win(word, before.tip(b, first_rank), before.tip(a, first_rank), time)))
+}
+
+spec fn is_win(word: u32, winner: Tip, loser: Tip, time: Instant) -> Bool {
+  is_ahead(winner, loser, time) and is_word_for(word, winner, loser)
+}
+
+// Replaying a match decides it, and can only upset the one above it.
+proof fn after_replay(heat: Heat, before: Heat, side: Node, time: Instant, first_rank: u32) {
+  require side > 1, before.has_own_winners(), heat.has_replayed(before, side, time, first_rank)
+  claim heat.has_own_winners() and heat.is_decided(side / 2, time, first_rank)
+  claim every node in 1..2 * heat_size {
+    node == side / 2 or heat.winner_of(node) == before.winner_of(node)
+  }
+
+  claim every node in 1..heat_size {
+    if node != side / 2 and node != side / 4 {
+      heat.is_played(node, time, first_rank) == before.is_played(node, time, first_rank)
+    }
+  }
+
+  can_meet(before.winner_of(side), before.winner_of(other_side(side)), side, first_rank)
+  prove every node in 1..2 * heat_size {
+    node == side / 2 or heat.winner_of(node) == before.winner_of(node)
+  }
+}
+
+// A match's winner is one of its two sides', and is as far on as either.
+proof fn winner_is_farthest(heat: Heat, node: Lane, time: Instant, first_rank: u32) {
+  require node >= 1, heat.is_played(node, time, first_rank)
+
+  spec left = heat.contender(2 * node, first_rank)
+  spec right = heat.contender(2 * node + 1, first_rank)
+  claim heat.winner_of(node) == heat.winner_of(2 * node)
+    or heat.winner_of(node) == heat.winner_of(2 * node + 1)
+  claim scaled_reach(heat.contender(node, first_rank), time)
+    == max(scaled_reach(left, time), scaled_reach(right, time))
+}
+
 // The tips on the two sides of a match are different crystals, and either can win it.
 proof fn can_meet(a: Lane, b: Lane, side: Int, first_rank: u32) {
   require side > 1, is_under(heat_size + a, side), is_under(heat_size + b, other_side(side))
@@ -137,7 +192,7 @@ proof fn only_word_zero(heat: Heat, before: Heat, time: Instant, first_rank: u32
 
 // The earliest of the timers that are too close to call is the earliest of all.
 proof fn is_earliest(heat: Heat, now: Crossing, least: u32) {
-  spec earliest = Int(heat.matches[0] & lane_bits)
+  spec earliest = heat.first_match()
   spec limit = heat.matches[0] | lane_bits
 
   require heat.has_rough_timers(now),
