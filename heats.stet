@@ -3,7 +3,7 @@
 // queue.
 //
 // Node 1 is the heat's final, match m is between nodes 2m and 2m + 1, and lane l is node 32 + l.
-part proofs/heats, proofs/firing
+part proofs/heats, proofs/firing, proofs/changing
 
 import masks
 import ./instant { Instant, Tick, max_speed }
@@ -59,6 +59,12 @@ pub spec fn Heat.knows_earliest(self) -> Bool {
 // The match whose timer is the earliest, or 0.
 pub spec fn Heat.first_match(self) -> Lane { Int(@matches[0] & lane_bits) }
 
+// True if it's right on a tick, and has fired all the timers that were due by then.
+pub spec fn Heat.is_settled(self, now: Tick, first_rank: u32) -> Bool {
+  time = Instant.of_tick(now)
+  @is_right(time, first_rank) and @knows_earliest() and @has_none_due(time)
+}
+
 pub spec fn Heat.has_tips_of(self, other: Heat) -> Bool {
   @origins == other.origins and @speeds == other.speeds
 }
@@ -74,8 +80,21 @@ pub inline fn Heat.put(edit self, lane: Lane, origin: Origin, speed: TipSpeed) {
   @speeds[lane] = speed
 }
 
+// True if one tip has a new speed and the same reach, and the others are as they were.
+pub spec fn Heat.has_new_speed(self, before: Heat, lane: Lane, speed: Speed, now: Tick) -> Bool {
+  @speeds[lane] == speed
+    and @tip(lane, 0).reach(now) == before.tip(lane, 0).reach(now)
+    and every other in 0..heat_size {
+      other == lane
+        or (@origins[other] == before.origins[other] and @speeds[other] == before.speeds[other])
+    }
+}
+
 // Changes a tip's speed, without playing its matches.
 pub inline fn Heat.put_speed(edit self, lane: Lane, speed: Speed, now: Tick) {
+  proved require @tip(lane, 0).is_possible(now)
+  claim @has_new_speed(old self, lane, speed, now) and @matches == old @matches
+
   tip = @tip(lane, 0).with_speed(speed, now)
   @put(lane, tip.origin, tip.speed)
 }
@@ -90,10 +109,9 @@ inline fn Heat.winner_of(self, node: Node) -> Lane {
 
 // Plays every match at tick 0.
 pub fn Heat.play_all(edit self, first_rank: u32) {
-  spec start = Instant.of_tick(0)
-  claim @is_right(start, first_rank) and @knows_earliest() and @has_none_due(start)
-  claim @has_tips_of(old self)
+  claim @is_settled(0, first_rank) and @has_tips_of(old self)
 
+  spec start = Instant.of_tick(0)
   for node in reverse 1..heat_size {
     invariant @has_tips_of(old self)
     invariant every below in node..2 * heat_size { is_under(heat_size + @winner_of(below), below) }
@@ -114,15 +132,35 @@ pub fn Heat.play_all(edit self, first_rank: u32) {
 
 // Makes one change of speed, and keeps the heat's earliest timer up to date.
 pub fn Heat.set_speed(edit self, lane: Lane, speed: Speed, now: Tick, first_rank: u32) {
+  proved require @is_settled(now, first_rank) and @tip(lane, 0).is_possible(now)
+  claim @is_settled(now, first_rank) and @has_new_speed(old self, lane, speed, now)
+  claim are_level(@winner(first_rank), (old self).winner(first_rank), Instant.of_tick(now))
+
+  spec var progress = Progress.new(self, now, first_rank)
+  proof begins(self, now, first_rank)
   @put_speed(lane, speed, now)
+  proof speed_is_put(self, old self, progress, lane, speed)
+  spec progress = progress.with_pending(lane)
 
   var is_stirred = false
   for round in 1..=rounds {
+    invariant @is_midway(progress) and @has_new_speed(old self, lane, speed, now)
+    invariant progress
+      == Progress { ..Progress.new(old self, now, first_rank), round, pending: [lane], is_stirred }
+
+    spec before = self
+    proof can_replay(self, progress)
     effect = @replay(lane, round, now, first_rank)
+    proof is_replayed(self, before, progress, lane, effect)
+    spec progress = progress.after(lane, effect)
     is_stirred = is_stirred or effect.stirs
     if not effect.rises { break }
+
+    proof if round < rounds { round_ends(self, progress) }
+    spec progress = if round < rounds { progress.next_round() } else { progress }
   }
 
+  proof ends(self, progress)
   if is_stirred {
     @find_earliest(Crossing.of_tick(now), proof_only(Instant.of_tick(now)), proof_only(first_rank))
   }
@@ -135,6 +173,8 @@ pub data Effect { rises: Bool, stirs: Bool }
 // Replays the match of one round that's above a lane, after a change of speed on that side of it.
 pub inline fn Heat.replay(edit self, lane: Lane, round: Int, now: Tick, first_rank: u32) -> Effect {
   require 1 <= round <= rounds
+  proved require @has_own_winners()
+  claim @is_replay_of(old self, side_of(lane, round), result, now, first_rank)
 
   side = (heat_size + lane) >> (round - 1)
   node = side >> 1
@@ -144,6 +184,14 @@ pub inline fn Heat.replay(edit self, lane: Lane, round: Int, now: Tick, first_ra
   limit = @matches[0] | lane_bits
   (gap, gain) = (@gap(own, rival), @gain(own, rival))
   lead = gap - gain * now
+  proof {
+    finds_side(lane, round)
+    prove own == @winner_of(side) and rival == @winner_of(other_side(side))
+    can_meet(own, rival, side, first_rank)
+    tips.lead_at(@tip(own, first_rank), @tip(rival, first_rank), Instant.of_tick(now))
+    prove ((lead ^ gain) >= 0) == ((lead < 0) == (gain < 0))
+  }
+
   if lead == 0 {
     winner = @break_tie(node, own, rival, first_rank)
 

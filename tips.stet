@@ -25,8 +25,14 @@ pub data Crossing { gap: Gap where it >= 0, gain: Gain where it >= 0 }
 
 pub fn Tip.reach(self, tick: Tick) -> Int { @origin + Int(@speed) * tick }
 
+// True if a crystal could have grown to this reach by now.
+pub spec fn Tip.is_possible(self, now: Tick) -> Bool {
+  0 <= @reach(now) <= max_start + max_speed * now
+}
+
 // Returns the tip as it moves after a change of speed.
 pub fn Tip.with_speed(self, speed: Speed, now: Tick) -> Tip {
+  proved require @is_possible(now)
   claim result.reach(now) == @reach(now)
   claim result.speed == speed and result.rank == @rank
 
@@ -124,6 +130,10 @@ pub proof fn lead_at(a: Tip, b: Tip, time: Instant) {
   claim if gain_between(a, b) >= 0 and scaled_reach(a, time) > scaled_reach(b, time) {
     gap_between(a, b) > 0
   }
+}
+
+pub proof fn on_a_tick(tip: Tip, tick: Tick) {
+  claim scaled_reach(tip, Instant.of_tick(tick)) == tip.reach(tick)
 }
 
 // A winner stays ahead unless the loser is faster.

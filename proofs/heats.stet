@@ -43,7 +43,7 @@ pub spec fn Heat.has_none_due(self, time: Instant) -> Bool {
   }
 }
 
-spec fn Heat.has_own_winners(self) -> Bool {
+pub spec fn Heat.has_own_winners(self) -> Bool {
   every node in 1..2 * heat_size { is_under(heat_size + @winner_of(node), node) }
 }
 
