@@ -7,7 +7,7 @@ import ./heats { heat_size }
 import ./instant { Instant, Tick, max_speed }
 import ./seating { Seating }
 import ./timers { Timer, TimerQueue, end_of, start_of }
-import ./tips { Tip, are_level, is_ahead, may_lead, scaled_reach }
+import ./tips { Tip, are_level, is_ahead, is_no_worse, may_lead, scaled_reach }
 import ./tree { is_under, other_side }
 
 pub const final = 1
@@ -153,7 +153,7 @@ pub inline fn Bracket.fire(edit self, node: Size, now: Timer, time: ProofOnly<In
   proved require @is_right(time) and now == end_of(time)
   proved require final <= node < @heat_count and @timers.timers[node] <= now
   claim @is_right(time) and @has_heats_of(old self, 0)
-  claim @slack() < (old self).slack()
+  claim @slack() < (old self).slack() and @has_no_worse_leader(old self, time)
 
   proof is_overtaken(self, node, time)
   left_led = @winners[2 * node].rank == @winners[node].rank
@@ -171,10 +171,10 @@ pub inline fn Bracket.heat_fired(
   time: ProofOnly<Instant>,
 ) {
   proved require @is_right(time) and now == end_of(time) and @can_take(node, standing.winner, time)
-  proved require standing.winner.speed >= @winners[node].speed
+  proved require is_no_worse(standing.winner, @winners[node], time)
   proved require standing.winner.rank != @winners[node].rank or standing.winner == @winners[node]
   claim @is_right(time) and @has_heats_of(old self, node) and @standing(node) == standing
-  claim @slack() <= (old self).slack()
+  claim @slack() <= (old self).slack() and @has_no_worse_leader(old self, time)
 
   @timers.put_leaf(node, standing.earliest)
   if standing.winner.rank != @winners[node].rank { _ = @repair(node, standing.winner, now, time) }
@@ -206,6 +206,11 @@ pub spec fn Bracket.can_take(self, node: Int, tip: Tip, time: Instant) -> Bool {
     and are_level(tip, @winners[node], time)
 }
 
+pub spec fn Bracket.has_no_worse_leader(self, before: Bracket, time: Instant) -> Bool {
+  are_level(@winners[final], before.winners[final], time)
+    and is_no_worse(@winners[final], before.winners[final], time)
+}
+
 pub spec fn Bracket.has_none_due(self, now: Int) -> Bool {
   every node in final..@heat_count { @timers.timers[node] > now }
 }
@@ -223,14 +228,15 @@ inline fn Bracket.repair(
   time: ProofOnly<Instant>,
 ) -> Size {
   proved require now == end_of(time) and @awaits(start, new_tip, time)
+  spec is_better = is_no_worse(new_tip, (old @winners)[start], time)
+  spec speedup = new_tip.speed - (old @winners)[start].speed
   claim @has_own_winners() and @is_played_except(0, time)
   claim @has_heats_of(old self, start) and @winners[start] == new_tip
   claim @has_new_timers(old self, start, result, now)
-  claim if new_tip.speed >= (old @winners)[start].speed {
-    @slack() <= (old self).slack() - (new_tip.speed - (old @winners)[start].speed)
+  claim if is_better {
+    @slack() <= (old self).slack() - speedup and @has_no_worse_leader(old self, time)
   }
 
-  spec speedup = new_tip.speed - @winners[start].speed
   var node = start, tip = new_tip
   loop {
     invariant is_under(start, node) and @has_new_timers(old self, start, node, now)
@@ -238,8 +244,9 @@ inline fn Bracket.repair(
     invariant @has_heats_of(old self, start)
     invariant if node == start { tip == new_tip } else { @winners[start] == new_tip }
     invariant if node == start { @winners == old @winners }
-    invariant if speedup >= 0 and node != start {
-      tip.speed >= @winners[node].speed and @slack() <= (old self).slack() - speedup
+    invariant @winners[final] == (old @winners)[final]
+    invariant if is_better and node != start {
+      is_no_worse(tip, @winners[node], time) and @slack() <= (old self).slack() - speedup
     }
 
     decreases node

@@ -9,7 +9,8 @@ import masks
 import ./instant { Instant, Tick, max_speed }
 import ./rough { lane_bits, no_timer }
 import ./tips {
-  Crossing, Gain, Gap, Origin, Speed, Tip, TipSpeed, are_level, is_ahead, precedes, scaled_reach,
+  Crossing, Gain, Gap, Origin, Speed, Tip, TipSpeed, are_level, is_ahead, is_no_worse, precedes,
+  scaled_reach,
 }
 import ./tree { is_under, other_side }
 
@@ -221,6 +222,7 @@ pub inline fn Heat.fire(edit self, first_rank: u32, time: ProofOnly<Instant>) ->
   proved require @earliest() is some(at) and tips.is_same_time(at, time)
   claim @is_right(time, first_rank) and @has_tips_of(old self) and tips.is_same_time(result, time)
   claim are_level(@winner(first_rank), (old self).winner(first_rank), time)
+  claim is_no_worse(@winner(first_rank), (old self).winner(first_rank), time)
   claim @is_no_slower_than(old self)
   claim @winning_speed((old self).first_match())
     > (old self).winning_speed((old self).first_match())

@@ -69,6 +69,24 @@ proof fn rounding_keeps_order(a: Int, b: Int, c: Int, d: Int) {
   prove 1 <= b * d <= 1 << 60
 }
 
+pub proof fn instants_sort_exactly(a: Instant, b: Instant) {
+  claim if a.is_before(b) { end_of(a) < start_of(b) } else { start_of(b) <= start_of(a) }
+
+  rounding_keeps_order(a.numerator, a.denominator, b.numerator, b.denominator)
+}
+
+// The last instant that a timer lets the clock get to.
+pub spec fn time_limit(gap: Int, gain: Gain) -> Instant {
+  if is_in_range(gap, gain) { instant.fraction(gap, u32(gain)) } else { Instant.of_tick(max_tick) }
+}
+
+// A timer that will fire has its node, and is due at its own time.
+pub proof fn reads_back(timer: Timer, gap: Int, gain: Gain, node: Int) {
+  require is_set_for(timer, gap, gain, node), will_fire(timer)
+  claim is_in_range(gap, gain) and node_of(timer) == node
+  claim timer == start_of(time_limit(gap, gain)) + node and 0 <= node <= node_bits
+}
+
 pub proof fn is_by_last_tick(time: Instant) { claim 0 <= start_of(time) <= max_tick << 95 }
 
 // Returns a node's timer for when a tip that's `gap` behind at time 0 will draw level, if it gains

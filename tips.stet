@@ -112,6 +112,8 @@ pub spec fn are_level(a: Tip, b: Tip, time: Instant) -> Bool {
   scaled_reach(a, time) == scaled_reach(b, time)
 }
 
+pub spec fn is_no_worse(a: Tip, b: Tip, time: Instant) -> Bool { a == b or is_ahead(a, b, time) }
+
 // True if a match may have this winner. It's ahead, or else it's being overtaken at this very
 // instant, and the match's timer is about to fire.
 pub spec fn may_lead(winner: Tip, loser: Tip, time: Instant) -> Bool {

@@ -133,3 +133,78 @@ proof fn is_overtaken(bracket: Bracket, node: Int, time: Instant) {
   timer_is_exact(bracket.timers.timers[node], winner, loser, node, time, time)
   prove is_timer_between(timers.unset, loser, winner, node)
 }
+
+// The bracket stays right until its earliest timer.
+pub proof fn stays_right(bracket: Bracket, now: Instant, later: Instant) {
+  require bracket.is_right(now), not later.is_before(now), bracket.has_none_due(start_of(later) - 1)
+  claim bracket.is_right(later)
+
+  prove every node in final..bracket.heat_count { bracket.is_played(node, later) } by {
+    prove bracket.is_played(node, now)
+    timer_is_exact(
+      bracket.timers.timers[node],
+      bracket.winners[node],
+      bracket.loser(node),
+      node,
+      now,
+      later,
+    )
+    tips.stays_ahead(bracket.winners[node], bracket.loser(node), now, later)
+  }
+}
+
+pub spec fn Bracket.loser(self, node: Int) -> Tip {
+  require 0 <= node < @heat_count
+
+  if @winners[node] == @winners[2 * node] { @winners[2 * node + 1] } else { @winners[2 * node] }
+}
+
+// A match's timer is for the two tips that are in it now, and isn't in the past.
+pub proof fn has_fresh_timer(bracket: Bracket, node: Int, time: Instant) {
+  require bracket.is_right(time), final <= node < bracket.heat_count
+
+  spec timer = bracket.timers.timers[node]
+  spec winner = bracket.winners[node]
+  spec loser = bracket.loser(node)
+  claim winner == bracket.winners[2 * node] or winner == bracket.winners[2 * node + 1]
+  claim timers.is_set_for(
+    timer,
+    tips.gap_between(winner, loser),
+    tips.gain_between(winner, loser),
+    node,
+  )
+  claim timer >= start_of(time) and may_lead(winner, loser, time)
+  claim if timer > end_of(time) { is_ahead(winner, loser, time) }
+
+  prove bracket.is_played(node, time)
+  timer_is_exact(timer, winner, loser, node, time, time)
+}
+
+// With no timer due, the final's winner is ahead of every other node's.
+pub proof fn leader_is_ahead(bracket: Bracket, node: Int, time: Instant) {
+  require bracket.is_right(time), bracket.has_none_due(end_of(time))
+  require final <= node < 2 * bracket.heat_count
+  decreases node
+  claim is_no_worse(bracket.winners[final], bracket.winners[node], time)
+
+  if node > final {
+    leader_is_ahead(bracket, node / 2, time)
+    has_fresh_timer(bracket, node / 2, time)
+  }
+}
+
+// Each node's winner is the winner of its own heat.
+pub proof fn came_from_heat(bracket: Bracket, node: Int, time: Instant) {
+  require bracket.is_right(time), final <= node < 2 * bracket.heat_count
+  decreases 2 * bracket.heat_count - node
+
+  spec home = bracket.home(bracket.winners[node])
+  claim home < 2 * bracket.heat_count and bracket.winners[node] == bracket.winners[home]
+
+  prove bracket.belongs(bracket.winners[node], node)
+  if node < bracket.heat_count {
+    has_fresh_timer(bracket, node, time)
+    came_from_heat(bracket, 2 * node, time)
+    came_from_heat(bracket, 2 * node + 1, time)
+  }
+}

@@ -23,6 +23,88 @@ pub proof fn slack_shrinks(heat: Heat, before: Heat, faster: Lane, last: Lane) {
   if last > 0 { slack_shrinks(heat, before, faster, last - 1) }
 }
 
+// The earliest timer is for a real crossing that isn't in the past, and none is due before it is.
+pub proof fn earliest_is_first_due(heat: Heat, time: Instant, first_rank: u32) {
+  require heat.is_right(time, first_rank), heat.knows_earliest()
+
+  spec now = tips.as_crossing(time)
+  claim if heat.earliest() is some(at) { at.gap > 0 and at.gain > 0 and not precedes(at, now) }
+  claim heat.has_none_due(time)
+    == (if heat.earliest() is some(at) { precedes(now, at) } else { true })
+
+  first = heat.first_match()
+  if first != 0 {
+    has_exact_timer(heat, first, time, first_rank)
+    prove every node in 1..heat_size {
+      if heat.matches[node] < no_timer and precedes(now, heat.crossing(first)) {
+        precedes(now, heat.crossing(node))
+      }
+    } by {
+      has_exact_timer(heat, node, time, first_rank)
+      tips.times_are_ordered(now, heat.crossing(node), heat.crossing(first))
+    }
+  }
+}
+
+// A heat stays right until its earliest timer.
+pub proof fn stays_right(heat: Heat, now: Instant, later: Instant, first_rank: u32) {
+  require heat.is_right(now, first_rank), heat.knows_earliest(), not later.is_before(now)
+  require if heat.earliest() is some(at) { not precedes(at, tips.as_crossing(later)) }
+  claim heat.is_right(later, first_rank)
+
+  earliest_is_first_due(heat, now, first_rank)
+  prove every node in 1..heat_size { heat.is_played(node, later, first_rank) } by {
+    left = heat.contender(2 * node, first_rank)
+    right = heat.contender(2 * node + 1, first_rank)
+    prove heat.is_played(node, now, first_rank)
+    if heat.matches[node] < no_timer {
+      has_exact_timer(heat, node, now, first_rank)
+      tips.times_are_ordered(
+        heat.crossing(node),
+        heat.crossing(heat.first_match()),
+        tips.as_crossing(later),
+      )
+    }
+
+    prove heat.crossing(node) == tips.crossing(left, right)
+      and heat.crossing(node) == tips.crossing(right, left)
+    keeps_lead(heat.matches[node], left, right, now, later)
+    keeps_lead(heat.matches[node], right, left, now, later)
+  }
+}
+
+proof fn keeps_lead(word: u32, winner: Tip, loser: Tip, now: Instant, later: Instant) {
+  require not later.is_before(now)
+  require word >= no_timer or not precedes(tips.crossing(winner, loser), tips.as_crossing(later))
+  claim if tips.may_lead(winner, loser, now) and is_word_for(word, winner, loser) {
+    tips.may_lead(winner, loser, later)
+  }
+
+  if tips.may_lead(winner, loser, now) { tips.stays_ahead(winner, loser, now, later) }
+  tips.lead_at(winner, loser, later)
+}
+
+// With no timer due, the heat's winner is ahead of the tip in every other lane.
+pub proof fn winner_is_ahead(heat: Heat, lane: Lane, time: Instant, first_rank: u32) {
+  require heat.is_right(time, first_rank), heat.has_none_due(time)
+  claim is_no_worse(heat.winner(first_rank), heat.tip(lane, first_rank), time)
+
+  have_none_due(heat, time, first_rank)
+  beats_node(heat, heat_size + lane, time, first_rank)
+}
+
+proof fn beats_node(heat: Heat, node: Node, time: Instant, first_rank: u32) {
+  require node >= 1, every other in 1..heat_size { heat.is_decided(other, time, first_rank) }
+  decreases node
+  claim is_no_worse(heat.winner(first_rank), heat.contender(node, first_rank), time)
+
+  if node > 1 {
+    beats_node(heat, node / 2, time, first_rank)
+    prove heat.is_decided(node / 2, time, first_rank)
+    prove is_no_worse(heat.contender(node / 2, first_rank), heat.contender(node, first_rank), time)
+  }
+}
+
 // True if a new winner has got as far as this node, and only the match above it may be wrong.
 spec fn Heat.is_rising(self, start: Heat, top: Lane, time: Instant, first_rank: u32) -> Bool {
   opaque
@@ -30,6 +112,7 @@ spec fn Heat.is_rising(self, start: Heat, top: Lane, time: Instant, first_rank: 
     and @has_own_winners()
     and @is_no_slower_than(start)
     and are_level(@contender(top, first_rank), start.contender(top, first_rank), time)
+    and is_no_worse(@contender(top, first_rank), start.contender(top, first_rank), time)
     and (every node in 1..heat_size {
       @matches[node] == start.matches[node] or node == top or node >= 2 * top
     })
@@ -120,6 +203,7 @@ proof fn stops_rising(heat: Heat, start: Heat, top: Lane, time: Instant, first_r
     and heat.has_tips_of(start)
     and heat.is_no_slower_than(start)
   claim are_level(heat.winner(first_rank), start.winner(first_rank), time)
+  claim is_no_worse(heat.winner(first_rank), start.winner(first_rank), time)
 
   if top > 1 {
     prove heat.winner_of(other_side(top)) == start.winner_of(other_side(top))
