@@ -92,12 +92,16 @@ pub inline fn Bracket.enter(edit self, node: Size, standing: Standing) {
 pub fn Bracket.play_all(edit self) {
   proved require every node in @heat_count..2 * @heat_count { @home(@winners[node]) == node }
   claim @is_right(Instant.of_tick(0)) and @has_heats_of(old self, 0)
+  claim @has_none_due(end_of(Instant.of_tick(0)))
 
   for node in reverse final..@heat_count {
     invariant @has_heats_of(old self, 0)
     invariant every below in node..2 * @heat_count { @belongs(@winners[below], below) }
     invariant every below in node..@heat_count { @is_played(below, Instant.of_tick(0)) }
     invariant every below in node..@heat_count { @timers.is_settled(below) }
+    invariant every below in node..@heat_count {
+      @timers.timers[below] > end_of(Instant.of_tick(0))
+    }
 
     proof can_meet(self, @winners[2 * node], @winners[2 * node + 1], 2 * node)
     (winner, timer) = play(@winners[2 * node], @winners[2 * node + 1], node, 0)
@@ -124,10 +128,17 @@ pub fn standing_above(left: Standing, right: Standing, node: Size, now: Tick) ->
 fn play(a: Tip, b: Tip, node: Size, now: Tick) -> (Tip, Timer) {
   claim if a.rank != b.rank and node < 1 << 32 {
     is_result(result.0, result.1, a, b, node, Instant.of_tick(now))
+      and result.1 > end_of(Instant.of_tick(now))
   }
 
   (winner, loser) = if tips.play(a, b, Instant.of_tick(now)).a_wins { (a, b) } else { (b, a) }
-  (winner, timer_between(winner, loser, node))
+  timer = timer_between(winner, loser, node)
+  proof if a.rank != b.rank and node < 1 << 32 {
+    prove is_ahead(winner, loser, Instant.of_tick(now))
+    timer_is_exact(timer, winner, loser, node, Instant.of_tick(now), Instant.of_tick(now))
+  }
+
+  (winner, timer)
 }
 
 inline fn timer_between(winner: Tip, loser: Tip, node: Size) -> Timer {

@@ -23,7 +23,7 @@ pub type Instant = instant.Instant
 pub type Numerator = instant.Numerator
 pub type Denominator = instant.Denominator
 pub type Speed = tips.Speed
-pub type Start = Int where 0 <= it <= max_start
+pub type Start = tips.Start
 
 // A crystal at tick 0: how far it reaches, and how far it grows in each tick.
 pub data Crystal { reach: Start, speed: Speed }

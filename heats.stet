@@ -18,7 +18,7 @@ pub const rounds = 5
 pub const heat_size = 1 << rounds
 
 pub type Lane = Int where 0 <= it < heat_size
-type Node = Int where 0 <= it < 2 * heat_size
+pub type Node = Int where 0 <= it < 2 * heat_size
 
 pub type Heat {
   // There's no match 0. That word names the match with the earliest timer in its low bits, and has
@@ -102,7 +102,7 @@ pub inline fn Heat.put_speed(edit self, lane: Lane, speed: Speed, now: Tick) {
 
 pub inline fn Heat.winner(self, first_rank: u32) -> Tip { @tip(@winner_of(1), first_rank) }
 
-inline fn Heat.winner_of(self, node: Node) -> Lane {
+pub inline fn Heat.winner_of(self, node: Node) -> Lane {
   lane = node & (heat_size - 1)
   recorded = Int(@matches[lane] & lane_bits)
   if node >= heat_size { lane } else { recorded }

@@ -5,6 +5,7 @@ const max_growth = max_tick * max_speed
 pub const max_start = 1_000_000_000_000_000_000
 
 pub type Speed = Int where 0 <= it <= max_speed
+pub type Start = Int where 0 <= it <= max_start
 pub type TipSpeed = u32 where it <= max_speed
 pub type Origin = Int where -max_growth <= it <= max_start + max_growth
 

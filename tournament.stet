@@ -1,13 +1,13 @@
 // The whole tournament: the heats, and the bracket that's played between their winners.
-part preview
+part preview, proofs/tournament
 
 import ./batch { Batch, Selection, batch_size }
 import ./bracket { Bracket, Standing, final }
 import ./heats { Effect, Heat, Lane, heat_size, rounds }
 import ./instant { Instant, Tick }
 import ./seating { Seating }
-import ./timers { Timer }
-import ./tips { Crossing, Tip }
+import ./timers { Timer, end_of, start_of }
+import ./tips { Crossing, Speed, Start, Tip, are_level, is_ahead, is_no_worse, precedes }
 
 // This many changes are quicker to make one by one.
 const few_changes = 3
@@ -23,57 +23,184 @@ pub type Tournament {
   pub readonly heats: List<Heat>,
   pub readonly bracket: Bracket,
 }
+  claim @heats.size == @seating.heat_count() and @bracket.heat_count == @heats.size
+  claim identical(@bracket.seating, @seating)
+
+// True if every match has the right winner at this time, and a timer for just when the tip that's
+// losing it now will draw level. So no timer is stale.
+pub spec fn Tournament.is_right(self, time: Instant) -> Bool {
+  opaque
+  @bracket.is_right(time) and every heat in 0..@heats.size {
+    @heats[heat].is_right(time, @seating.first_rank(heat)) and @is_entered(heat)
+  }
+}
+
+// True if it's right, and every timer that's due has fired.
+pub spec fn Tournament.is_settled(self, time: Instant) -> Bool {
+  @is_right(time) and @first_timer() > end_of(time)
+}
+
+pub spec fn Tournament.has_tips_of(self, other: Tournament) -> Bool {
+  @seating == other.seating
+    and every heat in 0..@heats.size { @heats[heat].has_tips_of(other.heats[heat]) }
+}
+
+pub spec fn Tournament.tip_of(self, crystal: Int) -> Tip {
+  require 0 <= crystal < @seating.size
+
+  @tip(@seating.place(crystal))
+}
+
+// True if each crystal is within its range, and each empty seat is behind them all.
+pub spec fn Tournament.has_crystals(self, now: Tick) -> Bool {
+  opaque
+  every seat in 0..@seating.seats {
+    tip = @tip(u32(seat))
+    if @seating.is_taken(seat) { tip.is_possible(now) } else { tip.origin == -1 and tip.speed == 0 }
+  }
+}
 
 // Plays every match at tick 0. `start` returns a crystal's reach and speed.
-pub fn Tournament.new(size: Size, start: fn(Size) -> (Int, Int)) -> Tournament {
+pub inline fn Tournament.new(size: Size, start: fn(Size) -> (Start, Speed)) -> Tournament {
+  proved require 1 <= size < 1 << 32
+  claim result.seating.size == size
+    and result.is_settled(Instant.of_tick(0))
+    and result.has_crystals(0)
+  claim every crystal in 0..size {
+    result.tip_of(crystal).origin == start(crystal).0
+      and result.tip_of(crystal).speed == start(crystal).1
+  }
+
   seats = Seating.new(size)
   var all_heats = List.filled(seats.heat_count(), heats.empty)
   for crystal in 0..size {
+    invariant all_heats.size == seats.heat_count()
+    invariant every seat in 0..seats.seats {
+      tip = all_heats[seat / heat_size].tip(seat % heat_size, 0)
+      if seats.is_taken(seat) and seats.occupant(seat) < crystal {
+        tip.origin == start(seats.occupant(seat)).0 and tip.speed == start(seats.occupant(seat)).1
+      } else {
+        tip.origin == -1 and tip.speed == 0
+      }
+    }
+
+    proof seating.has_own_seat(seats, crystal)
     seat = seats.seat_of(crystal)
     (reach, speed) = start(crystal)
     all_heats[heat_of(seat)].put(lane_of(seat), reach, u32(speed))
   }
 
-  var later_rounds = Bracket.new(seats.heat_count(), proof_only(seats))
+  tournament = Tournament.played(seats, all_heats)
+  prove every crystal in 0..size { seats.occupant(seats.place(crystal)) == crystal } by {
+    seating.has_own_seat(seats, crystal)
+  }
+
+  tournament
+}
+
+fn Tournament.played(seats: Seating, take unplayed: List<Heat>) -> Tournament {
+  proved require unplayed.size == seats.heat_count()
+  claim result.seating == seats and result.is_settled(Instant.of_tick(0))
+  claim every heat in 0..unplayed.size { result.heats[heat].has_tips_of(unplayed[heat]) }
+
+  spec before = unplayed
+  var all_heats = take unplayed, later_rounds = Bracket.new(seats.heat_count(), proof_only(seats))
   for heat in 0..all_heats.size {
+    invariant all_heats.size == before.size and later_rounds.heat_count == before.size
+    invariant identical(later_rounds.seating, seats)
+    invariant every other in 0..before.size { all_heats[other].has_tips_of(before[other]) }
+    invariant every done in 0..heat {
+      node = before.size + done
+      all_heats[done].is_settled(0, seats.first_rank(done))
+        and is_standing(later_rounds.standing(node), all_heats[done], node, seats.first_rank(done))
+    }
+
     node = all_heats.size + heat
     all_heats[heat].play_all(seats.first_rank(heat))
     later_rounds.enter(node, standing_of(all_heats[heat], node, seats.first_rank(heat)))
   }
 
+  prove every node in before.size..2 * before.size {
+    later_rounds.home(later_rounds.winners[node]) == node
+  } by {
+    heat = node - before.size
+    prove is_standing(
+      later_rounds.standing(before.size + heat),
+      all_heats[heat],
+      node,
+      seats.first_rank(heat),
+    )
+    winner_is_seated(seats, all_heats[heat], heat)
+  }
+
   later_rounds.play_all()
-  Tournament { seating: seats, heats: all_heats, bracket: later_rounds }
+  tournament = Tournament { seating: seats, heats: all_heats, bracket: later_rounds }
+  prove every heat in 0..before.size { tournament.is_entered(heat) }
+  proof has_none_due(tournament, Instant.of_tick(0))
+  tournament
 }
 
 pub inline fn Tournament.leader(self) -> Tip { @bracket.winner(final) }
 pub inline fn Tournament.first_timer(self) -> Timer { @bracket.first_timer() }
 
 pub inline fn Tournament.tip(self, seat: u32) -> Tip {
+  proved require seat < @seating.seats
+
   @heats[heat_of(seat)].tip(lane_of(seat), @seating.first_rank(heat_of(seat)))
 }
 
 // Hints that a seat's speed will soon be changed.
 pub inline fn Tournament.prefetch(self, seat: u32) { @heats[heat_of(seat)].prefetch(lane_of(seat)) }
 
-// Fires the earliest timer.
+// Fires the earliest timer, which has to be due at the present `time`.
 pub fn Tournament.fire_first(edit self, time: ProofOnly<Instant>) {
+  proved require @is_right(time) and @first_timer() <= end_of(time)
+  claim @is_right(time) and @has_tips_of(old self)
+  claim @bracket.has_no_worse_leader(old @bracket, time) and @slack() < (old self).slack()
+
+  proof first_is_due(self, time)
   node = Int(timers.node_of(@first_timer()))
   now = timers.end_of_instant(@first_timer())
-  if node < @heats.size { @bracket.fire(node, now, time) } else { @fire_in_heat(node, now, time) }
+  if node < @heats.size {
+    @bracket.fire(node, now, time)
+    prove every heat in 0..@heats.size { @is_entered(heat) } by {
+      prove (old self).is_entered(heat)
+    }
+  } else {
+    @fire_in_heat(node, now, time)
+  }
+
   @prefetch_successor(node)
 }
 
 fn Tournament.fire_in_heat(edit self, node: Size, now: Timer, time: ProofOnly<Instant>) {
+  proved require @is_right(time) and now == end_of(time) and @heats.size <= node < 2 * @heats.size
+  proved require @heats[node - @heats.size].earliest() is some(at) and tips.is_same_time(at, time)
+  claim @is_right(time) and @has_tips_of(old self)
+  claim @bracket.has_no_worse_leader(old @bracket, time) and @slack() < (old self).slack()
+
+  spec before = @heats[node - @heats.size]
+  prove @is_entered(node - @heats.size)
   first_rank = @seating.first_rank(node - @heats.size)
   edit heat = @heats[node - @heats.size]
   crossing = heat.fire(first_rank, time)
   heat.find_earliest(crossing, time, proof_only(first_rank))
+  proof {
+    heats.slack_shrinks(heat, before, before.first_match(), heat_size - 1)
+    winner_is_seated(@seating, heat, node - old @heats.size)
+  }
+
   @bracket.heat_fired(node, standing_of(heat, node, first_rank), now, time)
+  prove every other in 0..@heats.size { @is_entered(other) } by {
+    prove (old self).is_entered(other)
+  }
 }
 
 // Starts loading what the next timer in the same branch of the bracket will need. There are 32
 // branches, so other timers usually fire in the meantime.
 inline fn Tournament.prefetch_successor(self, fired: Size) {
+  proved require fired < 2 * @heats.size
+
   branch = fired >> max(fired.bit_width() - 1 - branch_depth, 0)
   next = Int(timers.node_of(@bracket.timers.earliest[branch]))
 
@@ -154,6 +281,8 @@ inline fn Tournament.take_standing(edit self, heat: Size, now: Tick) {
 }
 
 inline fn standing_of(heat: Heat, node: Size, first_rank: u32) -> Standing {
+  claim if node < 1 << 32 { is_standing(result, heat, node, first_rank) }
+
   earliest = if heat.earliest() is some(at) {
     timers.timer_for(at.gap, at.gain, node)
   } else {

@@ -1,0 +1,244 @@
+// Why the queue's first timer is the next overtaking, and why the final's winner leads.
+part of tournament
+
+// True if these are a heat's winner and its earliest timer.
+spec fn is_standing(standing: Standing, heat: Heat, node: Int, first_rank: u32) -> Bool {
+  opaque
+  standing.winner == heat.winner(first_rank)
+    and if heat.earliest() is some(at) {
+      timers.is_set_for(standing.earliest, at.gap, at.gain, node)
+    } else {
+      standing.earliest == timers.unset
+    }
+}
+
+// True if the bracket has a heat's standing as it is now.
+spec fn Tournament.is_entered(self, heat: Size) -> Bool {
+  require heat < @heats.size
+
+  node = @heats.size + heat
+  @heats[heat].knows_earliest()
+    and is_standing(@bracket.standing(node), @heats[heat], node, @seating.first_rank(heat))
+}
+
+// Every overtaking makes this smaller, so there can only be so many.
+pub spec fn Tournament.slack(self) -> Int {
+  claim result >= 0
+
+  @bracket.slack() + @heats.sum(heat => heat.slack(heat_size - 1))
+}
+
+// The time of a node's timer.
+spec fn Tournament.time_at(self, node: Size) -> Instant {
+  require node < 2 * @heats.size
+
+  if node < @heats.size {
+    (winner, loser) = (@bracket.winners[node], @bracket.loser(node))
+    return timers.time_limit(tips.gap_between(winner, loser), tips.gain_between(winner, loser))
+  }
+
+  at = @heats[node - @heats.size].earliest() else return Instant.of_tick(instant.max_tick)
+  timers.time_limit(at.gap, at.gain)
+}
+
+pub spec fn Tournament.first_time(self) -> Instant {
+  opaque
+  @time_at(@bracket.timers.source(final))
+}
+
+// True if a tip is ahead of the one in every other seat.
+pub spec fn Tournament.is_led_by(self, tip: Tip, time: Instant) -> Bool {
+  opaque
+  every seat in 0..@seating.seats { is_no_worse(tip, @tip(u32(seat)), time) }
+}
+
+proof fn winner_is_seated(seats: Seating, heat: Heat, number: Size) {
+  require number < seats.heat_count()
+  claim seats.seat_at(heat.winner(seats.first_rank(number)).rank)
+    == number * heat_size + heat.winner_of(1)
+
+  seating.rank_names_seat(seats, number, heat.winner_of(1))
+}
+
+// A heat's timer in the queue isn't in the past, and is due just when one of the heat's own is.
+proof fn heat_timer_is_exact(
+  standing: Standing,
+  heat: Heat,
+  node: Int,
+  now: Instant,
+  first_rank: u32,
+) {
+  require heat.is_right(now, first_rank),
+    heat.knows_earliest(),
+    is_standing(standing, heat, node, first_rank)
+  claim standing.earliest >= start_of(now)
+  claim (standing.earliest > end_of(now)) == heat.has_none_due(now)
+  claim if standing.earliest <= end_of(now) {
+    heat.earliest() is some(at) and tips.is_same_time(at, now)
+  }
+
+  heats.earliest_is_first_due(heat, now, first_rank)
+  timers.is_by_last_tick(now)
+  if heat.earliest() is some(at) {
+    timers.sorts_exactly(standing.earliest, at.gap, at.gain, node, now)
+  }
+}
+
+proof fn has_fresh_timer(tournament: Tournament, heat: Size, now: Instant) {
+  require tournament.is_right(now), heat < tournament.heats.size
+
+  spec timer = tournament.bracket.timers.timer(tournament.heats.size + heat)
+  claim tournament.is_entered(heat)
+    and tournament.heats[heat].is_right(now, tournament.seating.first_rank(heat))
+  claim timer >= start_of(now) and (timer > end_of(now)) == tournament.heats[heat].has_none_due(now)
+  claim if timer <= end_of(now) {
+    tournament.heats[heat].earliest() is some(at) and tips.is_same_time(at, now)
+  }
+
+  node = tournament.heats.size + heat
+  heat_timer_is_exact(
+    tournament.bracket.standing(node),
+    tournament.heats[heat],
+    node,
+    now,
+    tournament.seating.first_rank(heat),
+  )
+}
+
+// The queue's first timer is due just if some match's is.
+proof fn has_none_due(tournament: Tournament, now: Instant) {
+  require tournament.is_right(now)
+
+  spec count = tournament.heats.size
+  claim (tournament.first_timer() > end_of(now))
+    == (tournament.bracket.has_none_due(end_of(now))
+      and every heat in 0..count { tournament.heats[heat].has_none_due(now) })
+
+  queue = tournament.bracket.timers
+  timers.first_is_earliest(queue)
+  prove every heat in 0..count {
+    if tournament.first_timer() > end_of(now) { tournament.heats[heat].has_none_due(now) }
+  } by {
+    has_fresh_timer(tournament, heat, now)
+  }
+
+  prove every node in final..count { tournament.first_timer() <= queue.timers[node] } by {
+    prove tournament.first_timer() <= queue.timer(node)
+  }
+
+  if queue.source(final) >= count {
+    has_fresh_timer(tournament, queue.source(final) - count, now)
+  }
+}
+
+// The first timer isn't in the past. If it will fire, it has its own node and its own time.
+pub proof fn first_is_next(tournament: Tournament, now: Instant) {
+  require tournament.is_right(now)
+
+  spec first = tournament.first_timer()
+  spec node = tournament.bracket.timers.source(final)
+  spec time = tournament.first_time()
+  claim first >= start_of(now) and first == tournament.bracket.timers.timer(node)
+  claim if timers.will_fire(first) {
+    timers.node_of(first) == node and first == start_of(time) + node
+  }
+
+  timers.first_is_earliest(tournament.bracket.timers)
+  if node < tournament.heats.size {
+    (winner, loser) = (tournament.bracket.winners[node], tournament.bracket.loser(node))
+    bracket.has_fresh_timer(tournament.bracket, node, now)
+    if timers.will_fire(first) {
+      timers.reads_back(
+        first,
+        tips.gap_between(winner, loser),
+        tips.gain_between(winner, loser),
+        node,
+      )
+    }
+  } else {
+    has_fresh_timer(tournament, node - tournament.heats.size, now)
+    if timers.will_fire(first)
+        and tournament.heats[node - tournament.heats.size].earliest() is some(at) {
+      timers.reads_back(first, at.gap, at.gain, node)
+    }
+  }
+}
+
+pub proof fn first_is_due(tournament: Tournament, now: Instant) {
+  require tournament.is_right(now), tournament.first_timer() <= end_of(now)
+
+  spec first = tournament.first_timer()
+  spec node = Int(timers.node_of(first))
+  spec count = tournament.heats.size
+  claim final <= node < 2 * count and timers.end_of_instant(first) == end_of(now)
+  claim if node < count {
+    tournament.bracket.timers.timers[node] == first
+  } else {
+    tournament.heats[node - count].earliest() is some(at) and tips.is_same_time(at, now)
+  }
+
+  timers.is_by_last_tick(now)
+  first_is_next(tournament, now)
+  if node >= count { has_fresh_timer(tournament, node - count, now) }
+}
+
+// Nothing has to be done until the first timer.
+pub proof fn stays_right(tournament: Tournament, now: Instant, later: Instant) {
+  require tournament.is_right(now),
+    not later.is_before(now),
+    start_of(later) <= tournament.first_timer()
+  claim tournament.is_right(later)
+
+  queue = tournament.bracket.timers
+  timers.first_is_earliest(queue)
+  prove every node in final..tournament.heats.size { start_of(later) <= queue.timers[node] } by {
+    prove tournament.first_timer() <= queue.timer(node)
+  }
+
+  bracket.stays_right(tournament.bracket, now, later)
+  prove every heat in 0..tournament.heats.size {
+    tournament.heats[heat].is_right(later, tournament.seating.first_rank(heat))
+  } by {
+    node = tournament.heats.size + heat
+    has_fresh_timer(tournament, heat, now)
+    heats.earliest_is_first_due(tournament.heats[heat], now, tournament.seating.first_rank(heat))
+    if tournament.heats[heat].earliest() is some(at) {
+      timers.sorts_exactly(queue.timer(node), at.gap, at.gain, node, later)
+    }
+
+    heats.stays_right(tournament.heats[heat], now, later, tournament.seating.first_rank(heat))
+  }
+}
+
+// With no timer due, the final's winner is ahead of every other seat.
+pub proof fn leader_is_ahead(tournament: Tournament, now: Instant) {
+  require tournament.is_settled(now)
+  claim tournament.is_led_by(tournament.leader(), now)
+
+  has_none_due(tournament, now)
+  prove every seat in 0..tournament.seating.seats {
+    is_no_worse(tournament.leader(), tournament.tip(u32(seat)), now)
+  } by {
+    heat = heat_of(u32(seat))
+    has_fresh_timer(tournament, heat, now)
+    heats.winner_is_ahead(
+      tournament.heats[heat],
+      lane_of(u32(seat)),
+      now,
+      tournament.seating.first_rank(heat),
+    )
+    bracket.leader_is_ahead(tournament.bracket, tournament.heats.size + heat, now)
+  }
+}
+
+// The final's winner is the tip that's in its seat now.
+pub proof fn leader_is_seated(tournament: Tournament, now: Instant) {
+  require tournament.is_right(now)
+
+  spec seat = tournament.seating.seat_at(tournament.leader().rank)
+  claim seat < tournament.seating.seats and tournament.leader() == tournament.tip(seat)
+
+  bracket.came_from_heat(tournament.bracket, final, now)
+  has_fresh_timer(tournament, heat_of(seat), now)
+  winner_is_seated(tournament.seating, tournament.heats[heat_of(seat)], heat_of(seat))
+}
