@@ -15,7 +15,18 @@ pub type Batch {
 
 pub const empty = Batch { seats: [0; batch_size], speeds: [0; batch_size], size: 0 }
 
+// The speed that a seat has after the first `count` changes, if it had this one before.
+pub spec fn Batch.speed_after(self, count: Int, seat: u32, speed: TipSpeed) -> TipSpeed {
+  require 0 <= count <= batch_size
+  decreases count
+
+  if count == 0 { return speed }
+  if @seats[count - 1] == seat { @speeds[count - 1] } else { @speed_after(count - 1, seat, speed) }
+}
+
 pub inline fn Batch.add(edit self, seat: u32, speed: TipSpeed) {
+  proved require @size < batch_size
+
   @seats[@size] = seat
   @speeds[@size] = speed
   @size += 1

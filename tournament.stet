@@ -1,9 +1,9 @@
 // The whole tournament: the heats, and the bracket that's played between their winners.
-part preview, proofs/tournament
+part preview, proofs/tournament, proofs/batches
 
 import ./batch { Batch, Selection, batch_size }
 import ./bracket { Bracket, Standing, final }
-import ./heats { Effect, Heat, Lane, heat_size, rounds }
+import ./heats { Effect, Heat, Lane, Progress, heat_size, rounds }
 import ./instant { Instant, Tick }
 import ./seating { Seating }
 import ./timers { Timer, end_of, start_of }
@@ -209,67 +209,197 @@ inline fn Tournament.prefetch_successor(self, fired: Size) {
   @bracket.prefetch(next)
 }
 
+// True if each change is to a crystal's seat.
+pub spec fn Tournament.can_make(self, changes: Batch, now: Tick) -> Bool {
+  every i in 0..changes.size {
+    changes.seats[i] < @seating.seats and @tip(changes.seats[i]).is_possible(now)
+  }
+}
+
+// True if the tips have the speeds that the first `count` changes give them, and none has moved.
+pub spec fn Tournament.has_made(
+  self,
+  before: Tournament,
+  changes: Batch,
+  count: Int,
+  now: Tick,
+) -> Bool {
+  opaque
+  @seating == before.seating and 0 <= count <= batch_size and every seat in 0..@seating.seats {
+    (tip, was) = (@tip(u32(seat)), before.tip(u32(seat)))
+    tip.reach(now) == was.reach(now)
+      and tip.speed == changes.speed_after(count, u32(seat), was.speed)
+  }
+}
+
 // Makes some changes of speed, in order. A timer depends only on its match's two tips, and every
 // match that an old tip played in is replayed, so none is left stale.
 pub fn Tournament.change_speeds(edit self, changes: Batch, now: Tick) {
+  proved require @is_settled(Instant.of_tick(now)) and @can_make(changes, now)
+  claim @is_settled(Instant.of_tick(now)) and @has_made(old self, changes, changes.size, now)
+
   if changes.size > few_changes { return @change_by_rounds(changes, now) }
 
+  proof starts_settling(self, now)
   for i in 0..changes.size {
+    invariant @is_settling([], now) and @has_made(old self, changes, i, now)
+
+    spec before = self
     heat = heat_of(changes.seats[i])
     lane = lane_of(changes.seats[i])
+    prove @heats[heat].is_settled(now, @seating.first_rank(heat)) and @is_settling_at(heat, [], now)
+    proof next_is_possible(self, old self, changes, i, now)
     @heats[heat].set_speed(lane, changes.speeds[i], now, @seating.first_rank(heat))
-    @take_standing(heat, now)
+    proof makes_next(self, before, old self, changes, i, now)
+    prove every other in 0..@heats.size { @is_settling_at(other, [changes.seats[i]], now) } by {
+      prove before.is_settling_at(other, [], now)
+    }
+
+    @take_standing(heat, now, proof_only([changes.seats[i]]))
   }
+
+  proof has_settled(self, now)
 }
 
 // How many matches a crystal plays in can't be predicted. So the changes go through the heats a
 // round at a time, and each is added to the next round's list or not without a branch.
 fn Tournament.change_by_rounds(edit self, changes: Batch, now: Tick) {
+  proved require @is_settled(Instant.of_tick(now)) and @can_make(changes, now)
+  claim @is_settled(Instant.of_tick(now)) and @has_made(old self, changes, changes.size, now)
+
   var rising = Seats<batch_size>.new(), stirred = Seats<most_stirs>.new()
+  spec var sweep = Sweep { start: self, now }
+  proof sweep_begins(self, now)
   for i in 0..changes.size {
+    invariant 0 <= rising.size <= i and 0 <= stirred.size <= i
+    invariant sweep == Sweep { start: old self, now, risen: rising.all(), stirred: stirred.all() }
+    invariant @is_midway(sweep) and @has_made(old self, changes, i, now)
+
+    spec before = self
     seat = changes.seats[i]
+    proof next_is_possible(self, old self, changes, i, now)
     @heats[heat_of(seat)].put_speed(lane_of(seat), changes.speeds[i], now)
-    effect = @replay(seat, 1, now)
+    proof {
+      makes_next(self, before, old self, changes, i, now)
+      speed_is_put(self, before, sweep, seat, changes.speeds[i])
+    }
+
+    spec sweep = Sweep { ..sweep, pending: [seat] }
+
+    effect = @replay(seat, 1, now, proof_only(sweep))
     rising.add_if(effect.rises, seat)
     stirred.add_if(effect.stirs, seat)
+    spec sweep = sweep.after(seat, effect)
   }
 
-  for round in 2..=rounds {
+  spec changed = self
+  for round in 2..rounds + 1 {
+    invariant 0 <= rising.size <= batch_size and 0 <= stirred.size <= batch_size * (round - 1)
+    invariant sweep == Sweep {
+      start: old self,
+      now,
+      round: round - 1,
+      risen: rising.all(),
+      stirred: stirred.all(),
+    }
+
+    invariant @is_midway(sweep) and @has_tips_of(changed)
+
     // Until round 4 a crystal only meets near neighbors, which were loaded with it.
     if round == 4 {
       for seat in rising.all() { @heats.prefetch(heat_of(seat)) }
     }
 
+    proof round_ends(self, sweep)
+    spec sweep = sweep.next_round()
+
     // The list is refilled as it's read, which never overtakes the reading.
-    for i in 0..replace(edit rising.size, 0) {
+    count = replace(edit rising.size, 0)
+    for i in 0..count {
+      invariant 0 <= rising.size <= i and 0 <= stirred.size <= batch_size * (round - 1) + i
+      invariant sweep == Sweep {
+        start: old self,
+        now,
+        round,
+        pending: rising.items[i..count],
+        risen: rising.all(),
+        stirred: stirred.all(),
+      }
+
+      invariant @is_midway(sweep) and @has_tips_of(changed)
+
       seat = rising.items[i]
-      effect = @replay(seat, round, now)
+      effect = @replay(seat, round, now, proof_only(sweep))
       rising.add_if(effect.rises, seat)
       stirred.add_if(effect.stirs | (effect.rises & (round == rounds)), seat)
+      spec sweep = sweep.after(seat, effect)
     }
   }
 
-  for seat in stirred.all() {
+  proof sweep_ends(self, sweep)
+  @take_standings(stirred.all(), now)
+  proof keeps_changes(self, changed, old self, changes, changes.size, now)
+}
+
+inline fn Tournament.replay(
+  edit self,
+  seat: u32,
+  round: Int,
+  now: Tick,
+  sweep: ProofOnly<Sweep>,
+) -> Effect {
+  proved require @is_midway(sweep)
+    and sweep.pending.first() == seat
+    and sweep.round == round
+    and sweep.now == now
+  claim @is_midway(sweep.after(seat, result)) and @has_tips_of(old self)
+
+  proof can_replay(self, sweep, seat)
+  effect =
+    @heats[heat_of(seat)].replay(lane_of(seat), round, now, @seating.first_rank(heat_of(seat)))
+  proof is_replayed(self, old self, sweep, seat, effect)
+  effect
+}
+
+inline fn Tournament.take_standings(edit self, stirred: [u32], now: Tick) {
+  proved require @is_settling(stirred, now)
+  claim @is_settled(Instant.of_tick(now)) and @has_tips_of(old self)
+
+  for seat in stirred {
     @heats.prefetch(heat_of(seat))
     @bracket.prefetch(@heats.size + heat_of(seat))
   }
 
-  for seat in stirred.all() {
-    @heats[heat_of(seat)].find_earliest(
-      Crossing.of_tick(now),
-      proof_only(Instant.of_tick(now)),
-      proof_only(@seating.first_rank(heat_of(seat))),
-    )
-    @take_standing(heat_of(seat), now)
+  for i, seat in stirred {
+    invariant @is_settling(stirred[i..], now) and @has_tips_of(old self)
+
+    spec before = self
+    heat = heat_of(seat)
+    prove stirred[i..][0] == seat and @is_settling_at(heat, stirred[i..], now)
+    time: ProofOnly<Instant> = proof_only(Instant.of_tick(now))
+    @heats[heat].find_earliest(Crossing.of_tick(now), time, proof_only(@seating.first_rank(heat)))
+    prove every other in 0..@heats.size { @is_settling_at(other, stirred[i..], now) } by {
+      prove before.is_settling_at(other, stirred[i..], now)
+    }
+
+    @take_standing(heat, now, proof_only(stirred[i..]))
   }
+
+  proof has_settled(self, now)
 }
 
-inline fn Tournament.replay(edit self, seat: u32, round: Int, now: Tick) -> Effect {
-  @heats[heat_of(seat)].replay(lane_of(seat), round, now, @seating.first_rank(heat_of(seat)))
-}
+// Passes a heat's standing to the bracket, after a change of speed. It's the heat of the first of
+// the seats that are `owed` this.
+inline fn Tournament.take_standing(edit self, heat: Size, now: Tick, owed: ProofOnly<List<u32>>) {
+  proved require @is_settling(owed, now) and owed.size > 0 and heat == heat_of(owed[0])
+  proved require @heats[heat].knows_earliest()
+  claim @is_settling(owed[1..], now) and @has_tips_of(old self)
 
-// Passes a heat's standing to the bracket, after a change of speed.
-inline fn Tournament.take_standing(edit self, heat: Size, now: Tick) {
+  proof {
+    prove @is_settling_at(heat, owed, now)
+    winner_is_seated(@seating, @heats[heat], heat)
+  }
+
   node = @heats.size + heat
   standing = standing_of(@heats[heat], node, @seating.first_rank(heat))
   @bracket.heat_changed(
@@ -278,6 +408,10 @@ inline fn Tournament.take_standing(edit self, heat: Size, now: Tick) {
     timers.end_of_tick(u32(now)),
     proof_only(Instant.of_tick(now)),
   )
+  prove every other in 0..@heats.size { @is_settling_at(other, owed[1..], now) } by {
+    prove (old self).is_settling_at(other, owed, now)
+    drops_first(owed, other)
+  }
 }
 
 inline fn standing_of(heat: Heat, node: Size, first_rank: u32) -> Standing {
@@ -302,6 +436,8 @@ inline fn Seats.new() -> Seats<capacity> { Seats { items: [0; capacity], size: 0
 inline fn Seats.all(self) -> [u32] { @items[..@size] }
 
 inline fn Seats.add_if(edit self, is_wanted: Bool, seat: u32) {
+  proved require 0 <= @size < capacity
+
   @items[@size] = seat
   @size += Int(is_wanted)
 }

@@ -50,7 +50,7 @@ spec fn Progress.first_node(self) -> Int {
 }
 
 // The side from which a lane comes up to its match in a round.
-spec fn side_of(lane: Lane, round: Int) -> Node {
+pub spec fn side_of(lane: Lane, round: Int) -> Node {
   require 1 <= round <= rounds
   claim result > 1
 
@@ -315,6 +315,19 @@ pub proof fn is_replayed(heat: Heat, before: Heat, progress: Progress, lane: Lan
   } by {
     prove before.is_decided(node, time, progress.first_rank)
       and before.is_unstirred(progress, node, [])
+  }
+}
+
+// It does no harm to stir a heat that doesn't need it.
+pub proof fn can_be_stirred(heat: Heat, progress: Progress) {
+  require heat.is_midway(progress)
+
+  spec next = Progress { ..progress, is_stirred: true }
+  claim heat.is_midway(next)
+
+  first = progress.first_node()
+  prove every node in first..2 * first { heat.is_in_hand(next, node) } by {
+    prove heat.is_in_hand(progress, node)
   }
 }
 

@@ -1,0 +1,339 @@
+// Why the tournament ends up right after a batch of changes. Each heat sees only its own share of
+// the lists of seats, and proofs/changing.stet follows one heat through the rounds.
+part of tournament
+
+// How far a batch has got, as in heats.Progress.
+spec data Sweep {
+  start: Tournament,
+  now: Tick,
+  round: Int = 1,
+  pending: List<u32> = [],
+  risen: List<u32> = [],
+  stirred: List<u32> = [],
+}
+
+spec fn Sweep.after(self, seat: u32, effect: Effect) -> Sweep {
+  is_stirred = effect.stirs or (effect.rises and @round == rounds)
+  Sweep {
+    ..self,
+    pending: if @pending.size > 0 { @pending[1..] } else { [] },
+    risen: if effect.rises { @risen + [seat] } else { @risen },
+    stirred: if is_stirred { @stirred + [seat] } else { @stirred },
+  }
+}
+
+spec fn Sweep.next_round(self) -> Sweep {
+  Sweep { ..self, round: @round + 1, pending: @risen, risen: [] }
+}
+
+spec fn lanes_in(seats: [u32], heat: Int) -> [Int] {
+  opaque
+  seats.flat_map(seat => if heat_of(seat) == heat { [Int(lane_of(seat))] } else { [] })
+}
+
+spec fn Sweep.progress(self, heat: Size) -> Progress {
+  require heat < @start.heats.size
+
+  Progress {
+    start: @start.heats[heat],
+    now: @now,
+    first_rank: @start.seating.first_rank(heat),
+    round: @round,
+    pending: lanes_in(@pending, heat),
+    risen: lanes_in(@risen, heat),
+    is_stirred: lanes_in(@stirred, heat).size > 0,
+  }
+}
+
+spec fn Tournament.has_seats(self, seats: [u32]) -> Bool {
+  every seat in seats { seat < @seating.seats }
+}
+
+spec fn Tournament.is_midway(self, sweep: Sweep) -> Bool {
+  opaque
+  1 <= sweep.round <= rounds
+    and sweep.start.is_settled(Instant.of_tick(sweep.now))
+    and @seating == sweep.start.seating
+    and identical(@bracket, sweep.start.bracket)
+    and @has_seats(sweep.pending)
+    and @has_seats(sweep.risen)
+    and @has_seats(sweep.stirred)
+    and every heat in 0..@heats.size { @is_midway_at(heat, sweep) }
+}
+
+// A heat is stirred if a lane rises out of its last round.
+spec fn Tournament.is_midway_at(self, heat: Size, sweep: Sweep) -> Bool {
+  require heat < @heats.size, heat < sweep.start.heats.size
+
+  progress = sweep.progress(heat)
+  @heats[heat].is_midway(progress)
+    and (sweep.round < rounds or progress.risen.is_empty() or progress.is_stirred)
+}
+
+// True if all is right, except that the heats of some seats haven't passed their standings up.
+spec fn Tournament.is_settling(self, owed: [u32], now: Tick) -> Bool {
+  time = Instant.of_tick(now)
+  @bracket.is_right(time)
+    and @bracket.has_none_due(end_of(time))
+    and @has_seats(owed)
+    and every heat in 0..@heats.size { @is_settling_at(heat, owed, now) }
+}
+
+spec fn Tournament.is_settling_at(self, heat: Size, owed: [u32], now: Tick) -> Bool {
+  require heat < @heats.size
+
+  (time, first_rank) = (Instant.of_tick(now), @seating.first_rank(heat))
+  @heats[heat].is_right(time, first_rank)
+    and @heats[heat].has_none_due(time)
+    and are_level(@heats[heat].winner(first_rank), @bracket.winners[@heats.size + heat], time)
+    and (lanes_in(owed, heat).size > 0 or @is_entered(heat))
+}
+
+proof fn has_no_lanes(heat: Int) {
+  about lanes_in([], heat)
+  claim lanes_in([], heat) == []
+}
+
+proof fn drops_first(seats: [u32], heat: Int) {
+  require seats.size > 0
+
+  spec rest = lanes_in(seats[1..], heat)
+  claim lanes_in(seats, heat)
+    == if heat_of(seats[0]) == heat { [Int(lane_of(seats[0]))] + rest } else { rest }
+
+  prove seats == [seats[0]] + seats[1..]
+}
+
+proof fn adds_last(seats: [u32], seat: u32, heat: Int) {
+  spec rest = lanes_in(seats, heat)
+  claim lanes_in(seats + [seat], heat)
+    == if heat_of(seat) == heat { rest + [Int(lane_of(seat))] } else { rest }
+}
+
+proof fn starts_settling(tournament: Tournament, now: Tick) {
+  require tournament.is_settled(Instant.of_tick(now))
+  claim tournament.is_settling([], now)
+
+  has_none_due(tournament, Instant.of_tick(now))
+  prove every heat in 0..tournament.heats.size { tournament.is_settling_at(heat, [], now) } by {
+    has_fresh_timer(tournament, heat, Instant.of_tick(now))
+  }
+}
+
+proof fn has_settled(tournament: Tournament, now: Tick) {
+  require tournament.is_settling([], now)
+  claim tournament.is_settled(Instant.of_tick(now))
+
+  prove every heat in 0..tournament.heats.size {
+    tournament.is_entered(heat) and tournament.heats[heat].has_none_due(Instant.of_tick(now))
+  } by {
+    prove tournament.is_settling_at(heat, [], now)
+  }
+
+  has_none_due(tournament, Instant.of_tick(now))
+}
+
+proof fn next_is_possible(
+  tournament: Tournament,
+  start: Tournament,
+  changes: Batch,
+  i: Int,
+  now: Tick,
+) {
+  require 0 <= i < changes.size,
+    start.can_make(changes, now),
+    tournament.has_made(start, changes, i, now)
+
+  spec seat = changes.seats[i]
+  claim seat < tournament.seating.seats
+    and tournament.heats[heat_of(seat)].tip(lane_of(seat), 0).is_possible(now)
+
+  prove tournament.tip(seat).reach(now) == start.tip(seat).reach(now)
+}
+
+// True if the two differ only in one heat.
+spec fn Tournament.is_same_except(self, before: Tournament, heat: Size) -> Bool {
+  @seating == before.seating
+    and identical(@bracket, before.bracket)
+    and heat < @heats.size
+    and every other in 0..@heats.size { other == heat or @heats[other] == before.heats[other] }
+}
+
+proof fn makes_next(
+  tournament: Tournament,
+  before: Tournament,
+  start: Tournament,
+  changes: Batch,
+  i: Int,
+  now: Tick,
+) {
+  require 0 <= i < changes.size, before.has_made(start, changes, i, now)
+
+  spec heat = heat_of(changes.seats[i])
+
+  require tournament.is_same_except(before, heat)
+  require tournament.heats[heat].has_new_speed(
+    before.heats[heat],
+    lane_of(changes.seats[i]),
+    changes.speeds[i],
+    now,
+  )
+
+  claim tournament.has_made(start, changes, i + 1, now)
+
+  prove every seat in 0..tournament.seating.seats {
+    (tip, was) = (tournament.tip(u32(seat)), start.tip(u32(seat)))
+    tip.reach(now) == was.reach(now)
+      and tip.speed == changes.speed_after(i + 1, u32(seat), was.speed)
+  } by {
+    prove before.tip(u32(seat)).reach(now) == start.tip(u32(seat)).reach(now)
+    prove seat == changes.seats[i] or tournament.tip(u32(seat)) == before.tip(u32(seat))
+  }
+}
+
+proof fn keeps_changes(
+  tournament: Tournament,
+  before: Tournament,
+  start: Tournament,
+  changes: Batch,
+  count: Int,
+  now: Tick,
+) {
+  require before.has_made(start, changes, count, now), tournament.has_tips_of(before)
+  claim tournament.has_made(start, changes, count, now)
+
+  has_same_tips(tournament, before)
+}
+
+pub proof fn has_same_tips(tournament: Tournament, before: Tournament) {
+  require tournament.has_tips_of(before)
+  claim every seat in 0..before.seating.seats { tournament.tip(u32(seat)) == before.tip(u32(seat)) }
+}
+
+proof fn sweep_begins(tournament: Tournament, now: Tick) {
+  require tournament.is_settled(Instant.of_tick(now))
+
+  spec sweep = Sweep { start: tournament, now }
+  claim tournament.is_midway(sweep)
+
+  has_none_due(tournament, Instant.of_tick(now))
+  prove every heat in 0..tournament.heats.size { tournament.is_midway_at(heat, sweep) } by {
+    has_fresh_timer(tournament, heat, Instant.of_tick(now))
+    heats.begins(tournament.heats[heat], now, tournament.seating.first_rank(heat))
+  }
+}
+
+proof fn speed_is_put(
+  tournament: Tournament,
+  before: Tournament,
+  sweep: Sweep,
+  seat: u32,
+  speed: Speed,
+) {
+  require before.is_midway(sweep), sweep.round == 1, sweep.pending.is_empty()
+
+  spec own = heat_of(seat)
+
+  require tournament.is_same_except(before, own),
+    tournament.heats[own].matches == before.heats[own].matches
+  require tournament.heats[own].has_new_speed(before.heats[own], lane_of(seat), speed, sweep.now)
+
+  spec next = Sweep { ..sweep, pending: [seat] }
+  claim tournament.is_midway(next)
+
+  prove every heat in 0..tournament.heats.size { tournament.is_midway_at(heat, next) } by {
+    prove before.is_midway_at(heat, sweep)
+    drops_first([seat], heat)
+    if heat == own {
+      heats.speed_is_put(
+        tournament.heats[own],
+        before.heats[own],
+        sweep.progress(own),
+        lane_of(seat),
+        speed,
+      )
+    }
+  }
+}
+
+proof fn can_replay(tournament: Tournament, sweep: Sweep, seat: u32) {
+  require tournament.is_midway(sweep), sweep.pending.first() == seat
+  claim 1 <= sweep.round <= rounds and seat < tournament.seating.seats
+  claim tournament.heats[heat_of(seat)].has_own_winners()
+
+  prove seat < tournament.seating.seats and tournament.is_midway_at(heat_of(seat), sweep)
+
+  heats.can_replay(tournament.heats[heat_of(seat)], sweep.progress(heat_of(seat)))
+}
+
+proof fn is_replayed(
+  tournament: Tournament,
+  before: Tournament,
+  sweep: Sweep,
+  seat: u32,
+  effect: Effect,
+) {
+  require before.is_midway(sweep), sweep.pending.first() == seat, 1 <= sweep.round <= rounds
+
+  spec own = heat_of(seat)
+  spec side = heats.side_of(lane_of(seat), sweep.round)
+
+  require tournament.is_same_except(before, own)
+  require tournament.heats[own].is_replay_of(
+    before.heats[own],
+    side,
+    effect,
+    sweep.now,
+    before.seating.first_rank(own),
+  )
+
+  spec next = sweep.after(seat, effect)
+  claim tournament.is_midway(next)
+
+  prove every heat in 0..tournament.heats.size { tournament.is_midway_at(heat, next) } by {
+    prove before.is_midway_at(heat, sweep)
+    drops_first(sweep.pending, heat)
+    adds_last(sweep.risen, seat, heat)
+    adds_last(sweep.stirred, seat, heat)
+    if heat == own {
+      progress = sweep.progress(own).after(lane_of(seat), effect)
+      heats.is_replayed(
+        tournament.heats[own],
+        before.heats[own],
+        sweep.progress(own),
+        lane_of(seat),
+        effect,
+      )
+      heats.can_be_stirred(tournament.heats[own], progress)
+      prove next.progress(own) == progress
+        or next.progress(own) == Progress { ..progress, is_stirred: true }
+    } else {
+      prove next.progress(heat) == sweep.progress(heat)
+    }
+  }
+}
+
+proof fn round_ends(tournament: Tournament, sweep: Sweep) {
+  require tournament.is_midway(sweep), sweep.pending.is_empty(), sweep.round < rounds
+  claim tournament.is_midway(sweep.next_round())
+
+  prove every heat in 0..tournament.heats.size {
+    tournament.is_midway_at(heat, sweep.next_round())
+  } by {
+    prove tournament.is_midway_at(heat, sweep)
+    heats.round_ends(tournament.heats[heat], sweep.progress(heat))
+  }
+}
+
+proof fn sweep_ends(tournament: Tournament, sweep: Sweep) {
+  require tournament.is_midway(sweep), sweep.pending.is_empty(), sweep.round == rounds
+  claim tournament.is_settling(sweep.stirred, sweep.now)
+
+  starts_settling(sweep.start, sweep.now)
+  prove every heat in 0..tournament.heats.size {
+    tournament.is_settling_at(heat, sweep.stirred, sweep.now)
+  } by {
+    prove tournament.is_midway_at(heat, sweep) and sweep.start.is_settling_at(heat, [], sweep.now)
+    heats.ends(tournament.heats[heat], sweep.progress(heat))
+  }
+}
