@@ -9,7 +9,6 @@ pub module
 import cost
 import ./batch { Batch, batch_size }
 import ./instant
-import ./timers
 import ./tips { Tip }
 import ./tournament { Tournament }
 
@@ -128,16 +127,10 @@ pub fn Tracker.follow(edit self, to: Tick, on_change: fn(LeadChange)) fails InTh
   if to < @now { fail InThePast { now: @now, asked: to } }
 
   @apply_batch()
-  while @tournament.first_timer() <= timers.end_of_tick(u32(to)) {
+  var clock: ProofOnly<Instant> = proof_only(Instant.of_tick(@now))
+  loop {
     previous = @tournament.leader()
-    instant_end = timers.end_of_instant(@tournament.first_timer())
-    @fire_first()
-    if @tournament.leader().rank == previous.rank { continue }
-
-    // Only the one that comes out ahead of all this instant's overtakings is reported.
-    while @tournament.first_timer() <= instant_end { @fire_first() }
-    time =
-      tips.crossing(previous, @tournament.leader()).time() else panic("it fired after max_tick")
+    time = @tournament.find_new_leader(to, edit @overtakings, edit clock) else break
     on_change(@change_from(previous.rank, time))
   }
 
@@ -187,9 +180,4 @@ inline fn Tracker.seat_of(self, crystal: Size) -> u32 { @tournament.seating.seat
 fn Tracker.change_from(self, rank: u32, time: Instant) -> LeadChange {
   previous = @tournament.seating.crystal_of(rank)
   LeadChange { at: instant.lowest_terms(time), previous, leader: @leader() }
-}
-
-inline fn Tracker.fire_first(edit self) {
-  @overtakings += 1
-  @tournament.fire_first(proof_only(Instant.of_tick(@now)))
 }

@@ -3,6 +3,7 @@ import sim
 import ./heats { Heat, heat_size }
 import ./plain { Change, Fraction, Grower, Window }
 import ./rough
+import ./timers
 
 fn tracker_of(crystals: [(Start, Speed)]) -> Tracker {
   Tracker.new(crystals.map(((reach, speed)) => Crystal { reach, speed }))

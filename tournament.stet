@@ -1,5 +1,5 @@
 // The whole tournament: the heats, and the bracket that's played between their winners.
-part preview, proofs/tournament, proofs/batches
+part preview, proofs/tournament, proofs/batches, proofs/leading
 
 import ./batch { Batch, Selection, batch_size }
 import ./bracket { Bracket, Standing, final }
@@ -152,8 +152,76 @@ pub inline fn Tournament.tip(self, seat: u32) -> Tip {
 // Hints that a seat's speed will soon be changed.
 pub inline fn Tournament.prefetch(self, seat: u32) { @heats[heat_of(seat)].prefetch(lane_of(seat)) }
 
+// Fires timers, and counts them, until the lead changes hands. Returns when that was, or none if it
+// doesn't by the tick `to`. For the proof, `clock` is the present instant.
+pub inline fn Tournament.find_new_leader(
+  edit self,
+  to: Tick,
+  edit fired: Int,
+  edit clock: ProofOnly<Instant>,
+) -> Instant? {
+  spec end = Instant.of_tick(to)
+  proved require @is_settled(clock) and not end.is_before(clock)
+  claim @is_settled(clock) and @has_tips_of(old self) and not end.is_before(clock)
+  claim (old self).is_led_between((old self).leader(), old clock, clock)
+  claim if result is some(at) {
+    (old clock).is_before(clock)
+      and tips.is_same_time(tips.as_crossing(at), clock)
+      and @leader().rank != (old self).leader().rank
+      and @slack() < (old self).slack()
+  } else {
+    clock == end and @leader() == (old self).leader()
+  }
+
+  while @first_timer() <= timers.end_of_tick(u32(to)) {
+    invariant @is_right(clock) and @has_tips_of(old self) and not end.is_before(clock)
+    invariant @leader() == (old self).leader() and @first_timer() > end_of(old clock)
+    invariant (old self).is_led_between(@leader(), old clock, clock)
+      and @slack() <= (old self).slack()
+    decreases @slack()
+
+    proof {
+      moves_to_first(self, old clock, clock, end)
+      leads_until(self, old self, old clock, clock, @first_time())
+    }
+
+    clock = proof_only(@first_time())
+    previous = @leader()
+    instant_end = timers.end_of_instant(@first_timer())
+    fired += 1
+    @fire_first(clock)
+    proof {
+      first_is_next(self, clock)
+      same_rank_is_same_leader(self, old self, clock, old clock)
+    }
+
+    if @leader().rank == previous.rank { continue }
+
+    // Only the one that comes out ahead of all this instant's overtakings is reported.
+    while @first_timer() <= instant_end {
+      invariant @is_right(clock) and @has_tips_of(old self) and @slack() < (old self).slack()
+      invariant are_level(@leader(), previous, clock) and is_ahead(@leader(), previous, clock)
+      decreases @slack()
+
+      fired += 1
+      @fire_first(clock)
+    }
+
+    proof has_overtaken(self, old self, clock, old clock)
+    return tips.crossing(previous, @leader()).time()
+  }
+
+  proof {
+    timers.instants_sort_exactly(clock, end)
+    leads_until(self, old self, old clock, clock, end)
+  }
+
+  clock = proof_only(end)
+  none
+}
+
 // Fires the earliest timer, which has to be due at the present `time`.
-pub fn Tournament.fire_first(edit self, time: ProofOnly<Instant>) {
+fn Tournament.fire_first(edit self, time: ProofOnly<Instant>) {
   proved require @is_right(time) and @first_timer() <= end_of(time)
   claim @is_right(time) and @has_tips_of(old self)
   claim @bracket.has_no_worse_leader(old @bracket, time) and @slack() < (old self).slack()
