@@ -6,11 +6,14 @@
 
 pub module
 
+part proofs/frost
+
 import cost
 import ./batch { Batch, batch_size }
 import ./instant
-import ./tips { Tip }
-import ./tournament { Tournament }
+import ./seating
+import ./tips { Tip, scaled_reach }
+import ./tournament as tournaments { Tournament }
 
 pub const max_tick: Int = instant.max_tick
 pub const max_speed: Int = instant.max_speed
@@ -58,10 +61,20 @@ pub type Tracker {
   // before the clock moves, so no reach depends on them.
   waiting: Batch,
 }
+  // Every match has the right winner, and a timer for just when it will be overtaken. So no timer
+  // is stale, and each one that's due has fired.
+  claim @tournament.is_settled(Instant.of_tick(@now))
+  claim @tournament.has_crystals(@now) and @tournament.seating.size == @size
+  claim @waiting.size < batch_size and can_wait(@tournament, @waiting, @now)
 
 // Starts the clock at tick 0. This allocates all the memory that the tracker will use.
 pub fn Tracker.new(crystals: [Crystal]) -> Tracker fails BadCount {
   claim fails == not (1 <= crystals.size <= max_crystals)
+  claim if succeeds {
+    result.size == crystals.size and result.now == 0 and every number, crystal in crystals {
+      result.reach(number) == crystal.reach and result.speed(number) == crystal.speed
+    }
+  }
 
   // It asks for half of this. The proof allows for each list's block being rounded up.
   claim cost.memory() <= 37 * crystals.size + 4000
@@ -81,13 +94,27 @@ pub fn Tracker.new(crystals: [Crystal]) -> Tracker fails BadCount {
 
 // Returns the crystal that reaches farthest. A tie goes to the faster, and then the lower number.
 pub fn Tracker.leader(self) -> Size {
+  claim result < @size
+  claim every other in 0..@size {
+    @reach(result) > @reach(other)
+      or (@reach(result) == @reach(other)
+        and (@speed(result) > @speed(other)
+          or (@speed(result) == @speed(other) and result <= other)))
+  }
+
   claim never allocates
+
+  proof has_a_leader(@tournament, @now, Instant.of_tick(@now))
+  prove every other in 0..@size { is_first_of(self, leader_of(@tournament), other) } by {
+    leads_a_scan(self, other)
+  }
 
   @tournament.seating.crystal_of(@tournament.leader().rank)
 }
 
 pub fn Tracker.reach(self, crystal: Size) -> Int {
   require crystal < @size
+  claim result == @reach_of(crystal)
   claim never allocates
 
   @tournament.tip(@seat_of(crystal)).reach(@now)
@@ -95,6 +122,7 @@ pub fn Tracker.reach(self, crystal: Size) -> Int {
 
 pub fn Tracker.speed(self, crystal: Size) -> Speed {
   require crystal < @size
+  claim result == @speed_of(crystal)
   claim never allocates
 
   seat = @seat_of(crystal)
@@ -112,8 +140,9 @@ pub fn Tracker.next_overtaking(self) -> Instant? {
 // Moves the clock to a tick, through every overtaking up to and including it.
 pub fn Tracker.advance(edit self, to: Tick) fails InThePast {
   claim fails == (to < old @now)
-  claim if fails { identical(self, old self) } else { @now == to }
+  claim if fails { identical(self, old self) } else { @now == to and @has_grown_from(old self) }
   claim never allocates
+  claim terminates
 
   @follow(to, _ => {})
 }
@@ -122,40 +151,135 @@ pub fn Tracker.advance(edit self, to: Tick) fails InThePast {
 // crystals overtake at one instant, it's called once, for the one that comes out ahead.
 pub fn Tracker.follow(edit self, to: Tick, on_change: fn(LeadChange)) fails InThePast {
   claim fails == (to < old @now)
-  claim if fails { identical(self, old self) } else { @now == to }
+  claim if fails { identical(self, old self) } else { @now == to and @has_grown_from(old self) }
 
   if to < @now { fail InThePast { now: @now, asked: to } }
 
   @apply_batch()
+  spec start = self
   var clock: ProofOnly<Instant> = proof_only(Instant.of_tick(@now))
   loop {
-    previous = @tournament.leader()
-    time = @tournament.find_new_leader(to, edit @overtakings, edit clock) else break
-    on_change(@change_from(previous.rank, time))
+    invariant @tournament.is_settled(clock) and @tournament.has_tips_of(start.tournament)
+    invariant @tournament.has_crystals(@now)
+    invariant not clock.is_before(Instant.of_tick(@now))
+      and not Instant.of_tick(to).is_before(clock)
+    decreases @tournament.slack()
+
+    on_change(
+      next_change(edit @tournament, to, edit @overtakings, edit clock, proof_only(@now)) else break
+    )
   }
 
+  proof grows_steadily(@tournament, start.tournament, @now, to)
   @now = to
+}
+
+// True if every crystal has kept its speed, and has grown by that much in each tick.
+pub spec fn Tracker.has_grown_from(self, before: Tracker) -> Bool {
+  @size == before.size and every crystal in 0..@size {
+    @speed_of(crystal) == before.speed_of(crystal)
+      and @reach_of(crystal)
+        == before.reach_of(crystal) + before.speed_of(crystal) * (@now - before.now)
+  }
+}
+
+// Moves on to the next change of the lead, or else to the tick `to`. For the proof, `clock` is the
+// present instant, and `since` is the last tick on which a speed could have changed.
+inline fn next_change(
+  edit tournament: Tournament,
+  to: Tick,
+  edit fired: Int,
+  edit clock: ProofOnly<Instant>,
+  since: ProofOnly<Tick>,
+) -> LeadChange? {
+  spec end = Instant.of_tick(to)
+  spec previous = leader_of(old tournament)
+  proved require tournament.is_settled(clock) and tournament.has_crystals(since)
+  proved require not clock.is_before(Instant.of_tick(since)) and not end.is_before(clock)
+  claim tournament.is_settled(clock)
+    and tournament.has_crystals(since)
+    and tournament.has_tips_of(old tournament)
+  claim not clock.is_before(old clock) and not end.is_before(clock)
+
+  // No leader is missed: the previous one led at every instant on the way.
+  claim every time: Instant {
+    if not time.is_before(old clock) and time.is_before(clock) {
+      leads(old tournament, previous, time)
+    }
+  }
+
+  // A change is to another crystal, which leads from exactly then.
+  claim leads(tournament, leader_of(tournament), clock)
+  claim if result is some(change) {
+    change.previous == previous
+      and change.leader == leader_of(tournament)
+      and change.leader != previous
+      and tips.is_same_time(tips.as_crossing(change.at), clock)
+      and (old clock).is_before(clock)
+      and tournament.slack() < (old tournament).slack()
+  } else {
+    clock == end and leader_of(tournament) == previous
+  }
+
+  proof has_a_leader(tournament, since, clock)
+  rank = tournament.leader().rank
+  found = tournament.find_new_leader(to, edit fired, edit clock)
+  proof {
+    grows_steadily(tournament, old tournament, since, since)
+    has_a_leader(tournament, since, clock)
+    prove every time: Instant {
+      if not time.is_before(old clock) and time.is_before(clock) {
+        leads(old tournament, previous, time)
+      }
+    } by {
+      leads_the_crystals(old tournament, previous, time)
+    }
+  }
+
+  change_from(tournament, rank, try found)
 }
 
 // Changes a crystal's speed from now on. Its tip stays where it is, so the lead changes at once
 // only if there's a tie for it. That change is returned, and follow won't report it again.
 pub inline fn Tracker.set_speed(edit self, crystal: Size, speed: Speed) -> LeadChange? {
   require crystal < @size
-  claim @now == old @now
+  claim @now == old @now and @size == old @size
+  claim every each in 0..@size {
+    @reach_of(each) == (old self).reach_of(each)
+      and @speed_of(each) == if each == crystal { speed } else { (old self).speed_of(each) }
+  }
+
+  claim (result is none) == (@leader() == (old self).leader())
+  claim if result is some(change) {
+    change
+      == LeadChange { at: Instant.of_tick(@now), previous: (old self).leader(), leader: @leader() }
+  }
+
   claim never allocates
 
+  proof seating.has_own_seat(@tournament.seating, crystal)
   seat = @seat_of(crystal)
   @tournament.prefetch(seat)
+  is_urgent = @may_change_leader(seat, speed)
   @waiting.add(seat, u32(speed))
+  prove every each in 0..@size {
+    (@tournament.seating.place(each) == seat) == (each == crystal)
+  } by {
+    seating.has_own_seat(@tournament.seating, each)
+  }
 
-  if @may_change_leader(seat, speed) { return @apply_at_once() }
-  if @waiting.size == batch_size { @apply_batch() }
+  if is_urgent { return apply_at_once(edit @tournament, edit @waiting, @now) }
+  if @waiting.size == batch_size { apply(edit @tournament, edit @waiting, @now) }
   none
 }
 
 // A crystal can take the lead only if it's level with the leader, and would win the tie. That's
 // tested first, since it's seldom true and doesn't have to wait for the crystal to be loaded.
 inline fn Tracker.may_change_leader(self, seat: u32, speed: Speed) -> Bool {
+  proved require seat < @tournament.seating.seats
+  claim result or stays_behind(@tournament, seat, speed, @now)
+
+  proof is_not_farther(@tournament, seat, @now)
   leader = @tournament.leader()
   rank = @tournament.seating.rank_of(seat)
   if rank == leader.rank { return true }
@@ -163,21 +287,66 @@ inline fn Tracker.may_change_leader(self, seat: u32, speed: Speed) -> Bool {
     and @tournament.tip(seat).reach(@now) == leader.reach(@now)
 }
 
-fn Tracker.apply_at_once(edit self) -> LeadChange? {
-  previous = @tournament.leader().rank
-  @apply_batch()
-  if @tournament.leader().rank == previous { return none }
-  @change_from(previous, Instant.of_tick(@now))
+fn apply_at_once(edit tournament: Tournament, edit waiting: Batch, now: Tick) -> LeadChange? {
+  proved require can_apply(tournament, waiting, now)
+  claim has_applied(tournament, old tournament, old waiting, now) and waiting.size == 0
+  claim (result is none) == (leader_of(tournament) == leader_of(old tournament))
+  claim if result is some(change) {
+    change == LeadChange {
+      at: Instant.of_tick(now),
+      previous: leader_of(old tournament),
+      leader: leader_of(tournament),
+    }
+  }
+
+  proof has_a_leader(tournament, now, Instant.of_tick(now))
+  previous = tournament.leader().rank
+  apply(edit tournament, edit waiting, now)
+  proof has_a_leader(tournament, now, Instant.of_tick(now))
+  if tournament.leader().rank == previous { return none }
+  change_from(tournament, previous, Instant.of_tick(now))
 }
 
 inline fn Tracker.apply_batch(edit self) {
-  if @waiting.size > 0 { @tournament.change_speeds(@waiting, @now) }
-  @waiting.clear()
+  claim @waiting.size == 0 and @now == old @now and @has_grown_from(old self)
+  claim @tournament.leader() == (old @tournament).leader()
+
+  apply(edit @tournament, edit @waiting, @now)
 }
 
-inline fn Tracker.seat_of(self, crystal: Size) -> u32 { @tournament.seating.seat_of(crystal) }
+inline fn apply(edit tournament: Tournament, edit waiting: Batch, now: Tick) {
+  proved require can_apply(tournament, waiting, now)
+  claim has_applied(tournament, old tournament, old waiting, now) and waiting.size == 0
+  claim if can_wait(old tournament, old waiting, now) {
+    tournament.leader() == (old tournament).leader()
+  }
 
-fn Tracker.change_from(self, rank: u32, time: Instant) -> LeadChange {
-  previous = @tournament.seating.crystal_of(rank)
-  LeadChange { at: instant.lowest_terms(time), previous, leader: @leader() }
+  prove tournament.can_make(waiting, now)
+  if waiting.size > 0 { tournament.change_speeds(waiting, now) }
+  proof {
+    keeps_crystals(tournament, old tournament, waiting, now)
+    if can_wait(old tournament, waiting, now) {
+      keeps_leader(tournament, old tournament, waiting, now)
+    }
+  }
+
+  waiting.clear()
+}
+
+inline fn Tracker.seat_of(self, crystal: Size) -> u32 {
+  proved require crystal < @size
+
+  @tournament.seating.seat_of(crystal)
+}
+
+fn change_from(tournament: Tournament, rank: u32, time: Instant) -> LeadChange {
+  spec seats = tournament.seating
+  proved require seats.seat_at(rank) < seats.seats
+    and seats.seat_at(tournament.leader().rank) < seats.seats
+
+  LeadChange {
+    at: instant.lowest_terms(time),
+    previous: tournament.seating.crystal_of(rank),
+    leader: tournament.seating.crystal_of(tournament.leader().rank),
+  }
 }

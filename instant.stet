@@ -51,8 +51,35 @@ pub fn Instant.to_float(self) -> F64 { F64(@numerator) / F64(@denominator) }
 
 pub fn lowest_terms(time: Instant) -> Instant {
   claim result.numerator * time.denominator == time.numerator * result.denominator
-  tested claim result.numerator.gcd(Int(result.denominator)) == 1
+  claim result.numerator.gcd(Int(result.denominator)) == 1
+  claim if time.denominator == 1 { result == time }
 
   common = time.numerator.gcd(Int(time.denominator))
+  proof divides_out(time.numerator, time.denominator)
   fraction(time.numerator / common, u32(Int(time.denominator) / common))
+}
+
+proof fn divides_out(numerator: Numerator, denominator: Denominator) {
+  require numerator <= max_tick * denominator
+
+  spec common = numerator.gcd(Int(denominator))
+  spec top = numerator / common
+  spec bottom = denominator / common
+  claim top * common == numerator and bottom * common == denominator
+  claim 1 <= bottom <= denominator and 0 <= top <= max_tick * bottom
+  claim top.gcd(bottom) == 1
+
+  prove top * common == numerator and bottom * common == denominator
+  prove 1 <= bottom <= denominator and 0 <= top <= max_tick * bottom
+  rest = top.gcd(bottom)
+  prove (top / rest) * rest == top and (bottom / rest) * rest == bottom
+  prove 1 <= rest * common <= denominator
+  is_a_multiple(numerator, top / rest, rest * common)
+  is_a_multiple(denominator, bottom / rest, rest * common)
+  prove common % (rest * common) == 0
+}
+
+proof fn is_a_multiple(n: Int, times: Int, divisor: Int) {
+  require n >= 0, divisor > 0, n == times * divisor
+  claim n % divisor == 0
 }

@@ -139,6 +139,21 @@ pub proof fn on_a_tick(tip: Tip, tick: Tick) {
   claim scaled_reach(tip, Instant.of_tick(tick)) == tip.reach(tick)
 }
 
+pub proof fn stays_possible(tip: Tip, since: Tick, now: Tick) {
+  require tip.is_possible(since), since <= now
+  claim tip.is_possible(now)
+
+  prove 0 <= tip.speed * (now - since) <= max_speed * (now - since)
+}
+
+pub proof fn never_shrinks(tip: Tip, since: Tick, time: Instant) {
+  require tip.is_possible(since), not time.is_before(Instant.of_tick(since))
+  claim scaled_reach(tip, time) >= 0
+
+  prove tip.speed * time.numerator >= tip.speed * (since * time.denominator)
+  prove tip.reach(since) * time.denominator >= 0
+}
+
 // A winner stays ahead unless the loser is faster.
 pub proof fn stays_ahead(winner: Tip, loser: Tip, now: Instant, later: Instant) {
   require may_lead(winner, loser, now), not later.is_before(now)

@@ -1,0 +1,231 @@
+// From seats and tips to crystals, and why a change of speed that waits can't affect the leader.
+part of frost
+
+// What `reach` and `speed` return.
+pub spec fn Tracker.reach_of(self, crystal: Int) -> Int {
+  require 0 <= crystal < @size
+
+  @tournament.tip_of(crystal).reach(@now)
+}
+
+pub spec fn Tracker.speed_of(self, crystal: Int) -> Int {
+  require 0 <= crystal < @size
+
+  @waiting.speed_after(
+    @waiting.size,
+    @tournament.seating.place(crystal),
+    @tournament.tip_of(crystal).speed,
+  )
+}
+
+spec fn leader_of(tournament: Tournament) -> Int {
+  tournament.seating.occupant(tournament.seating.seat_at(tournament.leader().rank))
+}
+
+// True if a scan of every crystal would find this one, at an exact time.
+spec fn leads(tournament: Tournament, crystal: Int, time: Instant) -> Bool {
+  0 <= crystal < tournament.seating.size and every other in 0..tournament.seating.size {
+    (a, b) = (tournament.tip_of(crystal), tournament.tip_of(other))
+    lead = scaled_reach(a, time) - scaled_reach(b, time)
+    lead > 0 or (lead == 0 and (a.speed > b.speed or (a.speed == b.speed and crystal <= other)))
+  }
+}
+
+spec fn is_first_of(tracker: Tracker, a: Int, b: Int) -> Bool {
+  require 0 <= a < tracker.size, 0 <= b < tracker.size
+
+  lead = tracker.reach_of(a) - tracker.reach_of(b)
+  gain = tracker.speed_of(a) - tracker.speed_of(b)
+  lead > 0 or (lead == 0 and (gain > 0 or (gain == 0 and a <= b)))
+}
+
+// True if a seat isn't the leader's, and would be behind it at this speed.
+spec fn stays_behind(tournament: Tournament, seat: u32, speed: Int, now: Tick) -> Bool {
+  require seat < tournament.seating.seats
+
+  (leader, tip) = (tournament.leader(), tournament.tip(seat))
+  lead = leader.reach(now) - tip.reach(now)
+  tip.rank != leader.rank
+    and (lead > 0
+      or (lead == 0
+        and (leader.speed > speed or (leader.speed == speed and leader.rank < tip.rank))))
+}
+
+spec fn can_wait(tournament: Tournament, changes: Batch, now: Tick) -> Bool {
+  every i in 0..changes.size {
+    tournament.seating.is_taken(changes.seats[i])
+      and stays_behind(tournament, changes.seats[i], changes.speeds[i], now)
+  }
+}
+
+spec fn can_apply(tournament: Tournament, changes: Batch, now: Tick) -> Bool {
+  tournament.is_settled(Instant.of_tick(now))
+    and tournament.has_crystals(now)
+    and every i in 0..changes.size { tournament.seating.is_taken(changes.seats[i]) }
+}
+
+spec fn has_applied(tournament: Tournament, before: Tournament, changes: Batch, now: Tick) -> Bool {
+  tournament.is_settled(Instant.of_tick(now))
+    and tournament.has_crystals(now)
+    and tournament.seating == before.seating
+    and every crystal in 0..before.seating.size {
+      (tip, was) = (tournament.tip_of(crystal), before.tip_of(crystal))
+      tip.reach(now) == was.reach(now)
+        and tip.speed == changes.speed_after(changes.size, before.seating.place(crystal), was.speed)
+    }
+}
+
+// A tip's rank is its seat's.
+proof fn has_seat_rank(tournament: Tournament, seat: u32) {
+  require seat < tournament.seating.seats
+  claim tournament.tip(seat).rank == tournament.seating.rank_of(seat)
+  claim tournament.seating.seat_at(tournament.tip(seat).rank) == seat
+
+  seating.rank_names_seat(tournament.seating, seat / 32, seat % 32)
+}
+
+// The final is won by a crystal, and never by an empty seat.
+proof fn has_a_leader(tournament: Tournament, since: Tick, time: Instant) {
+  require tournament.is_settled(time), tournament.has_crystals(since)
+  require not time.is_before(Instant.of_tick(since))
+
+  spec seat = tournament.seating.seat_at(tournament.leader().rank)
+  claim tournament.seating.is_taken(seat)
+    and tournament.leader() == tournament.tip_of(leader_of(tournament))
+  claim leads(tournament, leader_of(tournament), time)
+
+  first = tournament.tip_of(0)
+  tournaments.leader_is_seated(tournament, time)
+  tournaments.leader_is_ahead(tournament, time)
+  seating.has_own_seat(tournament.seating, 0)
+  prove first.is_possible(since) and tips.is_no_worse(tournament.leader(), first, time)
+  tips.never_shrinks(first, since, time)
+  prove tournament.seating.is_taken(seat)
+  leads_the_crystals(tournament, leader_of(tournament), time)
+}
+
+proof fn leads_the_crystals(tournament: Tournament, crystal: Int, time: Instant) {
+  require 0 <= crystal < tournament.seating.size,
+    tournament.is_led_by(tournament.tip_of(crystal), time)
+  claim leads(tournament, crystal, time)
+
+  seats = tournament.seating
+  prove every other in 0..seats.size {
+    tips.is_no_worse(tournament.tip_of(crystal), tournament.tip_of(other), time)
+      and (tournament.tip_of(crystal).rank <= tournament.tip_of(other).rank) == (crystal <= other)
+  } by {
+    has_seat_rank(tournament, seats.place(crystal))
+    has_seat_rank(tournament, seats.place(other))
+    seating.ranks_are_in_order(seats, other, crystal)
+  }
+}
+
+proof fn is_not_farther(tournament: Tournament, seat: u32, now: Tick) {
+  require tournament.is_settled(Instant.of_tick(now)), seat < tournament.seating.seats
+
+  spec tip = tournament.tip(seat)
+  claim tip.rank == tournament.seating.rank_of(seat)
+    and tip.reach(now) <= tournament.leader().reach(now)
+  claim tip == tournament.leader() or stays_behind(tournament, seat, tip.speed, now)
+
+  has_seat_rank(tournament, seat)
+  tournaments.leader_is_seated(tournament, Instant.of_tick(now))
+  tournaments.leader_is_ahead(tournament, Instant.of_tick(now))
+  prove tips.is_no_worse(tournament.leader(), tip, Instant.of_tick(now))
+  tips.on_a_tick(tip, now)
+  tips.on_a_tick(tournament.leader(), now)
+}
+
+// The waiting changes leave the leader as it is, and every other seat behind it.
+proof fn waits_safely(tournament: Tournament, changes: Batch, count: Int, seat: u32, now: Tick) {
+  require tournament.is_settled(Instant.of_tick(now)), can_wait(tournament, changes, now)
+  require 0 <= count <= changes.size, seat < tournament.seating.seats
+  decreases count
+
+  spec tip = tournament.tip(seat)
+  spec speed = changes.speed_after(count, seat, tip.speed)
+  claim if tip == tournament.leader() {
+    speed == tip.speed
+  } else {
+    stays_behind(tournament, seat, speed, now)
+  }
+
+  if count == 0 {
+    is_not_farther(tournament, seat, now)
+  } else {
+    waits_safely(tournament, changes, count - 1, seat, now)
+  }
+}
+
+proof fn leads_a_scan(tracker: Tracker, other: Int) {
+  require 0 <= other < tracker.size
+
+  spec leader = leader_of(tracker.tournament)
+  claim 0 <= leader < tracker.size and is_first_of(tracker, leader, other)
+
+  (tournament, changes, now) = (tracker.tournament, tracker.waiting, tracker.now)
+  has_a_leader(tournament, now, Instant.of_tick(now))
+  waits_safely(tournament, changes, changes.size, tournament.seating.place(leader), now)
+  waits_safely(tournament, changes, changes.size, tournament.seating.place(other), now)
+  has_seat_rank(tournament, tournament.seating.place(leader))
+  has_seat_rank(tournament, tournament.seating.place(other))
+  seating.ranks_are_in_order(tournament.seating, other, leader)
+  seating.ranks_are_in_order(tournament.seating, leader, other)
+}
+
+proof fn keeps_leader(tournament: Tournament, before: Tournament, changes: Batch, now: Tick) {
+  spec time = Instant.of_tick(now)
+
+  require before.is_settled(time), can_wait(before, changes, now)
+  require tournament.is_settled(time), tournament.has_made(before, changes, changes.size, now)
+
+  claim tournament.leader() == before.leader()
+
+  old_seat = before.seating.seat_at(before.leader().rank)
+  new_seat = before.seating.seat_at(tournament.leader().rank)
+  tournaments.leader_is_seated(before, time)
+  tournaments.leader_is_seated(tournament, time)
+  waits_safely(before, changes, changes.size, old_seat, now)
+  waits_safely(before, changes, changes.size, new_seat, now)
+  is_not_farther(tournament, old_seat, now)
+  prove tournament.tip(old_seat).reach(now) == before.tip(old_seat).reach(now)
+  prove tournament.tip(new_seat).reach(now) == before.tip(new_seat).reach(now)
+  prove tournament.tip(old_seat) == before.leader()
+}
+
+proof fn keeps_crystals(tournament: Tournament, before: Tournament, changes: Batch, now: Tick) {
+  require can_apply(before, changes, now), tournament.is_settled(Instant.of_tick(now))
+  require tournament.has_made(before, changes, changes.size, now)
+  claim has_applied(tournament, before, changes, now)
+
+  prove every seat in 0..before.seating.seats {
+    tip = tournament.tip(u32(seat))
+    if before.seating.is_taken(seat) {
+      tip.is_possible(now)
+    } else {
+      tip.origin == -1 and tip.speed == 0
+    }
+  } by {
+    prove tournament.tip(u32(seat)).reach(now) == before.tip(u32(seat)).reach(now)
+    if not before.seating.is_taken(seat) {
+      batch.skips_others(changes, 0, changes.size, u32(seat), before.tip(u32(seat)).speed)
+    }
+  }
+}
+
+proof fn grows_steadily(tournament: Tournament, before: Tournament, since: Tick, now: Tick) {
+  require before.has_crystals(since), tournament.has_tips_of(before), since <= now
+  claim tournament.has_crystals(now)
+  claim every crystal in 0..before.seating.size {
+    (tip, was) = (tournament.tip_of(crystal), before.tip_of(crystal))
+    tip == was and tip.reach(now) == was.reach(since) + was.speed * (now - since)
+  }
+
+  tournaments.has_same_tips(tournament, before)
+  prove every seat in 0..before.seating.seats {
+    tip = before.tip(u32(seat))
+    if tip.is_possible(since) { tip.is_possible(now) }
+  } by {
+    tips.stays_possible(before.tip(u32(seat)), since, now)
+  }
+}
