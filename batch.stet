@@ -70,14 +70,6 @@ pub simd fn Batch.between(self, first: u32, last: u32) -> Selection {
   matching & (u64.max_value() >> (batch_size - @size))
 }
 
-pub inline fn for_each(selection: Selection, visit: fn(Int)) {
-  var rest = selection
-  while rest != 0 {
-    visit(masks.first_set_bit(rest))
-    rest = masks.clear_first_set_bit(rest)
-  }
-}
-
 proof fn starts_alike(a: Batch, b: Batch, count: Int, seat: u32, speed: TipSpeed) {
   require 0 <= count <= batch_size,
     every i in 0..count { a.seats[i] == b.seats[i] and a.speeds[i] == b.speeds[i] }

@@ -125,7 +125,7 @@ pub fn standing_above(left: Standing, right: Standing, node: Size, now: Tick) ->
 }
 
 // Plays a match afresh, and returns its winner and its timer.
-fn play(a: Tip, b: Tip, node: Size, now: Tick) -> (Tip, Timer) {
+pub fn play(a: Tip, b: Tip, node: Size, now: Tick) -> (Tip, Timer) {
   claim if a.rank != b.rank and node < 1 << 32 {
     is_result(result.0, result.1, a, b, node, Instant.of_tick(now))
       and result.1 > end_of(Instant.of_tick(now))

@@ -132,6 +132,7 @@ pub fn Tracker.speed(self, crystal: Size) -> Speed {
 // Returns the time of the earliest timer, which is always after now. The leader can't change before
 // then unless a speed does. It's none if no timer will fire by max_tick.
 pub fn Tracker.next_overtaking(self) -> Instant? {
+  claim if result is some(time) { Instant.of_tick(@now).is_before(time) }
   claim never allocates
 
   @tournament.next_time(@waiting, @now).map(instant.lowest_terms)
@@ -288,7 +289,7 @@ inline fn Tracker.may_change_leader(self, seat: u32, speed: Speed) -> Bool {
 }
 
 fn apply_at_once(edit tournament: Tournament, edit waiting: Batch, now: Tick) -> LeadChange? {
-  proved require can_apply(tournament, waiting, now)
+  proved require tournament.can_take(waiting, now)
   claim has_applied(tournament, old tournament, old waiting, now) and waiting.size == 0
   claim (result is none) == (leader_of(tournament) == leader_of(old tournament))
   claim if result is some(change) {
@@ -315,13 +316,12 @@ inline fn Tracker.apply_batch(edit self) {
 }
 
 inline fn apply(edit tournament: Tournament, edit waiting: Batch, now: Tick) {
-  proved require can_apply(tournament, waiting, now)
+  proved require tournament.can_take(waiting, now)
   claim has_applied(tournament, old tournament, old waiting, now) and waiting.size == 0
   claim if can_wait(old tournament, old waiting, now) {
     tournament.leader() == (old tournament).leader()
   }
 
-  prove tournament.can_make(waiting, now)
   if waiting.size > 0 { tournament.change_speeds(waiting, now) }
   proof {
     keeps_crystals(tournament, old tournament, waiting, now)

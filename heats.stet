@@ -66,6 +66,13 @@ pub spec fn Heat.is_settled(self, now: Tick, first_rank: u32) -> Bool {
   @is_right(time, first_rank) and @knows_earliest() and @has_none_due(time)
 }
 
+// True if no tip has got farther than a crystal could, so that the gap between two fits in an Int.
+pub spec fn Heat.is_in_range(self, now: Tick) -> Bool {
+  every lane in 0..heat_size {
+    -1 <= @tip(lane, 0).reach(now) <= tips.max_start + max_speed * now
+  }
+}
+
 pub spec fn Heat.has_tips_of(self, other: Heat) -> Bool {
   @origins == other.origins and @speeds == other.speeds
 }
@@ -133,7 +140,9 @@ pub fn Heat.play_all(edit self, first_rank: u32) {
 
 // Makes one change of speed, and keeps the heat's earliest timer up to date.
 pub fn Heat.set_speed(edit self, lane: Lane, speed: Speed, now: Tick, first_rank: u32) {
-  proved require @is_settled(now, first_rank) and @tip(lane, 0).is_possible(now)
+  proved require @is_settled(now, first_rank)
+    and @is_in_range(now)
+    and @tip(lane, 0).is_possible(now)
   claim @is_settled(now, first_rank) and @has_new_speed(old self, lane, speed, now)
   claim are_level(@winner(first_rank), (old self).winner(first_rank), Instant.of_tick(now))
 
@@ -174,7 +183,7 @@ pub data Effect { rises: Bool, stirs: Bool }
 // Replays the match of one round that's above a lane, after a change of speed on that side of it.
 pub inline fn Heat.replay(edit self, lane: Lane, round: Int, now: Tick, first_rank: u32) -> Effect {
   require 1 <= round <= rounds
-  proved require @has_own_winners()
+  proved require @has_own_winners() and @is_in_range(now)
   claim @is_replay_of(old self, side_of(lane, round), result, now, first_rank)
 
   side = (heat_size + lane) >> (round - 1)
@@ -184,6 +193,7 @@ pub inline fn Heat.replay(edit self, lane: Lane, round: Int, now: Tick, first_ra
   before = @matches[node]
   limit = @matches[0] | lane_bits
   (gap, gain) = (@gap(own, rival), @gain(own, rival))
+  prove gap - gain * now == @tip(own, 0).reach(now) - @tip(rival, 0).reach(now)
   lead = gap - gain * now
   proof {
     finds_side(lane, round)

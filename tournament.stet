@@ -1,12 +1,14 @@
 // The whole tournament: the heats, and the bracket that's played between their winners.
-part preview, proofs/tournament, proofs/batches, proofs/leading
+part preview, proofs/tournament, proofs/batches, proofs/leading, proofs/preview
 
+import masks
 import ./batch { Batch, Selection, batch_size }
 import ./bracket { Bracket, Standing, final }
 import ./heats { Effect, Heat, Lane, Progress, heat_size, rounds }
 import ./instant { Instant, Tick }
 import ./seating { Seating }
 import ./timers { Timer, end_of, start_of }
+import ./tree { is_under }
 import ./tips { Crossing, Speed, Start, Tip, are_level, is_ahead, is_no_worse, precedes }
 
 // This many changes are quicker to make one by one.
@@ -277,11 +279,11 @@ inline fn Tournament.prefetch_successor(self, fired: Size) {
   @bracket.prefetch(next)
 }
 
-// True if each change is to a crystal's seat.
-pub spec fn Tournament.can_make(self, changes: Batch, now: Tick) -> Bool {
-  every i in 0..changes.size {
-    changes.seats[i] < @seating.seats and @tip(changes.seats[i]).is_possible(now)
-  }
+// True if it's settled on a tick, and each change is to a crystal's seat.
+pub spec fn Tournament.can_take(self, changes: Batch, now: Tick) -> Bool {
+  @is_settled(Instant.of_tick(now))
+    and @has_crystals(now)
+    and every i in 0..changes.size { @seating.is_taken(changes.seats[i]) }
 }
 
 // True if the tips have the speeds that the first `count` changes give them, and none has moved.
@@ -303,7 +305,7 @@ pub spec fn Tournament.has_made(
 // Makes some changes of speed, in order. A timer depends only on its match's two tips, and every
 // match that an old tip played in is replayed, so none is left stale.
 pub fn Tournament.change_speeds(edit self, changes: Batch, now: Tick) {
-  proved require @is_settled(Instant.of_tick(now)) and @can_make(changes, now)
+  proved require @can_take(changes, now)
   claim @is_settled(Instant.of_tick(now)) and @has_made(old self, changes, changes.size, now)
 
   if changes.size > few_changes { return @change_by_rounds(changes, now) }
@@ -332,7 +334,7 @@ pub fn Tournament.change_speeds(edit self, changes: Batch, now: Tick) {
 // How many matches a crystal plays in can't be predicted. So the changes go through the heats a
 // round at a time, and each is added to the next round's list or not without a branch.
 fn Tournament.change_by_rounds(edit self, changes: Batch, now: Tick) {
-  proved require @is_settled(Instant.of_tick(now)) and @can_make(changes, now)
+  proved require @can_take(changes, now)
   claim @is_settled(Instant.of_tick(now)) and @has_made(old self, changes, changes.size, now)
 
   var rising = Seats<batch_size>.new(), stirred = Seats<most_stirs>.new()

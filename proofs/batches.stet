@@ -141,14 +141,36 @@ proof fn next_is_possible(
   now: Tick,
 ) {
   require 0 <= i < changes.size,
-    start.can_make(changes, now),
+    start.can_take(changes, now),
     tournament.has_made(start, changes, i, now)
 
   spec seat = changes.seats[i]
   claim seat < tournament.seating.seats
     and tournament.heats[heat_of(seat)].tip(lane_of(seat), 0).is_possible(now)
 
+  claim tournament.heats[heat_of(seat)].is_in_range(now)
+
+  is_in_range(start, heat_of(seat), now)
   prove tournament.tip(seat).reach(now) == start.tip(seat).reach(now)
+  prove every lane in 0..heat_size {
+    tournament.heats[heat_of(seat)].tip(lane, 0).reach(now)
+      == start.heats[heat_of(seat)].tip(lane, 0).reach(now)
+  } by {
+    other = u32(heat_of(seat) * heat_size + lane)
+    prove tournament.tip(other).reach(now) == start.tip(other).reach(now)
+  }
+}
+
+proof fn is_in_range(tournament: Tournament, heat: Size, now: Tick) {
+  require tournament.has_crystals(now), heat < tournament.heats.size
+  claim tournament.heats[heat].is_in_range(now)
+
+  prove every lane in 0..heat_size {
+    -1 <= tournament.heats[heat].tip(lane, 0).reach(now) <= tips.max_start + instant.max_speed * now
+  } by {
+    tip = tournament.tip(u32(heat * heat_size + lane))
+    prove tip.is_possible(now) or (tip.origin == -1 and tip.speed == 0)
+  }
 }
 
 // True if the two differ only in one heat.
@@ -211,7 +233,7 @@ pub proof fn has_same_tips(tournament: Tournament, before: Tournament) {
 }
 
 proof fn sweep_begins(tournament: Tournament, now: Tick) {
-  require tournament.is_settled(Instant.of_tick(now))
+  require tournament.is_settled(Instant.of_tick(now)), tournament.has_crystals(now)
 
   spec sweep = Sweep { start: tournament, now }
   claim tournament.is_midway(sweep)
@@ -219,6 +241,7 @@ proof fn sweep_begins(tournament: Tournament, now: Tick) {
   has_none_due(tournament, Instant.of_tick(now))
   prove every heat in 0..tournament.heats.size { tournament.is_midway_at(heat, sweep) } by {
     has_fresh_timer(tournament, heat, Instant.of_tick(now))
+    is_in_range(tournament, heat, now)
     heats.begins(tournament.heats[heat], now, tournament.seating.first_rank(heat))
   }
 }
@@ -260,6 +283,7 @@ proof fn can_replay(tournament: Tournament, sweep: Sweep, seat: u32) {
   require tournament.is_midway(sweep), sweep.pending.first() == seat
   claim 1 <= sweep.round <= rounds and seat < tournament.seating.seats
   claim tournament.heats[heat_of(seat)].has_own_winners()
+    and tournament.heats[heat_of(seat)].is_in_range(sweep.now)
 
   prove seat < tournament.seating.seats and tournament.is_midway_at(heat_of(seat), sweep)
 

@@ -19,7 +19,7 @@ spec fn Bracket.is_played_except(self, unplayed: Int, time: Instant) -> Bool {
 }
 
 // True if a tip sits in one of the heats under a node.
-spec fn Bracket.belongs(self, tip: Tip, node: Int) -> Bool {
+pub spec fn Bracket.belongs(self, tip: Tip, node: Int) -> Bool {
   @home(tip) < 2 * @heat_count and is_under(@home(tip), node)
 }
 
@@ -56,7 +56,7 @@ spec fn Bracket.has_new_timers(self, before: Bracket, start: Int, top: Int, now:
 }
 
 // The tips on the two sides of a match are different crystals, and either can win it.
-proof fn can_meet(bracket: Bracket, a: Tip, b: Tip, side: Int) {
+pub proof fn can_meet(bracket: Bracket, a: Tip, b: Tip, side: Int) {
   require side > final, bracket.belongs(a, side), bracket.belongs(b, other_side(side))
   claim a.rank != b.rank and bracket.belongs(a, side / 2) and bracket.belongs(b, side / 2)
 
@@ -207,4 +207,15 @@ pub proof fn came_from_heat(bracket: Bracket, node: Int, time: Instant) {
     came_from_heat(bracket, 2 * node, time)
     came_from_heat(bracket, 2 * node + 1, time)
   }
+}
+
+pub proof fn has_result(bracket: Bracket, node: Int, time: Instant) {
+  require bracket.is_right(time), final <= node < bracket.heat_count
+
+  spec left = bracket.winners[2 * node]
+  spec right = bracket.winners[2 * node + 1]
+  claim is_result(bracket.winners[node], bracket.timers.timers[node], left, right, node, time)
+  claim bracket.timers.is_settled(node)
+
+  prove bracket.is_played(node, time)
 }

@@ -76,6 +76,7 @@ pub spec fn Heat.is_midway(self, progress: Progress) -> Bool {
   1 <= progress.round <= rounds
     and progress.start.is_settled(progress.now, progress.first_rank)
     and @has_own_winners()
+    and @is_in_range(progress.now)
     and @is_unmoved(progress)
     and (every node in 0..first { @matches[node] == progress.start.matches[node] })
     and (every node in first..2 * first { @is_in_hand(progress, node) })
@@ -226,7 +227,7 @@ proof fn is_waiting(heat: Heat, progress: Progress, node: Lane) {
 }
 
 pub proof fn begins(heat: Heat, now: Tick, first_rank: u32) {
-  require heat.is_settled(now, first_rank)
+  require heat.is_settled(now, first_rank), heat.is_in_range(now)
 
   spec progress = Progress.new(heat, now, first_rank)
   claim heat.is_midway(progress)
@@ -238,7 +239,7 @@ pub proof fn begins(heat: Heat, now: Tick, first_rank: u32) {
 
 pub proof fn can_replay(heat: Heat, progress: Progress) {
   require heat.is_midway(progress)
-  claim heat.has_own_winners()
+  claim heat.has_own_winners() and heat.is_in_range(progress.now)
 }
 
 pub proof fn speed_is_put(heat: Heat, before: Heat, progress: Progress, lane: Lane, speed: Speed) {

@@ -58,12 +58,6 @@ spec fn can_wait(tournament: Tournament, changes: Batch, now: Tick) -> Bool {
   }
 }
 
-spec fn can_apply(tournament: Tournament, changes: Batch, now: Tick) -> Bool {
-  tournament.is_settled(Instant.of_tick(now))
-    and tournament.has_crystals(now)
-    and every i in 0..changes.size { tournament.seating.is_taken(changes.seats[i]) }
-}
-
 spec fn has_applied(tournament: Tournament, before: Tournament, changes: Batch, now: Tick) -> Bool {
   tournament.is_settled(Instant.of_tick(now))
     and tournament.has_crystals(now)
@@ -194,7 +188,7 @@ proof fn keeps_leader(tournament: Tournament, before: Tournament, changes: Batch
 }
 
 proof fn keeps_crystals(tournament: Tournament, before: Tournament, changes: Batch, now: Tick) {
-  require can_apply(before, changes, now), tournament.is_settled(Instant.of_tick(now))
+  require before.can_take(changes, now), tournament.is_settled(Instant.of_tick(now))
   require tournament.has_made(before, changes, changes.size, now)
   claim has_applied(tournament, before, changes, now)
 
