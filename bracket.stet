@@ -111,10 +111,17 @@ pub fn Bracket.play_all(edit self) {
   }
 }
 
-pub inline fn Bracket.winner(self, node: Size) -> Tip { @winners[node] }
+pub inline fn Bracket.winner(self, node: Size) -> Tip {
+  proved require node < @winners.size
+
+  @winners[node]
+}
+
 pub inline fn Bracket.first_timer(self) -> Timer { @timers.first() }
 
 pub fn Bracket.standing(self, node: Size) -> Standing {
+  proved require node < @winners.size
+
   Standing { winner: @winners[node], earliest: @timers.earliest[node] }
 }
 

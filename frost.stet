@@ -8,6 +8,8 @@ pub module
 
 part proofs/frost
 
+must only panic explicitly
+
 import cost
 import ./batch { Batch, batch_size }
 import ./instant
@@ -78,6 +80,8 @@ pub fn Tracker.new(crystals: [Crystal]) -> Tracker fails BadCount {
 
   // It asks for half of this. The proof allows for each list's block being rounded up.
   claim cost.memory() <= 37 * crystals.size + 4000
+  claim never panics
+  claim terminates
 
   size = crystals.size
   if size == 0 { fail :no_crystals }
@@ -103,6 +107,8 @@ pub fn Tracker.leader(self) -> Size {
   }
 
   claim never allocates
+  claim never panics
+  claim terminates
 
   proof has_a_leader(@tournament, @now, Instant.of_tick(@now))
   prove every other in 0..@size { is_first_of(self, leader_of(@tournament), other) } by {
@@ -116,6 +122,8 @@ pub fn Tracker.reach(self, crystal: Size) -> Int {
   require crystal < @size
   claim result == @reach_of(crystal)
   claim never allocates
+  claim never panics
+  claim terminates
 
   @tournament.tip(@seat_of(crystal)).reach(@now)
 }
@@ -124,6 +132,8 @@ pub fn Tracker.speed(self, crystal: Size) -> Speed {
   require crystal < @size
   claim result == @speed_of(crystal)
   claim never allocates
+  claim never panics
+  claim terminates
 
   seat = @seat_of(crystal)
   @waiting.speed_of(seat) else @tournament.tip(seat).speed
@@ -134,6 +144,8 @@ pub fn Tracker.speed(self, crystal: Size) -> Speed {
 pub fn Tracker.next_overtaking(self) -> Instant? {
   claim if result is some(time) { Instant.of_tick(@now).is_before(time) }
   claim never allocates
+  claim never panics except ["deep recursion"]
+  claim terminates
 
   @tournament.next_time(@waiting, @now).map(instant.lowest_terms)
 }
@@ -143,6 +155,7 @@ pub fn Tracker.advance(edit self, to: Tick) fails InThePast {
   claim fails == (to < old @now)
   claim if fails { identical(self, old self) } else { @now == to and @has_grown_from(old self) }
   claim never allocates
+  claim never panics except [tournaments.add_one]
   claim terminates
 
   @follow(to, _ => {})
@@ -257,6 +270,8 @@ pub inline fn Tracker.set_speed(edit self, crystal: Size, speed: Speed) -> LeadC
   }
 
   claim never allocates
+  claim never panics
+  claim terminates
 
   proof seating.has_own_seat(@tournament.seating, crystal)
   seat = @seat_of(crystal)

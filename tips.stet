@@ -76,6 +76,8 @@ pub inline fn play(a: Tip, b: Tip, now: Instant) -> Outcome {
 pub inline fn wins_tie(a: Tip, b: Tip) -> Bool { Int(a.speed) + Int(a.rank < b.rank) > b.speed }
 
 pub inline fn Outcome.overtaken_at(self) -> Instant? {
+  proved require not @is_closing or @gain != 0
+
   if @is_closing { Crossing { gap: @gap.abs(), gain: @gain.abs() }.time() } else { none }
 }
 
@@ -94,6 +96,8 @@ pub inline fn Crossing.is_before(self, other: Crossing) -> Bool {
 
 // An overtaking after max_tick is left out, since the clock can't get there.
 pub inline fn Crossing.time(self) -> Instant? {
+  proved require @gain > 0
+
   if @gap > max_tick * @gain { none } else { instant.fraction(@gap, u32(@gain)) }
 }
 

@@ -152,7 +152,11 @@ pub inline fn Tournament.tip(self, seat: u32) -> Tip {
 }
 
 // Hints that a seat's speed will soon be changed.
-pub inline fn Tournament.prefetch(self, seat: u32) { @heats[heat_of(seat)].prefetch(lane_of(seat)) }
+pub inline fn Tournament.prefetch(self, seat: u32) {
+  proved require seat < @seating.seats
+
+  @heats[heat_of(seat)].prefetch(lane_of(seat))
+}
 
 // Fires timers, and counts them, until the lead changes hands. Returns when that was, or none if it
 // doesn't by the tick `to`. For the proof, `clock` is the present instant.
@@ -190,7 +194,7 @@ pub inline fn Tournament.find_new_leader(
     clock = proof_only(@first_time())
     previous = @leader()
     instant_end = timers.end_of_instant(@first_timer())
-    fired += 1
+    add_one(edit fired)
     @fire_first(clock)
     proof {
       first_is_next(self, clock)
@@ -205,7 +209,7 @@ pub inline fn Tournament.find_new_leader(
       invariant are_level(@leader(), previous, clock) and is_ahead(@leader(), previous, clock)
       decreases @slack()
 
-      fired += 1
+      add_one(edit fired)
       @fire_first(clock)
     }
 
@@ -221,6 +225,9 @@ pub inline fn Tournament.find_new_leader(
   clock = proof_only(end)
   none
 }
+
+// This is the one guard that isn't proved. It would take 2^63 overtakings to fail it.
+pub inline fn add_one(edit fired: Int) { fired += 1 }
 
 // Fires the earliest timer, which has to be due at the present `time`.
 fn Tournament.fire_first(edit self, time: ProofOnly<Instant>) {
