@@ -34,11 +34,6 @@ pub inline fn Batch.add(edit self, seat: u32, speed: TipSpeed) {
   @seats[@size] = seat
   @speeds[@size] = speed
   @size += 1
-  prove every other: u32, before: TipSpeed {
-    @speed_after(old @size, other, before) == (old self).speed_after(old @size, other, before)
-  } by {
-    starts_alike(self, old self, old @size, other, before)
-  }
 }
 
 pub inline fn Batch.clear(edit self) { @size = 0 }
@@ -48,7 +43,6 @@ pub fn Batch.speed_of(self, seat: u32) -> TipSpeed? {
   claim every speed: TipSpeed { (result else speed) == @speed_after(@size, seat, speed) }
 
   changes = @between(seat, seat)
-  proof finds_last_bit(changes)
   prove every speed: TipSpeed {
     @speed_after(@size, seat, speed) == @speed_after(changes.bit_width(), seat, speed)
   } by {
@@ -66,30 +60,11 @@ pub simd fn Batch.between(self, first: u32, last: u32) -> Selection {
 
   if @size == 0 { return 0 }
   matching = masks.bitmask_x64(i => (first <= @seats[i]) & (@seats[i] <= last))
-  proof has_low_bits(matching, @size)
   matching & (u64.max_value() >> (batch_size - @size))
-}
-
-proof fn starts_alike(a: Batch, b: Batch, count: Int, seat: u32, speed: TipSpeed) {
-  require 0 <= count <= batch_size,
-    every i in 0..count { a.seats[i] == b.seats[i] and a.speeds[i] == b.speeds[i] }
-  claim a.speed_after(count, seat, speed) == b.speed_after(count, seat, speed)
 }
 
 // Changes to other seats make no difference.
 pub proof fn skips_others(changes: Batch, from: Int, to: Int, seat: u32, speed: TipSpeed) {
   require 0 <= from <= to <= batch_size, every i in from..to { changes.seats[i] != seat }
   claim changes.speed_after(to, seat, speed) == changes.speed_after(from, seat, speed)
-}
-
-proof fn finds_last_bit(mask: u64) {
-  claim mask == 0 or has_bit(mask, mask.bit_width() - 1)
-  claim every i in mask.bit_width()..64 { not has_bit(mask, i) }
-}
-
-proof fn has_low_bits(mask: u64, count: Int) {
-  require 1 <= count <= 64
-  claim every i in 0..64 {
-    has_bit(mask & (u64.max_value() >> (64 - count)), i) == (i < count and has_bit(mask, i))
-  }
 }

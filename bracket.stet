@@ -95,13 +95,9 @@ pub fn Bracket.play_all(edit self) {
   claim @has_none_due(end_of(Instant.of_tick(0)))
 
   for node in reverse final..@heat_count {
-    invariant @has_heats_of(old self, 0)
     invariant every below in node..2 * @heat_count { @belongs(@winners[below], below) }
     invariant every below in node..@heat_count { @is_played(below, Instant.of_tick(0)) }
     invariant every below in node..@heat_count { @timers.is_settled(below) }
-    invariant every below in node..@heat_count {
-      @timers.timers[below] > end_of(Instant.of_tick(0))
-    }
 
     proof can_meet(self, @winners[2 * node], @winners[2 * node + 1], 2 * node)
     (winner, timer) = play(@winners[2 * node], @winners[2 * node + 1], node, 0)
@@ -141,7 +137,6 @@ pub fn play(a: Tip, b: Tip, node: Size, now: Tick) -> (Tip, Timer) {
   (winner, loser) = if tips.play(a, b, Instant.of_tick(now)).a_wins { (a, b) } else { (b, a) }
   timer = timer_between(winner, loser, node)
   proof if a.rank != b.rank and node < 1 << 32 {
-    prove is_ahead(winner, loser, Instant.of_tick(now))
     timer_is_exact(timer, winner, loser, node, Instant.of_tick(now), Instant.of_tick(now))
   }
 
@@ -259,7 +254,6 @@ inline fn Bracket.repair(
   loop {
     invariant is_under(start, node) and @has_new_timers(old self, start, node, now)
     invariant @awaits(node, tip, time)
-    invariant @has_heats_of(old self, start)
     invariant if node == start { tip == new_tip } else { @winners[start] == new_tip }
     invariant if node == start { @winners == old @winners }
     invariant @winners[final] == (old @winners)[final]
@@ -315,7 +309,6 @@ inline fn Bracket.holds_lead(
 
   @timers.put(node, timer)
   is_twin = winner.origin == loser.origin and winner.speed == loser.speed
-  proof tips.lead_at(winner, loser, time)
   if now < timer and not (is_twin and loser.rank < winner.rank) { return true }
 
   @timers.put(node, timers.unset)

@@ -110,7 +110,6 @@ pub fn Tracker.leader(self) -> Size {
   claim never panics
   claim terminates
 
-  proof has_a_leader(@tournament, @now, Instant.of_tick(@now))
   prove every other in 0..@size { is_first_of(self, leader_of(@tournament), other) } by {
     leads_a_scan(self, other)
   }
@@ -173,10 +172,8 @@ pub fn Tracker.follow(edit self, to: Tick, on_change: fn(LeadChange)) fails InTh
   spec start = self
   var clock: ProofOnly<Instant> = proof_only(Instant.of_tick(@now))
   loop {
+    // Between two changes of the lead, the tournament is settled on the last one's instant.
     invariant @tournament.is_settled(clock) and @tournament.has_tips_of(start.tournament)
-    invariant @tournament.has_crystals(@now)
-    invariant not clock.is_before(Instant.of_tick(@now))
-      and not Instant.of_tick(to).is_before(clock)
     decreases @tournament.slack()
 
     on_change(
@@ -280,8 +277,6 @@ pub inline fn Tracker.set_speed(edit self, crystal: Size, speed: Speed) -> LeadC
   @waiting.add(seat, u32(speed))
   prove every each in 0..@size {
     (@tournament.seating.place(each) == seat) == (each == crystal)
-  } by {
-    seating.has_own_seat(@tournament.seating, each)
   }
 
   if is_urgent { return apply_at_once(edit @tournament, edit @waiting, @now) }

@@ -121,13 +121,11 @@ pub fn Heat.play_all(edit self, first_rank: u32) {
 
   spec start = Instant.of_tick(0)
   for node in reverse 1..heat_size {
-    invariant @has_tips_of(old self)
     invariant every below in node..2 * heat_size { is_under(heat_size + @winner_of(below), below) }
     invariant every below in node..heat_size { @is_decided(below, start, first_rank) }
 
     (a, b) = (@winner_of(2 * node), @winner_of(2 * node + 1))
     proof can_meet(a, b, 2 * node, first_rank)
-    proof tips.lead_at(@tip(a, first_rank), @tip(b, first_rank), start)
     outcome = tips.play(@tip(a, first_rank), @tip(b, first_rank), Instant.of_tick(0))
     winner = u32(if outcome.a_wins { a } else { b })
     @matches[node] = rough.word_for(outcome.gap, outcome.gain, outcome.is_closing, winner)
@@ -147,7 +145,6 @@ pub fn Heat.set_speed(edit self, lane: Lane, speed: Speed, now: Tick, first_rank
   claim are_level(@winner(first_rank), (old self).winner(first_rank), Instant.of_tick(now))
 
   spec var progress = Progress.new(self, now, first_rank)
-  proof begins(self, now, first_rank)
   @put_speed(lane, speed, now)
   proof speed_is_put(self, old self, progress, lane, speed)
   spec progress = progress.with_pending(lane)
@@ -159,7 +156,6 @@ pub fn Heat.set_speed(edit self, lane: Lane, speed: Speed, now: Tick, first_rank
       == Progress { ..Progress.new(old self, now, first_rank), round, pending: [lane], is_stirred }
 
     spec before = self
-    proof can_replay(self, progress)
     effect = @replay(lane, round, now, first_rank)
     proof is_replayed(self, before, progress, lane, effect)
     spec progress = progress.after(lane, effect)
@@ -193,13 +189,11 @@ pub inline fn Heat.replay(edit self, lane: Lane, round: Int, now: Tick, first_ra
   before = @matches[node]
   limit = @matches[0] | lane_bits
   (gap, gain) = (@gap(own, rival), @gain(own, rival))
-  prove gap - gain * now == @tip(own, 0).reach(now) - @tip(rival, 0).reach(now)
   lead = gap - gain * now
   proof {
     finds_side(lane, round)
     prove own == @winner_of(side) and rival == @winner_of(other_side(side))
     can_meet(own, rival, side, first_rank)
-    tips.lead_at(@tip(own, first_rank), @tip(rival, first_rank), Instant.of_tick(now))
     prove ((lead ^ gain) >= 0) == ((lead < 0) == (gain < 0))
   }
 
@@ -247,8 +241,9 @@ pub inline fn Heat.fire(edit self, first_rank: u32, time: ProofOnly<Instant>) ->
   now = Crossing { gap: @gap(loser, lane), gain: @gain(loser, lane) }
   proof starts_rising(self, old self, node, time, first_rank)
   while node > 1 {
-    invariant 1 <= node <= first and lane == @winner_of(node)
+    // Only the match above this node may be wrong.
     invariant @is_rising(old self, node, time, first_rank)
+    invariant 1 <= node <= first and lane == @winner_of(node)
     invariant @winning_speed(first) > (old self).winning_speed(first)
 
     spec before = self
@@ -331,13 +326,9 @@ pub inline fn Heat.find_earliest(
     prove has_bit(close, node) and has_bit(close, earliest)
   }
 
-  spec before = self
   @matches[0] = (limit & ~lane_bits) | u32(earliest)
   prove @matches[0] | lane_bits == limit and @matches[0] & lane_bits == earliest
-  proof {
-    only_word_zero(self, before, time, first_rank)
-    is_earliest(self, now, least)
-  }
+  proof is_earliest(self, now, least)
 }
 
 // Returns the last word whose timer could be the earliest, and a bit for each match up to that. The
@@ -357,13 +348,7 @@ simd fn close_to_earliest(matches: [u32; heat_size]) -> (u32, u32, ProofOnly<u32
     words[node] |= if node == 0 { no_timer } else { 0 }
   }
 
-  for node in 0..heat_size {
-    invariant rough.too_early < least <= rough.too_late
-    invariant every other in 0..node { least <= words[other] }
-    invariant least == rough.too_late or any other in 1..heat_size { least == matches[other] }
-
-    least = min(least, words[node])
-  }
+  for node in 0..heat_size { least = min(least, words[node]) }
 
   limit = rough.limit_after(least)
   (limit, masks.bitmask_x32(node => words[node] <= limit), proof_only(least))

@@ -69,14 +69,8 @@ proof fn divides_out(numerator: Numerator, denominator: Denominator) {
   claim 1 <= bottom <= denominator and 0 <= top <= max_tick * bottom
   claim top.gcd(bottom) == 1
 
-  prove top * common == numerator and bottom * common == denominator
-  prove 1 <= bottom <= denominator and 0 <= top <= max_tick * bottom
   rest = top.gcd(bottom)
-  prove (top / rest) * rest == top and (bottom / rest) * rest == bottom
-  prove 1 <= rest * common <= denominator
   is_a_multiple(numerator, top / rest, rest * common)
-  is_a_multiple(denominator, bottom / rest, rest * common)
-  prove common % (rest * common) == 0
 }
 
 proof fn is_a_multiple(n: Int, times: Int, divisor: Int) {

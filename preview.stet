@@ -9,11 +9,8 @@ pub fn Tournament.next_time(self, changes: Batch, now: Tick) -> Instant? {
   // Most changes leave their heat's standing as it was, and so can't matter further up.
   var stirring: Selection = 0
   for i in 0..changes.size {
-    invariant @has_stirring(changes, stirring, i, now)
-
     node = @heats.size + heat_of(changes.seats[i])
     stirs = @preview_standing(node, changes, now) != @bracket.standing(node)
-    proof adds_bit(stirring, i, stirs)
     stirring |= u64(stirs) << i
   }
 
@@ -69,12 +66,10 @@ fn Tournament.preview(
 
     i = masks.first_set_bit(rest)
     is_near = is_below(@heats.size + heat_of(changes.seats[i]), node)
-    proof adds_bit(below, i, is_near)
     below |= u64(is_near) << i
     rest = masks.clear_first_set_bit(rest)
   }
 
-  prove below == 0 or has_bit(below, masks.first_set_bit(below))
   if below == 0 { return @bracket.standing(node) }
   if node >= @heats.size { return @preview_standing(node, changes, now) }
 
@@ -108,14 +103,12 @@ inline fn Tournament.preview_heat(self, number: Size, changes: Batch, now: Tick)
   proof {
     is_in_range(self, number, now)
     has_none_due(self, Instant.of_tick(now))
-    has_fresh_timer(self, number, Instant.of_tick(now))
   }
 
   var heat = copy @heats[number]
   first_seat = u32(number * heat_size)
   var rest = changes.between(first_seat, first_seat + (heat_size - 1))
   while rest != 0 {
-    invariant heat.is_settled(now, @seating.first_rank(number))
     invariant every lane in 0..heat_size {
       heat.tip(lane, 0).reach(now) == @heats[number].tip(lane, 0).reach(now)
     }
@@ -124,8 +117,6 @@ inline fn Tournament.preview_heat(self, number: Size, changes: Batch, now: Tick)
       if has_bit(rest, i) { i < changes.size and heat_of(changes.seats[i]) == number }
     }
 
-    invariant heat == @heats[number]
-      or any i in 0..changes.size { heat_of(changes.seats[i]) == number }
     decreases rest
 
     i = masks.first_set_bit(rest)

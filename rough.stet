@@ -44,7 +44,6 @@ pub inline fn word_for(gap: Gap, gain: Gain, is_closing: Bool, winner: u32) -> u
 
   time = F32(gap) / F32(gain)
   word = (if is_closing { time.bits() & ~lane_bits } else { no_timer }) | winner
-  prove if is_closing and gain == 0 { time == F32.infinity() and time.bits() == no_timer }
   proof if is_closing and gain != 0 {
     divides_closely(gap, gain)
     keeps_top_bits(time, word, Crossing { gap: gap.abs(), gain: gain.abs() })
@@ -89,8 +88,6 @@ pub proof fn is_in_range(word: u32, time: Crossing) {
 pub proof fn is_later(limit: u32, time: Crossing, word: u32, other: Crossing) {
   require is_limit_for(limit, time), is_timer_for(word, other), word > limit
   claim not precedes(other, time)
-
-  prove precedes(time, other)
 }
 
 pub proof fn limit_covers_earlier(limit: u32, time: Crossing, earlier: Crossing) {
@@ -99,8 +96,6 @@ pub proof fn limit_covers_earlier(limit: u32, time: Crossing, earlier: Crossing)
 
   prove every word: u32, other: Crossing {
     if word > limit and is_timer_for(word, other) { precedes(earlier, other) }
-  } by {
-    tips.times_are_ordered(time, earlier, other)
   }
 }
 
@@ -130,8 +125,9 @@ proof fn margin_is_enough(word: u32, time: Crossing, later: u32, other: Crossing
   latest = F32.from_bits(word | lane_bits)
   earliest = F32.from_bits(later & ~lane_bits)
   prove 5e-11 <= latest <= 2e20 and 5e-11 <= earliest <= 2e20
-  prove 1e-11 <= latest * 1.000001 <= 3e20
   prove latest * 1.000001 <= earliest
+
+  // This is what's left of the margin, once both timers' roundings are taken out of it.
   prove ticks(time) * 1.0000002 < ticks(other)
   floats_keep_order(time, other)
 }
@@ -140,12 +136,9 @@ proof fn floats_keep_order(a: Crossing, b: Crossing) {
   require a.gap > 0, a.gain > 0, b.gap > 0, b.gain > 0, ticks(a) * 1.0000002 < ticks(b)
   claim a.gap * b.gain < b.gap * a.gain
 
-  prove F64(a.gap) * F64(b.gain) * 1.0000001 < F64(b.gap) * F64(a.gain)
-
   // The prover relates floats to Ints, so a product that's too large for one is scaled down.
   product = a.gap * b.gain
   if product < 1 << 62 {
-    prove F64(product) <= F64(a.gap) * F64(b.gain) * 1.00000001
     exceeds(b.gap, a.gain, product)
   } else {
     scaled = product / 4294967296 + 1
@@ -157,9 +150,6 @@ proof fn floats_keep_order(a: Crossing, b: Crossing) {
 proof fn scales_closely(gap: Gap, gain: Gain, n: Gap) {
   require gap > 0, gain > 0, n > 1 << 30, (n - 1) * 4294967296 <= gap * gain
   claim F64(n) * 4294967296.0 <= F64(gap) * F64(gain) * 1.00000001
-
-  prove F64(n - 1) * 4294967296.0 <= F64(gap) * F64(gain) * 1.000000001
-  prove F64(n) <= F64(n - 1) * 1.000000002
 }
 
 proof fn exceeds(gap: Gap, gain: Gain, n: Gap) {

@@ -72,7 +72,6 @@ inline fn seat_below(start: Int, seats: Size) -> u32 {
 
   var node = start
   while node < seats {
-    invariant start <= node < 2 * seats and moved_down(node, seats) == moved_down(start, seats)
     decreases 2 * seats - node
 
     node *= 2
@@ -95,7 +94,6 @@ pub fn Seating.crystal_of(self, rank: u32) -> Size {
 
   var node = @seats + Int(rank +% @first_seat)
   while node >= 2 * @size {
-    invariant @size <= node < 2 * @seats
     invariant moved_up(node, @size) == moved_up(@seats + @seat_at(rank), @size)
     decreases node
 

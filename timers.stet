@@ -62,8 +62,6 @@ proof fn rounding_keeps_order(a: Int, b: Int, c: Int, d: Int) {
 
   x = rounded(a, b)
   y = rounded(c, d)
-  prove x * b <= a << 63 < (x + 1) * b
-  prove y * d <= c << 63 < (y + 1) * d
   prove x * (b * d) <= (a * d) << 63 < (x + 1) * (b * d)
   prove y * (b * d) <= (c * b) << 63 < (y + 1) * (b * d)
   prove 1 <= b * d <= 1 << 60
@@ -103,8 +101,6 @@ pub inline fn timer_for(gap: Int, gain: Gain, node: Size) -> Timer {
   // This is a long division of the numerator, shifted up by 95 bits.
   (high, rest) = (numerator >> 33).div_wide(numerator <<% 31, denominator)
   (low, left) = rest.div_wide(0, denominator)
-  prove is_near == (gain > 0 and 0 <= gap < gain << 32)
-  prove (numerator >> 33) * (1 << 64) + (numerator <<% 31) == numerator * (1 << 31)
   proof long_division(numerator, denominator, high, rest, low, left)
   timer = (i128(high) << 64) | ((low & ~node_bits) | u64(node))
   prove if node <= node_bits { timer == (high << 64) + ((low >> 32) << 32) + node }
@@ -118,8 +114,6 @@ proof fn long_division(gap: Int, gain: Int, high: Int, rest: Int, low: Int, left
   claim (gap <= max_tick * gain) == (rounded(gap, gain) <= max_tick << 63) or gain > max_speed
 
   quotient = (high << 32) + (low >> 32)
-  prove (quotient * gain) * (1 << 32) + (low % (1 << 32)) * gain + left == gap << 95
-  prove 0 <= (low % (1 << 32)) * gain <= 0xffff_ffff * gain
   prove quotient * gain <= gap << 63 < (quotient + 1) * gain
 }
 
@@ -221,7 +215,6 @@ proof fn source_has_earliest(queue: TimerQueue, node: Int) {
   claim queue.earliest[node] == queue.timer(queue.source(node))
 
   if node < queue.timers.size {
-    prove queue.is_settled(node)
     source_has_earliest(queue, 2 * node)
     source_has_earliest(queue, 2 * node + 1)
   }
@@ -232,11 +225,7 @@ proof fn first_is_no_later(queue: TimerQueue, node: Int) {
   decreases node
   claim queue.first() <= queue.earliest[node] <= queue.timer(node)
 
-  if node < queue.timers.size { prove queue.is_settled(node) }
-  if node > 1 {
-    first_is_no_later(queue, node / 2)
-    prove queue.is_settled(node / 2)
-  }
+  if node > 1 { first_is_no_later(queue, node / 2) }
 }
 
 pub inline fn TimerQueue.prefetch(self, node: Size) {
@@ -282,7 +271,6 @@ pub inline fn TimerQueue.settle_to(edit self, start: Size, top: Size) {
 
   var node = start
   while node >= 1 {
-    invariant 0 <= node < @timers.size
     invariant @has_timers_of(old self) and @is_in_order_off(node, top)
 
     previous = @earliest[node]

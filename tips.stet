@@ -146,16 +146,11 @@ pub proof fn on_a_tick(tip: Tip, tick: Tick) {
 pub proof fn stays_possible(tip: Tip, since: Tick, now: Tick) {
   require tip.is_possible(since), since <= now
   claim tip.is_possible(now)
-
-  prove 0 <= tip.speed * (now - since) <= max_speed * (now - since)
 }
 
 pub proof fn never_shrinks(tip: Tip, since: Tick, time: Instant) {
   require tip.is_possible(since), not time.is_before(Instant.of_tick(since))
   claim scaled_reach(tip, time) >= 0
-
-  prove tip.speed * time.numerator >= tip.speed * (since * time.denominator)
-  prove tip.reach(since) * time.denominator >= 0
 }
 
 // A winner stays ahead unless the loser is faster.
@@ -164,13 +159,9 @@ pub proof fn stays_ahead(winner: Tip, loser: Tip, now: Instant, later: Instant) 
   claim if loser.speed <= winner.speed { is_ahead(winner, loser, later) }
 
   lead_at(winner, loser, now)
-  lead_at(winner, loser, later)
   if loser.speed <= winner.speed {
-    gap = gap_between(winner, loser)
     gain = gain_between(winner, loser)
     prove gain * (later.numerator * now.denominator) <= gain * (now.numerator * later.denominator)
-    prove (gap * later.denominator - later.numerator * gain) * now.denominator
-      >= (gap * now.denominator - now.numerator * gain) * later.denominator
   }
 }
 
@@ -192,24 +183,12 @@ pub proof fn cross_at(a: Tip, b: Tip, now: Crossing, time: Instant) {
   claim are_level(a, b, time) == (gap * now.gain == gain * now.gap)
   claim if scaled_reach(a, time) > scaled_reach(b, time) and gain >= 0 { gap > 0 }
   claim if scaled_reach(a, time) < scaled_reach(b, time) and gain <= 0 { gap < 0 }
-
-  lead_at(a, b, time)
-  lead_at(b, a, time)
-  prove gain * (now.gap * time.denominator) == gain * (time.numerator * now.gain)
-  prove (gap * now.gain - gain * now.gap) * time.denominator
-    == (gap * time.denominator - time.numerator * gain) * now.gain
 }
 
 pub proof fn times_are_ordered(a: Crossing, b: Crossing, c: Crossing) {
   require a.gain > 0, b.gain > 0, c.gain > 0
   claim if precedes(a, c) { precedes(a, b) or precedes(b, c) }
   claim not (precedes(a, b) and precedes(b, a))
-
-  if not precedes(a, b) and not precedes(b, c) {
-    prove (a.gap * b.gain) * c.gain >= (b.gap * a.gain) * c.gain
-    prove (b.gap * c.gain) * a.gain >= (c.gap * b.gain) * a.gain
-    prove (a.gap * c.gain) * b.gain >= (c.gap * a.gain) * b.gain
-  }
 }
 
 pub spec fn as_crossing(time: Instant) -> Crossing {

@@ -108,9 +108,6 @@ fn Tournament.played(seats: Seating, take unplayed: List<Heat>) -> Tournament {
   spec before = unplayed
   var all_heats = take unplayed, later_rounds = Bracket.new(seats.heat_count(), proof_only(seats))
   for heat in 0..all_heats.size {
-    invariant all_heats.size == before.size and later_rounds.heat_count == before.size
-    invariant identical(later_rounds.seating, seats)
-    invariant every other in 0..before.size { all_heats[other].has_tips_of(before[other]) }
     invariant every done in 0..heat {
       node = before.size + done
       all_heats[done].is_settled(0, seats.first_rank(done))
@@ -137,7 +134,6 @@ fn Tournament.played(seats: Seating, take unplayed: List<Heat>) -> Tournament {
 
   later_rounds.play_all()
   tournament = Tournament { seating: seats, heats: all_heats, bracket: later_rounds }
-  prove every heat in 0..before.size { tournament.is_entered(heat) }
   proof has_none_due(tournament, Instant.of_tick(0))
   tournament
 }
@@ -180,6 +176,7 @@ pub inline fn Tournament.find_new_leader(
   }
 
   while @first_timer() <= timers.end_of_tick(u32(to)) {
+    // Every match is right at the last timer's instant, though others may be due then too.
     invariant @is_right(clock) and @has_tips_of(old self) and not end.is_before(clock)
     invariant @leader() == (old self).leader() and @first_timer() > end_of(old clock)
     invariant (old self).is_led_between(@leader(), old clock, clock)
@@ -205,8 +202,9 @@ pub inline fn Tournament.find_new_leader(
 
     // Only the one that comes out ahead of all this instant's overtakings is reported.
     while @first_timer() <= instant_end {
-      invariant @is_right(clock) and @has_tips_of(old self) and @slack() < (old self).slack()
+      // The lead can't go back to the previous leader.
       invariant are_level(@leader(), previous, clock) and is_ahead(@leader(), previous, clock)
+      invariant @is_right(clock) and @has_tips_of(old self) and @slack() < (old self).slack()
       decreases @slack()
 
       add_one(edit fired)
@@ -217,11 +215,7 @@ pub inline fn Tournament.find_new_leader(
     return tips.crossing(previous, @leader()).time()
   }
 
-  proof {
-    timers.instants_sort_exactly(clock, end)
-    leads_until(self, old self, old clock, clock, end)
-  }
-
+  proof leads_until(self, old self, old clock, clock, end)
   clock = proof_only(end)
   none
 }
@@ -324,10 +318,8 @@ pub fn Tournament.change_speeds(edit self, changes: Batch, now: Tick) {
     spec before = self
     heat = heat_of(changes.seats[i])
     lane = lane_of(changes.seats[i])
-    prove @heats[heat].is_settled(now, @seating.first_rank(heat)) and @is_settling_at(heat, [], now)
     proof next_is_possible(self, old self, changes, i, now)
     @heats[heat].set_speed(lane, changes.speeds[i], now, @seating.first_rank(heat))
-    proof makes_next(self, before, old self, changes, i, now)
     prove every other in 0..@heats.size { @is_settling_at(other, [changes.seats[i]], now) } by {
       prove before.is_settling_at(other, [], now)
     }
@@ -348,7 +340,6 @@ fn Tournament.change_by_rounds(edit self, changes: Batch, now: Tick) {
   spec var sweep = Sweep { start: self, now }
   proof sweep_begins(self, now)
   for i in 0..changes.size {
-    invariant 0 <= rising.size <= i and 0 <= stirred.size <= i
     invariant sweep == Sweep { start: old self, now, risen: rising.all(), stirred: stirred.all() }
     invariant @is_midway(sweep) and @has_made(old self, changes, i, now)
 
@@ -369,9 +360,12 @@ fn Tournament.change_by_rounds(edit self, changes: Batch, now: Tick) {
     spec sweep = sweep.after(seat, effect)
   }
 
-  spec changed = self
   for round in 2..rounds + 1 {
+    // Each round stirs at most once for each change, so the lists never overflow.
     invariant 0 <= rising.size <= batch_size and 0 <= stirred.size <= batch_size * (round - 1)
+
+    // Whatever is still wrong with a heat is owed to a seat on the lists.
+    invariant @is_midway(sweep)
     invariant sweep == Sweep {
       start: old self,
       now,
@@ -379,8 +373,6 @@ fn Tournament.change_by_rounds(edit self, changes: Batch, now: Tick) {
       risen: rising.all(),
       stirred: stirred.all(),
     }
-
-    invariant @is_midway(sweep) and @has_tips_of(changed)
 
     // Until round 4 a crystal only meets near neighbors, which were loaded with it.
     if round == 4 {
@@ -403,8 +395,6 @@ fn Tournament.change_by_rounds(edit self, changes: Batch, now: Tick) {
         stirred: stirred.all(),
       }
 
-      invariant @is_midway(sweep) and @has_tips_of(changed)
-
       seat = rising.items[i]
       effect = @replay(seat, round, now, proof_only(sweep))
       rising.add_if(effect.rises, seat)
@@ -415,7 +405,6 @@ fn Tournament.change_by_rounds(edit self, changes: Batch, now: Tick) {
 
   proof sweep_ends(self, sweep)
   @take_standings(stirred.all(), now)
-  proof keeps_changes(self, changed, old self, changes, changes.size, now)
 }
 
 inline fn Tournament.replay(
@@ -431,7 +420,6 @@ inline fn Tournament.replay(
     and sweep.now == now
   claim @is_midway(sweep.after(seat, result)) and @has_tips_of(old self)
 
-  proof can_replay(self, sweep, seat)
   effect =
     @heats[heat_of(seat)].replay(lane_of(seat), round, now, @seating.first_rank(heat_of(seat)))
   proof is_replayed(self, old self, sweep, seat, effect)
@@ -452,7 +440,6 @@ inline fn Tournament.take_standings(edit self, stirred: [u32], now: Tick) {
 
     spec before = self
     heat = heat_of(seat)
-    prove stirred[i..][0] == seat and @is_settling_at(heat, stirred[i..], now)
     time: ProofOnly<Instant> = proof_only(Instant.of_tick(now))
     @heats[heat].find_earliest(Crossing.of_tick(now), time, proof_only(@seating.first_rank(heat)))
     prove every other in 0..@heats.size { @is_settling_at(other, stirred[i..], now) } by {
@@ -472,11 +459,6 @@ inline fn Tournament.take_standing(edit self, heat: Size, now: Tick, owed: Proof
   proved require @heats[heat].knows_earliest()
   claim @is_settling(owed[1..], now) and @has_tips_of(old self)
 
-  proof {
-    prove @is_settling_at(heat, owed, now)
-    winner_is_seated(@seating, @heats[heat], heat)
-  }
-
   node = @heats.size + heat
   standing = standing_of(@heats[heat], node, @seating.first_rank(heat))
   @bracket.heat_changed(
@@ -486,7 +468,6 @@ inline fn Tournament.take_standing(edit self, heat: Size, now: Tick, owed: Proof
     proof_only(Instant.of_tick(now)),
   )
   prove every other in 0..@heats.size { @is_settling_at(other, owed[1..], now) } by {
-    prove (old self).is_settling_at(other, owed, now)
     drops_first(owed, other)
   }
 }

@@ -27,10 +27,6 @@ pub proof fn one_path(low: Int, a: Int, b: Int) {
 
 pub proof fn on_one_side(low: Int, node: Int) {
   claim not (is_under(low, 2 * node) and is_under(low, 2 * node + 1))
-
-  if is_under(low, 2 * node) and is_under(low, 2 * node + 1) {
-    one_path(low, 2 * node + 1, 2 * node)
-  }
 }
 
 pub spec fn other_side(node: Int) -> Int {

@@ -100,8 +100,6 @@ proof fn drops_first(seats: [u32], heat: Int) {
   spec rest = lanes_in(seats[1..], heat)
   claim lanes_in(seats, heat)
     == if heat_of(seats[0]) == heat { [Int(lane_of(seats[0]))] + rest } else { rest }
-
-  prove seats == [seats[0]] + seats[1..]
 }
 
 proof fn adds_last(seats: [u32], seat: u32, heat: Int) {
@@ -115,20 +113,11 @@ proof fn starts_settling(tournament: Tournament, now: Tick) {
   claim tournament.is_settling([], now)
 
   has_none_due(tournament, Instant.of_tick(now))
-  prove every heat in 0..tournament.heats.size { tournament.is_settling_at(heat, [], now) } by {
-    has_fresh_timer(tournament, heat, Instant.of_tick(now))
-  }
 }
 
 proof fn has_settled(tournament: Tournament, now: Tick) {
   require tournament.is_settling([], now)
   claim tournament.is_settled(Instant.of_tick(now))
-
-  prove every heat in 0..tournament.heats.size {
-    tournament.is_entered(heat) and tournament.heats[heat].has_none_due(Instant.of_tick(now))
-  } by {
-    prove tournament.is_settling_at(heat, [], now)
-  }
 
   has_none_due(tournament, Instant.of_tick(now))
 }
@@ -151,7 +140,6 @@ proof fn next_is_possible(
   claim tournament.heats[heat_of(seat)].is_in_range(now)
 
   is_in_range(start, heat_of(seat), now)
-  prove tournament.tip(seat).reach(now) == start.tip(seat).reach(now)
   prove every lane in 0..heat_size {
     tournament.heats[heat_of(seat)].tip(lane, 0).reach(now)
       == start.heats[heat_of(seat)].tip(lane, 0).reach(now)
@@ -202,29 +190,6 @@ proof fn makes_next(
   )
 
   claim tournament.has_made(start, changes, i + 1, now)
-
-  prove every seat in 0..tournament.seating.seats {
-    (tip, was) = (tournament.tip(u32(seat)), start.tip(u32(seat)))
-    tip.reach(now) == was.reach(now)
-      and tip.speed == changes.speed_after(i + 1, u32(seat), was.speed)
-  } by {
-    prove before.tip(u32(seat)).reach(now) == start.tip(u32(seat)).reach(now)
-    prove seat == changes.seats[i] or tournament.tip(u32(seat)) == before.tip(u32(seat))
-  }
-}
-
-proof fn keeps_changes(
-  tournament: Tournament,
-  before: Tournament,
-  start: Tournament,
-  changes: Batch,
-  count: Int,
-  now: Tick,
-) {
-  require before.has_made(start, changes, count, now), tournament.has_tips_of(before)
-  claim tournament.has_made(start, changes, count, now)
-
-  has_same_tips(tournament, before)
 }
 
 pub proof fn has_same_tips(tournament: Tournament, before: Tournament) {
@@ -240,7 +205,6 @@ proof fn sweep_begins(tournament: Tournament, now: Tick) {
 
   has_none_due(tournament, Instant.of_tick(now))
   prove every heat in 0..tournament.heats.size { tournament.is_midway_at(heat, sweep) } by {
-    has_fresh_timer(tournament, heat, Instant.of_tick(now))
     is_in_range(tournament, heat, now)
     heats.begins(tournament.heats[heat], now, tournament.seating.first_rank(heat))
   }
@@ -265,8 +229,6 @@ proof fn speed_is_put(
   claim tournament.is_midway(next)
 
   prove every heat in 0..tournament.heats.size { tournament.is_midway_at(heat, next) } by {
-    prove before.is_midway_at(heat, sweep)
-    drops_first([seat], heat)
     if heat == own {
       heats.speed_is_put(
         tournament.heats[own],
@@ -277,17 +239,6 @@ proof fn speed_is_put(
       )
     }
   }
-}
-
-proof fn can_replay(tournament: Tournament, sweep: Sweep, seat: u32) {
-  require tournament.is_midway(sweep), sweep.pending.first() == seat
-  claim 1 <= sweep.round <= rounds and seat < tournament.seating.seats
-  claim tournament.heats[heat_of(seat)].has_own_winners()
-    and tournament.heats[heat_of(seat)].is_in_range(sweep.now)
-
-  prove seat < tournament.seating.seats and tournament.is_midway_at(heat_of(seat), sweep)
-
-  heats.can_replay(tournament.heats[heat_of(seat)], sweep.progress(heat_of(seat)))
 }
 
 proof fn is_replayed(
@@ -344,7 +295,6 @@ proof fn round_ends(tournament: Tournament, sweep: Sweep) {
   prove every heat in 0..tournament.heats.size {
     tournament.is_midway_at(heat, sweep.next_round())
   } by {
-    prove tournament.is_midway_at(heat, sweep)
     heats.round_ends(tournament.heats[heat], sweep.progress(heat))
   }
 }
@@ -357,7 +307,6 @@ proof fn sweep_ends(tournament: Tournament, sweep: Sweep) {
   prove every heat in 0..tournament.heats.size {
     tournament.is_settling_at(heat, sweep.stirred, sweep.now)
   } by {
-    prove tournament.is_midway_at(heat, sweep) and sweep.start.is_settling_at(heat, [], sweep.now)
     heats.ends(tournament.heats[heat], sweep.progress(heat))
   }
 }

@@ -82,7 +82,6 @@ proof fn meets_rival(bracket: Bracket, node: Int, tip: Tip, time: Instant) {
 
   can_meet(bracket, tip, rival, node)
   can_meet(bracket, bracket.winners[node], rival, node)
-  prove bracket.is_played(node / 2, time)
 }
 
 // A timer is due from just when its match's loser draws level.
@@ -103,8 +102,6 @@ pub proof fn timer_is_exact(
   claim (timer <= end_of(time))
     == (is_closing and scaled_reach(loser, time) >= scaled_reach(winner, time))
 
-  tips.lead_at(winner, loser, now)
-  tips.lead_at(winner, loser, time)
   timers.sorts_exactly(
     timer,
     tips.gap_between(winner, loser),
@@ -128,10 +125,8 @@ proof fn is_overtaken(bracket: Bracket, node: Int, time: Instant) {
     and bracket.belongs(loser, node)
   claim is_result(loser, timers.unset, left, right, node, time)
 
-  prove bracket.is_played(node, time)
   can_meet(bracket, left, right, 2 * node)
   timer_is_exact(bracket.timers.timers[node], winner, loser, node, time, time)
-  prove is_timer_between(timers.unset, loser, winner, node)
 }
 
 // The bracket stays right until its earliest timer.
@@ -140,7 +135,6 @@ pub proof fn stays_right(bracket: Bracket, now: Instant, later: Instant) {
   claim bracket.is_right(later)
 
   prove every node in final..bracket.heat_count { bracket.is_played(node, later) } by {
-    prove bracket.is_played(node, now)
     timer_is_exact(
       bracket.timers.timers[node],
       bracket.winners[node],
@@ -176,7 +170,6 @@ pub proof fn has_fresh_timer(bracket: Bracket, node: Int, time: Instant) {
   claim timer >= start_of(time) and may_lead(winner, loser, time)
   claim if timer > end_of(time) { is_ahead(winner, loser, time) }
 
-  prove bracket.is_played(node, time)
   timer_is_exact(timer, winner, loser, node, time, time)
 }
 
@@ -201,9 +194,7 @@ pub proof fn came_from_heat(bracket: Bracket, node: Int, time: Instant) {
   spec home = bracket.home(bracket.winners[node])
   claim home < 2 * bracket.heat_count and bracket.winners[node] == bracket.winners[home]
 
-  prove bracket.belongs(bracket.winners[node], node)
   if node < bracket.heat_count {
-    has_fresh_timer(bracket, node, time)
     came_from_heat(bracket, 2 * node, time)
     came_from_heat(bracket, 2 * node + 1, time)
   }
@@ -216,6 +207,4 @@ pub proof fn has_result(bracket: Bracket, node: Int, time: Instant) {
   spec right = bracket.winners[2 * node + 1]
   claim is_result(bracket.winners[node], bracket.timers.timers[node], left, right, node, time)
   claim bracket.timers.is_settled(node)
-
-  prove bracket.is_played(node, time)
 }

@@ -161,8 +161,6 @@ proof fn finds_side(lane: Lane, round: Int) {
   }
 
   claim is_under(heat_size + lane, side)
-
-  cases round
 }
 
 proof fn in_one_round(lane: Lane, progress: Progress) {
@@ -172,15 +170,6 @@ proof fn in_one_round(lane: Lane, progress: Progress) {
   spec side = side_of(lane, progress.round)
   claim 2 * first <= side < 4 * first and is_under(heat_size + lane, side / 2)
   claim every node in 2 * first..4 * first { is_under(heat_size + lane, node) == (node == side) }
-
-  finds_side(lane, progress.round)
-  prove 2 * first <= side < 4 * first by { cases progress.round }
-  tree.climb(heat_size + lane, side)
-  prove every node in 2 * first..4 * first {
-    if is_under(heat_size + lane, node) { node == side }
-  } by {
-    tree.one_path(heat_size + lane, max(node, side), min(node, side))
-  }
 }
 
 // A settled heat's match is decided, and its winner comes from the side that it sits under.
@@ -222,8 +211,6 @@ proof fn is_waiting(heat: Heat, progress: Progress, node: Lane) {
   claim heat.is_in_hand(progress, node)
 
   at_the_start(progress, node)
-  prove heat.is_owed(progress, node, 2 * node)
-  prove heat.is_owed(progress, node, 2 * node + 1)
 }
 
 pub proof fn begins(heat: Heat, now: Tick, first_rank: u32) {
@@ -251,9 +238,7 @@ pub proof fn speed_is_put(heat: Heat, before: Heat, progress: Progress, lane: La
 
   tips.on_a_tick(heat.tip(lane, progress.first_rank), progress.now)
   tips.on_a_tick(before.tip(lane, progress.first_rank), progress.now)
-  prove every node in 1..2 * heat_size { heat.winner_of(node) == before.winner_of(node) }
   prove heat.has_own_winners()
-  prove heat.is_unmoved(next)
   prove every node in 16..heat_size { heat.is_in_hand(next, node) } by {
     prove before.is_in_hand(progress, node)
     prove not has_lane_under(progress.pending, 2 * node)
@@ -288,8 +273,6 @@ pub proof fn is_replayed(heat: Heat, before: Heat, progress: Progress, lane: Lan
     if node != side and has_lane_under(progress.pending, node) {
       has_lane_under(next.pending, node)
     }
-  } by {
-    drops_first(progress.pending, node)
   }
 
   prove every node in first..2 * first {
@@ -300,7 +283,6 @@ pub proof fn is_replayed(heat: Heat, before: Heat, progress: Progress, lane: Lan
     adds_last(progress.risen, lane, node)
   }
 
-  prove before.is_in_hand(progress, side / 2)
   replay_is_in_hand(heat, before, progress, next, side, effect)
   prove every node in first..2 * first {
     if node != side / 2 { heat.is_in_hand(next, node) }
@@ -325,17 +307,6 @@ pub proof fn can_be_stirred(heat: Heat, progress: Progress) {
 
   spec next = Progress { ..progress, is_stirred: true }
   claim heat.is_midway(next)
-
-  first = progress.first_node()
-  prove every node in first..2 * first { heat.is_in_hand(next, node) } by {
-    prove heat.is_in_hand(progress, node)
-  }
-}
-
-proof fn drops_first(lanes: [Int], node: Int) {
-  require lanes.size > 0
-  claim has_lane_under(lanes, node)
-    == (is_under(heat_size + lanes[0], node) or has_lane_under(lanes[1..], node))
 }
 
 proof fn adds_last(lanes: [Int], lane: Int, node: Int) {
@@ -394,11 +365,6 @@ proof fn is_dealt_with(heat: Heat, progress: Progress, node: Lane) {
   claim heat.is_decided(node, progress.time(), progress.first_rank)
     and heat.is_unstirred(progress, node, [])
   claim heat.is_untouched(progress, node) or has_lane_under(progress.risen, node)
-
-  prove not has_lane_under(progress.pending, 2 * node)
-    and not has_lane_under(progress.pending, 2 * node + 1)
-
-  winner_is_farthest(heat, node, progress.time(), progress.first_rank)
 }
 
 pub proof fn round_ends(heat: Heat, progress: Progress) {
@@ -408,7 +374,6 @@ pub proof fn round_ends(heat: Heat, progress: Progress) {
   claim heat.is_midway(next)
 
   first = next.first_node()
-  prove progress.first_node() == 2 * first
   prove every node in first..2 * first { heat.is_in_hand(next, node) } by {
     is_dealt_with(heat, progress, 2 * node)
     is_dealt_with(heat, progress, 2 * node + 1)
@@ -443,12 +408,8 @@ pub proof fn ends(heat: Heat, progress: Progress) {
     ends(heat, progress.next_round())
   } else {
     is_dealt_with(heat, progress, 1)
-    prove every node in 1..heat_size {
-      heat.is_decided(node, time, progress.first_rank) and heat.is_unstirred(progress, node, [])
-    }
 
     have_none_due(heat, time, progress.first_rank)
-    prove if progress.risen.is_empty() { not has_lane_under(progress.risen, 1) }
     if not progress.is_stirred { keeps_earliest(heat, progress) }
   }
 }
@@ -471,7 +432,6 @@ proof fn keeps_earliest(heat: Heat, progress: Progress) {
       heat.matches[node] == start.matches[node] and heat.crossing(node) == start.crossing(node)
     }
   } by {
-    prove heat.is_unstirred(progress, node, [])
     prove not has_lane_under([], 2 * node) and not has_lane_under([], 2 * node + 1)
   }
 
@@ -480,7 +440,6 @@ proof fn keeps_earliest(heat: Heat, progress: Progress) {
       first != 0 and not precedes(heat.crossing(node), start.crossing(first))
     }
   } by {
-    has_exact_timer(heat, node, progress.time(), progress.first_rank)
     rough.is_later(limit, start.crossing(first), heat.matches[node], heat.crossing(node))
   }
 }

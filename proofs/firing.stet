@@ -41,7 +41,6 @@ pub proof fn earliest_is_first_due(heat: Heat, time: Instant, first_rank: u32) {
       }
     } by {
       has_exact_timer(heat, node, time, first_rank)
-      tips.times_are_ordered(now, heat.crossing(node), heat.crossing(first))
     }
   }
 }
@@ -58,7 +57,6 @@ pub proof fn stays_right(heat: Heat, now: Instant, later: Instant, first_rank: u
     right = heat.contender(2 * node + 1, first_rank)
     prove heat.is_played(node, now, first_rank)
     if heat.matches[node] < no_timer {
-      has_exact_timer(heat, node, now, first_rank)
       tips.times_are_ordered(
         heat.crossing(node),
         heat.crossing(heat.first_match()),
@@ -66,8 +64,6 @@ pub proof fn stays_right(heat: Heat, now: Instant, later: Instant, first_rank: u
       )
     }
 
-    prove heat.crossing(node) == tips.crossing(left, right)
-      and heat.crossing(node) == tips.crossing(right, left)
     keeps_lead(heat.matches[node], left, right, now, later)
     keeps_lead(heat.matches[node], right, left, now, later)
   }
@@ -81,7 +77,6 @@ proof fn keeps_lead(word: u32, winner: Tip, loser: Tip, now: Instant, later: Ins
   }
 
   if tips.may_lead(winner, loser, now) { tips.stays_ahead(winner, loser, now, later) }
-  tips.lead_at(winner, loser, later)
 }
 
 // With no timer due, the heat's winner is ahead of the tip in every other lane.
@@ -89,7 +84,6 @@ pub proof fn winner_is_ahead(heat: Heat, lane: Lane, time: Instant, first_rank: 
   require heat.is_right(time, first_rank), heat.has_none_due(time)
   claim is_no_worse(heat.winner(first_rank), heat.tip(lane, first_rank), time)
 
-  have_none_due(heat, time, first_rank)
   beats_node(heat, heat_size + lane, time, first_rank)
 }
 
@@ -136,7 +130,6 @@ proof fn is_overtaken(heat: Heat, node: Lane, time: Instant, first_rank: u32) {
     and winner.origin > loser.origin
   claim heat.crossing(node) == tips.crossing(winner, loser)
 
-  prove heat.is_played(node, time, first_rank) and heat.matches[node] < no_timer
   has_exact_timer(heat, node, time, first_rank)
   can_meet(left, right, 2 * node, first_rank)
 }
@@ -165,10 +158,7 @@ proof fn meets_rival(heat: Heat, start: Heat, side: Lane, time: Instant, first_r
     own >= rival
   }
 
-  prove heat.winner_of(side / 2) == start.winner_of(side / 2)
-  prove heat.winner_of(other_side(side)) == start.winner_of(other_side(side))
   can_meet(heat.winner_of(side), heat.winner_of(other_side(side)), side, first_rank)
-  can_meet(start.winner_of(side), start.winner_of(other_side(side)), side, first_rank)
   winner_is_farthest(start, side / 2, time, first_rank)
 }
 
@@ -205,9 +195,5 @@ proof fn stops_rising(heat: Heat, start: Heat, top: Lane, time: Instant, first_r
   claim are_level(heat.winner(first_rank), start.winner(first_rank), time)
   claim is_no_worse(heat.winner(first_rank), start.winner(first_rank), time)
 
-  if top > 1 {
-    prove heat.winner_of(other_side(top)) == start.winner_of(other_side(top))
-    prove start.is_played(top / 2, time, first_rank)
-    prove heat.is_played(top / 2, time, first_rank)
-  }
+  if top > 1 { prove start.is_played(top / 2, time, first_rank) }
 }

@@ -74,8 +74,6 @@ proof fn has_seat_rank(tournament: Tournament, seat: u32) {
   require seat < tournament.seating.seats
   claim tournament.tip(seat).rank == tournament.seating.rank_of(seat)
   claim tournament.seating.seat_at(tournament.tip(seat).rank) == seat
-
-  seating.rank_names_seat(tournament.seating, seat / 32, seat % 32)
 }
 
 // The final is won by a crystal, and never by an empty seat.
@@ -91,8 +89,6 @@ proof fn has_a_leader(tournament: Tournament, since: Tick, time: Instant) {
   first = tournament.tip_of(0)
   tournaments.leader_is_seated(tournament, time)
   tournaments.leader_is_ahead(tournament, time)
-  seating.has_own_seat(tournament.seating, 0)
-  prove first.is_possible(since) and tips.is_no_worse(tournament.leader(), first, time)
   tips.never_shrinks(first, since, time)
   prove tournament.seating.is_taken(seat)
   leads_the_crystals(tournament, leader_of(tournament), time)
@@ -102,16 +98,6 @@ proof fn leads_the_crystals(tournament: Tournament, crystal: Int, time: Instant)
   require 0 <= crystal < tournament.seating.size,
     tournament.is_led_by(tournament.tip_of(crystal), time)
   claim leads(tournament, crystal, time)
-
-  seats = tournament.seating
-  prove every other in 0..seats.size {
-    tips.is_no_worse(tournament.tip_of(crystal), tournament.tip_of(other), time)
-      and (tournament.tip_of(crystal).rank <= tournament.tip_of(other).rank) == (crystal <= other)
-  } by {
-    has_seat_rank(tournament, seats.place(crystal))
-    has_seat_rank(tournament, seats.place(other))
-    seating.ranks_are_in_order(seats, other, crystal)
-  }
 }
 
 proof fn is_not_farther(tournament: Tournament, seat: u32, now: Tick) {
@@ -125,9 +111,6 @@ proof fn is_not_farther(tournament: Tournament, seat: u32, now: Tick) {
   has_seat_rank(tournament, seat)
   tournaments.leader_is_seated(tournament, Instant.of_tick(now))
   tournaments.leader_is_ahead(tournament, Instant.of_tick(now))
-  prove tips.is_no_worse(tournament.leader(), tip, Instant.of_tick(now))
-  tips.on_a_tick(tip, now)
-  tips.on_a_tick(tournament.leader(), now)
 }
 
 // The waiting changes leave the leader as it is, and every other seat behind it.
@@ -161,10 +144,6 @@ proof fn leads_a_scan(tracker: Tracker, other: Int) {
   has_a_leader(tournament, now, Instant.of_tick(now))
   waits_safely(tournament, changes, changes.size, tournament.seating.place(leader), now)
   waits_safely(tournament, changes, changes.size, tournament.seating.place(other), now)
-  has_seat_rank(tournament, tournament.seating.place(leader))
-  has_seat_rank(tournament, tournament.seating.place(other))
-  seating.ranks_are_in_order(tournament.seating, other, leader)
-  seating.ranks_are_in_order(tournament.seating, leader, other)
 }
 
 proof fn keeps_leader(tournament: Tournament, before: Tournament, changes: Batch, now: Tick) {
@@ -177,14 +156,10 @@ proof fn keeps_leader(tournament: Tournament, before: Tournament, changes: Batch
 
   old_seat = before.seating.seat_at(before.leader().rank)
   new_seat = before.seating.seat_at(tournament.leader().rank)
-  tournaments.leader_is_seated(before, time)
   tournaments.leader_is_seated(tournament, time)
   waits_safely(before, changes, changes.size, old_seat, now)
   waits_safely(before, changes, changes.size, new_seat, now)
   is_not_farther(tournament, old_seat, now)
-  prove tournament.tip(old_seat).reach(now) == before.tip(old_seat).reach(now)
-  prove tournament.tip(new_seat).reach(now) == before.tip(new_seat).reach(now)
-  prove tournament.tip(old_seat) == before.leader()
 }
 
 proof fn keeps_crystals(tournament: Tournament, before: Tournament, changes: Batch, now: Tick) {
@@ -200,7 +175,6 @@ proof fn keeps_crystals(tournament: Tournament, before: Tournament, changes: Bat
       tip.origin == -1 and tip.speed == 0
     }
   } by {
-    prove tournament.tip(u32(seat)).reach(now) == before.tip(u32(seat)).reach(now)
     if not before.seating.is_taken(seat) {
       batch.skips_others(changes, 0, changes.size, u32(seat), before.tip(u32(seat)).speed)
     }
@@ -213,13 +187,5 @@ proof fn grows_steadily(tournament: Tournament, before: Tournament, since: Tick,
   claim every crystal in 0..before.seating.size {
     (tip, was) = (tournament.tip_of(crystal), before.tip_of(crystal))
     tip == was and tip.reach(now) == was.reach(since) + was.speed * (now - since)
-  }
-
-  tournaments.has_same_tips(tournament, before)
-  prove every seat in 0..before.seating.seats {
-    tip = before.tip(u32(seat))
-    if tip.is_possible(since) { tip.is_possible(now) }
-  } by {
-    tips.stays_possible(before.tip(u32(seat)), since, now)
   }
 }

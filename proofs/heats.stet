@@ -104,9 +104,6 @@ proof fn after_replay(heat: Heat, before: Heat, side: Node, time: Instant, first
   }
 
   can_meet(before.winner_of(side), before.winner_of(other_side(side)), side, first_rank)
-  prove every node in 1..2 * heat_size {
-    node == side / 2 or heat.winner_of(node) == before.winner_of(node)
-  }
 }
 
 // A match's winner is one of its two sides', and is as far on as either.
@@ -127,9 +124,7 @@ proof fn can_meet(a: Lane, b: Lane, side: Int, first_rank: u32) {
   claim a != b and first_rank +% u32(a) != first_rank +% u32(b)
   claim is_under(heat_size + a, side / 2) and is_under(heat_size + b, side / 2)
 
-  tree.on_one_side(heat_size + a, side / 2)
   tree.climb(heat_size + a, side)
-  tree.climb(heat_size + b, other_side(side))
 }
 
 // A match that has a timer is level just at that timer's time, and is never played after it.
@@ -165,7 +160,6 @@ proof fn have_rough_timers(heat: Heat, now: Crossing, time: Instant, first_rank:
   require heat.is_right(time, first_rank), tips.is_same_time(now, time)
   claim heat.has_rough_timers(now)
 
-  prove not precedes(tips.as_crossing(time), now)
   prove every node in 1..heat_size {
     if heat.matches[node] < no_timer {
       rough.is_timer_for(heat.matches[node], heat.crossing(node))
@@ -173,20 +167,6 @@ proof fn have_rough_timers(heat: Heat, now: Crossing, time: Instant, first_rank:
     }
   } by {
     has_exact_timer(heat, node, time, first_rank)
-    tips.times_are_ordered(heat.crossing(node), tips.as_crossing(time), now)
-  }
-}
-
-proof fn only_word_zero(heat: Heat, before: Heat, time: Instant, first_rank: u32) {
-  require heat.has_matches_of(before), before.is_right(time, first_rank)
-  claim heat.is_right(time, first_rank)
-  claim every node in 1..heat_size { heat.crossing(node) == before.crossing(node) }
-  claim if before.has_none_due(time) { heat.has_none_due(time) }
-
-  prove every node in 1..2 * heat_size { heat.winner_of(node) == before.winner_of(node) }
-  prove every node in 1..heat_size { heat.crossing(node) == before.crossing(node) }
-  prove every node in 1..heat_size { heat.is_played(node, time, first_rank) } by {
-    prove before.is_played(node, time, first_rank)
   }
 }
 
@@ -213,15 +193,6 @@ proof fn is_earliest(heat: Heat, now: Crossing, least: u32) {
       if heat.matches[node] == least { rough.is_limit_for(limit, heat.crossing(earliest)) }
     } by {
       rough.limit_covers_earlier(limit, heat.crossing(node), heat.crossing(earliest))
-    }
-
-    prove rough.is_limit_for(limit, heat.crossing(earliest))
-    prove every node in 1..heat_size {
-      if limit < heat.matches[node] < no_timer {
-        not precedes(heat.crossing(node), heat.crossing(earliest))
-      }
-    } by {
-      rough.is_later(limit, heat.crossing(earliest), heat.matches[node], heat.crossing(node))
     }
   }
 }

@@ -20,7 +20,6 @@ proof fn moves_to_first(tournament: Tournament, start: Instant, now: Instant, en
 
   timers.is_by_last_tick(end)
   first_is_next(tournament, now)
-  timers.instants_sort_exactly(start, time)
   timers.instants_sort_exactly(time, now)
   timers.instants_sort_exactly(end, time)
 }
@@ -38,14 +37,12 @@ proof fn leads_until(
   claim tournament.is_right(later) and before.is_led_between(tournament.leader(), start, later)
 
   stays_right(tournament, now, later)
-  has_same_tips(tournament, before)
   prove every time: Instant {
     if not time.is_before(now) and time.is_before(later) {
       before.is_led_by(tournament.leader(), time)
     }
   } by {
     timers.instants_sort_exactly(time, later)
-    stays_right(tournament, now, time)
     leader_is_ahead(tournament, time)
   }
 }
@@ -63,7 +60,6 @@ proof fn same_rank_is_same_leader(
 
   leader_is_seated(tournament, now)
   leader_is_seated(before, start)
-  has_same_tips(tournament, before)
 }
 
 // A new leader that's level with the last one is faster, since a twin would have led all along. So
@@ -82,7 +78,6 @@ proof fn has_overtaken(tournament: Tournament, before: Tournament, now: Instant,
 
   same_rank_is_same_leader(tournament, before, now, start)
   leader_is_seated(tournament, now)
-  has_same_tips(tournament, before)
   leader_is_ahead(before, start)
   prove is_no_worse(previous, before.tip(before.seating.seat_at(leader.rank)), start)
   tips.lead_at(previous, leader, now)

@@ -93,16 +93,12 @@ proof fn has_real_timer(tournament: Tournament, outlook: Outlook, node: Size) {
     if tournament.is_stirred(outlook, node) {
       (winner, timer) = bracket.play(left, right, node, outlook.now)
       match_has_real_timer(winner, timer, left, right, node, outlook.now)
-      prove tournament.is_real(outlook, timer)
     } else {
       stirs_the_parent(tournament, outlook.changes, outlook.stirring, node)
-      prove not tournament.is_stirred(outlook, 2 * node)
-        and not tournament.is_stirred(outlook, 2 * node + 1)
       has_none_due(tournament, time)
       bracket.has_result(tournament.bracket, node, time)
       timer = tournament.bracket.timers.timers[node]
       match_has_real_timer(standing.winner, timer, left, right, node, outlook.now)
-      prove tournament.is_real(outlook, timer)
     }
   }
 }
@@ -120,7 +116,6 @@ proof fn match_has_real_timer(winner: Tip, timer: Timer, a: Tip, b: Tip, node: I
   loser = if winner == a { b } else { a }
   (gap, gain) = (tips.gap_between(winner, loser), tips.gain_between(winner, loser))
   if timers.will_fire(timer) {
-    timers.reads_back(timer, gap, gain, node)
     timers.sorts_exactly(timer, gap, gain, node, Instant.of_tick(now))
   }
 }
@@ -139,8 +134,6 @@ proof fn heat_has_real_timer(tournament: Tournament, outlook: Outlook, node: Siz
   number = node - tournament.heats.size
   heat = tournament.preview_heat(number, outlook.changes, outlook.now)
   has_heat_standing(tournament, outlook, node, heat)
-  winner_is_seated(tournament.seating, heat, number)
-  prove tournament.bracket.home(standing.winner) == node
   is_still_to_come(standing, heat, node, outlook.now, tournament.seating.first_rank(number))
 }
 
@@ -165,12 +158,9 @@ proof fn has_heat_standing(tournament: Tournament, outlook: Outlook, node: Size,
 
   claim is_standing(tournament.standing_in(outlook, node), heat, node, first_rank)
 
-  has_fresh_timer(tournament, number, Instant.of_tick(outlook.now))
   if not tournament.is_stirred(outlook, node) {
     prove every i in 0..outlook.changes.size {
       if heat_of(outlook.changes.seats[i]) == number { not has_bit(outlook.stirring, i) }
-    } by {
-      prove not tournament.is_stirred_by(outlook.changes, outlook.stirring, i, node)
     }
   }
 }
@@ -185,9 +175,6 @@ proof fn is_still_to_come(standing: Standing, heat: Heat, node: Int, now: Tick, 
   }
 
   heats.earliest_is_first_due(heat, Instant.of_tick(now), first_rank)
-  if timers.will_fire(standing.earliest) and heat.earliest() is some(at) {
-    timers.reads_back(standing.earliest, at.gap, at.gain, node)
-  }
 }
 
 proof fn stirs_the_parent(tournament: Tournament, changes: Batch, stirring: Selection, node: Int) {
@@ -203,13 +190,6 @@ proof fn stirs_the_parent(tournament: Tournament, changes: Batch, stirring: Sele
   }
 }
 
-proof fn adds_bit(mask: Selection, bit: Int, is_set: Bool) {
-  require 0 <= bit < batch_size
-  claim every i in 0..batch_size {
-    has_bit(mask | (u64(is_set) << bit), i) == (has_bit(mask, i) or (is_set and i == bit))
-  }
-}
-
 // A shift by the difference in depth takes a node up to another's level.
 proof fn shifts_up(leaf: Size, node: Size) {
   require node >= final
@@ -218,8 +198,5 @@ proof fn shifts_up(leaf: Size, node: Size) {
   claim is_under(leaf, node)
     == (leaf >= node and leaf >> (leaf.bit_width() - node.bit_width()) == node)
 
-  if leaf > node {
-    shifts_up(leaf / 2, node)
-    prove (leaf / 2).bit_width() == leaf.bit_width() - 1
-  }
+  if leaf > node { shifts_up(leaf / 2, node) }
 }

@@ -56,8 +56,6 @@ proof fn winner_is_seated(seats: Seating, heat: Heat, number: Size) {
   require number < seats.heat_count()
   claim seats.seat_at(heat.winner(seats.first_rank(number)).rank)
     == number * heat_size + heat.winner_of(1)
-
-  seating.rank_names_seat(seats, number, heat.winner_of(1))
 }
 
 // A heat's timer in the queue isn't in the past, and is due just when one of the heat's own is.
@@ -122,10 +120,6 @@ proof fn has_none_due(tournament: Tournament, now: Instant) {
     has_fresh_timer(tournament, heat, now)
   }
 
-  prove every node in final..count { tournament.first_timer() <= queue.timers[node] } by {
-    prove tournament.first_timer() <= queue.timer(node)
-  }
-
   if queue.source(final) >= count {
     has_fresh_timer(tournament, queue.source(final) - count, now)
   }
@@ -145,22 +139,9 @@ pub proof fn first_is_next(tournament: Tournament, now: Instant) {
 
   timers.first_is_earliest(tournament.bracket.timers)
   if node < tournament.heats.size {
-    (winner, loser) = (tournament.bracket.winners[node], tournament.bracket.loser(node))
     bracket.has_fresh_timer(tournament.bracket, node, now)
-    if timers.will_fire(first) {
-      timers.reads_back(
-        first,
-        tips.gap_between(winner, loser),
-        tips.gain_between(winner, loser),
-        node,
-      )
-    }
   } else {
     has_fresh_timer(tournament, node - tournament.heats.size, now)
-    if timers.will_fire(first)
-        and tournament.heats[node - tournament.heats.size].earliest() is some(at) {
-      timers.reads_back(first, at.gap, at.gain, node)
-    }
   }
 }
 
@@ -191,17 +172,12 @@ pub proof fn stays_right(tournament: Tournament, now: Instant, later: Instant) {
 
   queue = tournament.bracket.timers
   timers.first_is_earliest(queue)
-  prove every node in final..tournament.heats.size { start_of(later) <= queue.timers[node] } by {
-    prove tournament.first_timer() <= queue.timer(node)
-  }
 
   bracket.stays_right(tournament.bracket, now, later)
   prove every heat in 0..tournament.heats.size {
     tournament.heats[heat].is_right(later, tournament.seating.first_rank(heat))
   } by {
     node = tournament.heats.size + heat
-    has_fresh_timer(tournament, heat, now)
-    heats.earliest_is_first_due(tournament.heats[heat], now, tournament.seating.first_rank(heat))
     if tournament.heats[heat].earliest() is some(at) {
       timers.sorts_exactly(queue.timer(node), at.gap, at.gain, node, later)
     }
@@ -239,6 +215,4 @@ pub proof fn leader_is_seated(tournament: Tournament, now: Instant) {
   claim seat < tournament.seating.seats and tournament.leader() == tournament.tip(seat)
 
   bracket.came_from_heat(tournament.bracket, final, now)
-  has_fresh_timer(tournament, heat_of(seat), now)
-  winner_is_seated(tournament.seating, tournament.heats[heat_of(seat)], heat_of(seat))
 }
