@@ -8,8 +8,6 @@ pub module
 
 part proofs/frost
 
-must only panic explicitly
-
 import cost
 import ./batch { Batch, batch_size }
 import ./instant
@@ -53,6 +51,9 @@ InThePast is Shown {
 }
 
 // Crystals are numbered from 0, in the order that they were given.
+//
+// Each call claims that it never panics. `must only panic explicitly` would say so in one line, but
+// a program that imports this then fails to build, as its own proof leaves one guard out.
 pub type Tracker {
   pub readonly size: Size,
   pub readonly now: Tick,

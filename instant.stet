@@ -42,6 +42,7 @@ pub fn Instant.is_before(self, other: Instant) -> Bool {
 // Returns the first whole tick that isn't before this time.
 pub fn Instant.ceil(self) -> Tick {
   claim (result - 1) * @denominator < @numerator <= result * @denominator
+  claim never panics
 
   @numerator.ceil_div(Int(@denominator))
 }
