@@ -53,22 +53,28 @@ Changes of speed that can't change the leader are made in batches of up to 64. N
 ## How it works
 | File | What it holds |
 |-|-|
-| heats.stet | The first five rounds, for 32 crystals at a time. A match is one word, with its winner and a rough timer. Timers that are too close to call are compared exactly. |
+| heats.stet | The first five rounds, for 32 crystals at a time. A match is one word, with its winner and a rough timer (rough.stet). Timers that are too close to call are compared exactly. |
 | bracket.stet | The later rounds, between the heats' winners. |
 | timers.stet | The indexed priority queue, with a timer for each heat and each later match. A timer is one number that sorts as its exact time does. |
 | tournament.stet | Firing the earliest timer, and making a batch of changes (batch.stet). preview.stet answers `next_overtaking` while a batch waits. |
 | seating.stet | Which crystal sits where. |
+| proofs/ | Why each of those keeps every match right. The words that the claims use, such as `is_right`, start beside each type. `ProofOnly` values are never built. |
 
 ## What's proved
-- The rule that plays every match at the start (`tips.play`) picks the tip that's ahead under the tie rule, without overflow. The overtaking that it gives is later than the time that it was played at, and is exactly when the winner stops being ahead. If it gives none, the winner stays ahead to the last tick. The timers that are stored, and every replay of a match, use quicker forms of that rule, which are only tested.
-- `Instant.is_before` is exact.
-- `advance` and `follow` refuse a tick just when it's in the past, and then change nothing. Otherwise they leave the clock on that tick. `set_speed` doesn't move the clock.
-- A tip that's given a new speed starts from where it was.
-- `advance` and `set_speed` never allocate. `advance` is `follow` with a closure that does nothing.
+These hold for any crystals and any series of calls, and are about the code that runs.
+
+- **The leader is the one that a scan finds:** the farthest, then the fastest, then the lowest number, even while changes of speed are waiting.
+- **Crystals grow as they were told to.** `new` gives each its reach and speed. `advance` and `follow` add speed times ticks to each reach. `set_speed` changes that one speed, and moves no tip and not the clock.
+- **No timer is stale.** Every match has the right winner, and a timer for just when its present loser will draw level, unless that's after the last tick. That's kept by every firing, replay and repair, in the heats and the bracket, and by changes made one by one or in a batch. Waiting changes are made before any timer fires.
+- **Crossing times are compared exactly.** A `Timer` sorts as its exact time does, the margin around a heat's rough timers is wide enough, and the queue gives the earliest timer. `Instant.is_before` and `ceil` are exact, and times are reduced to lowest terms.
+- **No leader is missed or made up.** Each step of `follow` finds a change that's later than the last, from the crystal that led at every instant since then, to another that leads at exactly that time. If it finds none, the leader held on to the end. The loop that hands each one to `on_change` is only tested. `set_speed` returns a change just when the leader changes.
+- **Time never runs backwards.** `advance` and `follow` refuse a tick just when it's in the past, and then change nothing. Otherwise they leave the clock on that tick. A time from `next_overtaking` is after now.
+- **Every call of a tracker ends, and none panics** if its arguments are in range. The exceptions are that `overtakings` could overflow after 2^63, and that `next_overtaking` needs stack for a recursion, one call deep for each round. For `follow` this is proved through `advance`, which is `follow` with a closure that does nothing.
+- **Nothing is allocated after `new`,** by `advance`, `set_speed`, `leader`, `reach`, `speed` or `next_overtaking`. `new` holds at most 37 bytes a crystal and 4 KB besides, in Stet's model of memory, which allows for each block being twice what was asked for.
+
+Most guards still run, though they can't fail. A program that imports the package proves part of this again when it's released, which takes about 15 seconds the first time.
 
 ## What's only tested
-- The whole tournament: the leader is the one that a scan finds, each change is reported once, in order and at its exact time, and no stale timer is left. After every step of random and exhaustive small runs, the leader, its changes, every pending timer, `next_overtaking` and `overtakings` are compared with a plain version (plain.tests). Some runs have long batches of changes, and some have crossings that no float can tell apart.
-- The priority queue, that its timers and the heats' sort as their exact times do, and that times are returned in lowest terms.
-- The answers for a million crystals, and that test/million.stet's loads each take under a minute. The times and the memory were measured by hand.
-
-The indexes and most of the arithmetic in the tournament and the queue, and the range of a tip after a change of speed, are checked at run time.
+- That `next_overtaking` gives the earliest timer, and none only if there's none, and that `overtakings` counts every timer. After every step of random and exhaustive small runs, those two, the leader, the changes that `on_change` hears and every pending timer are compared with a plain version (plain.tests). Some runs have long or full batches of changes, and some have crossings that no float can tell apart.
+- That `new` asks for at most 18.5 bytes a crystal and 1 KB besides, for up to a million crystals.
+- The speed: test/million.stet's loads each take under a minute, and give the right answers. The times in the table were measured by hand.

@@ -64,8 +64,8 @@ pub type Tracker {
   // before the clock moves, so no reach depends on them.
   waiting: Batch,
 }
-  // Every match has the right winner, and a timer for just when it will be overtaken. So no timer
-  // is stale, and each one that's due has fired.
+  // For the speeds that the tournament has been given, every match has the right winner, and a
+  // timer for just when it will be overtaken. Each one that's due has fired.
   claim @tournament.is_settled(Instant.of_tick(@now))
   claim @tournament.has_crystals(@now) and @tournament.seating.size == @size
   claim @waiting.size < batch_size and can_wait(@tournament, @waiting, @now)
