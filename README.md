@@ -70,7 +70,7 @@ These hold for any crystals and any series of calls, and are about the code that
 - **No leader is missed or made up.** Each step of `follow` finds a change that's later than the last, from the crystal that led at every instant since then, to another that leads at exactly that time. If it finds none, the leader held on to the end. The loop that hands each one to `on_change` is only tested. `set_speed` returns a change just when the leader changes.
 - **Time never runs backwards.** `advance` and `follow` refuse a tick just when it's in the past, and then change nothing. Otherwise they leave the clock on that tick. A time from `next_overtaking` is after now.
 - **Every call of a tracker ends, and none panics** if its arguments are in range. The exceptions are that `overtakings` could overflow after 2^63, and that `next_overtaking` needs stack for a recursion, one call deep for each round. For `follow` this is proved through `advance`, which is `follow` with a closure that does nothing.
-- **Nothing is allocated after `new`,** by `advance`, `set_speed`, `leader`, `reach`, `speed` or `next_overtaking`. `new` holds at most 37 bytes a crystal and 4 KB besides, in Stet's model of memory, which allows for each block being twice what was asked for.
+- **Nothing is allocated after `new`,** by `advance`, `set_speed`, `leader`, `reach`, `speed` or `next_overtaking`. Its lists' lengths are fixed by the count of crystals: a heat for each 32, and two winners and three timers for each heat.
 
 Most guards still run, though they can't fail. A program that imports the package proves part of this again when it's released, which takes about 15 seconds the first time.
 

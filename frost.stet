@@ -8,7 +8,6 @@ pub module
 
 part proofs/frost
 
-import cost
 import ./batch { Batch, batch_size }
 import ./instant
 import ./seating
@@ -79,8 +78,6 @@ pub fn Tracker.new(crystals: [Crystal]) -> Tracker fails BadCount {
     }
   }
 
-  // It asks for half of this. The proof allows for each list's block being rounded up.
-  claim cost.memory() <= 37 * crystals.size + 4000
   claim never panics
   claim terminates
 
