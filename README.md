@@ -72,7 +72,7 @@ These hold for any crystals and any series of calls, and are about the code that
 - **Every call of a tracker ends, and none panics** if its arguments are in range. The exceptions are that `overtakings` could overflow after 2^63, and that `next_overtaking` needs stack for a recursion, one call deep for each round. For `follow` this is proved through `advance`, which is `follow` with a closure that does nothing.
 - **Nothing is allocated after `new`,** by `advance`, `set_speed`, `leader`, `reach`, `speed` or `next_overtaking`. Its lists' lengths are fixed by the count of crystals: a heat for each 32, and two winners and three timers for each heat.
 
-Most guards still run, though they can't fail. A program that imports the package proves part of this again when it's released, which takes about 15 seconds the first time.
+Most guards still run, though they can't fail. A program that imports the package proves part of this again when it's released, which takes 15 to 20 seconds the first time.
 
 ## What's only tested
 - That `next_overtaking` gives the earliest timer, and none only if there's none, and that `overtakings` counts every timer. After every step of random and exhaustive small runs, those two, the leader, the changes that `on_change` hears and every pending timer are compared with a plain version (plain.tests). Some runs have long or full batches of changes, and some have crossings that no float can tell apart.
