@@ -238,6 +238,15 @@ test "two changes that no float can tell apart are reported in order" {
   ]
 }
 
+test "two late changes that are drawn with to_float stay in order, and within their frame" {
+  // Crystal 1 takes the lead a billionth of a tick before `late`, and crystal 2 on that tick.
+  (late, speed) = (1_000_000_001, 999_999_940)
+  var tracker = tracker_of([(late * (speed + 1) - 1, 0), (late, speed), (0, speed + 1)])
+  var times = List<F64>()
+  tracker.follow(late, change => times.push(change.at.to_float()))
+  expect times.size == 2 and times[0] <= times[1] and times[1] == F64(late)
+}
+
 test "a tie goes to the lower number, however the crystals are seated" {
   size = each(1..=100)
   var tracker = Tracker.new(List.filled(size, Crystal { reach: 5, speed: 1 }))
