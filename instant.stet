@@ -47,8 +47,13 @@ pub fn Instant.ceil(self) -> Tick {
   @numerator.ceil_div(Int(@denominator))
 }
 
-// Returns the time in ticks, rounded, for drawing.
-pub fn Instant.to_float(self) -> F64 { F64(@numerator) / F64(@denominator) }
+// Returns the time in ticks, rounded, for drawing. A later time never gives a smaller float.
+pub fn Instant.to_float(self) -> F64 {
+  // Rounding never takes a time past a whole tick.
+  claim F64(@numerator / @denominator) <= result <= F64(@ceil())
+
+  F64(@numerator) / F64(@denominator)
+}
 
 pub fn lowest_terms(time: Instant) -> Instant {
   claim result.numerator * time.denominator == time.numerator * result.denominator
