@@ -68,7 +68,7 @@ These hold for any crystals and any series of calls, and are about the code that
 - **No timer is stale.** Every match has the right winner, and a timer for just when its present loser will draw level, unless that's after the last tick. That's kept by every firing, replay and repair, in the heats and the bracket, and by changes made one by one or in a batch. Waiting changes are made before any timer fires.
 - **Crossing times are compared exactly.** A `Timer` sorts as its exact time does, the margin around a heat's rough timers is wide enough, and the queue gives the earliest timer. `Instant.is_before` and `ceil` are exact, and times are reduced to lowest terms.
 - **No leader is missed or made up.** Each step of `follow` finds a change that's later than the last, from the crystal that led at every instant since then, to another that leads at exactly that time. If it finds none, the leader held on to the end. The loop that hands each one to `on_change` is only tested. `set_speed` returns a change just when the leader changes.
-- **Time never runs backwards.** `advance` and `follow` refuse a tick just when it's in the past, and then change nothing. Otherwise they leave the clock on that tick. A time from `next_overtaking` is after now.
+- **Time never runs backwards.** `advance` and `follow` refuse a tick just when it's in the past, and then change nothing. Otherwise they leave the clock on that tick. A time from `next_overtaking` is after now, and `to_float` never rounds a time past a whole tick.
 - **Every call of a tracker ends, and none panics** if its arguments are in range. The exceptions are that `overtakings` could overflow after 2^63, and that `next_overtaking` needs stack for a recursion, one call deep for each round. For `follow` this is proved through `advance`, which is `follow` with a closure that does nothing.
 - **Nothing is allocated after `new`,** by `advance`, `set_speed`, `leader`, `reach`, `speed` or `next_overtaking`. Its lists' lengths are fixed by the count of crystals: a heat for each 32, and two winners and three timers for each heat.
 
@@ -76,5 +76,6 @@ Most guards still run, though they can't fail. A program that imports the packag
 
 ## What's only tested
 - That `next_overtaking` gives the earliest timer, and none only if there's none, and that `overtakings` counts every timer. After every step of random and exhaustive small runs, those two, the leader, the changes that `on_change` hears and every pending timer are compared with a plain version (plain.tests). Some runs have long or full batches of changes, and some have crossings that no float can tell apart.
+- That `to_float` keeps two times between the same ticks in order, though it may give both the same float.
 - That `new` asks for at most 18.5 bytes a crystal and 1 KB besides, for up to a million crystals.
 - The speed: test/million.stet's loads each take under a minute, and give the right answers. The times in the table were measured by hand.

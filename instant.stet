@@ -52,7 +52,21 @@ pub fn Instant.to_float(self) -> F64 {
   // Rounding never takes a time past a whole tick.
   claim F64(@numerator / @denominator) <= result <= F64(@ceil())
 
-  F64(@numerator) / F64(@denominator)
+  // A numerator can have more bits than a float holds, but each of these three is exact.
+  (whole, rest) = (@numerator / @denominator, @numerator % @denominator)
+  proof stays_within_a_tick(whole, rest, @denominator)
+  F64(whole) + F64(rest) / F64(@denominator)
+}
+
+proof fn stays_within_a_tick(whole: Tick, rest: Int, denominator: Denominator) {
+  require 0 <= rest < denominator
+
+  spec part = F64(rest) / F64(denominator)
+  claim F64(whole) <= F64(whole) + part <= F64(if rest == 0 { whole } else { whole + 1 })
+
+  prove 0.0 <= part <= 1.0
+  prove F64(whole) + part <= F64(whole) + 1.0
+  prove F64(whole) + 1.0 == F64(whole + 1)
 }
 
 pub fn lowest_terms(time: Instant) -> Instant {
