@@ -1,0 +1,50 @@
+// Checks that next_overtaking takes about as long for each waiting change, whichever crystals the
+// changes are to. Loads are compared with each other, so the machine's speed doesn't matter.
+import frost { Crystal, Tracker }
+import random
+
+const count = 1_000_000
+
+// One more would fill the batch, and then none would be waiting.
+const waiting = 63
+
+// No load may take more than this many times as long as changes to crystals that are far apart.
+const most_ratio = 3
+
+data TooSlow { load: Text }
+
+// The last crystal is far ahead, so that a change to any other can wait.
+fn tracker_of(size: Size, edit rng: random.Rng) -> Tracker {
+  crystals = List.filled_by(size - 1, _ => {
+    Crystal { reach: rng.below(1_000_000_000), speed: rng.below(1_000_000) }
+  })
+
+  Tracker.new(crystals + [Crystal { reach: frost.max_start, speed: 0 }])
+}
+
+// Changes some crystals' speeds, and times 20 calls. It returns the best of many tries, since other
+// programs can only slow one down.
+fn time_after(edit tracker: Tracker, crystals: [Int], edit rng: random.Rng) -> Duration {
+  tracker.advance(tracker.now)
+  for crystal in crystals { _ = tracker.set_speed(crystal, rng.below(1_000_000)) }
+
+  var best = 1h
+  for _ in 0..50 {
+    start = Clock.monotonic()
+    for _ in 0..20 {
+      if tracker.next_overtaking() is none { panic("random crystals always cross") }
+    }
+
+    best = min(best, Clock.monotonic() - start)
+  }
+
+  best
+}
+
+fn main() {
+  var rng = random.new(1), tracker = tracker_of(count, edit rng)
+  apart = time_after(edit tracker, List.filled_by(waiting, _ => rng.below(count - 1)), edit rng)
+  time = time_after(edit tracker, List.filled_by(waiting, number => number), edit rng)
+  Console.print("crystals in order: {time}, against {apart}")
+  if time > apart * most_ratio { fail TooSlow { load: "crystals in order" } }
+}
