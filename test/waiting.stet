@@ -41,10 +41,28 @@ fn time_after(edit tracker: Tracker, crystals: [Int], edit rng: random.Rng) -> D
   best
 }
 
+fn check(load: Str, time: Duration, apart: Duration) {
+  Console.print("{load}: {time}, against {apart}")
+  if time > apart * most_ratio { fail TooSlow { load } }
+}
+
 fn main() {
   var rng = random.new(1), tracker = tracker_of(count, edit rng)
   apart = time_after(edit tracker, List.filled_by(waiting, _ => rng.below(count - 1)), edit rng)
-  time = time_after(edit tracker, List.filled_by(waiting, number => number), edit rng)
-  Console.print("crystals in order: {time}, against {apart}")
-  if time > apart * most_ratio { fail TooSlow { load: "crystals in order" } }
+
+  for size in [20, 100, 5000, count] {
+    tracker = tracker_of(size, edit rng)
+
+    // The changes are drawn from ever wider runs of neighbors, starting with one crystal alone.
+    var width = 1
+    while width < size {
+      first = rng.below(size - width)
+      drawn = List.filled_by(waiting, _ => first + rng.below(width))
+      check("{width} neighbors of {size}", time_after(edit tracker, drawn, edit rng), apart)
+      width *= 4
+    }
+
+    in_order = List.filled_by(waiting, number => number % (size - 1))
+    check("{size} crystals in order", time_after(edit tracker, in_order, edit rng), apart)
+  }
 }
