@@ -78,4 +78,4 @@ Most guards still run, though they can't fail. A program that imports the packag
 - That `next_overtaking` gives the earliest timer, and none only if there's none, and that `overtakings` counts every timer. After every step of random and exhaustive small runs, those two, the leader, the changes that `on_change` hears and every pending timer are compared with a plain version (plain.tests). Some runs have long or full batches of changes, and some have crossings that no float can tell apart.
 - That `to_float` keeps two times between the same ticks in order, though it may give both the same float.
 - That `new` asks for at most 18.5 bytes a crystal and 1 KB besides, for up to a million crystals.
-- The speed: test/million.stet's loads each take under a minute, and give the right answers. The times in the table were measured by hand.
+- The speed: test/million.stet's loads each take under a minute, and give the right answers. `next_overtaking` isn't much slower when the waiting changes are to neighbors (test/waiting.stet). The times in the table were measured by hand.

@@ -6,12 +6,22 @@ pub fn Tournament.next_time(self, changes: Batch, now: Tick) -> Instant? {
   proved require @can_take(changes, now)
   claim if result is some(time) { Instant.of_tick(now).is_before(time) }
 
-  // Most changes leave their heat's standing as it was, and so can't matter further up.
-  var stirring: Selection = 0
-  for i in 0..changes.size {
-    node = @heats.size + heat_of(changes.seats[i])
-    stirs = @preview_standing(node, changes, now) != @bracket.standing(node)
-    stirring |= u64(stirs) << i
+  // Most changes leave their heat's standing as it was, and so can't matter further up. A heat's
+  // changes are all tried together, so that each is made only once.
+  var stirring: Selection = 0, untried = changes.between(0, u32.max_value())
+  while untried != 0 {
+    invariant every i in 0..batch_size {
+      if has_bit(untried, i) { i < changes.size }
+    }
+
+    invariant @has_stirring(changes, stirring | untried, changes.size, now)
+    decreases untried
+
+    heat = heat_of(changes.seats[masks.first_set_bit(untried)])
+    node = @heats.size + heat
+    own = changes_in(changes, heat)
+    if @preview_standing(node, changes, now) != @bracket.standing(node) { stirring |= own }
+    untried &= ~own
   }
 
   spec outlook = Outlook { changes, stirring, now }
@@ -106,8 +116,7 @@ inline fn Tournament.preview_heat(self, number: Size, changes: Batch, now: Tick)
   }
 
   var heat = copy @heats[number]
-  first_seat = u32(number * heat_size)
-  var rest = changes.between(first_seat, first_seat + (heat_size - 1))
+  var rest = changes_in(changes, number)
   while rest != 0 {
     invariant every lane in 0..heat_size {
       heat.tip(lane, 0).reach(now) == @heats[number].tip(lane, 0).reach(now)
@@ -126,6 +135,16 @@ inline fn Tournament.preview_heat(self, number: Size, changes: Batch, now: Tick)
   }
 
   heat
+}
+
+inline fn changes_in(changes: Batch, heat: Size) -> Selection {
+  proved require heat < 1 << 27
+  claim every i in 0..batch_size {
+    has_bit(result, i) == (i < changes.size and heat_of(changes.seats[i]) == heat)
+  }
+
+  first_seat = u32(heat * heat_size)
+  changes.between(first_seat, first_seat + (heat_size - 1))
 }
 
 fn is_below(leaf: Size, node: Size) -> Bool {
