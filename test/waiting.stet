@@ -22,47 +22,50 @@ fn tracker_of(size: Size, edit rng: random.Rng) -> Tracker {
   Tracker.new(crystals + [Crystal { reach: frost.max_start, speed: 0 }])
 }
 
-// Changes some crystals' speeds, and times 20 calls. It returns the best of many tries, since other
-// programs can only slow one down.
-fn time_after(edit tracker: Tracker, crystals: [Int], edit rng: random.Rng) -> Duration {
+// Leaves just these crystals' changes waiting.
+fn change_speeds(edit tracker: Tracker, crystals: [Int], edit rng: random.Rng) {
   tracker.advance(tracker.now)
   for crystal in crystals { _ = tracker.set_speed(crystal, rng.below(1_000_000)) }
-
-  var best = 1h
-  for _ in 0..50 {
-    start = Clock.monotonic()
-    for _ in 0..20 {
-      if tracker.next_overtaking() is none { panic("random crystals always cross") }
-    }
-
-    best = min(best, Clock.monotonic() - start)
-  }
-
-  best
 }
 
-fn check(load: Str, time: Duration, apart: Duration) {
-  Console.print("{load}: {time}, against {apart}")
-  if time > apart * most_ratio { fail TooSlow { load } }
+fn time_20_calls(tracker: Tracker) -> Duration {
+  start = Clock.monotonic()
+  for _ in 0..20 {
+    if tracker.next_overtaking() is none { panic("random crystals always cross") }
+  }
+
+  Clock.monotonic() - start
+}
+
+// The two take turns, and the best try of each counts, since other programs can only slow one down.
+fn compare(load: Str, tracker: Tracker, apart: Tracker) {
+  var time = 1h, usual = 1h
+  for _ in 0..100 {
+    time = min(time, time_20_calls(tracker))
+    usual = min(usual, time_20_calls(apart))
+  }
+
+  Console.print("{load}: {time}, against {usual}")
+  if time > usual * most_ratio { fail TooSlow { load } }
 }
 
 fn main() {
-  var rng = random.new(1), tracker = tracker_of(count, edit rng)
-  apart = time_after(edit tracker, List.filled_by(waiting, _ => rng.below(count - 1)), edit rng)
+  var rng = random.new(1), apart = tracker_of(count, edit rng)
+  change_speeds(edit apart, List.filled_by(waiting, _ => rng.below(count - 1)), edit rng)
 
   for size in [20, 100, 5000, count] {
-    tracker = tracker_of(size, edit rng)
+    var tracker = tracker_of(size, edit rng)
 
     // The changes are drawn from ever wider runs of neighbors, starting with one crystal alone.
     var width = 1
     while width < size {
       first = rng.below(size - width)
-      drawn = List.filled_by(waiting, _ => first + rng.below(width))
-      check("{width} neighbors of {size}", time_after(edit tracker, drawn, edit rng), apart)
+      change_speeds(edit tracker, List.filled_by(waiting, _ => first + rng.below(width)), edit rng)
+      compare("{width} neighbors of {size}", tracker, apart)
       width *= 4
     }
 
-    in_order = List.filled_by(waiting, number => number % (size - 1))
-    check("{size} crystals in order", time_after(edit tracker, in_order, edit rng), apart)
+    change_speeds(edit tracker, List.filled_by(waiting, number => number % (size - 1)), edit rng)
+    compare("{size} crystals in order", tracker, apart)
   }
 }
