@@ -139,7 +139,10 @@ pub fn Tracker.speed(self, crystal: Size) -> Speed {
 // Returns the time of the earliest timer, which is always after now. The leader can't change before
 // then unless a speed does. It's none if no timer will fire by max_tick.
 pub fn Tracker.next_overtaking(self) -> Instant? {
-  claim if result is some(time) { Instant.of_tick(@now).is_before(time) }
+  claim if result is some(time) {
+    Instant.of_tick(@now).is_before(time) and instant.is_reduced(time)
+  }
+
   claim never allocates
   claim never panics except ["deep recursion"]
   claim terminates
@@ -224,6 +227,7 @@ inline fn next_change(
       and change.leader == leader_of(tournament)
       and change.leader != previous
       and tips.is_same_time(tips.as_crossing(change.at), clock)
+      and instant.is_reduced(change.at)
       and (old clock).is_before(clock)
       and tournament.slack() < (old tournament).slack()
   } else {

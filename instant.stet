@@ -69,9 +69,11 @@ proof fn stays_within_a_tick(whole: Tick, rest: Int, denominator: Denominator) {
   prove F64(whole) + 1.0 == F64(whole + 1)
 }
 
+pub spec fn is_reduced(time: Instant) -> Bool { time.numerator.gcd(Int(time.denominator)) == 1 }
+
 pub fn lowest_terms(time: Instant) -> Instant {
   claim result.numerator * time.denominator == time.numerator * result.denominator
-  claim result.numerator.gcd(Int(result.denominator)) == 1
+  claim is_reduced(result)
   claim if time.denominator == 1 { result == time }
 
   common = time.numerator.gcd(Int(time.denominator))
