@@ -30,13 +30,15 @@ pub fn Tournament.next_time(self, changes: Batch, now: Tick) -> Instant? {
   if not timers.will_fire(timer) { return none }
 
   node = Int(timers.node_of(timer))
-  if node >= @heats.size {
-    return @preview_heat(node - @heats.size, changes, now).earliest()?.time()
+  crossing = if node >= @heats.size {
+    @preview_heat(node - @heats.size, changes, now).earliest() else panic("its heat has this timer")
+  } else {
+    left = @preview(2 * node, changes, stirring, now, proof_only(stirring))
+    right = @preview(2 * node + 1, changes, stirring, now, proof_only(stirring))
+    tips.crossing(left.winner, right.winner)
   }
 
-  left = @preview(2 * node, changes, stirring, now, proof_only(stirring))
-  right = @preview(2 * node + 1, changes, stirring, now, proof_only(stirring))
-  tips.crossing(left.winner, right.winner).time()
+  crossing.time() else panic("a timer that will fire is due by max_tick")
 }
 
 // Returns a node's standing after the changes. Of those that are `stirring`, only the ones in

@@ -50,7 +50,12 @@ spec fn Tournament.standing_in(self, outlook: Outlook, node: Size) -> Standing {
   )
 }
 
-// True if a timer never fires, or is for a crossing at its node that's after now.
+// True if a crossing is after now, and the clock can get to it.
+spec fn is_coming(at: Crossing, now: Tick) -> Bool {
+  at.gain > 0 and now * at.gain < at.gap <= instant.max_tick * at.gain
+}
+
+// True if a timer never fires, or is for a crossing at its node that's still to come.
 spec fn Tournament.is_real(self, outlook: Outlook, timer: Timer) -> Bool {
   require @can_take(outlook.changes, outlook.now)
 
@@ -66,7 +71,7 @@ spec fn Tournament.is_real(self, outlook: Outlook, timer: Timer) -> Bool {
     @preview_heat(node - @heats.size, outlook.changes, outlook.now).earliest()
   }
 
-  at is some(time) and time.gain > 0 and time.gap > outlook.now * time.gain
+  at is some(time) and is_coming(time, outlook.now)
 }
 
 proof fn has_real_timer(tournament: Tournament, outlook: Outlook, node: Size) {
@@ -109,9 +114,7 @@ proof fn match_has_real_timer(winner: Tip, timer: Timer, a: Tip, b: Tip, node: I
 
   spec at = tips.crossing(a, b)
   claim winner == a or winner == b
-  claim if timers.will_fire(timer) {
-    timers.node_of(timer) == node and at.gain > 0 and at.gap > now * at.gain
-  }
+  claim if timers.will_fire(timer) { timers.node_of(timer) == node and is_coming(at, now) }
 
   loser = if winner == a { b } else { a }
   (gap, gain) = (tips.gap_between(winner, loser), tips.gain_between(winner, loser))
@@ -168,10 +171,7 @@ proof fn has_heat_standing(tournament: Tournament, outlook: Outlook, node: Size,
 proof fn is_still_to_come(standing: Standing, heat: Heat, node: Int, now: Tick, first_rank: u32) {
   require heat.is_settled(now, first_rank), is_standing(standing, heat, node, first_rank)
   claim if timers.will_fire(standing.earliest) {
-    timers.node_of(standing.earliest) == node
-      and heat.earliest() is some(at)
-      and at.gain > 0
-      and at.gap > now * at.gain
+    timers.node_of(standing.earliest) == node and heat.earliest() is some(at) and is_coming(at, now)
   }
 
   heats.earliest_is_first_due(heat, Instant.of_tick(now), first_rank)
