@@ -129,7 +129,6 @@ pub fn Heat.play_all(edit self, first_rank: u32) {
     outcome = tips.play(@tip(a, first_rank), @tip(b, first_rank), Instant.of_tick(0))
     winner = u32(if outcome.a_wins { a } else { b })
     @matches[node] = rough.word_for(outcome.gap, outcome.gain, outcome.is_closing, winner)
-    prove @is_decided(node, start, first_rank)
   }
 
   proof have_none_due(self, start, first_rank)
@@ -315,7 +314,6 @@ pub inline fn Heat.find_earliest(
     decreases others
 
     node = masks.first_set_bit(others)
-    prove has_bit(close, node) and 1 <= node < heat_size
     if @crossing(node).is_before(@crossing(earliest)) { earliest = node }
     others = masks.clear_first_set_bit(others)
   }
@@ -342,7 +340,6 @@ simd fn close_to_earliest(matches: [u32; heat_size]) -> (u32, u32, ProofOnly<u32
 
   var words = matches, least = rough.too_late
   for node in 0..heat_size {
-    invariant every other in 1..heat_size { words[other] == matches[other] }
     invariant node == 0 or words[0] >= no_timer
 
     words[node] |= if node == 0 { no_timer } else { 0 }

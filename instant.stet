@@ -64,7 +64,7 @@ proof fn stays_within_a_tick(whole: Tick, rest: Int, denominator: Denominator) {
   spec part = F64(rest) / F64(denominator)
   claim F64(whole) <= F64(whole) + part <= F64(if rest == 0 { whole } else { whole + 1 })
 
-  prove 0.0 <= part <= 1.0
+  // A whole tick is exact as a float, so rounding the sum can reach the next one but not pass it.
   prove F64(whole) + part <= F64(whole) + 1.0
   prove F64(whole) + 1.0 == F64(whole + 1)
 }

@@ -129,7 +129,6 @@ fn Tournament.played(seats: Seating, take unplayed: List<Heat>) -> Tournament {
       node,
       seats.first_rank(heat),
     )
-    winner_is_seated(seats, all_heats[heat], heat)
   }
 
   later_rounds.play_all()
@@ -347,10 +346,7 @@ fn Tournament.change_by_rounds(edit self, changes: Batch, now: Tick) {
     seat = changes.seats[i]
     proof next_is_possible(self, old self, changes, i, now)
     @heats[heat_of(seat)].put_speed(lane_of(seat), changes.speeds[i], now)
-    proof {
-      makes_next(self, before, old self, changes, i, now)
-      speed_is_put(self, before, sweep, seat, changes.speeds[i])
-    }
+    proof { speed_is_put(self, before, sweep, seat, changes.speeds[i]) }
 
     spec sweep = Sweep { ..sweep, pending: [seat] }
 

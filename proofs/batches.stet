@@ -169,29 +169,6 @@ spec fn Tournament.is_same_except(self, before: Tournament, heat: Size) -> Bool 
     and every other in 0..@heats.size { other == heat or @heats[other] == before.heats[other] }
 }
 
-proof fn makes_next(
-  tournament: Tournament,
-  before: Tournament,
-  start: Tournament,
-  changes: Batch,
-  i: Int,
-  now: Tick,
-) {
-  require 0 <= i < changes.size, before.has_made(start, changes, i, now)
-
-  spec heat = heat_of(changes.seats[i])
-
-  require tournament.is_same_except(before, heat)
-  require tournament.heats[heat].has_new_speed(
-    before.heats[heat],
-    lane_of(changes.seats[i]),
-    changes.speeds[i],
-    now,
-  )
-
-  claim tournament.has_made(start, changes, i + 1, now)
-}
-
 pub proof fn has_same_tips(tournament: Tournament, before: Tournament) {
   require tournament.has_tips_of(before)
   claim every seat in 0..before.seating.seats { tournament.tip(u32(seat)) == before.tip(u32(seat)) }

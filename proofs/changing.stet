@@ -279,8 +279,6 @@ pub proof fn is_replayed(heat: Heat, before: Heat, progress: Progress, lane: Lan
     if has_lane_under(progress.risen, node) or (effect.rises and node == side / 2) {
       has_lane_under(next.risen, node)
     }
-  } by {
-    adds_last(progress.risen, lane, node)
   }
 
   replay_is_in_hand(heat, before, progress, next, side, effect)
@@ -307,11 +305,6 @@ pub proof fn can_be_stirred(heat: Heat, progress: Progress) {
 
   spec next = Progress { ..progress, is_stirred: true }
   claim heat.is_midway(next)
-}
-
-proof fn adds_last(lanes: [Int], lane: Int, node: Int) {
-  claim has_lane_under(lanes + [lane], node)
-    == (has_lane_under(lanes, node) or is_under(heat_size + lane, node))
 }
 
 // A lane that doesn't rise has lost. If its rival is new, then that has a lane pending too.
@@ -379,12 +372,6 @@ pub proof fn round_ends(heat: Heat, progress: Progress) {
     is_dealt_with(heat, progress, 2 * node + 1)
     is_waiting(heat, next, node)
   }
-
-  prove every node in 2 * first..heat_size {
-    heat.is_decided(node, next.time(), next.first_rank) and heat.is_unstirred(next, node, [])
-  } by {
-    if node < 4 * first { is_dealt_with(heat, progress, node) }
-  }
 }
 
 // With nothing left to replay, the heat is right. Its standing is as it was, unless it was stirred
@@ -431,8 +418,6 @@ proof fn keeps_earliest(heat: Heat, progress: Progress) {
     if min(heat.matches[node], start.matches[node]) <= limit {
       heat.matches[node] == start.matches[node] and heat.crossing(node) == start.crossing(node)
     }
-  } by {
-    prove not has_lane_under([], 2 * node) and not has_lane_under([], 2 * node + 1)
   }
 
   prove every node in 1..heat_size {

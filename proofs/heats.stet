@@ -123,8 +123,6 @@ proof fn can_meet(a: Lane, b: Lane, side: Int, first_rank: u32) {
   require side > 1, is_under(heat_size + a, side), is_under(heat_size + b, other_side(side))
   claim a != b and first_rank +% u32(a) != first_rank +% u32(b)
   claim is_under(heat_size + a, side / 2) and is_under(heat_size + b, side / 2)
-
-  tree.climb(heat_size + a, side)
 }
 
 // A match that has a timer is level just at that timer's time, and is never played after it.

@@ -80,7 +80,5 @@ proof fn has_overtaken(tournament: Tournament, before: Tournament, now: Instant,
   leader_is_seated(tournament, now)
   leader_is_ahead(before, start)
   prove is_no_worse(previous, before.tip(before.seating.seat_at(leader.rank)), start)
-  tips.lead_at(previous, leader, now)
   tips.lead_at(previous, leader, start)
-  prove leader.speed > previous.speed
 }

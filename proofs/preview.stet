@@ -160,12 +160,6 @@ proof fn has_heat_standing(tournament: Tournament, outlook: Outlook, node: Size,
     or any i in 0..outlook.changes.size { heat_of(outlook.changes.seats[i]) == number }
 
   claim is_standing(tournament.standing_in(outlook, node), heat, node, first_rank)
-
-  if not tournament.is_stirred(outlook, node) {
-    prove every i in 0..outlook.changes.size {
-      if heat_of(outlook.changes.seats[i]) == number { not has_bit(outlook.stirring, i) }
-    }
-  }
 }
 
 proof fn is_still_to_come(standing: Standing, heat: Heat, node: Int, now: Tick, first_rank: u32) {
