@@ -3,6 +3,7 @@
 ## Open questions about the spec
 - SPEC.md doesn't say whether a caller may act between whole units of time. Here the clock stops, and speeds change, only on whole ticks, since a change at an arbitrary fraction would need numbers that grow without limit. Overtakings still happen, and are reported, at their exact fractions of a tick.
 - SPEC.md speaks only of growing crystals. Here a speed may be 0 but not negative, and no crystal is added or removed after the start.
+- SPEC.md leaves open how callers hear of a new leader. Here `on_change` can't read the tracker, fail or stop the clock, so a caller can't react before the next whole tick. The alternative is a call that stops at each change.
 
 ## What must always hold
 1. The leader is the crystal that a scan of every crystal would find: the farthest, then the fastest, then the lowest number.

@@ -29,12 +29,12 @@ demo/main.stet draws a few frames of an animation. Build it with `stet build dem
 | `Tracker.new(crystals)` | Starts at tick 0. It fails if there are no crystals, or more than 2^32 - 1. |
 | `leader()` | Returns the crystal that reaches farthest now. A tie goes to the faster one, and then to the lower number. |
 | `advance(to)` | Moves the clock to a tick. It fails, and changes nothing, if that's in the past. |
-| `follow(to, on_change)` | Does the same, and passes each `LeadChange { at, previous, leader }` to `on_change`, in order. Overtakings at one instant make one change. |
+| `follow(to, on_change)` | Does the same, and passes each `LeadChange { at, previous, leader }` to `on_change`, in order. Overtakings at one instant make one change. `on_change` can't use the tracker or fail, so for that, collect the changes and handle them afterward. |
 | `set_speed(crystal, speed)` | Changes a speed from now on. It returns a `LeadChange` if that breaks a tie for the lead. |
 | `next_overtaking()` | Returns when the next timer fires, in any match, or none. `advance(time.ceil())` jumps there. |
 | `reach(crystal)`, `speed(crystal)`, `now`, `size`, `overtakings` | Read the current state. The last counts the timers that have fired. |
 
-The clock stops only on whole ticks, but a change's time is an `Instant`: an exact fraction in lowest terms, with `numerator`, `denominator`, `is_before`, `ceil` and `to_float`.
+The clock stops only on whole ticks, but a change's time is an `Instant`: an exact fraction in lowest terms, with `numerator`, `denominator`, `is_before`, `ceil` and `to_float`. The float is for drawing, since two close times may get the same one.
 
 You choose the units. A `Tick` is 0 to 4×10^9 (46 days of milliseconds), a `Speed` is 0 to 10^9 per tick, and a starting reach, a `Start`, is 0 to 10^18. A number outside its range, or a crystal that doesn't exist, is a panic, so check outside input first, as with `Speed.of(n)`.
 
@@ -66,16 +66,18 @@ These hold for any crystals and any series of calls, and are about the code that
 - **The leader is the one that a scan finds:** the farthest, then the fastest, then the lowest number, even while changes of speed are waiting.
 - **Crystals grow as they were told to.** `new` gives each its reach and speed. `advance` and `follow` add speed times ticks to each reach. `set_speed` changes that one speed, and moves no tip and not the clock.
 - **No timer is stale.** Every match has the right winner, and a timer for just when its present loser will draw level, unless that's after the last tick. That's kept by every firing, replay and repair, in the heats and the bracket, and by changes made one by one or in a batch. Waiting changes are made before any timer fires.
-- **Crossing times are compared exactly.** A `Timer` sorts as its exact time does, the margin around a heat's rough timers is wide enough, and the queue gives the earliest timer. `Instant.is_before` and `ceil` are exact, and times are reduced to lowest terms.
+- **Crossing times are compared exactly.** A `Timer` sorts as its exact time does, the margin around a heat's rough timers is wide enough, and the queue gives the earliest timer. `Instant.is_before` and `ceil` are exact, and the times that you're given are in lowest terms.
 - **No leader is missed or made up.** Each step of `follow` finds a change that's later than the last, from the crystal that led at every instant since then, to another that leads at exactly that time. If it finds none, the leader held on to the end. The loop that hands each one to `on_change` is only tested. `set_speed` returns a change just when the leader changes.
 - **Time never runs backwards.** `advance` and `follow` refuse a tick just when it's in the past, and then change nothing. Otherwise they leave the clock on that tick. A time from `next_overtaking` is after now, and `to_float` never rounds a time past a whole tick.
 - **Every call of a tracker ends, and none panics** if its arguments are in range. The exceptions are that `overtakings` could overflow after 2^63, and that `next_overtaking` needs stack for a recursion, one call deep for each round. For `follow` this is proved through `advance`, which is `follow` with a closure that does nothing.
 - **Nothing is allocated after `new`,** by `advance`, `set_speed`, `leader`, `reach`, `speed` or `next_overtaking`. Its lists' lengths are fixed by the count of crystals: a heat for each 32, and two winners and three timers for each heat.
 
-Most guards still run, though they can't fail. A program that imports the package proves part of this again when it's released, which takes 15 to 20 seconds the first time.
+Most guards still run, though they can't fail. A program that imports the package proves part of this again when it's released, which takes up to two minutes the first time.
+
+If your program says `must only panic explicitly`, Stet doesn't carry over that the leader is a crystal, and refuses `tracker.reach(tracker.leader())`. Check it first, with `if leader >= tracker.size { panic("a leader is a crystal") }`.
 
 ## What's only tested
-- That `next_overtaking` gives the earliest timer, and none only if there's none, and that `overtakings` counts every timer. After every step of random and exhaustive small runs, those two, the leader, the changes that `on_change` hears and every pending timer are compared with a plain version (plain.tests). Some runs have long or full batches of changes, and some have crossings that no float can tell apart.
+- That `next_overtaking` gives the earliest timer (so the leader can't change before it), and none only if there's none, and that `overtakings` counts every timer. After every step of random and exhaustive small runs, those two, the leader, the changes that `on_change` hears and every pending timer are compared with a plain version (plain.tests). Some runs have long or full batches of changes, and some have crossings that no float can tell apart.
 - That `to_float` keeps two times between the same ticks in order, though it may give both the same float.
 - That `new` asks for at most 18.5 bytes a crystal and 1 KB besides, for up to a million crystals.
 - The speed: test/million.stet's loads each take under a minute, and give the right answers. `next_overtaking` isn't much slower when the waiting changes are to neighbors (test/waiting.stet). The times in the table were measured by hand.
