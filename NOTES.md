@@ -1,18 +1,21 @@
 # Notes
 
 ## Open questions about the spec
-- SPEC.md doesn't say whether a caller may act between whole units of time. Here the clock stops, and speeds change, only on whole ticks, since a change at an arbitrary fraction would need numbers that grow without limit. Overtakings still happen, and are reported, at their exact fractions of a tick.
-- SPEC.md speaks only of growing crystals. Here a speed may be 0 but not negative, and no crystal is added or removed after the start.
-- SPEC.md leaves open how callers hear of a new leader. Here `on_change` can't read the tracker, fail or stop the clock, so a caller can't react before the next whole tick. The alternative is a call that stops at each change.
+None.
 
 ## What must always hold
-1. The leader is the crystal that a scan of every crystal would find: the farthest, then the fastest, then the lowest number.
+1. The leader is the crystal that a scan of the living crystals would find: the farthest, then the fastest, then the lowest number, whatever their ages. It's nobody just when none is alive.
 2. Crossing times are compared exactly, however close they are.
 3. Time never runs backwards.
 4. A change of speed never moves a tip, and no overtaking that it has called off or put off happens at its old time.
-5. I hear of every new leader once, in order and at its exact time, and never of one that didn't lead.
-6. Memory is proportional to the number of crystals, and nothing is allocated after the start.
-7. A million crystals go through a few million overtakings in seconds.
+5. I hear of every change of leader once, in order and at its exact time, and never of one that didn't happen.
+6. A tracker takes at most 19 bytes for each place of room, and 2 KB besides. Nothing is allocated after the start, however many crystals come and go.
+7. A million crystals go through a few million overtakings, additions and removals in seconds. Neither adding nor removing scans all the crystals or all the room.
+8. A melted crystal leaves no trace: it never leads again, none of its overtakings happens, and the next crystal to get its number inherits nothing from it.
+9. No two living crystals share a number. A new one gets the lowest that's not in use.
+10. Adding or removing a crystal leaves the others' numbers, reaches and speeds alone, and a call that fails changes nothing.
 
 ## Other rules
 - Every timer that comes due fires, and is counted in `overtakings`, even if others are due at the same instant.
+- A negative number is treated like any other that's out of range: it's refused as a room, it isn't alive, and removing it fails.
+- If a room is both out of range and too small for its crystals, the failure says that it's out of range.
