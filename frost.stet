@@ -10,6 +10,7 @@ part proofs/frost
 
 import ./batch { Batch, batch_size }
 import ./instant
+import ./roster { Roster }
 import ./seating
 import ./tips { Tip, scaled_reach }
 import ./tournament as tournaments { Tournament }
@@ -43,6 +44,17 @@ BadCount is Shown {
   }
 }
 
+pub type BadRoom = out_of_range | too_small
+
+BadRoom is Shown {
+  fn text(self) -> Text {
+    match self {
+      :out_of_range => "a tracker has room for 1 to {max_crystals} crystals"
+      :too_small => "there are more crystals than there's room for"
+    }
+  }
+}
+
 pub data InThePast { now: Tick, asked: Tick }
 
 InThePast is Shown {
@@ -54,10 +66,12 @@ InThePast is Shown {
 // Each call claims that it never panics. `must only panic explicitly` would say so in one line, but
 // a program that imports this then fails to build, as its own proof leaves one guard out.
 pub type Tracker {
+  // How many crystals there's room for.
   pub readonly size: Size,
   pub readonly now: Tick,
   // How many timers have fired, anywhere in the tournament. It measures the work done.
   pub readonly overtakings: Int,
+  roster: Roster,
   tournament: Tournament,
   // Changes of speed that can't change the leader wait here, to be made together. They're all made
   // before the clock moves, so no reach depends on them.
@@ -67,41 +81,94 @@ pub type Tracker {
   // timer for just when it will be overtaken. Each one that's due has fired.
   claim @tournament.is_settled(Instant.of_tick(@now))
   claim @tournament.has_crystals(@now) and @tournament.seating.size == @size
+  claim is_roster_of(@roster, @tournament)
   claim @waiting.size < batch_size and can_wait(@tournament, @waiting, @now)
 
-// Starts the clock at tick 0. This allocates all the memory that the tracker will use.
+// Does what with_room does, with just enough room for these crystals.
 pub fn Tracker.new(crystals: [Crystal]) -> Tracker fails BadCount {
   claim fails == not (1 <= crystals.size <= max_crystals)
   claim if succeeds {
-    result.size == crystals.size and result.now == 0 and every number, crystal in crystals {
-      result.reach(number) == crystal.reach and result.speed(number) == crystal.speed
-    }
+    result.size == crystals.size and result.starts_with(crystals)
   }
 
   claim never panics
   claim terminates
 
-  size = crystals.size
-  if size == 0 { fail :no_crystals }
-  if size > max_crystals { fail :too_many_crystals }
+  if crystals.is_empty() { fail :no_crystals }
+  if crystals.size > max_crystals { fail :too_many_crystals }
+
+  Tracker.start(crystals.size, crystals)
+}
+
+// Starts the clock at tick 0. This allocates all the memory that the tracker will use.
+pub fn Tracker.with_room(room: Int, crystals: [Crystal]) -> Tracker fails BadRoom {
+  claim fails == not (1 <= room <= max_crystals and crystals.size <= room)
+  claim if succeeds { result.size == room and result.starts_with(crystals) }
+  claim never panics
+  claim terminates
+
+  if room < 1 or room > max_crystals { fail :out_of_range }
+  if crystals.size > room { fail :too_small }
+
+  Tracker.start(room, crystals)
+}
+
+// True if it's at tick 0, and has these crystals and no others.
+pub spec fn Tracker.starts_with(self, crystals: [Crystal]) -> Bool {
+  @now == 0
+    and @alive_count() == crystals.size
+    and crystals.size <= @size
+    and (every number in 0..@size { @is_alive(number) == (number < crystals.size) })
+    and every number, crystal in crystals {
+      @reach_of(number) == crystal.reach and @speed_of(number) == crystal.speed
+    }
+}
+
+fn Tracker.start(size: Size, crystals: [Crystal]) -> Tracker {
+  proved require 1 <= size <= max_crystals and crystals.size <= size
+  claim result.size == size and result.starts_with(crystals)
 
   Tracker {
     size,
     now: 0,
     overtakings: 0,
-    tournament: Tournament.new(size, number => (crystals[number].reach, crystals[number].speed)),
+    roster: Roster.new(size, crystals.size),
+    tournament: Tournament.new(size, crystals.size, n => (crystals[n].reach, crystals[n].speed)),
     waiting: batch.empty,
   }
 }
 
-// Returns the crystal that reaches farthest. A tie goes to the faster, and then the lower number.
-pub fn Tracker.leader(self) -> Size {
-  claim result < @size
-  claim every other in 0..@size {
-    @reach(result) > @reach(other)
-      or (@reach(result) == @reach(other)
-        and (@speed(result) > @speed(other)
-          or (@speed(result) == @speed(other) and result <= other)))
+pub fn Tracker.alive_count(self) -> Size {
+  claim result == range_list(0, @size).count(number => @is_alive(number))
+  claim never allocates
+  claim never panics
+  claim terminates
+
+  @roster.count
+}
+
+// Returns whether a number, which may be any at all, is a living crystal's.
+pub inline fn Tracker.is_alive(self, number: Int) -> Bool {
+  claim if result { 0 <= number < @size }
+  claim never allocates
+  claim never panics
+  claim terminates
+
+  @roster.has(number)
+}
+
+// Returns the crystal that reaches farthest, or none if no crystal is alive. A tie goes to the
+// faster, and then the lower number.
+pub fn Tracker.leader(self) -> Size? {
+  claim (result is none) == every number in 0..@size { not @is_alive(number) }
+  claim if result is some(leader) {
+    @is_alive(leader) and every other in 0..@size {
+      not @is_alive(other)
+        or @reach(leader) > @reach(other)
+        or (@reach(leader) == @reach(other)
+          and (@speed(leader) > @speed(other)
+            or (@speed(leader) == @speed(other) and leader <= other)))
+    }
   }
 
   claim never allocates
@@ -112,11 +179,12 @@ pub fn Tracker.leader(self) -> Size {
     leads_a_scan(self, other)
   }
 
+  if @roster.count == 0 { return none }
   @tournament.seating.crystal_of(@tournament.leader().rank)
 }
 
 pub fn Tracker.reach(self, crystal: Size) -> Int {
-  require crystal < @size
+  require @is_alive(crystal)
   claim result == @reach_of(crystal)
   claim never allocates
   claim never panics
@@ -126,7 +194,7 @@ pub fn Tracker.reach(self, crystal: Size) -> Int {
 }
 
 pub fn Tracker.speed(self, crystal: Size) -> Speed {
-  require crystal < @size
+  require @is_alive(crystal)
   claim result == @speed_of(crystal)
   claim never allocates
   claim never panics
@@ -137,7 +205,7 @@ pub fn Tracker.speed(self, crystal: Size) -> Speed {
 }
 
 // Returns the time of the earliest timer, which is always after now. The leader can't change before
-// then unless a speed does. It's none if no timer will fire by max_tick.
+// then unless the caller changes a crystal. It's none if no timer will fire by max_tick.
 pub fn Tracker.next_overtaking(self) -> Instant? {
   claim if result is some(time) {
     Instant.of_tick(@now).is_before(time) and instant.is_reduced(time)
@@ -186,10 +254,11 @@ pub fn Tracker.follow(edit self, to: Tick, on_change: fn(LeadChange)) fails InTh
   @now = to
 }
 
-// True if every crystal has kept its speed, and has grown by that much in each tick.
+// True if the same crystals are alive, and each has kept its speed and grown by that in each tick.
 pub spec fn Tracker.has_grown_from(self, before: Tracker) -> Bool {
   @size == before.size and every crystal in 0..@size {
-    @speed_of(crystal) == before.speed_of(crystal)
+    @is_alive(crystal) == before.is_alive(crystal)
+      and @speed_of(crystal) == before.speed_of(crystal)
       and @reach_of(crystal)
         == before.reach_of(crystal) + before.speed_of(crystal) * (@now - before.now)
   }
@@ -220,12 +289,14 @@ inline fn next_change(
     }
   }
 
-  // A change is to another crystal, which leads from exactly then.
+  // A change is from one living crystal to another, which leads from exactly then.
   claim leads(tournament, leader_of(tournament), clock)
   claim if result is some(change) {
     change.previous == previous
       and change.leader == leader_of(tournament)
       and change.leader != previous
+      and not tournament.tip_of(change.previous).is_empty()
+      and not tournament.tip_of(change.leader).is_empty()
       and tips.is_same_time(tips.as_crossing(change.at), clock)
       and instant.is_reduced(change.at)
       and (old clock).is_before(clock)
@@ -255,17 +326,19 @@ inline fn next_change(
 // Changes a crystal's speed from now on. Its tip stays where it is, so the lead changes at once
 // only if there's a tie for it. That change is returned, and follow won't report it again.
 pub inline fn Tracker.set_speed(edit self, crystal: Size, speed: Speed) -> LeadChange? {
-  require crystal < @size
+  require @is_alive(crystal)
   claim @now == old @now and @size == old @size
   claim every each in 0..@size {
-    @reach_of(each) == (old self).reach_of(each)
+    @is_alive(each) == (old self).is_alive(each)
+      and @reach_of(each) == (old self).reach_of(each)
       and @speed_of(each) == if each == crystal { speed } else { (old self).speed_of(each) }
   }
 
   claim (result is none) == (@leader() == (old self).leader())
   claim if result is some(change) {
-    change
-      == LeadChange { at: Instant.of_tick(@now), previous: (old self).leader(), leader: @leader() }
+    change.at == Instant.of_tick(@now)
+      and change.previous == (old self).leader()
+      and change.leader == @leader()
   }
 
   claim never allocates

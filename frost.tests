@@ -5,24 +5,38 @@ import ./plain { Change, Fraction, Grower, Window }
 import ./rough
 import ./timers
 
-fn tracker_of(crystals: [(Start, Speed)]) -> Tracker {
-  Tracker.new(crystals.map(((reach, speed)) => Crystal { reach, speed }))
+fn crystals_of(pairs: [(Start, Speed)]) -> List<Crystal> {
+  pairs.map(((reach, speed)) => Crystal { reach, speed })
 }
+
+fn tracker_of(crystals: [(Start, Speed)]) -> Tracker { Tracker.new(crystals_of(crystals)) }
 
 // A tracker and its plain version, which are compared after every step.
 type Pair { tracker: Tracker, window: Window }
 
-fn Pair.new(crystals: [Crystal]) -> Pair {
-  growers = crystals.map(crystal => Grower { reach: crystal.reach, speed: crystal.speed })
-  pair = Pair { tracker: Tracker.new(crystals), window: Window { crystals: growers } }
+fn Pair.new(crystals: [Crystal]) -> Pair { Pair.of(Tracker.new(crystals), crystals.size, crystals) }
+
+fn Pair.with_room(room: Size, crystals: [Crystal]) -> Pair {
+  Pair.of(Tracker.with_room(room, crystals), room, crystals)
+}
+
+fn Pair.of(take tracker: Tracker, room: Size, crystals: [Crystal]) -> Pair {
+  growers = List.filled_by(room, number => crystals.get(number).map(grower_of))
+  pair = Pair { tracker, window: Window { crystals: growers } }
   pair.compare()
   pair
 }
 
+fn grower_of(crystal: Crystal) -> Grower { Grower { reach: crystal.reach, speed: crystal.speed } }
+
 fn Pair.compare(self) {
   expect @tracker.now == @window.now
   expect @tracker.leader() == @window.leader()
-  for number, crystal in @window.crystals {
+  expect @tracker.size == @window.crystals.size
+  expect @tracker.alive_count() == @window.crystals.count(place => place is not none)
+  for number, place in @window.crystals {
+    expect @tracker.is_alive(number) == (place is not none)
+    crystal = place else continue
     expect @tracker.reach(number) == crystal.reach and @tracker.speed(number) == crystal.speed
   }
 
@@ -84,8 +98,8 @@ fn expected_timers(window: Window) -> Map<Int, Fraction> {
   size = window.crystals.size
   var expected = Map<Int, Fraction>()
   for node in 1..size {
-    left = window.leader_of(crystals_under(2 * node, size))
-    right = window.leader_of(crystals_under(2 * node + 1, size))
+    left = window.leader_of(crystals_under(2 * node, size)) else continue
+    right = window.leader_of(crystals_under(2 * node + 1, size)) else continue
     if window.crossing(left, right) is some(time) and plain.is_by(time, max_tick) {
       expected[node] = time
     }
@@ -166,11 +180,33 @@ test "a lone crystal always leads" {
 
 expect tracker_of([]) fails BadCount.no_crystals
 
-test "a tracker takes at most 18.5 bytes a crystal, and 1 KB besides" {
+expect Tracker.with_room(each(0, -1, 1 << 32, Int.max_value()), []) fails BadRoom.out_of_range
+expect Tracker.with_room(2, crystals_of([(1, 1), (2, 2), (3, 3)])) fails BadRoom.too_small
+
+test "nobody leads a bare window, and its clock still moves" {
+  var tracker = Tracker.with_room(each(1, 3, 100), [])
+  expect changes_until(edit tracker, 10).is_empty() and tracker.now == 10
+  expect tracker.leader() is none and tracker.next_overtaking() is none
+  expect tracker.alive_count() == 0
+  expect tracker.advance(9) fails InThePast { now: 10, asked: 9 }
+}
+
+test "a tracker with room to spare agrees with a scan of its crystals" {
+  room = each(1, 2, 5, 32, 33, 70)
+  for count in 0..=room {
+    var pair =
+      Pair.with_room(room, List.filled_by(count, n => Crystal { reach: n % 7, speed: n % 5 }))
+    pair.advance(1)
+    pair.advance(max_tick)
+  }
+}
+
+test "a tracker takes at most 18.75 bytes for each place of room, and 1 KB besides" {
   size = each(1, 32, 33, 1000, 65_537, 1_000_000)
   crystals = List.filled_by(size, reach => Crystal { reach, speed: 1 })
   bytes = sim.bytes_allocated(() => expect Tracker.new(crystals).leader() == size - 1)
-  expect bytes <= 37 * size / 2 + 1000
+  expect bytes <= 75 * size / 4 + 1000
+  expect sim.bytes_allocated(() => expect Tracker.with_room(size, []).leader() is none) == bytes
 }
 
 test "a caller can jump from one overtaking to the next" {
@@ -319,7 +355,7 @@ test "the leader, its changes and every timer are the ones that a scan finds" (
     pair.advance(pair.window.now + rng.between(0, scale.step))
     while rng.chance(0.5) {
       // The leader plays in the most matches, so its changes repair the most.
-      crystal = if rng.chance(0.4) { pair.window.leader() } else { rng.below(crystals.size) }
+      crystal = if rng.chance(0.4) { try pair.window.leader() } else { rng.below(crystals.size) }
       pair.set_speed(crystal, rng.between(0, scale.speed))
     }
   }

@@ -31,7 +31,7 @@ pub type Heat {
 // An empty seat is behind every crystal, and never moves.
 pub const empty = Heat {
   matches: [no_timer; heat_size],
-  origins: [-1; heat_size],
+  origins: [tips.empty_origin; heat_size],
   speeds: [0; heat_size],
 }
 

@@ -2,23 +2,30 @@
 // and shares no code with the tracker.
 
 pub data Grower { reach: Int, speed: Int }
-pub data Window { crystals: List<Grower>, now: Int = 0 }
+
+// There's an item for each place of room, which is none if that number isn't in use.
+pub data Window { crystals: List<Grower?>, now: Int = 0 }
 
 // A time, as a numerator and a denominator in lowest terms.
 pub type Fraction = (Int, Int)
 
 pub data Change { at: Fraction, previous: Int, leader: Int }
 
-pub fn Window.leader(self) -> Int { @leader_of(List.filled_by(@crystals.size, number => number)) }
+pub fn Window.crystal(self, number: Int) -> Grower {
+  @crystals[number] else panic("it isn't alive")
+}
 
-pub fn Window.leader_of(self, numbers: [Int]) -> Int {
-  numbers.max_by(n => (@crystals[n].reach, @crystals[n].speed, -n)) else panic("no crystals")
+pub fn Window.leader(self) -> Int? { @leader_of(List.filled_by(@crystals.size, number => number)) }
+
+pub fn Window.leader_of(self, numbers: [Int]) -> Int? {
+  living = numbers.filter(n => @crystals[n] is not none)
+  living.max_by(n => (@crystal(n).reach, @crystal(n).speed, -n))
 }
 
 // Returns when two crystals will draw level, if that's after now.
 pub fn Window.crossing(self, a: Int, b: Int) -> Fraction? {
-  gap = @crystals[a].reach - @crystals[b].reach
-  gain = @crystals[b].speed - @crystals[a].speed
+  gap = @crystal(a).reach - @crystal(b).reach
+  gain = @crystal(b).speed - @crystal(a).speed
   if gap.sign() * gain.sign() != 1 { return none }
   common = gap.gcd(gain)
   denominator = gain.abs() / common
@@ -35,16 +42,18 @@ pub fn earliest(times: [Fraction]) -> Fraction? {
 
 fn Window.leader_at(self, time: Fraction) -> Int {
   elapsed = i128(time.0) - i128(@now) * time.1
-  ranks = @crystals.map(c => (i128(c.reach) * time.1 + elapsed * c.speed, c.speed))
-  best = ranks.max()
+  ranks =
+    @crystals.map(place => place.map(c => (i128(c.reach) * time.1 + elapsed * c.speed, c.speed)))
+  best = ranks.filter_map(rank => rank).max()
   ranks.find_where(rank => rank == best) else panic("no crystals")
 }
 
 // Returns the first time at which a faster crystal draws level with this one.
 fn Window.first_caught(self, leader: Int) -> Fraction? {
   var first: Fraction? = none
-  for number, crystal in @crystals {
-    if crystal.speed <= @crystals[leader].speed { continue }
+  for number, place in @crystals {
+    crystal = place else continue
+    if crystal.speed <= @crystal(leader).speed { continue }
     time = @crossing(leader, number) else continue
     if first is some(best) and i128(best.0) * time.1 <= i128(time.0) * best.1 { continue }
     first = time
@@ -55,20 +64,24 @@ fn Window.first_caught(self, leader: Int) -> Fraction? {
 
 pub fn Window.advance(edit self, to: Int) -> List<Change> {
   var changes = List<Change>(), leader = @leader()
-  while @first_caught(leader) is some(at) and is_by(at, to) {
-    changes.push(Change { at, previous: leader, leader: @leader_at(at) })
+  while leader is some(previous) and @first_caught(previous) is some(at) and is_by(at, to) {
+    changes.push(Change { at, previous, leader: @leader_at(at) })
     leader = @leader_at(at)
   }
 
-  for edit crystal in @crystals { crystal.reach += crystal.speed * (to - @now) }
+  for edit place in @crystals {
+    if edit place is some(crystal) { crystal.reach += crystal.speed * (to - @now) }
+  }
+
   @now = to
   changes
 }
 
 pub fn Window.set_speed(edit self, crystal: Int, speed: Int) -> Change? {
-  previous = @leader()
-  @crystals[crystal].speed = speed
-  if @leader() == previous { none } else { Change { at: (@now, 1), previous, leader: @leader() } }
+  previous = @leader() else panic("no crystals")
+  @crystals[crystal] = Grower { ..@crystal(crystal), speed }
+  leader = @leader() else panic("no crystals")
+  if leader == previous { none } else { Change { at: (@now, 1), previous, leader } }
 }
 
 // A crystal leads from just after one time, up to and including the time that it's caught.
@@ -83,7 +96,8 @@ pub fn Window.reigns(self, among: [Int], to: Int) -> List<Reign> {
   numbers = among.sorted()
   var part = Window { crystals: numbers.map(number => @crystals[number]), now: @now }
   var reigns = List<Reign>()
-  var reign = Reign { leader: @leader_of(numbers), from: (@now, 1), to: (to, 1) }
+  leader = @leader_of(numbers) else return []
+  var reign = Reign { leader, from: (@now, 1), to: (to, 1) }
   for change in part.advance(to) {
     reigns.push(Reign { ..reign, to: change.at })
     reign = Reign { ..reign, leader: numbers[change.leader], from: change.at }

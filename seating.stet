@@ -3,6 +3,8 @@
 // Crystal c is node size + c of a tree in which match m is between nodes 2m and 2m + 1. To fill the
 // last heat, the first few crystals move down a round or more, where they meet only empty seats. So
 // the matches between crystals are the same as they'd be without heats.
+//
+// Here a crystal is any number that there's room for. Its seat is taken even while it isn't alive.
 import ./heats { heat_size }
 
 pub type Seating { pub readonly size: Size, pub readonly seats: Size, first_seat: u32 }

@@ -3,6 +3,7 @@ import ./instant { Instant, Tick, max_speed, max_tick }
 
 const max_growth = max_tick * max_speed
 pub const max_start = 1_000_000_000_000_000_000
+pub const empty_origin = -1
 
 pub type Speed = Int where 0 <= it <= max_speed
 pub type Start = Int where 0 <= it <= max_start
@@ -30,6 +31,9 @@ pub fn Tip.reach(self, tick: Tick) -> Int { @origin + Int(@speed) * tick }
 pub spec fn Tip.is_possible(self, now: Tick) -> Bool {
   0 <= @reach(now) <= max_start + max_speed * now
 }
+
+// True if it's an empty seat's, which is behind every crystal and never moves.
+pub spec fn Tip.is_empty(self) -> Bool { @origin == empty_origin and @speed == 0 }
 
 // Returns the tip as it moves after a change of speed.
 pub fn Tip.with_speed(self, speed: Speed, now: Tick) -> Tip {

@@ -53,36 +53,42 @@ pub spec fn Tournament.tip_of(self, crystal: Int) -> Tip {
   @tip(@seating.place(crystal))
 }
 
-// True if each crystal is within its range, and each empty seat is behind them all.
+// True if each seat is empty, or else has a crystal that's within its range.
 pub spec fn Tournament.has_crystals(self, now: Tick) -> Bool {
   opaque
   every seat in 0..@seating.seats {
     tip = @tip(u32(seat))
-    if @seating.is_taken(seat) { tip.is_possible(now) } else { tip.origin == -1 and tip.speed == 0 }
+    tip.is_empty() or (@seating.is_taken(seat) and tip.is_possible(now))
   }
 }
 
-// Plays every match at tick 0. `start` returns a crystal's reach and speed.
-pub inline fn Tournament.new(size: Size, start: fn(Size) -> (Start, Speed)) -> Tournament {
-  proved require 1 <= size < 1 << 32
+// Plays every match at tick 0. `start` returns the reach and speed of each of the first `count`
+// crystals, and the other seats are empty.
+pub inline fn Tournament.new(
+  size: Size,
+  count: Size,
+  start: fn(Size) -> (Start, Speed),
+) -> Tournament {
+  proved require 1 <= size < 1 << 32 and count <= size
   claim result.seating.size == size
     and result.is_settled(Instant.of_tick(0))
     and result.has_crystals(0)
-  claim every crystal in 0..size {
+  claim every crystal in count..size { result.tip_of(crystal).is_empty() }
+  claim every crystal in 0..count {
     result.tip_of(crystal).origin == start(crystal).0
       and result.tip_of(crystal).speed == start(crystal).1
   }
 
   seats = Seating.new(size)
   var all_heats = List.filled(seats.heat_count(), heats.empty)
-  for crystal in 0..size {
+  for crystal in 0..count {
     invariant all_heats.size == seats.heat_count()
     invariant every seat in 0..seats.seats {
       tip = all_heats[seat / heat_size].tip(seat % heat_size, 0)
       if seats.is_taken(seat) and seats.occupant(seat) < crystal {
         tip.origin == start(seats.occupant(seat)).0 and tip.speed == start(seats.occupant(seat)).1
       } else {
-        tip.origin == -1 and tip.speed == 0
+        tip.is_empty()
       }
     }
 
@@ -279,11 +285,15 @@ inline fn Tournament.prefetch_successor(self, fired: Size) {
   @bracket.prefetch(next)
 }
 
-// True if it's settled on a tick, and each change is to a crystal's seat.
+pub spec fn Tournament.has_crystal_in(self, seat: u32) -> Bool {
+  @seating.is_taken(seat) and not @tip(seat).is_empty()
+}
+
+// True if it's settled on a tick, and each change is to a living crystal's seat.
 pub spec fn Tournament.can_take(self, changes: Batch, now: Tick) -> Bool {
   @is_settled(Instant.of_tick(now))
     and @has_crystals(now)
-    and every i in 0..changes.size { @seating.is_taken(changes.seats[i]) }
+    and every i in 0..changes.size { @has_crystal_in(changes.seats[i]) }
 }
 
 // True if the tips have the speeds that the first `count` changes give them, and none has moved.

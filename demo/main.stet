@@ -32,7 +32,7 @@ fn main() {
     draw(tracker)
 
     // If the leader is level with another crystal, slowing it changes the lead at once.
-    leader = tracker.leader()
+    leader = tracker.leader() else panic("no crystal melts here")
     if tracker.set_speed(leader, tracker.speed(leader) / 2) is some(change) { announce(change) }
   }
 }

@@ -18,6 +18,14 @@ pub spec fn Tracker.speed_of(self, crystal: Int) -> Int {
   )
 }
 
+// True if the numbers that are in use are just those whose seats aren't empty.
+spec fn is_roster_of(roster: Roster, tournament: Tournament) -> Bool {
+  roster.size == tournament.seating.size and every number in 0..roster.size {
+    roster.has(number) == not tournament.tip_of(number).is_empty()
+  }
+}
+
+// The number whose seat has won the final. That seat is empty only if they all are.
 spec fn leader_of(tournament: Tournament) -> Int {
   tournament.seating.occupant(tournament.seating.seat_at(tournament.leader().rank))
 }
@@ -53,7 +61,7 @@ spec fn stays_behind(tournament: Tournament, seat: u32, speed: Int, now: Tick) -
 
 spec fn can_wait(tournament: Tournament, changes: Batch, now: Tick) -> Bool {
   every i in 0..changes.size {
-    tournament.seating.is_taken(changes.seats[i])
+    tournament.has_crystal_in(changes.seats[i])
       and stays_behind(tournament, changes.seats[i], changes.speeds[i], now)
   }
 }

@@ -45,13 +45,15 @@ fn crystals_of(animation: Animation, edit rng: random.Rng) -> List<Crystal> {
   }
 }
 
+fn leader_of(tracker: Tracker) -> Size { tracker.leader() else panic("no crystal melts here") }
+
 // Gives some crystals a new speed below a limit, and slows the leader to half.
 fn gust(edit tracker: Tracker, limit: Int, edit rng: random.Rng, edit record: Record) {
   for _ in 0..changes_per_frame {
     if tracker.set_speed(rng.below(count), rng.below(limit)) is some(change) { record.hear(change) }
   }
 
-  leader = tracker.leader()
+  leader = leader_of(tracker)
   if tracker.set_speed(leader, tracker.speed(leader) / 2) is some(change) { record.hear(change) }
 }
 
@@ -69,7 +71,7 @@ fn run(animation: Animation) {
     }
 
     tracker.follow(frame * ticks_per_frame, change => record.hear(change))
-    record.add(tracker.reach(tracker.leader()))
+    record.add(tracker.reach(leader_of(tracker)))
   }
 
   time = Clock.monotonic() - start

@@ -36,7 +36,7 @@ fn gusts() {
   var tracker = Tracker.new(crystals), time = 0s
   for frame in 1..=100 {
     var changes = List.filled_by(30_000, _ => (rng.below(count), rng.below(1_000_000)))
-    changes.push((tracker.leader(), 0))
+    changes.push((tracker.leader() else panic("no crystal melts here"), 0))
 
     start = Clock.monotonic()
     for (number, speed) in changes { _ = tracker.set_speed(number, speed) }
