@@ -212,6 +212,25 @@ pub inline fn Bracket.heat_changed(
   @timers.settle_to(node >> 1, top)
 }
 
+// Takes a heat's standing after a crystal has formed or melted there. Its winner needn't be level
+// with the last one, as repair requires, so the matches are played afresh until one keeps its
+// winner.
+pub inline fn Bracket.heat_reseated(edit self, start: Size, standing: Standing, now: Tick) {
+  @timers.put_leaf(start, standing.earliest)
+  var node = start, tip = standing.winner
+  while tip != @winners[node] {
+    @winners[node] = tip
+    if node == final { break }
+
+    node >>= 1
+    (winner, timer) = play(@winners[2 * node], @winners[2 * node + 1], node, now)
+    @timers.put(node, timer)
+    tip = winner
+  }
+
+  @timers.settle_to(start >> 1, node)
+}
+
 // True if a tip can take over as a heat's winner. It sits there, and is level with the last one.
 pub spec fn Bracket.can_take(self, node: Int, tip: Tip, time: Instant) -> Bool {
   @heat_count <= node < 2 * @heat_count

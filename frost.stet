@@ -12,7 +12,7 @@ import ./batch { Batch, batch_size }
 import ./instant
 import ./roster { Roster }
 import ./seating
-import ./tips { Tip, scaled_reach }
+import ./tips { Origin, Tip, TipSpeed, scaled_reach }
 import ./tournament as tournaments { Tournament }
 
 pub const max_tick: Int = instant.max_tick
@@ -27,11 +27,17 @@ pub type Denominator = instant.Denominator
 pub type Speed = tips.Speed
 pub type Start = tips.Start
 
-// A crystal at tick 0: how far it reaches, and how far it grows in each tick.
+// A crystal as it forms: how far it reaches then, and how far it grows in each tick.
 pub data Crystal { reach: Start, speed: Speed }
 
 // From this exact time, `leader` leads in place of `previous`.
 pub data LeadChange { at: Instant, previous: Size, leader: Size }
+
+// The same, for a change that's made by a crystal forming or melting. None means nobody.
+pub data Handover { at: Instant, previous: Size?, leader: Size? }
+
+// The number that a new crystal got, and the change if it took the lead.
+pub data Added { number: Size, change: Handover? }
 
 pub type BadCount = no_crystals | too_many_crystals
 
@@ -61,7 +67,15 @@ InThePast is Shown {
   fn text(self) -> Text { "the clock is at tick {@now}, and can't go back to {@asked}" }
 }
 
-// Crystals are numbered from 0, in the order that they were given.
+pub data NoRoom { size: Size }
+
+NoRoom is Shown {
+  fn text(self) -> Text {
+    "the tracker is full: it has room for {@size.with_noun("crystal", "crystals")}"
+  }
+}
+
+// The starting crystals are numbered from 0, in the order that they were given.
 //
 // Each call claims that it never panics. `must only panic explicitly` would say so in one line, but
 // a program that imports this then fails to build, as its own proof leaves one guard out.
@@ -74,7 +88,7 @@ pub type Tracker {
   roster: Roster,
   tournament: Tournament,
   // Changes of speed that can't change the leader wait here, to be made together. They're all made
-  // before the clock moves, so no reach depends on them.
+  // before the clock moves or a crystal forms, so no reach depends on them.
   waiting: Batch,
 }
   // For the speeds that the tournament has been given, every match has the right winner, and a
@@ -391,6 +405,28 @@ fn apply_at_once(edit tournament: Tournament, edit waiting: Batch, now: Tick) ->
   proof has_a_leader(tournament, now, Instant.of_tick(now))
   if tournament.leader().rank == previous { return none }
   change_from(tournament, previous, Instant.of_tick(now))
+}
+
+// Adds a crystal that has this reach now, and gives it the lowest number that isn't in use. If it
+// takes the lead, that change is returned, and follow won't report it again.
+pub fn Tracker.add(edit self, crystal: Crystal) -> Added fails NoRoom {
+  number = @roster.first_free() else fail NoRoom { size: @size }
+  Added {
+    number,
+    change: @set_tip(number, crystal.reach - crystal.speed * @now, u32(crystal.speed)),
+  }
+}
+
+// Gives a free number a tip, and returns any change of leader.
+fn Tracker.set_tip(edit self, number: Size, origin: Origin, speed: TipSpeed) -> Handover? {
+  // A change of speed may only wait for as long as the leader stays.
+  @apply_batch()
+  previous = @leader()
+  @tournament.set_tip(@seat_of(number), origin, speed, @now)
+  @roster.set(number, true)
+
+  leader = @leader()
+  if leader == previous { none } else { Handover { at: Instant.of_tick(@now), previous, leader } }
 }
 
 inline fn Tracker.apply_batch(edit self) {

@@ -135,6 +135,19 @@ fn Pair.set_speed(edit self, crystal: Size, speed: Speed) {
   @compare()
 }
 
+fn Pair.add(edit self, crystal: Crystal) {
+  overtakings = @tracker.overtakings
+  if @window.add(grower_of(crystal)) is some((number, change)) {
+    added = @tracker.add(crystal)
+    expect added.number == number and added.change.map(plain_handover) == change
+  } else {
+    expect @tracker.add(crystal) fails NoRoom { .. }
+  }
+
+  expect @tracker.overtakings == overtakings
+  @compare()
+}
+
 fn Pair.advance(edit self, to: Tick) {
   overtakings = @tracker.overtakings + expected_overtakings(@window, to)
   expect changes_until(edit @tracker, to) == @window.advance(to)
@@ -144,6 +157,14 @@ fn Pair.advance(edit self, to: Tick) {
 
 fn plain_change(change: LeadChange) -> Change {
   Change { at: parts_of(change.at), previous: change.previous, leader: change.leader }
+}
+
+fn plain_handover(change: Handover) -> Change {
+  Change { at: parts_of(change.at), previous: change.previous, leader: change.leader }
+}
+
+fn handover(tick: Tick, previous: Size?, leader: Size?) -> Handover {
+  Handover { at: Instant.of_tick(tick), previous, leader }
 }
 
 fn changes_until(edit tracker: Tracker, to: Tick) -> List<Change> {
@@ -250,9 +271,8 @@ test "crystals that all meet at one instant give one change, to the fastest" {
   var speeds = List.filled_by(50, n => n), rng = random.new(each(0..20))
   rng.shuffle(edit speeds)
   var tracker = Tracker.new(speeds.map(n => Crystal { reach: 1000 - 7 * n, speed: 2 * n }))
-  changes = changes_until(edit tracker, max_tick)
-  expect changes.map(change => (change.at, speeds[change.previous], speeds[change.leader]))
-    == [((7, 2), 0, 49)]
+  expect changes_until(edit tracker, max_tick)
+    == [Change { at: (7, 2), previous: speeds.find(0), leader: speeds.find(49) }]
   expect tracker.overtakings == 49
 }
 
@@ -423,4 +443,50 @@ test "crystals that nearly meet at one instant agree with a scan" (seed: u32) {
 
   pair.advance(late)
   pair.advance(late + 1)
+}
+
+test "crystals form on a bare window, and one overtakes the other" {
+  var tracker = Tracker.with_room(3, [])
+  expect changes_until(edit tracker, 10).is_empty()
+  expect tracker.add(Crystal { reach: 5, speed: 1 })
+    == Added { number: 0, change: handover(10, none, 0) }
+  expect tracker.add(Crystal { reach: 0, speed: 3 }) == Added { number: 1, change: none }
+  expect tracker.next_overtaking() == instant.fraction(25, 2)
+  expect changes_until(edit tracker, 20) == [Change { at: (25, 2), previous: 0, leader: 1 }]
+  expect tracker.reach(0) == 15 and tracker.reach(1) == 30
+  expect tracker.alive_count() == 2 and tracker.size == 3
+}
+
+test "a full tracker refuses a crystal" {
+  var tracker = tracker_of([(10, 1), (3, 3), (0, 2)])
+  expect tracker.add(Crystal { reach: 99, speed: 9 }) fails NoRoom { size: 3 }
+  expect tracker.leader() == 0
+}
+
+test "a far, fast crystal that forms on the last tick but one overtakes at its exact time" {
+  var tracker = Tracker.with_room(2, crystals_of([(max_start, 0)]))
+  tracker.advance(3_999_999_999)
+  expect tracker.add(Crystal { reach: max_start - 1, speed: max_speed })
+    == Added { number: 1, change: none }
+  expect changes_until(edit tracker, 4_000_000_000)
+    == [Change { at: (3_999_999_999_000_000_001, 1_000_000_000), previous: 0, leader: 1 }]
+  expect tracker.reach(1) == max_start + 999_999_999
+}
+
+test "a window that fills up as it grows agrees with a scan" (seed: u32, scale: Scale) {
+  var rng = random.new(seed)
+  room = rng.between(1, 100)
+  var pair = Pair.with_room(room, [])
+  for _ in 0..=room {
+    if rng.chance(0.3) {
+      pair.advance(min(pair.window.now + rng.between(0, scale.step), max_tick))
+    }
+
+    pair.add(Crystal { reach: rng.between(0, scale.reach), speed: rng.between(0, scale.speed) })
+    if rng.chance(0.3) {
+      pair.set_speed(rng.below(pair.tracker.alive_count()), rng.between(0, scale.speed))
+    }
+  }
+
+  pair.advance(max_tick)
 }

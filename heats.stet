@@ -171,11 +171,26 @@ pub fn Heat.set_speed(edit self, lane: Lane, speed: Speed, now: Tick, first_rank
   }
 }
 
+// Puts another tip in a lane. It needn't be level with the last one, so any match above the lane
+// can go either way, and they're all replayed.
+pub inline fn Heat.set_tip(
+  edit self,
+  lane: Lane,
+  origin: Origin,
+  speed: TipSpeed,
+  now: Tick,
+  first_rank: u32,
+) {
+  @put(lane, origin, speed)
+  for round in 1..=rounds { _ = @replay(lane, round, now, first_rank) }
+  @find_earliest(Crossing.of_tick(now), proof_only(Instant.of_tick(now)), proof_only(first_rank))
+}
+
 // What's left to do after a match is replayed. If it `rises`, the match above has to be replayed
 // too. If it `stirs`, the heat's earliest timer may have changed.
 pub data Effect { rises: Bool, stirs: Bool }
 
-// Replays the match of one round that's above a lane, after a change of speed on that side of it.
+// Replays the match of one round that's above a lane, after a change on that side of it.
 pub inline fn Heat.replay(edit self, lane: Lane, round: Int, now: Tick, first_rank: u32) -> Effect {
   require 1 <= round <= rounds
   proved require @has_own_winners() and @is_in_range(now)

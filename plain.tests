@@ -9,7 +9,8 @@ pub data Window { crystals: List<Grower?>, now: Int = 0 }
 // A time, as a numerator and a denominator in lowest terms.
 pub type Fraction = (Int, Int)
 
-pub data Change { at: Fraction, previous: Int, leader: Int }
+// Either crystal is none if it's nobody.
+pub data Change { at: Fraction, previous: Int?, leader: Int? }
 
 pub fn Window.crystal(self, number: Int) -> Grower {
   @crystals[number] else panic("it isn't alive")
@@ -78,9 +79,19 @@ pub fn Window.advance(edit self, to: Int) -> List<Change> {
 }
 
 pub fn Window.set_speed(edit self, crystal: Int, speed: Int) -> Change? {
-  previous = @leader() else panic("no crystals")
-  @crystals[crystal] = Grower { ..@crystal(crystal), speed }
-  leader = @leader() else panic("no crystals")
+  @put(crystal, Grower { ..@crystal(crystal), speed })
+}
+
+// Returns the new crystal's number and any change of leader, or none if there's no room.
+pub fn Window.add(edit self, crystal: Grower) -> (Int, Change?)? {
+  number = try @crystals.find_where(place => place is none)
+  (number, @put(number, crystal))
+}
+
+fn Window.put(edit self, number: Int, crystal: Grower?) -> Change? {
+  previous = @leader()
+  @crystals[number] = crystal
+  leader = @leader()
   if leader == previous { none } else { Change { at: (@now, 1), previous, leader } }
 }
 
@@ -100,7 +111,11 @@ pub fn Window.reigns(self, among: [Int], to: Int) -> List<Reign> {
   var reign = Reign { leader, from: (@now, 1), to: (to, 1) }
   for change in part.advance(to) {
     reigns.push(Reign { ..reign, to: change.at })
-    reign = Reign { ..reign, leader: numbers[change.leader], from: change.at }
+    reign = Reign {
+      ..reign,
+      leader: numbers[change.leader else panic("none melts")],
+      from: change.at,
+    }
   }
 
   reigns + [reign]

@@ -9,7 +9,9 @@ import ./instant { Instant, Tick }
 import ./seating { Seating }
 import ./timers { Timer, end_of, start_of }
 import ./tree { is_under }
-import ./tips { Crossing, Speed, Start, Tip, are_level, is_ahead, is_no_worse, precedes }
+import ./tips {
+  Crossing, Origin, Speed, Start, Tip, TipSpeed, are_level, is_ahead, is_no_worse, precedes,
+}
 
 // This many changes are quicker to make one by one.
 const few_changes = 3
@@ -476,6 +478,15 @@ inline fn Tournament.take_standing(edit self, heat: Size, now: Tick, owed: Proof
   prove every other in 0..@heats.size { @is_settling_at(other, owed[1..], now) } by {
     drops_first(owed, other)
   }
+}
+
+// Puts another tip in a seat. Every match that the old one played in is replayed, so none of its
+// timers is left.
+pub fn Tournament.set_tip(edit self, seat: u32, origin: Origin, speed: TipSpeed, now: Tick) {
+  heat = heat_of(seat)
+  (node, first_rank) = (@heats.size + heat, @seating.first_rank(heat))
+  @heats[heat].set_tip(lane_of(seat), origin, speed, now, first_rank)
+  @bracket.heat_reseated(node, standing_of(@heats[heat], node, first_rank), now)
 }
 
 inline fn standing_of(heat: Heat, node: Size, first_rank: u32) -> Standing {
