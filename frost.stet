@@ -12,7 +12,7 @@ import ./batch { Batch, batch_size }
 import ./instant
 import ./roster { Roster }
 import ./seating
-import ./tips { Origin, Tip, TipSpeed, scaled_reach }
+import ./tips { Tip, scaled_reach }
 import ./tournament as tournaments { Tournament }
 
 pub const max_tick: Int = instant.max_tick
@@ -75,6 +75,12 @@ NoRoom is Shown {
   }
 }
 
+pub data NotAlive { number: Int }
+
+NotAlive is Shown {
+  fn text(self) -> Text { "no living crystal has the number {@number}" }
+}
+
 // The starting crystals are numbered from 0, in the order that they were given.
 //
 // Each call claims that it never panics. `must only panic explicitly` would say so in one line, but
@@ -88,7 +94,7 @@ pub type Tracker {
   roster: Roster,
   tournament: Tournament,
   // Changes of speed that can't change the leader wait here, to be made together. They're all made
-  // before the clock moves or a crystal forms, so no reach depends on them.
+  // before the clock moves or a crystal forms or melts, so no reach depends on them.
   waiting: Batch,
 }
   // For the speeds that the tournament has been given, every match has the right winner, and a
@@ -411,19 +417,29 @@ fn apply_at_once(edit tournament: Tournament, edit waiting: Batch, now: Tick) ->
 // takes the lead, that change is returned, and follow won't report it again.
 pub fn Tracker.add(edit self, crystal: Crystal) -> Added fails NoRoom {
   number = @roster.first_free() else fail NoRoom { size: @size }
-  Added {
-    number,
-    change: @set_tip(number, crystal.reach - crystal.speed * @now, u32(crystal.speed)),
-  }
+  Added { number, change: @put(number, crystal) }
 }
 
-// Gives a free number a tip, and returns any change of leader.
-fn Tracker.set_tip(edit self, number: Size, origin: Origin, speed: TipSpeed) -> Handover? {
-  // A change of speed may only wait for as long as the leader stays.
+// Removes a living crystal, and frees its number. If it was the leader, that change is returned,
+// and follow won't report it again.
+pub fn Tracker.remove(edit self, number: Int) -> Handover? fails NotAlive {
+  if not @is_alive(number) { fail NotAlive { number } }
+  @put(number, none)
+}
+
+// Gives a free number a crystal, or takes a living one's away. Returns any change of leader.
+fn Tracker.put(edit self, number: Size, crystal: Crystal?) -> Handover? {
+  // A waiting change may be to this number, or may matter once there's another leader.
   @apply_batch()
   previous = @leader()
-  @tournament.set_tip(@seat_of(number), origin, speed, @now)
-  @roster.set(number, true)
+  (origin, speed) = if crystal is some(new) {
+    (new.reach - new.speed * @now, new.speed)
+  } else {
+    (tips.empty_origin, 0)
+  }
+
+  @tournament.set_tip(@seat_of(number), origin, u32(speed), @now)
+  @roster.set(number, crystal is not none)
 
   leader = @leader()
   if leader == previous { none } else { Handover { at: Instant.of_tick(@now), previous, leader } }

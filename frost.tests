@@ -1,5 +1,6 @@
 import random
 import sim
+import tasks
 import ./heats { Heat, heat_size }
 import ./plain { Change, Fraction, Grower, Window }
 import ./rough
@@ -142,6 +143,18 @@ fn Pair.add(edit self, crystal: Crystal) {
     expect added.number == number and added.change.map(plain_handover) == change
   } else {
     expect @tracker.add(crystal) fails NoRoom { .. }
+  }
+
+  expect @tracker.overtakings == overtakings
+  @compare()
+}
+
+fn Pair.remove(edit self, number: Int) {
+  overtakings = @tracker.overtakings
+  if @window.is_alive(number) {
+    expect @tracker.remove(number).map(plain_handover) == @window.remove(number)
+  } else {
+    expect @tracker.remove(number) fails NotAlive { .. }
   }
 
   expect @tracker.overtakings == overtakings
@@ -361,6 +374,10 @@ table Scale | reach: Start | speed: Speed | step: Tick {
   largest   | max_start    | max_speed    | max_tick / 40
 }
 
+fn random_crystal(edit rng: random.Rng, scale: Scale) -> Crystal {
+  Crystal { reach: rng.between(0, scale.reach), speed: rng.between(0, scale.speed) }
+}
+
 test "the leader, its changes and every timer are the ones that a scan finds" (
   seed: u32,
   scale: Scale,
@@ -482,9 +499,122 @@ test "a window that fills up as it grows agrees with a scan" (seed: u32, scale: 
       pair.advance(min(pair.window.now + rng.between(0, scale.step), max_tick))
     }
 
-    pair.add(Crystal { reach: rng.between(0, scale.reach), speed: rng.between(0, scale.speed) })
+    pair.add(random_crystal(edit rng, scale))
     if rng.chance(0.3) {
       pair.set_speed(rng.below(pair.tracker.alive_count()), rng.between(0, scale.speed))
+    }
+  }
+
+  pair.advance(max_tick)
+}
+
+test "a melted crystal's overtaking never happens" {
+  var tracker = tracker_of([(10, 1), (3, 3), (0, 2)])
+  tracker.advance(3)
+  expect tracker.remove(1) is none
+  expect changes_until(edit tracker, 20) == [Change { at: (10, 1), previous: 0, leader: 2 }]
+}
+
+test "a crystal inherits nothing from the last one with its number, not even a waiting change" {
+  var tracker = tracker_of([(10, 1), (3, 3), (0, 2)])
+  tracker.advance(3)
+  expect tracker.set_speed(1, 9) is none and tracker.waiting.size == 1
+  expect tracker.remove(1) is none
+  expect tracker.add(Crystal { reach: 1, speed: 4 }) == Added { number: 1, change: none }
+  expect tracker.reach(1) == 1 and tracker.speed(1) == 4
+  expect changes_until(edit tracker, 20) == [Change { at: (7, 1), previous: 0, leader: 1 }]
+  expect tracker.reach(1) == 69
+}
+
+test "age doesn't count in a tie, and each call on one tick reports its own change" {
+  twin = Crystal { reach: 7, speed: 2 }
+  var tracker = Tracker.with_room(5, List.filled(4, twin))
+  expect tracker.remove(0) == handover(0, 0, 1)
+  expect tracker.remove(2) is none
+  expect tracker.add(twin) == Added { number: 0, change: handover(0, 1, 0) }
+  expect tracker.add(twin) == Added { number: 2, change: none }
+  expect tracker.add(Crystal { ..twin, speed: 3 }) == Added { number: 4, change: handover(0, 0, 4) }
+  expect tracker.add(twin) fails NoRoom { size: 5 }
+  expect changes_until(edit tracker, max_tick).is_empty()
+}
+
+test "the last crystal hands the lead to nobody, and a new one takes it" {
+  var tracker = Tracker.with_room(2, crystals_of([(4, 0), (0, 0)]))
+  tracker.advance(6)
+  expect tracker.remove(0) == handover(6, 0, 1)
+  for number in [0, 2, 1 << 40, -1, Int.min_value(), Int.max_value()] {
+    expect not tracker.is_alive(number)
+    expect tracker.remove(number) fails NotAlive { .. }
+  }
+
+  expect tracker.remove(1) == handover(6, 1, none)
+  expect tracker.advance(5) fails InThePast { now: 6, asked: 5 }
+  expect changes_until(edit tracker, 9).is_empty()
+  expect tracker.add(Crystal { reach: 0, speed: 0 })
+    == Added { number: 0, change: handover(9, none, 0) }
+}
+
+test "a waiting change decides the tie for the lead once the leader has melted" {
+  var tracker = tracker_of([(9, 0), (5, 2), (5, 1)])
+  expect tracker.set_speed(2, 3) is none and tracker.waiting.size == 1
+  expect tracker.remove(0) == handover(0, 0, 2)
+}
+
+test "a number that isn't in use has no reach or speed" {
+  var tracker = Tracker.with_room(3, crystals_of([(4, 0), (0, 0)]))
+  _ = tracker.remove(1)
+
+  // These have melted, never formed, and are beyond the room.
+  number = each(1, 2, 3)
+  sim.allow_panics(3)
+  expect tasks.isolated(() => tracker.reach(number)) fails tasks.StopReport { .. }
+  expect tasks.isolated(() => tracker.speed(number)) fails tasks.StopReport { .. }
+  expect tasks.isolated(() => {
+    var own = copy tracker
+    own.set_speed(number, 1)
+  }) fails tasks.StopReport { .. }
+}
+
+test "the extremes of every range can form and melt at any time" {
+  extremes = crystals_of([(0, 0), (0, max_speed), (max_start, 0), (max_start, max_speed)])
+  var pair = Pair.with_room(each(3, 40), [extremes[each(0..4)]])
+  pair.advance(each(0, max_tick - 1, max_tick))
+  pair.add(extremes[each(0..4)])
+  pair.add(extremes[each(0..4)])
+  pair.set_speed(1, each(0, max_speed))
+  pair.remove(each(0..3))
+  pair.advance(max_tick)
+}
+
+test "crystals that form and melt agree with a scan" (seed: u32, scale: Scale) {
+  var rng = random.new(seed)
+  room = rng.between(1, if rng.chance(0.7) { 40 } else { 200 })
+  var pair =
+    Pair.with_room(room, List.filled_by(rng.between(0, room), _ => random_crystal(edit rng, scale)))
+
+  // Some windows melt until they're bare, and others fill up.
+  share_added = rng.float()
+  for _ in 0..30 {
+    pair.advance(pair.window.now + rng.between(0, scale.step))
+    while rng.chance(0.75) {
+      anywhere = rng.between(-1, room)
+      number = if rng.chance(0.4) { pair.window.leader() else anywhere } else { anywhere }
+      if rng.chance(0.3) and pair.window.is_alive(number) {
+        pair.set_speed(number, rng.between(0, scale.speed))
+      } else if rng.chance(share_added) {
+        // Half are put level with a crystal that has had time to grow.
+        crystal = random_crystal(edit rng, scale)
+        is_level = rng.chance(0.5) and pair.window.is_alive(number)
+        reach = if is_level {
+          min(pair.window.crystal(number).reach, max_start)
+        } else {
+          crystal.reach
+        }
+
+        pair.add(Crystal { ..crystal, reach })
+      } else {
+        pair.remove(number)
+      }
     }
   }
 

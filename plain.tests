@@ -88,6 +88,10 @@ pub fn Window.add(edit self, crystal: Grower) -> (Int, Change?)? {
   (number, @put(number, crystal))
 }
 
+pub fn Window.is_alive(self, number: Int) -> Bool { @crystals.get(number) is some(some(_)) }
+
+pub fn Window.remove(edit self, number: Int) -> Change? { @put(number, none) }
+
 fn Window.put(edit self, number: Int, crystal: Grower?) -> Change? {
   previous = @leader()
   @crystals[number] = crystal
