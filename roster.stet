@@ -38,7 +38,8 @@ pub fn Roster.new(size: Size, count: Size) -> Roster {
 pub inline fn Roster.has(self, number: Int) -> Bool {
   claim result == (number < @size and is_marked(@words, number))
 
-  0 <= number < @size and @words[number / word_size] & bit_of(number) != 0
+  // A full roster needn't load the word, which would slow each change of speed.
+  0 <= number < @size and (@count == @size or @words[number / word_size] & bit_of(number) != 0)
 }
 
 // Returns the lowest number that isn't in use.
