@@ -2,6 +2,8 @@
 //
 // Each number has a bit, and a tree above the words knows the lowest free number under each node.
 // Node n has the children 2n and 2n + 1, and word w is node words.size + w.
+part proofs/roster
+
 import masks
 
 const word_size = 64
@@ -16,7 +18,7 @@ pub type Roster {
   claim 1 <= @size < 1 << 32 and @words.size == (@size + word_size - 1) / word_size
   claim @lowest.size == 2 * @words.size
   claim every node in 1..@lowest.size { @lowest[node] == lowest_at(node, @lowest, @words, @size) }
-  claim @count == range_list(0, @size).count(number => is_marked(@words, number))
+  claim @count == count_below(@words, @size)
 
 spec fn is_marked(words: [u64], number: Int) -> Bool {
   0 <= number < word_size * words.size and has_bit(words[number / word_size], number % word_size)
@@ -30,13 +32,22 @@ pub fn Roster.new(size: Size, count: Size) -> Roster {
 
   words = List.filled_by(size.ceil_div(word_size), word => bits_below(count - word * word_size))
   var lowest = List.filled(2 * words.size, u32(size))
-  for node in reverse 1..2 * words.size { lowest[node] = lowest_at(node, lowest, words, size) }
+  for node in reverse 1..2 * words.size {
+    invariant every done in node..lowest.size {
+      lowest[done] == lowest_at(done, lowest, words, size)
+    }
 
+    lowest[node] = lowest_at(node, lowest, words, size)
+  }
+
+  proof counts_the_first(words, count, size)
   Roster { size, count, words, lowest }
 }
 
 pub inline fn Roster.has(self, number: Int) -> Bool {
   claim result == (number < @size and is_marked(@words, number))
+
+  proof is_full(@words, @size)
 
   // A full roster needn't load the word, which would slow each change of speed.
   0 <= number < @size and (@count == @size or @words[number / word_size] & bit_of(number) != 0)
@@ -47,6 +58,14 @@ pub fn Roster.first_free(self) -> Size? {
   claim (result is none) == (@count == @size)
   claim if result is some(first) {
     first < @size and not @has(first) and every number in 0..first { @has(number) }
+  }
+
+  proof {
+    is_full(@words, @size)
+    holds_a_free_number(self, 1)
+    prove every number in 0..Int(@lowest[1]) { is_marked(@words, number) } by {
+      is_used_below_root(self, number)
+    }
   }
 
   if @lowest[1] < @size { Int(@lowest[1]) } else { none }
@@ -61,10 +80,18 @@ pub fn Roster.set(edit self, number: Size, is_used: Bool) {
   }
 
   @words[number / word_size] ^= bit_of(number)
+  proof flips_one(@words, old @words, number, @size)
   @count += if is_used { 1 } else { -1 }
 
   var node = @words.size + number / word_size
   while node >= 1 {
+    invariant node < @lowest.size and @lowest.size == 2 * @words.size
+    invariant every other in 1..@lowest.size {
+      other == node or @lowest[other] == lowest_at(other, @lowest, @words, @size)
+    }
+
+    decreases node
+
     lowest = lowest_at(node, @lowest, @words, @size)
     if lowest == @lowest[node] { break }
     @lowest[node] = lowest
