@@ -216,9 +216,31 @@ pub inline fn Bracket.heat_changed(
 // with the last one, as repair requires, so the matches are played afresh until one keeps its
 // winner.
 pub inline fn Bracket.heat_reseated(edit self, start: Size, standing: Standing, now: Tick) {
+  spec time = Instant.of_tick(now)
+  proved require @is_right(time) and @has_none_due(end_of(time))
+  proved require @heat_count <= start < 2 * @heat_count and @home(standing.winner) == start
+  claim @is_right(time) and @has_none_due(end_of(time))
+  claim @has_heats_of(old self, start) and @standing(start) == standing
+
   @timers.put_leaf(start, standing.earliest)
+  spec entered = self
   var node = start, tip = standing.winner
   while tip != @winners[node] {
+    invariant is_under(start, node) and @has_new_timers(entered, start, node, end_of(time))
+    invariant @would_be_right(node, tip, time) and @has_heats_of(old self, start)
+    invariant if node == start {
+      tip == standing.winner
+    } else {
+      @winners[start] == standing.winner
+    }
+
+    decreases node
+
+    proof if node > final {
+      can_meet(self, tip, @winners[other_side(node)], node)
+      tree.climb(start, node)
+    }
+
     @winners[node] = tip
     if node == final { break }
 

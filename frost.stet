@@ -263,6 +263,8 @@ pub fn Tracker.follow(edit self, to: Tick, on_change: fn(LeadChange)) fails InTh
   loop {
     // Between two changes of the lead, the tournament is settled on the last one's instant.
     invariant @tournament.is_settled(clock) and @tournament.has_tips_of(start.tournament)
+    invariant not clock.is_before(Instant.of_tick(@now))
+      and not Instant.of_tick(to).is_before(clock)
     decreases @tournament.slack()
 
     on_change(
@@ -301,6 +303,7 @@ inline fn next_change(
     and tournament.has_crystals(since)
     and tournament.has_tips_of(old tournament)
   claim not clock.is_before(old clock) and not end.is_before(clock)
+  claim not clock.is_before(Instant.of_tick(since))
 
   // No leader is missed: the previous one led at every instant on the way.
   claim every time: Instant {
@@ -329,8 +332,11 @@ inline fn next_change(
   rank = tournament.leader().rank
   found = tournament.find_new_leader(to, edit fired, edit clock)
   proof {
+    instant.stays_after(Instant.of_tick(since), old clock, clock)
     grows_steadily(tournament, old tournament, since, since)
     has_a_leader(tournament, since, clock)
+    leads_if_bare(tournament, leader_of(tournament), previous, since, clock)
+    leads_if_bare(old tournament, previous, leader_of(tournament), since, old clock)
     prove every time: Instant {
       if not time.is_before(old clock) and time.is_before(clock) {
         leads(old tournament, previous, time)
@@ -416,6 +422,22 @@ fn apply_at_once(edit tournament: Tournament, edit waiting: Batch, now: Tick) ->
 // Adds a crystal that has this reach now, and gives it the lowest number that isn't in use. If it
 // takes the lead, that change is returned, and follow won't report it again.
 pub fn Tracker.add(edit self, crystal: Crystal) -> Added fails NoRoom {
+  claim fails == ((old self).alive_count() == old @size)
+  claim if fails { identical(self, old self) }
+  claim if succeeds {
+    number = result.number
+    @is_same_except(old self, number)
+      and not (old self).is_alive(number)
+      and (every lower in 0..number { (old self).is_alive(lower) })
+      and @has_crystal(number, crystal)
+      and @alive_count() == (old self).alive_count() + 1
+      and @is_handover(result.change, old self)
+  }
+
+  claim never allocates
+  claim never panics
+  claim terminates
+
   number = @roster.first_free() else fail NoRoom { size: @size }
   Added { number, change: @put(number, crystal) }
 }
@@ -423,12 +445,58 @@ pub fn Tracker.add(edit self, crystal: Crystal) -> Added fails NoRoom {
 // Removes a living crystal, and frees its number. If it was the leader, that change is returned,
 // and follow won't report it again.
 pub fn Tracker.remove(edit self, number: Int) -> Handover? fails NotAlive {
+  claim fails == not (old self).is_alive(number)
+  claim if fails { identical(self, old self) }
+  claim if succeeds {
+    @is_same_except(old self, number)
+      and not @is_alive(number)
+      and @alive_count() == (old self).alive_count() - 1
+      and @is_handover(result, old self)
+  }
+
+  claim never allocates
+  claim never panics
+  claim terminates
+
   if not @is_alive(number) { fail NotAlive { number } }
   @put(number, none)
 }
 
+// True if a number is alive, and has this reach and speed now.
+pub spec fn Tracker.has_crystal(self, number: Int, crystal: Crystal) -> Bool {
+  @is_alive(number) and @reach_of(number) == crystal.reach and @speed_of(number) == crystal.speed
+}
+
+// True if the clock, the count of overtakings and every number but one are as they were.
+pub spec fn Tracker.is_same_except(self, before: Tracker, number: Int) -> Bool {
+  @size == before.size
+    and @now == before.now
+    and @overtakings == before.overtakings
+    and 0 <= number < @size
+    and every other in 0..@size {
+      other == number
+        or (@is_alive(other) == before.is_alive(other)
+          and @reach_of(other) == before.reach_of(other)
+          and @speed_of(other) == before.speed_of(other))
+    }
+}
+
+// True if there's a change just when the leader is another, and it has the present tick and both.
+pub spec fn Tracker.is_handover(self, change: Handover?, before: Tracker) -> Bool {
+  handover = change else return @leader() == before.leader()
+  handover.at == Instant.of_tick(@now)
+    and handover.previous == before.leader()
+    and handover.leader == @leader()
+    and handover.leader != handover.previous
+}
+
 // Gives a free number a crystal, or takes a living one's away. Returns any change of leader.
 fn Tracker.put(edit self, number: Size, crystal: Crystal?) -> Handover? {
+  proved require number < @size and @is_alive(number) == (crystal is none)
+  claim @is_same_except(old self, number) and @is_handover(result, old self)
+  claim if crystal is some(new) { @has_crystal(number, new) } else { not @is_alive(number) }
+  claim @alive_count() == (old self).alive_count() + if crystal is none { -1 } else { 1 }
+
   // A waiting change may be to this number, or may matter once there's another leader.
   @apply_batch()
   previous = @leader()
@@ -436,6 +504,12 @@ fn Tracker.put(edit self, number: Size, crystal: Crystal?) -> Handover? {
     (new.reach - new.speed * @now, new.speed)
   } else {
     (tips.empty_origin, 0)
+  }
+
+  prove every each in 0..@size {
+    @tournament.seating.occupant(@tournament.seating.place(each)) == each
+  } by {
+    seating.has_own_seat(@tournament.seating, each)
   }
 
   @tournament.set_tip(@seat_of(number), origin, u32(speed), @now)

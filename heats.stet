@@ -171,6 +171,20 @@ pub fn Heat.set_speed(edit self, lane: Lane, speed: Speed, now: Tick, first_rank
   }
 }
 
+// True if one lane has this tip, and the others are as they were.
+pub spec fn Heat.has_new_tip(
+  self,
+  before: Heat,
+  lane: Lane,
+  origin: Origin,
+  speed: TipSpeed,
+) -> Bool {
+  every each in 0..heat_size {
+    @origins[each] == (if each == lane { origin } else { before.origins[each] })
+      and @speeds[each] == (if each == lane { speed } else { before.speeds[each] })
+  }
+}
+
 // Puts another tip in a lane. It needn't be level with the last one, so any match above the lane
 // can go either way, and they're all replayed.
 pub inline fn Heat.set_tip(
@@ -181,8 +195,23 @@ pub inline fn Heat.set_tip(
   now: Tick,
   first_rank: u32,
 ) {
+  proved require @is_settled(now, first_rank) and @is_in_range(now)
+  proved require -1 <= origin + speed * now <= tips.max_start + max_speed * now
+  claim @is_settled(now, first_rank) and @has_new_tip(old self, lane, origin, speed)
+
+  spec time = Instant.of_tick(now)
   @put(lane, origin, speed)
-  for round in 1..=rounds { _ = @replay(lane, round, now, first_rank) }
+  proof tip_is_put(self, old self, lane, now, first_rank)
+  for round in 1..rounds + 1 {
+    invariant @is_decided_except((heat_size + lane) >> round, time, first_rank)
+    invariant @has_new_tip(old self, lane, origin, speed) and @is_in_range(now)
+
+    spec before = self
+    _ = @replay(lane, round, now, first_rank)
+    proof moves_up(self, before, side_of(lane, round), time, first_rank)
+  }
+
+  proof have_none_due(self, time, first_rank)
   @find_earliest(Crossing.of_tick(now), proof_only(Instant.of_tick(now)), proof_only(first_rank))
 }
 

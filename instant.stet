@@ -39,6 +39,11 @@ pub fn Instant.is_before(self, other: Instant) -> Bool {
   i128(@numerator) * i128(other.denominator) < i128(other.numerator) * i128(@denominator)
 }
 
+pub proof fn stays_after(first: Instant, second: Instant, third: Instant) {
+  require not second.is_before(first), not third.is_before(second)
+  claim not third.is_before(first)
+}
+
 // Returns the first whole tick that isn't before this time.
 pub fn Instant.ceil(self) -> Tick {
   claim (result - 1) * @denominator < @numerator <= result * @denominator

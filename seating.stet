@@ -117,6 +117,8 @@ pub proof fn ranks_are_in_order(seating: Seating, a: Int, b: Int) {
   claim (seating.rank_of(seating.place(a)) < seating.rank_of(seating.place(b))) == (a < b)
 }
 
+pub proof fn zero_ranks_first(seating: Seating) { claim seating.rank_of(seating.place(0)) == 0 }
+
 pub proof fn rank_names_seat(seating: Seating, heat: Size, lane: Int) {
   require heat < seating.heat_count(), 0 <= lane < heat_size
 

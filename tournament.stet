@@ -483,10 +483,31 @@ inline fn Tournament.take_standing(edit self, heat: Size, now: Tick, owed: Proof
 // Puts another tip in a seat. Every match that the old one played in is replayed, so none of its
 // timers is left.
 pub fn Tournament.set_tip(edit self, seat: u32, origin: Origin, speed: TipSpeed, now: Tick) {
+  spec time = Instant.of_tick(now)
+  spec tip = Tip { origin, speed, rank: (old @seating).rank_of(seat) }
+  proved require @is_settled(time) and @has_crystals(now) and @seating.is_taken(seat)
+  proved require tip.is_empty() or tip.is_possible(now)
+  claim @is_settled(time) and @has_crystals(now) and @seating == old @seating
+  claim every each in 0..@seating.seats {
+    @tip(u32(each)) == if each == seat { tip } else { (old self).tip(u32(each)) }
+  }
+
   heat = heat_of(seat)
+  proof {
+    is_in_range(self, heat, now)
+    has_none_due(self, time)
+    has_fresh_timer(self, heat, time)
+  }
+
   (node, first_rank) = (@heats.size + heat, @seating.first_rank(heat))
   @heats[heat].set_tip(lane_of(seat), origin, speed, now, first_rank)
+  proof winner_is_seated(@seating, @heats[heat], heat)
   @bracket.heat_reseated(node, standing_of(@heats[heat], node, first_rank), now)
+  prove every other in 0..@heats.size { @is_entered(other) } by {
+    prove (old self).is_entered(other)
+  }
+
+  proof has_none_due(self, time)
 }
 
 inline fn standing_of(heat: Heat, node: Size, first_rank: u32) -> Standing {

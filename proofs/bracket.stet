@@ -28,12 +28,11 @@ spec fn Bracket.has_own_winners(self) -> Bool {
 }
 
 // True if all would be right at and below a node if this tip took over from its winner.
-spec fn Bracket.awaits(self, node: Int, tip: Tip, time: Instant) -> Bool {
+spec fn Bracket.would_be_right(self, node: Int, tip: Tip, time: Instant) -> Bool {
   final <= node < 2 * @heat_count
     and @has_own_winners()
     and @is_played_except(node, time)
     and @belongs(tip, node)
-    and are_level(tip, @winners[node], time)
     and (node >= @heat_count
       or is_result(
         tip,
@@ -43,6 +42,11 @@ spec fn Bracket.awaits(self, node: Int, tip: Tip, time: Instant) -> Bool {
         node,
         time,
       ))
+}
+
+// The same, for a tip that's level with that winner.
+spec fn Bracket.awaits(self, node: Int, tip: Tip, time: Instant) -> Bool {
+  @would_be_right(node, tip, time) and are_level(tip, @winners[node], time)
 }
 
 // True if timers were only replaced above `start` and up to `top`, by ones that aren't yet due.

@@ -73,6 +73,7 @@ spec fn has_applied(tournament: Tournament, before: Tournament, changes: Batch, 
     and every crystal in 0..before.seating.size {
       (tip, was) = (tournament.tip_of(crystal), before.tip_of(crystal))
       tip.reach(now) == was.reach(now)
+        and tip.is_empty() == was.is_empty()
         and tip.speed == changes.speed_after(changes.size, before.seating.place(crystal), was.speed)
     }
 }
@@ -84,7 +85,7 @@ proof fn has_seat_rank(tournament: Tournament, seat: u32) {
   claim tournament.seating.seat_at(tournament.tip(seat).rank) == seat
 }
 
-// The final is won by a crystal, and never by an empty seat.
+// The final is won by a number's seat, and never by a spare one.
 proof fn has_a_leader(tournament: Tournament, since: Tick, time: Instant) {
   require tournament.is_settled(time), tournament.has_crystals(since)
   require not time.is_before(Instant.of_tick(since))
@@ -94,12 +95,35 @@ proof fn has_a_leader(tournament: Tournament, since: Tick, time: Instant) {
     and tournament.leader() == tournament.tip_of(leader_of(tournament))
   claim leads(tournament, leader_of(tournament), time)
 
+  // A spare seat is behind number 0's, even if that's empty too, since that has the lowest rank.
   first = tournament.tip_of(0)
+  seating.has_own_seat(tournament.seating, 0)
+  seating.zero_ranks_first(tournament.seating)
+  has_seat_rank(tournament, tournament.seating.place(0))
   tournaments.leader_is_seated(tournament, time)
   tournaments.leader_is_ahead(tournament, time)
-  tips.never_shrinks(first, since, time)
+  if not first.is_empty() { tips.never_shrinks(first, since, time) }
   prove tournament.seating.is_taken(seat)
   leads_the_crystals(tournament, leader_of(tournament), time)
+}
+
+// A living crystal is ahead of every empty seat. So an empty one leads only if they're all empty,
+// and then it's number 0's.
+proof fn leads_if_bare(
+  tournament: Tournament,
+  leader: Int,
+  other: Int,
+  since: Tick,
+  time: Instant,
+) {
+  require tournament.has_crystals(since), not time.is_before(Instant.of_tick(since))
+  require leads(tournament, leader, time), 0 <= other < tournament.seating.size
+  claim if tournament.tip_of(leader).is_empty() {
+    tournament.tip_of(other).is_empty() and leader <= other
+  }
+
+  tip = tournament.tip_of(other)
+  if not tip.is_empty() { tips.never_shrinks(tip, since, time) }
 }
 
 proof fn leads_the_crystals(tournament: Tournament, crystal: Int, time: Instant) {
@@ -177,13 +201,9 @@ proof fn keeps_crystals(tournament: Tournament, before: Tournament, changes: Bat
 
   prove every seat in 0..before.seating.seats {
     tip = tournament.tip(u32(seat))
-    if before.seating.is_taken(seat) {
-      tip.is_possible(now)
-    } else {
-      tip.origin == -1 and tip.speed == 0
-    }
+    if before.has_crystal_in(u32(seat)) { tip.is_possible(now) } else { tip.is_empty() }
   } by {
-    if not before.seating.is_taken(seat) {
+    if not before.has_crystal_in(u32(seat)) {
       batch.skips_others(changes, 0, changes.size, u32(seat), before.tip(u32(seat)).speed)
     }
   }

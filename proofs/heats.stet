@@ -194,3 +194,37 @@ proof fn is_earliest(heat: Heat, now: Crossing, least: u32) {
     }
   }
 }
+
+// True if every match is decided, apart from this one and those above it.
+spec fn Heat.is_decided_except(self, lowest: Int, time: Instant, first_rank: u32) -> Bool {
+  @has_own_winners() and every node in 1..heat_size {
+    is_under(lowest, node) or @is_decided(node, time, first_rank)
+  }
+}
+
+// A new tip can only upset the matches above its lane.
+proof fn tip_is_put(heat: Heat, before: Heat, lane: Lane, now: Tick, first_rank: u32) {
+  require before.is_settled(now, first_rank), heat.matches == before.matches
+  require heat.has_new_tip(before, lane, heat.origins[lane], heat.speeds[lane])
+
+  spec time = Instant.of_tick(now)
+  claim heat.is_decided_except((heat_size + lane) / 2, time, first_rank)
+
+  have_none_due(before, time, first_rank)
+  prove heat.has_own_winners()
+  prove every node in 1..heat_size {
+    is_under((heat_size + lane) / 2, node) or heat.is_decided(node, time, first_rank)
+  } by {
+    prove before.is_decided(node, time, first_rank)
+    if before.winner_of(2 * node) == lane { tree.climb(heat_size + lane, 2 * node) }
+    if before.winner_of(2 * node + 1) == lane { tree.climb(heat_size + lane, 2 * node + 1) }
+  }
+}
+
+proof fn moves_up(heat: Heat, before: Heat, side: Node, time: Instant, first_rank: u32) {
+  require side > 1, before.is_decided_except(side / 2, time, first_rank)
+  require heat.has_replayed(before, side, time, first_rank)
+  claim heat.is_decided_except(side / 4, time, first_rank)
+
+  after_replay(heat, before, side, time, first_rank)
+}
