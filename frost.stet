@@ -506,10 +506,9 @@ fn Tracker.put(edit self, number: Size, crystal: Crystal?) -> Handover? {
     (tips.empty_origin, 0)
   }
 
+  // No other number has this one's seat.
   prove every each in 0..@size {
     @tournament.seating.occupant(@tournament.seating.place(each)) == each
-  } by {
-    seating.has_own_seat(@tournament.seating, each)
   }
 
   @tournament.set_tip(@seat_of(number), origin, u32(speed), @now)

@@ -384,8 +384,6 @@ simd fn close_to_earliest(matches: [u32; heat_size]) -> (u32, u32, ProofOnly<u32
 
   var words = matches, least = rough.too_late
   for node in 0..heat_size {
-    invariant node == 0 or words[0] >= no_timer
-
     words[node] |= if node == 0 { no_timer } else { 0 }
   }
 

@@ -71,7 +71,6 @@ proof fn stays_within_a_tick(whole: Tick, rest: Int, denominator: Denominator) {
 
   // A whole tick is exact as a float, so rounding the sum can reach the next one but not pass it.
   prove F64(whole) + part <= F64(whole) + 1.0
-  prove F64(whole) + 1.0 == F64(whole + 1)
 }
 
 pub spec fn is_reduced(time: Instant) -> Bool { time.numerator.gcd(Int(time.denominator)) == 1 }

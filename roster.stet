@@ -85,7 +85,6 @@ pub fn Roster.set(edit self, number: Size, is_used: Bool) {
 
   var node = @words.size + number / word_size
   while node >= 1 {
-    invariant node < @lowest.size and @lowest.size == 2 * @words.size
     invariant every other in 1..@lowest.size {
       other == node or @lowest[other] == lowest_at(other, @lowest, @words, @size)
     }

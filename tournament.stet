@@ -127,18 +127,6 @@ fn Tournament.played(seats: Seating, take unplayed: List<Heat>) -> Tournament {
     later_rounds.enter(node, standing_of(all_heats[heat], node, seats.first_rank(heat)))
   }
 
-  prove every node in before.size..2 * before.size {
-    later_rounds.home(later_rounds.winners[node]) == node
-  } by {
-    heat = node - before.size
-    prove is_standing(
-      later_rounds.standing(before.size + heat),
-      all_heats[heat],
-      node,
-      seats.first_rank(heat),
-    )
-  }
-
   later_rounds.play_all()
   tournament = Tournament { seating: seats, heats: all_heats, bracket: later_rounds }
   proof has_none_due(tournament, Instant.of_tick(0))
@@ -496,16 +484,11 @@ pub fn Tournament.set_tip(edit self, seat: u32, origin: Origin, speed: TipSpeed,
   proof {
     is_in_range(self, heat, now)
     has_none_due(self, time)
-    has_fresh_timer(self, heat, time)
   }
 
   (node, first_rank) = (@heats.size + heat, @seating.first_rank(heat))
   @heats[heat].set_tip(lane_of(seat), origin, speed, now, first_rank)
-  proof winner_is_seated(@seating, @heats[heat], heat)
   @bracket.heat_reseated(node, standing_of(@heats[heat], node, first_rank), now)
-  prove every other in 0..@heats.size { @is_entered(other) } by {
-    prove (old self).is_entered(other)
-  }
 
   proof has_none_due(self, time)
 }

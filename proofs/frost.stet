@@ -95,9 +95,10 @@ proof fn has_a_leader(tournament: Tournament, since: Tick, time: Instant) {
     and tournament.leader() == tournament.tip_of(leader_of(tournament))
   claim leads(tournament, leader_of(tournament), time)
 
-  // A spare seat is behind number 0's, even if that's empty too, since that has the lowest rank.
   first = tournament.tip_of(0)
   seating.has_own_seat(tournament.seating, 0)
+
+  // A spare seat is behind number 0's, even if that's empty too, since that has the lowest rank.
   seating.zero_ranks_first(tournament.seating)
   has_seat_rank(tournament, tournament.seating.place(0))
   tournaments.leader_is_seated(tournament, time)
@@ -121,9 +122,6 @@ proof fn leads_if_bare(
   claim if tournament.tip_of(leader).is_empty() {
     tournament.tip_of(other).is_empty() and leader <= other
   }
-
-  tip = tournament.tip_of(other)
-  if not tip.is_empty() { tips.never_shrinks(tip, since, time) }
 }
 
 proof fn leads_the_crystals(tournament: Tournament, crystal: Int, time: Instant) {

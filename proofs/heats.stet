@@ -211,13 +211,14 @@ proof fn tip_is_put(heat: Heat, before: Heat, lane: Lane, now: Tick, first_rank:
   claim heat.is_decided_except((heat_size + lane) / 2, time, first_rank)
 
   have_none_due(before, time, first_rank)
-  prove heat.has_own_winners()
   prove every node in 1..heat_size {
     is_under((heat_size + lane) / 2, node) or heat.is_decided(node, time, first_rank)
   } by {
     prove before.is_decided(node, time, first_rank)
-    if before.winner_of(2 * node) == lane { tree.climb(heat_size + lane, 2 * node) }
-    if before.winner_of(2 * node + 1) == lane { tree.climb(heat_size + lane, 2 * node + 1) }
+
+    // If the lane has won either side of a match, it's under that match.
+    side = if before.winner_of(2 * node) == lane { 2 * node } else { 2 * node + 1 }
+    if before.winner_of(side) == lane { tree.climb(heat_size + lane, side) }
   }
 }
 

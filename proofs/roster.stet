@@ -34,23 +34,12 @@ proof fn flips_one(words: [u64], before: [u64], number: Size, end: Int) {
   claim count_below(words, end)
     == count_below(before, end) + if is_marked(before, number) { -1 } else { 1 }
 
-  prove every other in 0..end {
-    is_marked(words, other) == (is_marked(before, other) != (other == number))
-  } by {
-    flips_a_bit(before[number / word_size], number % word_size, other % word_size)
-  }
-
   count_differs_at(
     range_list(0, end),
     number,
     each => is_marked(words, each),
     each => is_marked(before, each),
   )
-}
-
-proof fn flips_a_bit(word: u64, bit: Int, other: Int) {
-  require 0 <= bit < word_size, 0 <= other < word_size
-  claim has_bit(word ^ (u64(1) << bit), other) == (has_bit(word, other) != (other == bit))
 }
 
 proof fn holds_a_free_number(roster: Roster, node: Int) {
