@@ -1,5 +1,5 @@
 # frost
-A Stet package that follows the foremost of a million growing frost crystals. Each tip advances at its own steady speed until you change it. A kinetic tournament jumps from one overtaking to the next, so moving the clock costs only the overtakings on the way.
+A Stet package that follows the foremost of a million growing frost crystals. Each tip advances at its own steady speed until you change it, and crystals can form and melt as the clock runs. A kinetic tournament jumps from one overtaking to the next, so moving the clock costs only the overtakings on the way.
 
 Add it to a program with `stet add DIR local/frost`, where DIR is this folder.
 
@@ -7,8 +7,9 @@ Add it to a program with `stet add DIR local/frost`, where DIR is this folder.
 import local/frost { Crystal, Tracker }
 
 fn main() {
-  // Crystals are numbered from 0, in this order.
-  var tracker = Tracker.new([Crystal { reach: 10, speed: 1 }, Crystal { reach: 3, speed: 3 }])
+  // There's room for 100 crystals. These are numbered from 0, in this order.
+  crystals = [Crystal { reach: 10, speed: 1 }, Crystal { reach: 3, speed: 3 }]
+  var tracker = Tracker.with_room(100, crystals)
 
   // This prints "1 leads from tick 7/2".
   tracker.follow(5, change => Console.print("{change.leader} leads from tick {change.at}"))
@@ -18,7 +19,18 @@ fn main() {
 
   // This prints "0 leads, at 30".
   tracker.advance(20)
-  Console.print("{tracker.leader()} leads, at {tracker.reach(tracker.leader())}")
+  if tracker.leader() is some(leader) {
+    Console.print("{leader} leads, at {tracker.reach(leader)}")
+  }
+
+  // A crystal forms, with this reach now. This prints "2 takes the lead".
+  added = tracker.add(Crystal { reach: 40, speed: 2 })
+  if added.change is not none { Console.print("{added.number} takes the lead") }
+
+  // It melts. This prints "0 leads again". If it had been the last, change.leader would be none.
+  if tracker.remove(added.number) is some(change) and change.leader is some(leader) {
+    Console.print("{leader} leads again")
+  }
 }
 ```
 
@@ -26,20 +38,25 @@ demo/main.stet draws a few frames of an animation. Build it with `stet build dem
 
 | Call | What it does |
 |-|-|
-| `Tracker.new(crystals)` | Starts at tick 0. It fails if there are no crystals, or more than 2^32 - 1. |
-| `leader()` | Returns the crystal that reaches farthest now. A tie goes to the faster one, and then to the lower number. |
+| `Tracker.with_room(room, crystals)` | Starts at tick 0, with room for 1 to 2^32 - 1 crystals, which never changes. `crystals` may be empty. It fails for any other room, or if they don't fit. |
+| `Tracker.new(crystals)` | Does the same, with just enough room. It fails if there are no crystals, or more than 2^32 - 1. |
+| `leader()` | Returns the living crystal that reaches farthest now, or none if none is alive. A tie goes to the faster one, and then to the lower number, whatever their ages. |
 | `advance(to)` | Moves the clock to a tick. It fails, and changes nothing, if that's in the past. |
 | `follow(to, on_change)` | Does the same, and passes each `LeadChange { at, previous, leader }` to `on_change`, in order. Overtakings at one instant make one change. `on_change` can't use the tracker or fail, so for that, collect the changes and handle them afterward. |
 | `set_speed(crystal, speed)` | Changes a speed from now on. It returns a `LeadChange` if that breaks a tie for the lead. |
+| `add(crystal)` | Adds a crystal that has this reach now. It returns `Added { number, change }`: the lowest number that wasn't in use, and a `Handover` if the crystal takes the lead. It fails, and changes nothing, if the tracker is full. |
+| `remove(number)` | Removes a living crystal, and frees its number at once. It returns a `Handover` if that was the leader. It fails, and changes nothing, if the number isn't in use. |
 | `next_overtaking()` | Returns when the next timer fires, in any match, or none. `advance(time.ceil())` jumps there. |
-| `reach(crystal)`, `speed(crystal)`, `now`, `size`, `overtakings` | Read the current state. The last counts the timers that have fired. |
+| `reach(crystal)`, `speed(crystal)`, `is_alive(number)`, `alive_count()`, `now`, `size`, `overtakings` | Read the current state. `is_alive` takes any Int, and `size` is the room. `overtakings` counts the timers that have fired, which adding and removing never do. |
+
+A `Handover { at, previous, leader }` is like a `LeadChange`, but either crystal may be none, which means nobody. A change that `set_speed`, `add` or `remove` returns isn't reported again by `follow`.
 
 The clock stops only on whole ticks, but a change's time is an `Instant`: an exact fraction in lowest terms, with `numerator`, `denominator`, `is_before`, `ceil` and `to_float`. The float is for drawing, since two close times may get the same one.
 
-You choose the units. A `Tick` is 0 to 4×10^9 (46 days of milliseconds), a `Speed` is 0 to 10^9 per tick, and a starting reach, a `Start`, is 0 to 10^18. A number outside its range, or a crystal that doesn't exist, is a panic, so check outside input first, as with `Speed.of(n)`.
+You choose the units. A `Tick` is 0 to 4×10^9 (46 days of milliseconds), a `Speed` is 0 to 10^9 per tick, and a new crystal's reach, a `Start`, is 0 to 10^18. A number outside its range is a panic, and so is passing `reach`, `speed` or `set_speed` a crystal that isn't alive. So check outside input first, as with `Speed.of(n)` and `is_alive(n)`.
 
 ## Speed and memory
-A tracker takes 18.5 bytes a crystal and about 1 KB besides, all allocated by `new`. These loads have a million crystals, on one core of a shared Xeon. The first three are test/animations.stet's, and are timed from `new` through 3,600 frames. The last is from test/million.stet.
+A tracker takes 18.75 bytes for each place of room and about 1 KB besides, all allocated at the start. These loads have room for a million crystals, on one core of a shared Xeon. The first three are test/animations.stet's, and are timed from `new` through 3,600 frames. The fourth is from test/million.stet, and the last two are test/melting.stet's.
 
 | Load | Overtakings | Time |
 |-|-:|-:|
@@ -47,8 +64,10 @@ A tracker takes 18.5 bytes a crystal and about 1 KB besides, all allocated by `n
 | A level start and ten speeds, with 7 million changes | 1.2 million | 0.55 s |
 | Every crystal leads in turn | 10.0 million | 0.9 s |
 | All meet at one instant | 1.0 million | 0.1 s |
+| A bare start, and in each of 3,600 frames 1,250 crystals form, and the leader and 999 others melt | 1.2 million | 2.6 s |
+| A million form and take the lead in turn, and then melt from the front | 0 | 0.85 s |
 
-Changes of speed that can't change the leader are made in batches of up to 64. No answer depends on that, but `next_overtaking` has to work through those that are waiting, at about 0.1 µs each. So ask for it after a run of changes, and not after each one.
+Changes of speed that can't change the leader are made in batches of up to 64. No answer depends on that, but `next_overtaking` has to work through those that are waiting, at about 0.1 µs each. So ask for it after a run of changes, and not after each one. `add` and `remove` make any that are waiting, and then replay only the matches above one crystal.
 
 ## How it works
 | File | What it holds |
@@ -57,27 +76,30 @@ Changes of speed that can't change the leader are made in batches of up to 64. N
 | bracket.stet | The later rounds, between the heats' winners. |
 | timers.stet | The indexed priority queue, with a timer for each heat and each later match. A timer is one number that sorts as its exact time does. |
 | tournament.stet | Firing the earliest timer, and making a batch of changes (batch.stet). preview.stet answers `next_overtaking` while a batch waits. |
-| seating.stet | Which crystal sits where. |
+| seating.stet | Which number sits where. The seat of one that isn't in use holds a tip that's behind every crystal, and never moves. |
+| roster.stet | Which numbers are in use, and the lowest that isn't. |
 | proofs/ | Why each of those keeps every match right. The words that the claims use, such as `is_right`, start beside each type. `ProofOnly` values are never built. |
 
 ## What's proved
 These hold for any crystals and any series of calls, and are about the code that runs.
 
-- **The leader is the one that a scan finds:** the farthest, then the fastest, then the lowest number, even while changes of speed are waiting.
-- **Crystals grow as they were told to.** `new` gives each its reach and speed. `advance` and `follow` add speed times ticks to each reach. `set_speed` changes that one speed, and moves no tip and not the clock.
-- **No timer is stale.** Every match has the right winner, and a timer for just when its present loser will draw level, unless that's after the last tick. That's kept by every firing, replay and repair, in the heats and the bracket, and by changes made one by one or in a batch. Waiting changes are made before any timer fires.
+- **The leader is the one that a scan of the living crystals finds:** the farthest, then the fastest, then the lowest number, even while changes of speed are waiting. It's nobody just when none is alive.
+- **Crystals grow as they were told to.** `new`, `with_room` and `add` give each its reach and speed, whichever crystal had its number before. `advance` and `follow` add speed times ticks to each reach. `set_speed` changes that one speed, and moves no tip and not the clock.
+- **Crystals come and go only when you say.** `add` fails just when the tracker is full, and `remove` just when the number isn't in use, and then they change nothing. Otherwise `add` takes the lowest free number, and `remove` frees just that one. Neither changes another crystal, the clock or `overtakings`. No other call changes which are alive, and `alive_count` counts those.
+- **No timer is stale.** Every match has the right winner, and a timer for just when its present loser will draw level, unless that's after the last tick. That's kept by every firing, replay and repair, in the heats and the bracket, by changes made one by one or in a batch, and by adding and removing. A melted crystal's tip is gone from its seat, so no timer is for it. Waiting changes are made before any timer fires.
 - **Crossing times are compared exactly.** A `Timer` sorts as its exact time does, the margin around a heat's rough timers is wide enough, and the queue gives the earliest timer. `Instant.is_before` and `ceil` are exact, and the times that you're given are in lowest terms.
-- **No leader is missed or made up.** Each step of `follow` finds a change that's later than the last, from the crystal that led at every instant since then, to another that leads at exactly that time. If it finds none, the leader held on to the end. The loop that hands each one to `on_change` is only tested. `set_speed` returns a change just when the leader changes.
+- **No leader is missed or made up.** Each step of `follow` finds a change that's later than the last, from the living crystal that led at every instant since then, to another that leads at exactly that time. If it finds none, the leader held on to the end. The loop that hands each one to `on_change` is only tested. `set_speed`, `add` and `remove` return a change just when the leader changes, with the present tick and both leaders.
 - **Time never runs backwards.** `advance` and `follow` refuse a tick just when it's in the past, and then change nothing. Otherwise they leave the clock on that tick. A time from `next_overtaking` is after now, and `to_float` never rounds a time past a whole tick.
 - **Every call of a tracker ends, and none panics** if its arguments are in range. The exceptions are that `overtakings` could overflow after 2^63, and that `next_overtaking` needs stack for a recursion, one call deep for each round. For `follow` this is proved through `advance`, which is `follow` with a closure that does nothing.
-- **Nothing is allocated after `new`,** by `advance`, `set_speed`, `leader`, `reach`, `speed` or `next_overtaking`. Its lists' lengths are fixed by the count of crystals: a heat for each 32, and two winners and three timers for each heat.
+- **Nothing is allocated after the start,** by `advance`, `set_speed`, `add`, `remove`, `leader`, `reach`, `speed`, `is_alive`, `alive_count` or `next_overtaking`. Its lists' lengths are fixed by the room: a heat for each 32 places, two winners and three timers for each heat, and a word and two nodes of the roster for each 64 places.
 
 Most guards still run, though they can't fail. A program that imports the package proves part of this again when it's released, which takes up to two minutes the first time.
 
-If your program says `must only panic explicitly`, Stet doesn't carry over that the leader is a crystal, and refuses `tracker.reach(tracker.leader())`. Check it first, with `if leader >= tracker.size { panic("a leader is a crystal") }`.
+If your program says `must only panic explicitly`, Stet doesn't carry over which crystals are alive, even the leader, and refuses `tracker.reach(leader)`. Check it first, with `if not tracker.is_alive(leader) { panic("a leader is alive") }`.
 
 ## What's only tested
-- That `next_overtaking` gives the earliest timer (so the leader can't change before it), and none only if there's none, and that `overtakings` counts every timer. After every step of random and exhaustive small runs, those two, the leader, the changes that `on_change` hears and every pending timer are compared with a plain version (plain.tests). Some runs have long or full batches of changes, and some have crossings that no float can tell apart.
+- That `next_overtaking` gives the earliest timer (so the leader can't change before it), and none only if there's none, and that `overtakings` counts every timer. After every step of random and exhaustive small runs, those two, the leader, the changes that `on_change` hears and every pending timer are compared with a plain version (plain.tests). Some runs have crystals that form and melt, some have long or full batches of changes, and some have crossings that no float can tell apart.
 - That `to_float` keeps two times between the same ticks in order, though it may give both the same float.
-- That `new` asks for at most 18.5 bytes a crystal and 1 KB besides, for up to a million crystals.
-- The speed: test/million.stet's loads each take under a minute, and give the right answers. `next_overtaking` isn't much slower when the waiting changes are to neighbors (test/waiting.stet). The times in the table were measured by hand.
+- That a tracker asks for at most 18.75 bytes for each place of room and 1 KB besides, for a room of up to a million.
+- That `reach`, `speed` and `set_speed` panic for a crystal that isn't alive.
+- The speed: the loads of test/million.stet and test/melting.stet each take under a minute, and give the right answers. `next_overtaking` isn't much slower when the waiting changes are to neighbors (test/waiting.stet). The times in the table were measured by hand.
