@@ -1,7 +1,7 @@
 # Notes
 
 ## Open questions about the spec
-None.
+- Should a skip also tell of the later changes in the tick that it stops on? The ticket names only the first, but the lead can change again before the whole tick, and the clock passes those changes too. Rule 5 says that I hear of every change, so a skip tells of them all, in order.
 
 ## What must always hold
 1. The leader is the crystal that a scan of the living crystals would find: the farthest, then the fastest, then the lowest number, whatever their ages. It's nobody just when none is alive.
@@ -14,6 +14,9 @@ None.
 8. A melted crystal leaves no trace: it never leads again, none of its overtakings happens, and the next crystal to get its number inherits nothing from it.
 9. No two living crystals share a number. A new one gets the lowest that's not in use.
 10. Adding or removing a crystal leaves the others' numbers, reaches and speeds alone, and a call that fails changes nothing.
+11. A skip never takes the clock past its limit. It stops short of the limit only for a change of leader, and then on the first whole tick at or after that change.
+12. After a skip, the leader, every reach and speed, and the count of overtakings are just what moving the clock to that tick would have given.
+13. A skip costs about what moving the clock to the same tick does, however far off its limit is.
 
 ## Other rules
 - Every timer that comes due fires, and is counted in `overtakings`, even if others are due at the same instant.
