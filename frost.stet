@@ -276,6 +276,30 @@ pub fn Tracker.follow(edit self, to: Tick, on_change: fn(LeadChange)) fails InTh
   @now = to
 }
 
+// Does what follow does, but stops on the first whole tick at or after a change of leader. Returns
+// whether there was one by the limit. The lead may change again before that tick, so on_change can
+// be called more than once.
+pub fn Tracker.skip(edit self, limit: Tick, on_change: fn(LeadChange)) -> ignorable Bool
+    fails InThePast {
+  if limit < @now { fail InThePast { now: @now, asked: limit } }
+
+  @apply_batch()
+  var stop = limit, has_changed = false
+  var clock: ProofOnly<Instant> = proof_only(Instant.of_tick(@now))
+  loop {
+    change = next_change(edit @tournament, stop, edit @overtakings, edit clock, proof_only(@now))
+      else break
+
+    // The first change brings the stop forward, and any others round up to the same tick.
+    stop = change.at.ceil()
+    has_changed = true
+    on_change(change)
+  }
+
+  @now = stop
+  has_changed
+}
+
 // True if the same crystals are alive, and each has kept its speed and grown by that in each tick.
 pub spec fn Tracker.has_grown_from(self, before: Tracker) -> Bool {
   @size == before.size and every crystal in 0..@size {

@@ -78,6 +78,15 @@ pub fn Window.advance(edit self, to: Int) -> List<Change> {
   changes
 }
 
+// Moves to the first whole tick at or after the next change of leader, or else to the limit.
+pub fn Window.skip(edit self, limit: Int) -> List<Change> {
+  if @leader() is some(leader) and @first_caught(leader) is some(at) and is_by(at, limit) {
+    return @advance(at.0.ceil_div(at.1))
+  }
+
+  @advance(limit)
+}
+
 pub fn Window.set_speed(edit self, crystal: Int, speed: Int) -> Change? {
   @put(crystal, Grower { ..@crystal(crystal), speed })
 }
