@@ -281,14 +281,60 @@ pub fn Tracker.follow(edit self, to: Tick, on_change: fn(LeadChange)) fails InTh
 // be called more than once.
 pub fn Tracker.skip(edit self, limit: Tick, on_change: fn(LeadChange)) -> ignorable Bool
     fails InThePast {
+  claim fails == (limit < old @now)
+  claim if fails { identical(self, old self) }
+  claim if succeeds { old @now <= @now <= limit and @has_grown_from(old self) }
+
+  // It stops short only for a new leader, and the old one still led on every tick before.
+  claim if succeeds {
+    result == (@leader() != (old self).leader()) and (result or @now == limit)
+  }
+
+  claim if succeeds and (old self).leader() is some(leader) {
+    every tick in old @now..@now { (old self).would_lead(leader, tick) }
+  }
+
   if limit < @now { fail InThePast { now: @now, asked: limit } }
 
   @apply_batch()
+  spec start = self
+  spec first = leader_of(@tournament)
   var stop = limit, has_changed = false
   var clock: ProofOnly<Instant> = proof_only(Instant.of_tick(@now))
+  proof has_a_leader(@tournament, @now, clock)
   loop {
-    change = next_change(edit @tournament, stop, edit @overtakings, edit clock, proof_only(@now))
-      else break
+    invariant @tournament.is_settled(clock) and @tournament.has_tips_of(start.tournament)
+    invariant @now <= stop <= limit and not clock.is_before(Instant.of_tick(@now))
+    invariant not Instant.of_tick(stop).is_before(clock)
+    invariant leads(start.tournament, leader_of(@tournament), clock)
+
+    // Each new leader is faster than the last, so the first can't get the lead back.
+    invariant if has_changed {
+      clock.ceil() == stop
+        and leads_before(start.tournament, first, @now, stop)
+        and is_faster(start.tournament, leader_of(@tournament), first)
+    } else {
+      stop == limit and clock == Instant.of_tick(@now) and leader_of(@tournament) == first
+    }
+
+    decreases @tournament.slack()
+
+    spec (before, since) = (@tournament, clock)
+    proof grows_steadily(@tournament, start.tournament, @now, @now)
+    found = next_change(edit @tournament, stop, edit @overtakings, edit clock, proof_only(@now))
+    proof {
+      grows_steadily(@tournament, start.tournament, @now, @now)
+      if not has_changed { leads_on_ticks(before, start.tournament, first, @now, clock) }
+    }
+
+    change = found else break
+    proof {
+      overtakes_by_speed(start.tournament, change.previous, change.leader, since, clock)
+      instant.ceil_keeps_order(since, clock)
+      instant.ceil_keeps_order(clock, Instant.of_tick(stop))
+      instant.ceil_keeps_order(clock, change.at)
+      instant.ceil_keeps_order(change.at, clock)
+    }
 
     // The first change brings the stop forward, and any others round up to the same tick.
     stop = change.at.ceil()
@@ -296,8 +342,27 @@ pub fn Tracker.skip(edit self, limit: Tick, on_change: fn(LeadChange)) -> ignora
     on_change(change)
   }
 
+  proof grows_steadily(@tournament, start.tournament, @now, stop)
   @now = stop
+  proof {
+    is_leader(self)
+    is_leader(start)
+    is_leader(old self)
+    would_lead_on_ticks(old self, start, first, stop)
+  }
+
   has_changed
+}
+
+// True if a scan would find this crystal on a later tick, were they all to keep their speeds.
+pub spec fn Tracker.would_lead(self, crystal: Int, tick: Int) -> Bool {
+  0 <= crystal < @size and every other in 0..@size {
+    gain = @speed_of(crystal) - @speed_of(other)
+    lead = @reach_of(crystal) - @reach_of(other) + gain * (tick - @now)
+    not @is_alive(other)
+      or lead > 0
+      or (lead == 0 and (gain > 0 or (gain == 0 and crystal <= other)))
+  }
 }
 
 // True if the same crystals are alive, and each has kept its speed and grown by that in each tick.

@@ -52,6 +52,14 @@ pub fn Instant.ceil(self) -> Tick {
   @numerator.ceil_div(Int(@denominator))
 }
 
+// A later time never rounds up to an earlier tick.
+pub proof fn ceil_keeps_order(first: Instant, second: Instant) {
+  require not second.is_before(first)
+  claim first.ceil() <= second.ceil()
+
+  stays_after(first, second, Instant.of_tick(second.ceil()))
+}
+
 // Returns the time in ticks, rounded, for drawing. A later time never gives a smaller float.
 pub fn Instant.to_float(self) -> F64 {
   // Rounding never takes a time past a whole tick.

@@ -215,3 +215,86 @@ proof fn grows_steadily(tournament: Tournament, before: Tournament, since: Tick,
     tip == was and tip.reach(now) == was.reach(since) + was.speed * (now - since)
   }
 }
+
+// True if a scan would find this crystal on every tick from the start, and before the end.
+spec fn leads_before(tournament: Tournament, crystal: Int, start: Tick, end: Tick) -> Bool {
+  every tick in start..end { leads(tournament, crystal, Instant.of_tick(tick)) }
+}
+
+spec fn is_faster(tournament: Tournament, a: Int, b: Int) -> Bool {
+  0 <= a < tournament.seating.size
+    and 0 <= b < tournament.seating.size
+    and tournament.tip_of(a).speed > tournament.tip_of(b).speed
+}
+
+proof fn overtakes_by_speed(
+  tournament: Tournament,
+  previous: Int,
+  leader: Int,
+  since: Instant,
+  now: Instant,
+) {
+  require leads(tournament, previous, since), leads(tournament, leader, now)
+  require previous != leader, since.is_before(now)
+  claim is_faster(tournament, leader, previous)
+
+  (a, b) = (tournament.tip_of(previous), tournament.tip_of(leader))
+  tips.lead_at(a, b, since)
+  tips.lead_at(a, b, now)
+  if b.speed <= a.speed {
+    gain = tips.gain_between(a, b)
+    prove gain * (now.numerator * since.denominator) <= gain * (since.numerator * now.denominator)
+  }
+}
+
+proof fn leads_on_ticks(
+  tournament: Tournament,
+  twin: Tournament,
+  crystal: Int,
+  start: Tick,
+  end: Instant,
+) {
+  require tournament.has_tips_of(twin)
+  require every time: Instant {
+    if not time.is_before(Instant.of_tick(start)) and time.is_before(end) {
+      leads(tournament, crystal, time)
+    }
+  }
+
+  claim leads_before(twin, crystal, start, end.ceil())
+
+  prove every tick in start..end.ceil() { leads(twin, crystal, Instant.of_tick(tick)) } by {
+    prove Instant.of_tick(tick).is_before(end)
+    prove leads(tournament, crystal, Instant.of_tick(tick))
+  }
+}
+
+proof fn would_lead_on_ticks(tracker: Tracker, applied: Tracker, crystal: Int, end: Tick) {
+  require applied.has_grown_from(tracker), applied.now == tracker.now, applied.waiting.size == 0
+  require leads_before(applied.tournament, crystal, applied.now, end)
+  claim every tick in tracker.now..end { tracker.would_lead(crystal, tick) }
+
+  prove every tick in tracker.now..end { tracker.would_lead(crystal, tick) } by {
+    prove leads(applied.tournament, crystal, Instant.of_tick(tick))
+    prove applied.would_lead(crystal, tick)
+  }
+}
+
+// The final's winner is the one that `leader` returns, unless the window is bare.
+proof fn is_leader(tracker: Tracker) {
+  spec winner = leader_of(tracker.tournament)
+  claim 0 <= winner < tracker.size
+  claim if tracker.leader() is some(leader) { leader == winner } else { winner == 0 }
+
+  has_a_leader(tracker.tournament, tracker.now, Instant.of_tick(tracker.now))
+  leads_if_bare(tracker.tournament, winner, 0, tracker.now, Instant.of_tick(tracker.now))
+}
+
+// These claims would bind a caller's closure too, so they're made of a skip whose closure is empty.
+fn skip_quietly(edit tracker: Tracker, limit: Tick) fails InThePast {
+  claim never allocates
+  claim never panics except [tournaments.add_one]
+  claim terminates
+
+  tracker.skip(limit, _ => {})
+}
