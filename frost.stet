@@ -303,9 +303,9 @@ pub fn Tracker.skip(edit self, limit: Tick, on_change: fn(LeadChange)) -> ignora
   var clock: ProofOnly<Instant> = proof_only(Instant.of_tick(@now))
   proof has_a_leader(@tournament, @now, clock)
   loop {
+    // As in follow, the tournament is settled on the last change's instant.
     invariant @tournament.is_settled(clock) and @tournament.has_tips_of(start.tournament)
     invariant @now <= stop <= limit and not clock.is_before(Instant.of_tick(@now))
-    invariant not Instant.of_tick(stop).is_before(clock)
     invariant leads(start.tournament, leader_of(@tournament), clock)
 
     // Each new leader is faster than the last, so the first can't get the lead back.
@@ -323,14 +323,12 @@ pub fn Tracker.skip(edit self, limit: Tick, on_change: fn(LeadChange)) -> ignora
     proof grows_steadily(@tournament, start.tournament, @now, @now)
     found = next_change(edit @tournament, stop, edit @overtakings, edit clock, proof_only(@now))
     proof {
-      grows_steadily(@tournament, start.tournament, @now, @now)
       if not has_changed { leads_on_ticks(before, start.tournament, first, @now, clock) }
     }
 
     change = found else break
     proof {
       overtakes_by_speed(start.tournament, change.previous, change.leader, since, clock)
-      instant.ceil_keeps_order(since, clock)
       instant.ceil_keeps_order(clock, Instant.of_tick(stop))
       instant.ceil_keeps_order(clock, change.at)
       instant.ceil_keeps_order(change.at, clock)
@@ -347,7 +345,6 @@ pub fn Tracker.skip(edit self, limit: Tick, on_change: fn(LeadChange)) -> ignora
   proof {
     is_leader(self)
     is_leader(start)
-    is_leader(old self)
     would_lead_on_ticks(old self, start, first, stop)
   }
 

@@ -262,11 +262,6 @@ proof fn leads_on_ticks(
   }
 
   claim leads_before(twin, crystal, start, end.ceil())
-
-  prove every tick in start..end.ceil() { leads(twin, crystal, Instant.of_tick(tick)) } by {
-    prove Instant.of_tick(tick).is_before(end)
-    prove leads(tournament, crystal, Instant.of_tick(tick))
-  }
 }
 
 proof fn would_lead_on_ticks(tracker: Tracker, applied: Tracker, crystal: Int, end: Tick) {
