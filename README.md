@@ -34,6 +34,24 @@ fn main() {
 }
 ```
 
+To act whenever the lead changes, skip from one change to the next:
+
+```stet
+import local/frost { Crystal, LeadChange, Tracker }
+
+fn announce(change: LeadChange) { Console.print("{change.leader} leads from tick {change.at}") }
+
+fn main() {
+  var tracker = Tracker.new([Crystal { reach: 10, speed: 1 }, Crystal { reach: 3, speed: 3 }])
+
+  // This stops on ticks 4 and 5, and stills the leader each time. Then it goes on to tick 100.
+  while tracker.skip(100, announce) {
+    leader = tracker.leader() else panic("a crystal has just taken the lead")
+    if tracker.set_speed(leader, 0) is some(change) { announce(change) }
+  }
+}
+```
+
 demo/main.stet draws a few frames of an animation. Build it with `stet build demo/main.stet -o tmp/demo`, and run tmp/demo.
 
 | Call | What it does |
@@ -43,13 +61,14 @@ demo/main.stet draws a few frames of an animation. Build it with `stet build dem
 | `leader()` | Returns the living crystal that reaches farthest now, or none if none is alive. A tie goes to the faster one, and then to the lower number, whatever their ages. |
 | `advance(to)` | Moves the clock to a tick. It fails, and changes nothing, if that's in the past. |
 | `follow(to, on_change)` | Does the same, and passes each `LeadChange { at, previous, leader }` to `on_change`, in order. Overtakings at one instant make one change. `on_change` can't use the tracker or fail, so for that, collect the changes and handle them afterward. |
+| `skip(limit, on_change)` | Does what `follow` does, but stops on the first whole tick at or after a change of leader, and returns true. If there's no change by `limit`, it stops there and returns false. The lead can change again before the whole tick, so `on_change` may hear several changes, and the last names the present leader. |
 | `set_speed(crystal, speed)` | Changes a speed from now on. It returns a `LeadChange` if that breaks a tie for the lead. |
 | `add(crystal)` | Adds a crystal that has this reach now. It returns `Added { number, change }`: the lowest number that wasn't in use, and a `Handover` if the crystal takes the lead. It fails, and changes nothing, if the tracker is full. |
 | `remove(number)` | Removes a living crystal, and frees its number at once. It returns a `Handover` if that was the leader. It fails, and changes nothing, if the number isn't in use. |
 | `next_overtaking()` | Returns when the next timer fires, in any match, or none. `advance(time.ceil())` jumps there. |
 | `reach(crystal)`, `speed(crystal)`, `is_alive(number)`, `alive_count()`, `now`, `size`, `overtakings` | Read the current state. `is_alive` takes any Int, and `size` is the room. `overtakings` counts the timers that have fired, which adding and removing never do. |
 
-A `Handover { at, previous, leader }` is like a `LeadChange`, but either crystal may be none, which means nobody. A change that `set_speed`, `add` or `remove` returns isn't reported again by `follow`.
+A `Handover { at, previous, leader }` is like a `LeadChange`, but either crystal may be none, which means nobody. A change that `set_speed`, `add` or `remove` returns isn't reported again by `follow` or `skip`.
 
 The clock stops only on whole ticks, but a change's time is an `Instant`: an exact fraction in lowest terms, with `numerator`, `denominator`, `is_before`, `ceil` and `to_float`. The float is for drawing, since two close times may get the same one.
 
@@ -66,6 +85,8 @@ A tracker takes 18.75 bytes for each place of room and about 1 KB besides, all a
 | All meet at one instant | 1.0 million | 0.1 s |
 | A bare start, and in each of 3,600 frames 1,250 crystals form, and the leader and 999 others melt | 1.2 million | 2.6 s |
 | A million form and take the lead in turn, and then melt from the front | 0 | 0.85 s |
+
+A skip costs what `advance` to the same tick does, however far off its limit is. In test/skipping.stet, a million crystals that lead in turn take a million skips and 0.4 s, and a million random ones take 8 skips and 0.1 s.
 
 Changes of speed that can't change the leader are made in batches of up to 64. No answer depends on that, but `next_overtaking` has to work through those that are waiting, at about 0.1 µs each. So ask for it after a run of changes, and not after each one. `add` and `remove` make any that are waiting, and then replay only the matches above one crystal.
 
@@ -84,14 +105,15 @@ Changes of speed that can't change the leader are made in batches of up to 64. N
 These hold for any crystals and any series of calls, and are about the code that runs.
 
 - **The leader is the one that a scan of the living crystals finds:** the farthest, then the fastest, then the lowest number, even while changes of speed are waiting. It's nobody just when none is alive.
-- **Crystals grow as they were told to.** `new`, `with_room` and `add` give each its reach and speed, whichever crystal had its number before. `advance` and `follow` add speed times ticks to each reach. `set_speed` changes that one speed, and moves no tip and not the clock.
+- **Crystals grow as they were told to.** `new`, `with_room` and `add` give each its reach and speed, whichever crystal had its number before. `advance`, `follow` and `skip` add speed times ticks to each reach. `set_speed` changes that one speed, and moves no tip and not the clock.
 - **Crystals come and go only when you say.** `add` fails just when the tracker is full, and `remove` just when the number isn't in use, and then they change nothing. Otherwise `add` takes the lowest free number, and `remove` frees just that one. Neither changes another crystal, the clock or `overtakings`. No other call changes which are alive, and `alive_count` counts those.
 - **No timer is stale.** Every match has the right winner, and a timer for just when its present loser will draw level, unless that's after the last tick. That's kept by every firing, replay and repair, in the heats and the bracket, by changes made one by one or in a batch, and by adding and removing. A melted crystal's tip is gone from its seat, so no timer is for it. Waiting changes are made before any timer fires.
 - **Crossing times are compared exactly.** A `Timer` sorts as its exact time does, the margin around a heat's rough timers is wide enough, and the queue gives the earliest timer. `Instant.is_before` and `ceil` are exact, and the times that you're given are in lowest terms.
-- **No leader is missed or made up.** Each step of `follow` finds a change that's later than the last, from the living crystal that led at every instant since then, to another that leads at exactly that time. If it finds none, the leader held on to the end. The loop that hands each one to `on_change` is only tested. `set_speed`, `add` and `remove` return a change just when the leader changes, with the present tick and both leaders.
-- **Time never runs backwards.** `advance` and `follow` refuse a tick just when it's in the past, and then change nothing. Otherwise they leave the clock on that tick. A time from `next_overtaking` is after now, and `to_float` never rounds a time past a whole tick.
-- **Every call of a tracker ends, and none panics** if its arguments are in range. The exceptions are that `overtakings` could overflow after 2^63, and that `next_overtaking` needs stack for a recursion, one call deep for each round. For `follow` this is proved through `advance`, which is `follow` with a closure that does nothing.
-- **Nothing is allocated after the start,** by `advance`, `set_speed`, `add`, `remove`, `leader`, `reach`, `speed`, `is_alive`, `alive_count` or `next_overtaking`. Its lists' lengths are fixed by the room: a heat for each 32 places, two winners and three timers for each heat, and a word and two nodes of the roster for each 64 places.
+- **No leader is missed or made up.** Each step of `follow` or `skip` finds a change that's later than the last, from the living crystal that led at every instant since then, to another that leads at exactly that time. If it finds none, the leader held on to the end. The loop that hands each one to `on_change` is only tested. `set_speed`, `add` and `remove` return a change just when the leader changes, with the present tick and both leaders.
+- **A skip stops on the first tick that has another leader,** or on its limit if there's no such tick by then. It never passes the limit, and returns true just when the leader is another.
+- **Time never runs backwards.** `advance`, `follow` and `skip` refuse a tick just when it's in the past, and then change nothing. Otherwise `advance` and `follow` leave the clock on that tick. A time from `next_overtaking` is after now, and `to_float` never rounds a time past a whole tick.
+- **Every call of a tracker ends, and none panics** if its arguments are in range. The exceptions are that `overtakings` could overflow after 2^63, and that `next_overtaking` needs stack for a recursion, one call deep for each round. For `follow` this is proved through `advance`, which is `follow` with a closure that does nothing, and for `skip` with such a closure too.
+- **Nothing is allocated after the start,** by `advance`, `skip` (apart from what its closure does), `set_speed`, `add`, `remove`, `leader`, `reach`, `speed`, `is_alive`, `alive_count` or `next_overtaking`. Its lists' lengths are fixed by the room: a heat for each 32 places, two winners and three timers for each heat, and a word and two nodes of the roster for each 64 places.
 
 Most guards still run, though they can't fail. A program that imports the package proves part of this again when it's released, which takes up to two minutes the first time.
 
@@ -99,7 +121,8 @@ If your program says `must only panic explicitly`, Stet doesn't carry over which
 
 ## What's only tested
 - That `next_overtaking` gives the earliest timer (so the leader can't change before it), and none only if there's none, and that `overtakings` counts every timer. After every step of random and exhaustive small runs, those two, the leader, the changes that `on_change` hears and every pending timer are compared with a plain version (plain.tests). Some runs have crystals that form and melt, some have long or full batches of changes, and some have crossings that no float can tell apart.
+- That a skip leaves `overtakings` as `advance` to the same tick would, and that `on_change` hears every change up to that tick, once and in order.
 - That `to_float` keeps two times between the same ticks in order, though it may give both the same float.
 - That a tracker asks for at most 18.75 bytes for each place of room and 1 KB besides, for a room of up to a million.
 - That `reach`, `speed` and `set_speed` panic for a crystal that isn't alive.
-- The speed: the loads of test/million.stet and test/melting.stet each take under a minute, and give the right answers. `next_overtaking` isn't much slower when the waiting changes are to neighbors (test/waiting.stet). The times in the table were measured by hand.
+- The speed: the loads of test/million.stet, test/melting.stet and test/skipping.stet each take under a minute, and give the right answers. Skipping takes at most three times as long as `advance` to the same ticks. `next_overtaking` isn't much slower when the waiting changes are to neighbors (test/waiting.stet). The times above were measured by hand.
