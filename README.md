@@ -102,27 +102,31 @@ Changes of speed that can't change the leader are made in batches of up to 64. N
 | proofs/ | Why each of those keeps every match right. The words that the claims use, such as `is_right`, start beside each type. `ProofOnly` values are never built. |
 
 ## What's proved
-These hold for any crystals and any series of calls, and are about the code that runs.
+These hold for any crystals and any series of calls, and are about the code that runs. They assume that each number is in its range, that `reach`, `speed` and `set_speed` are given a living crystal, and that there's memory for the room. Otherwise the call panics. For `follow` and `skip`, the last two rules are proved with an `on_change` that does nothing.
 
-- **The leader is the one that a scan of the living crystals finds:** the farthest, then the fastest, then the lowest number, even while changes of speed are waiting. It's nobody just when none is alive.
-- **Crystals grow as they were told to.** `new`, `with_room` and `add` give each its reach and speed, whichever crystal had its number before. `advance`, `follow` and `skip` add speed times ticks to each reach. `set_speed` changes that one speed, and moves no tip and not the clock.
-- **Crystals come and go only when you say.** `add` fails just when the tracker is full, and `remove` just when the number isn't in use, and then they change nothing. Otherwise `add` takes the lowest free number, and `remove` frees just that one. Neither changes another crystal, the clock or `overtakings`. No other call changes which are alive, and `alive_count` counts those.
-- **No timer is stale.** Every match has the right winner, and a timer for just when its present loser will draw level, unless that's after the last tick. That's kept by every firing, replay and repair, in the heats and the bracket, by changes made one by one or in a batch, and by adding and removing. A melted crystal's tip is gone from its seat, so no timer is for it. Waiting changes are made before any timer fires.
-- **Crossing times are compared exactly.** A `Timer` sorts as its exact time does, the margin around a heat's rough timers is wide enough, and the queue gives the earliest timer. `Instant.is_before` and `ceil` are exact, and the times that you're given are in lowest terms.
-- **No leader is missed or made up.** Each step of `follow` or `skip` finds a change that's later than the last, from the living crystal that led at every instant since then, to another that leads at exactly that time. If it finds none, the leader held on to the end. The loop that hands each one to `on_change` is only tested. `set_speed`, `add` and `remove` return a change just when the leader changes, with the present tick and both leaders.
-- **A skip stops on the first tick that has another leader,** or on its limit if there's no such tick by then. It never passes the limit, and returns true just when the leader is another.
-- **Time never runs backwards.** `advance`, `follow` and `skip` refuse a tick just when it's in the past, and then change nothing. Otherwise `advance` and `follow` leave the clock on that tick. A time from `next_overtaking` is after now, and `to_float` never rounds a time past a whole tick.
-- **Every call of a tracker ends, and none panics** if its arguments are in range. The exceptions are that `overtakings` could overflow after 2^63, and that `next_overtaking` needs stack for a recursion, one call deep for each round. For `follow` this is proved through `advance`, which is `follow` with a closure that does nothing, and for `skip` with such a closure too.
-- **Nothing is allocated after the start,** by `advance`, `skip` (apart from what its closure does), `set_speed`, `add`, `remove`, `leader`, `reach`, `speed`, `is_alive`, `alive_count` or `next_overtaking`. Its lists' lengths are fixed by the room: a heat for each 32 places, two winners and three timers for each heat, and a word and two nodes of the roster for each 64 places.
+- **The leader is the one that a scan of the living crystals finds:** the farthest, then the fastest, then the lowest number. It's nobody just when none is alive.
+- **Crystals grow as they were told to.** Each starts with the reach and speed that you gave it, whichever crystal had its number before, and grows by its speed in each tick. `set_speed` changes that one speed, and no reach.
+- **Crystals come and go only when you say.** `add` takes the lowest free number, `remove` frees just the one that you name, and `alive_count` counts the living. Neither call changes another crystal or `overtakings`. `add` fails just when the tracker is full, and `remove` just when the number isn't in use, and then they change nothing.
+- **No timer is stale.** When a timer fires, its two crystals are drawing level, whatever has changed speed, formed or melted since it was set.
+- **Times are exact.** Overtakings happen in their true order, however close they are. The times that you're given are in lowest terms, and their `is_before` and `ceil` are exact. `to_float` may round a time onto a whole tick, but never past one, so use `ceil` to pick a frame.
+- **No leader is missed or made up.** `follow` and `skip` find each change of leader on their way, in order, with its exact time and both crystals. Passing those on to `on_change` is only tested. `set_speed`, `add` and `remove` return a change just when the leader changes, with the present tick and both leaders.
+- **A skip stops on the first tick that has another leader,** and returns true. If there's no such tick by its limit, it stops on the limit, and returns false.
+- **Time never runs backwards.** Only `advance`, `follow` and `skip` move the clock. They refuse a tick just when it's in the past, and then change nothing. Otherwise `advance` and `follow` leave the clock on that tick.
+- **A time from `next_overtaking` is after now.** That it's the right time is only tested.
+- **Every call of a tracker ends, and none panics.** The exceptions are that `overtakings` could overflow after 2^63, and that `next_overtaking` needs enough stack for some 30 nested calls.
+- **No call of a tracker allocates after the start.** How many bytes it takes at the start is only tested.
 
-Most guards still run, though they can't fail. A program that imports the package proves part of this again when it's released, which takes up to two minutes the first time.
+A program that imports the package proves part of this again when it's released, which takes up to two minutes the first time.
 
-If your program says `must only panic explicitly`, Stet doesn't carry over which crystals are alive, even the leader, and refuses `tracker.reach(leader)`. Check it first, with `if not tracker.is_alive(leader) { panic("a leader is alive") }`.
+If your program says `must only panic explicitly`, Stet can't tell that even the leader is alive, and won't let you pass it to `reach`, `speed` or `set_speed`. Both examples above do that, so check it first, with `if not tracker.is_alive(leader) { panic("a leader is alive") }`.
 
 ## What's only tested
-- That `next_overtaking` gives the earliest timer (so the leader can't change before it), and none only if there's none, and that `overtakings` counts every timer. After every step of random and exhaustive small runs, those two, the leader, the changes that `on_change` hears and every pending timer are compared with a plain version (plain.tests). Some runs have crystals that form and melt, some have long or full batches of changes, and some have crossings that no float can tell apart.
-- That a skip leaves `overtakings` as `advance` to the same tick would, and that `on_change` hears every change up to that tick, once and in order.
+- That `next_overtaking` gives the earliest timer (so the leader can't change before it), and none only if there's none.
+- That `overtakings` counts every timer, and is the same after a skip as after `advance` to the same tick.
+- That `on_change` hears every change that `follow` or `skip` passes, once and in order.
 - That `to_float` keeps two times between the same ticks in order, though it may give both the same float.
 - That a tracker asks for at most 18.75 bytes for each place of room and 1 KB besides, for a room of up to a million.
 - That `reach`, `speed` and `set_speed` panic for a crystal that isn't alive.
 - The speed: the loads of test/million.stet, test/melting.stet and test/skipping.stet each take under a minute, and give the right answers. Skipping takes at most three times as long as `advance` to the same ticks. `next_overtaking` isn't much slower when the waiting changes are to neighbors (test/waiting.stet). The times above were measured by hand.
+
+The first three are compared with a plain version (plain.tests) after every step of random and exhaustive small runs, as are the leader and every pending timer. Some runs have crystals that form and melt, some have long or full batches of changes, and some have crossings that no float can tell apart.
