@@ -1,7 +1,7 @@
 # Notes
 
 ## Open questions about the spec
-- Should a skip also tell of the later changes in the tick that it stops on? The ticket names only the first, but the lead can change again before the whole tick, and the clock passes those changes too. Rule 5 says that I hear of every change, so a skip tells of them all, in order.
+None.
 
 ## What must always hold
 1. The leader is the crystal that a scan of the living crystals would find: the farthest, then the fastest, then the lowest number, whatever their ages. It's nobody just when none is alive.
