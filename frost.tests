@@ -745,3 +745,56 @@ test "skips agree with a scan, as speeds change and crystals form and melt" (
 
   while pair.window.now < max_tick { pair.skip(max_tick) }
 }
+
+// The three ways of moving the clock.
+type Way = advance | follow | skip
+
+// Returns the message that a move fails with, or none if it succeeds.
+fn refusal(edit tracker: Tracker, way: Way, tick: Int) -> Text? {
+  var heard = 0
+  match way {
+    :advance => tracker.advance(tick)
+    :follow => tracker.follow(tick, _ => { heard += 1 })
+    :skip => {
+      tracker.skip(tick, _ => { heard += 1 })
+    }
+  } catch problem {
+    expect heard == 0
+    return "{problem}"
+  }
+
+  none
+}
+
+test "a negative tick is refused as being in the past" {
+  var tracker = tracker_of([(10, 1), (3, 3)])
+  for tick in [-1, Int.min_value()] {
+    for way in Way.all {
+      expect refusal(edit tracker, way, tick)
+        == "the clock is at tick 0, and can't go back to {tick}"
+    }
+  }
+
+  expect tracker.now == 0
+  expect changes_of_skip(edit tracker, 100) == [Change { at: (7, 2), previous: 0, leader: 1 }]
+  expect tracker.now == 4
+}
+
+test "a tick after the last is refused, and the last is reached" {
+  var tracker = tracker_of([(10, 1), (3, 3)])
+  tracker.advance(3)
+  for tick in [4_000_000_001, Int.max_value()] {
+    for way in Way.all {
+      expect refusal(edit tracker, way, tick)
+        == "the clock can't go to {tick}, which is past the last tick, 4000000000"
+    }
+  }
+
+  expect tracker.now == 3 and tracker.leader() == 0
+  expect changes_until(edit tracker, 4_000_000_000)
+    == [Change { at: (7, 2), previous: 0, leader: 1 }]
+  expect tracker.reach(0) == 4_000_000_010 and tracker.reach(1) == 12_000_000_003
+  expect changes_of_skip(edit tracker, 4_000_000_000).is_empty()
+  expect refusal(edit tracker, :skip, -1)
+    == "the clock is at tick 4000000000, and can't go back to -1"
+}
