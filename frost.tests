@@ -798,3 +798,26 @@ test "a tick after the last is refused, and the last is reached" {
   expect refusal(edit tracker, :skip, -1)
     == "the clock is at tick 4000000000, and can't go back to -1"
 }
+
+test "any integer either moves the clock, or is refused and changes nothing" (
+  seed: u32,
+  scale: Scale,
+  anything: Int,
+) {
+  var rng = random.new(seed)
+  var pair = Pair.new(List.filled_by(rng.between(1, 40), _ => random_crystal(edit rng, scale)))
+  pair.advance(try rng.choice([0, scale.step, max_tick]))
+  pair.stir(edit rng, scale, 0.5)
+
+  now = pair.window.now
+  for tick in [anything, -1, now - 1, now, now + 1, max_tick, max_tick + 1, 1 << 32] {
+    for way in Way.all {
+      var moved = copy pair
+      message = refusal(edit moved.tracker, way, tick)
+      expect message == pair.window.refusal(tick)
+      if message is none { continue }
+      expect moved.tracker.overtakings == pair.tracker.overtakings
+      moved.compare()
+    }
+  }
+}

@@ -63,6 +63,16 @@ fn Window.first_caught(self, leader: Int) -> Fraction? {
   first
 }
 
+// Returns what a caller is told if the clock can't go to a tick.
+pub fn Window.refusal(self, to: Int) -> Text? {
+  if to < @now {
+    return "the clock is at tick {@now}, and can't go back to {to}"
+  }
+
+  if to <= 4_000_000_000 { return none }
+  "the clock can't go to {to}, which is past the last tick, 4000000000"
+}
+
 pub fn Window.advance(edit self, to: Int) -> List<Change> {
   var changes = List<Change>(), leader = @leader()
   while leader is some(previous) and @first_caught(previous) is some(at) and is_by(at, to) {
