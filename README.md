@@ -59,7 +59,7 @@ demo/main.stet draws a few frames of an animation. Build it with `stet build dem
 | `Tracker.with_room(room, crystals)` | Starts at tick 0, with room for 1 to 2^32 - 1 crystals, which never changes. `crystals` may be empty. It fails for any other room, or if they don't fit. |
 | `Tracker.new(crystals)` | Does the same, with just enough room. It fails if there are no crystals, or more than 2^32 - 1. |
 | `leader()` | Returns the living crystal that reaches farthest now, or none if none is alive. A tie goes to the faster one, and then to the lower number, whatever their ages. |
-| `advance(to)` | Moves the clock to a tick. It fails, and changes nothing, if that's in the past. |
+| `advance(to)` | Moves the clock to a tick, which may be any Int. It fails with `InThePast { now, asked }` if that's before now, and with `PastTheLastTick { asked }` if it's after `max_tick`, and then changes nothing. `follow` and `skip` fail in the same way, and tell of nothing. |
 | `follow(to, on_change)` | Does the same, and passes each `LeadChange { at, previous, leader }` to `on_change`, in order. Overtakings at one instant make one change. `on_change` can't use the tracker or fail, so for that, collect the changes and handle them afterward. |
 | `skip(limit, on_change)` | Does what `follow` does, but stops on the first whole tick at or after a change of leader, and returns true. If there's no change by `limit`, it stops there and returns false. The lead can change again before the whole tick, so `on_change` may hear several changes, and the last names the present leader. |
 | `set_speed(crystal, speed)` | Changes a speed from now on. It returns a `LeadChange` if that breaks a tie for the lead. |
@@ -72,7 +72,7 @@ A `Handover { at, previous, leader }` is like a `LeadChange`, but either crystal
 
 The clock stops only on whole ticks, but a change's time is an `Instant`: an exact fraction in lowest terms, with `numerator`, `denominator`, `is_before`, `ceil` and `to_float`. The float is for drawing, since two close times may get the same one.
 
-You choose the units. A `Tick` is 0 to 4×10^9 (46 days of milliseconds), a `Speed` is 0 to 10^9 per tick, and a new crystal's reach, a `Start`, is 0 to 10^18. A number outside its range is a panic, and so is passing `reach`, `speed` or `set_speed` a crystal that isn't alive. So check outside input first, as with `Speed.of(n)` and `is_alive(n)`.
+You choose the units. A `Tick` is 0 to 4×10^9 (46 days of milliseconds), a `Speed` is 0 to 10^9 per tick, and a new crystal's reach, a `Start`, is 0 to 10^18. Moving the clock to a tick that's out of range only fails. Any other number outside its range is a panic, and so is passing `reach`, `speed` or `set_speed` a crystal that isn't alive. So check outside input first, as with `Speed.of(n)` and `is_alive(n)`.
 
 ## Speed and memory
 A tracker takes 18.75 bytes for each place of room and about 1 KB besides, all allocated at the start. These loads have room for a million crystals, on one core of a shared Xeon. The first three are test/animations.stet's, and are timed from `new` through 3,600 frames. The fourth is from test/million.stet, and the last two are test/melting.stet's.
@@ -102,7 +102,7 @@ Changes of speed that can't change the leader are made in batches of up to 64. N
 | proofs/ | Why each of those keeps every match right. The words that the claims use, such as `is_right`, start beside each type. `ProofOnly` values are never built. |
 
 ## What's proved
-These hold for any crystals and any series of calls, and are about the code that runs. They assume that each number is in its range, that `reach`, `speed` and `set_speed` are given a living crystal, and that there's memory for the room. Otherwise the call panics. For `follow` and `skip`, the last two rules are proved with an `on_change` that does nothing.
+These hold for any crystals and any series of calls, and are about the code that runs. They assume that each reach and speed is in its range, that `reach`, `speed` and `set_speed` are given a living crystal, and that there's memory for the room. Otherwise the call panics. For `follow` and `skip`, the last two rules are proved with an `on_change` that does nothing.
 
 - **The leader is the one that a scan of the living crystals finds:** the farthest, then the fastest, then the lowest number. It's nobody just when none is alive.
 - **Crystals grow as they were told to.** Each starts with the reach and speed that you gave it, whichever crystal had its number before, and grows by its speed in each tick. `set_speed` changes that one speed, and no reach.
@@ -111,7 +111,7 @@ These hold for any crystals and any series of calls, and are about the code that
 - **Times are exact.** Overtakings happen in their true order, however close they are. The times that you're given are in lowest terms, and their `is_before` and `ceil` are exact. `to_float` may round a time onto a whole tick, but never past one, so use `ceil` to pick a frame.
 - **No leader is missed or made up.** `follow` and `skip` find each change of leader on their way, in order, with its exact time and both crystals. Passing those on to `on_change` is only tested. `set_speed`, `add` and `remove` return a change just when the leader changes, with the present tick and both leaders.
 - **A skip stops on the first tick that has another leader,** and returns true. If there's no such tick by its limit, it stops on the limit, and returns false.
-- **Time never runs backwards.** Only `advance`, `follow` and `skip` move the clock. They refuse a tick just when it's in the past, and then change nothing. Otherwise `advance` and `follow` leave the clock on that tick.
+- **Time never runs backwards.** Only `advance`, `follow` and `skip` move the clock. They take any integer, and refuse it just when it's in the past or after the last tick. They say which, and then change nothing. Otherwise `advance` and `follow` leave the clock on that tick.
 - **A time from `next_overtaking` is after now.** That it's the right time is only tested.
 - **Every call of a tracker ends, and none panics.** The exceptions are that `overtakings` could overflow after 2^63, and that `next_overtaking` needs enough stack for some 30 nested calls.
 - **No call of a tracker allocates after the start.** How many bytes it takes at the start is only tested.
@@ -123,9 +123,10 @@ If your program says `must only panic explicitly`, Stet can't tell that even the
 ## What's only tested
 - That `next_overtaking` gives the earliest timer (so the leader can't change before it), and none only if there's none.
 - That `overtakings` counts every timer, and is the same after a skip as after `advance` to the same tick.
-- That `on_change` hears every change that `follow` or `skip` passes, once and in order.
+- That `on_change` hears every change that `follow` or `skip` passes, once and in order, and nothing if the call fails.
 - That `to_float` keeps two times between the same ticks in order, though it may give both the same float.
 - That a tracker asks for at most 18.75 bytes for each place of room and 1 KB besides, for a room of up to a million.
+- That the message for a refused tick gives that tick.
 - That `reach`, `speed` and `set_speed` panic for a crystal that isn't alive.
 - The speed: the loads of test/million.stet, test/melting.stet and test/skipping.stet each take under a minute, and give the right answers. Skipping takes at most three times as long as `advance` to the same ticks. `next_overtaking` isn't much slower when the waiting changes are to neighbors (test/waiting.stet). The times above were measured by hand.
 

@@ -61,10 +61,18 @@ BadRoom is Shown {
   }
 }
 
-pub data InThePast { now: Tick, asked: Tick }
+pub data InThePast { now: Tick, asked: Int }
 
 InThePast is Shown {
   fn text(self) -> Text { "the clock is at tick {@now}, and can't go back to {@asked}" }
+}
+
+pub data PastTheLastTick { asked: Int }
+
+PastTheLastTick is Shown {
+  fn text(self) -> Text {
+    "the clock can't go to {@asked}, which is past the last tick, {max_tick}"
+  }
 }
 
 pub data NoRoom { size: Size }
@@ -239,8 +247,9 @@ pub fn Tracker.next_overtaking(self) -> Instant? {
 }
 
 // Moves the clock to a tick, through every overtaking up to and including it.
-pub fn Tracker.advance(edit self, to: Tick) fails InThePast {
-  claim fails == (to < old @now)
+pub fn Tracker.advance(edit self, to: Int) fails InThePast | PastTheLastTick {
+  claim (fails InThePast { .. }) == (to < old @now)
+  claim (fails PastTheLastTick { .. }) == (to > max_tick)
   claim if fails { identical(self, old self) } else { @now == to and @has_grown_from(old self) }
   claim never allocates
   claim never panics except [tournaments.add_one]
@@ -251,11 +260,13 @@ pub fn Tracker.advance(edit self, to: Tick) fails InThePast {
 
 // Does what advance does, and calls on_change for each new leader on the way, in order. If several
 // crystals overtake at one instant, it's called once, for the one that comes out ahead.
-pub fn Tracker.follow(edit self, to: Tick, on_change: fn(LeadChange)) fails InThePast {
-  claim fails == (to < old @now)
+pub fn Tracker.follow(edit self, to: Int, on_change: fn(LeadChange))
+    fails InThePast | PastTheLastTick {
+  claim (fails InThePast { .. }) == (to < old @now)
+  claim (fails PastTheLastTick { .. }) == (to > max_tick)
   claim if fails { identical(self, old self) } else { @now == to and @has_grown_from(old self) }
 
-  if to < @now { fail InThePast { now: @now, asked: to } }
+  check_move(@now, to)
 
   @apply_batch()
   spec start = self
@@ -279,9 +290,10 @@ pub fn Tracker.follow(edit self, to: Tick, on_change: fn(LeadChange)) fails InTh
 // Does what follow does, but stops on the first whole tick at or after a change of leader. Returns
 // whether there was one by the limit. The lead may change again before that tick, so on_change can
 // be called more than once.
-pub fn Tracker.skip(edit self, limit: Tick, on_change: fn(LeadChange)) -> ignorable Bool
-    fails InThePast {
-  claim fails == (limit < old @now)
+pub fn Tracker.skip(edit self, limit: Int, on_change: fn(LeadChange)) -> ignorable Bool
+    fails InThePast | PastTheLastTick {
+  claim (fails InThePast { .. }) == (limit < old @now)
+  claim (fails PastTheLastTick { .. }) == (limit > max_tick)
   claim if fails { identical(self, old self) }
   claim if succeeds { old @now <= @now <= limit and @has_grown_from(old self) }
 
@@ -294,7 +306,7 @@ pub fn Tracker.skip(edit self, limit: Tick, on_change: fn(LeadChange)) -> ignora
     every tick in old @now..@now { (old self).would_lead(leader, tick) }
   }
 
-  if limit < @now { fail InThePast { now: @now, asked: limit } }
+  check_move(@now, limit)
 
   @apply_batch()
   spec start = self
@@ -349,6 +361,12 @@ pub fn Tracker.skip(edit self, limit: Tick, on_change: fn(LeadChange)) -> ignora
   }
 
   has_changed
+}
+
+// Fails unless the clock can go from one tick to the other.
+inline fn check_move(now: Tick, asked: Int) {
+  if asked < now { fail InThePast { now, asked } }
+  if asked > max_tick { fail PastTheLastTick { asked } }
 }
 
 // True if a scan would find this crystal on a later tick, were they all to keep their speeds.

@@ -775,6 +775,7 @@ test "a negative tick is refused as being in the past" {
     }
   }
 
+  expect tracker.advance(-1) fails InThePast { now: 0, asked: -1 }
   expect tracker.now == 0
   expect changes_of_skip(edit tracker, 100) == [Change { at: (7, 2), previous: 0, leader: 1 }]
   expect tracker.now == 4
@@ -790,6 +791,7 @@ test "a tick after the last is refused, and the last is reached" {
     }
   }
 
+  expect tracker.advance(4_000_000_001) fails PastTheLastTick { asked: 4_000_000_001 }
   expect tracker.now == 3 and tracker.leader() == 0
   expect changes_until(edit tracker, 4_000_000_000)
     == [Change { at: (7, 2), previous: 0, leader: 1 }]
