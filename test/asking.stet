@@ -1,6 +1,7 @@
 // Asks for the next overtaking between changes of speed, checks the answers, and compares the time
 // with that of a caller who moves the clock to the present tick before each question.
 import frost { Crystal, Instant, LeadChange, Tracker }
+import random
 
 const count = 1_000_000
 
@@ -13,37 +14,42 @@ fn check(holds: Bool, what: Str) {
   if not holds { fail Failed { what } }
 }
 
-// A caller, with what they've been told and how long that took.
+// A caller, with what they've been told, and how long each of their turns took.
 type Asker {
   tracker: Tracker,
   moves_first: Bool,
   answers: List<Instant?> = [],
-  time: Duration = 0s,
+  turns: List<Duration> = [],
 }
 
-fn Asker.ask(edit self, changes: [(Int, Int)]) {
+// Asks once after each run of changes.
+fn Asker.ask(edit self, changes: [(Int, Int)], run: Size) {
   start = Clock.monotonic()
-  for (crystal, speed) in changes {
-    _ = @tracker.set_speed(crystal, speed)
+  for some_changes in changes.chunks(run) {
+    for (crystal, speed) in some_changes { _ = @tracker.set_speed(crystal, speed) }
     if @moves_first { @tracker.advance(@tracker.now) }
     @answers.push(@tracker.next_overtaking())
   }
 
-  @time += Clock.monotonic() - start
+  @turns.push(Clock.monotonic() - start)
 }
 
+// The middle turn counts, since other programs can hold up a few.
+fn Asker.usual_time(self) -> Duration { @turns.sorted()[@turns.size / 2] }
+
 // The two take short turns, so that a busy machine slows both. Returns the one who only asks.
-fn compare(load: Str, crystals: [Crystal], changes: [(Int, Int)]) -> Asker {
+fn compare(load: Str, crystals: [Crystal], changes: [(Int, Int)], run: Size = 1) -> Asker {
   var asker = Asker { tracker: Tracker.new(crystals), moves_first: false }
   var mover = Asker { tracker: Tracker.new(crystals), moves_first: true }
   for turn in changes.chunks(1000) {
-    asker.ask(turn)
-    mover.ask(turn)
+    asker.ask(turn, run)
+    mover.ask(turn, run)
   }
 
-  Console.print("{load}: {asker.time.ms()} ms, against {mover.time.ms()} ms")
+  (time, usual) = (asker.usual_time(), mover.usual_time())
+  Console.print("{load}: {time} for each 1,000 changes, against {usual}")
   check(asker.answers == mover.answers, "{load}: the answers")
-  check(asker.time <= mover.time * most_ratio, "{load} took {asker.time}")
+  check(time <= usual * most_ratio, "{load} took {time}")
   asker
 }
 
@@ -74,7 +80,40 @@ fn nearly_meeting() {
   check(changes_until(edit asker.tracker, 1000).is_empty(), "the near meeting's changes")
 }
 
+type Shape = scattered | level | meeting | nearly_meeting | relay
+
+fn crystal_of(shape: Shape, rank: Int, edit rng: random.Rng) -> Crystal {
+  match shape {
+    :scattered => Crystal { reach: rng.below(1_000_000_000), speed: rng.below(1_000_000) }
+    :level => Crystal { reach: 0, speed: rng.below(10) }
+    :meeting => Crystal { reach: 1000 * (count - rank), speed: rank }
+    :nearly_meeting => Crystal { reach: 1_000_000_000 * (count - rank) + rng.below(3), speed: rank }
+    :relay => Crystal { reach: count * count - rank * rank, speed: rank }
+  }
+}
+
+// Every shape, in small and large trackers, with changes in order or anywhere, and in any runs.
+fn drawn_loads() {
+  var rng = random.new(1)
+  for shape in Shape.all {
+    for size in [20, 5000, count] {
+      crystals = List.filled_by(size, rank => crystal_of(shape, rank, edit rng))
+      for order in ["in order", "anywhere"] {
+        changes = List.filled_by(30_000, i => {
+          number = if order == "in order" { i % size } else { rng.below(size) }
+          (number, crystals[number].speed + rng.below(2))
+        })
+
+        for run in [1, rng.between(2, 10), rng.between(11, 100)] {
+          _ = compare("{size} {shape}, {run} at a time {order}", crystals, changes, run)
+        }
+      }
+    }
+  }
+}
+
 fn main() {
+  drawn_loads()
   meeting()
   nearly_meeting()
 }
