@@ -18,6 +18,7 @@ None.
 12. After a skip, the leader, every reach and speed, and the count of overtakings are just what moving the clock to that tick would have given.
 13. A skip costs about what moving the clock to the same tick does, however far off its limit is.
 14. No tick that I pass can end my program. Moving the clock fails just when the tick is before now or after the last one, and then nothing changes and I hear nothing.
+15. Asking for the next overtaking changes no later answer, nor the count of overtakings, and allocates nothing. It takes at most twice as long as moving the clock to the present tick and then asking, whatever the crystals.
 
 ## Other rules
 - Every timer that comes due fires, and is counted in `overtakings`, even if others are due at the same instant.

@@ -65,7 +65,7 @@ demo/main.stet draws a few frames of an animation. Build it with `stet build dem
 | `set_speed(crystal, speed)` | Changes a speed from now on. It returns a `LeadChange` if that breaks a tie for the lead. |
 | `add(crystal)` | Adds a crystal that has this reach now. It returns `Added { number, change }`: the lowest number that wasn't in use, and a `Handover` if the crystal takes the lead. It fails, and changes nothing, if the tracker is full. |
 | `remove(number)` | Removes a living crystal, and frees its number at once. It returns a `Handover` if that was the leader. It fails, and changes nothing, if the number isn't in use. |
-| `next_overtaking()` | Returns when the next timer fires, in any match, or none. `advance(time.ceil())` jumps there. |
+| `next_overtaking()` | Returns when the next timer fires, in any match, or none. `advance(time.ceil())` jumps there. It needs a tracker that it can change, such as a `var`, but changes nothing that you can read. |
 | `reach(crystal)`, `speed(crystal)`, `is_alive(number)`, `alive_count()`, `now`, `size`, `overtakings` | Read the current state. `is_alive` takes any Int, and `size` is the room. `overtakings` counts the timers that have fired, which adding and removing never do. |
 
 A `Handover { at, previous, leader }` is like a `LeadChange`, but either crystal may be none, which means nobody. A change that `set_speed`, `add` or `remove` returns isn't reported again by `follow` or `skip`.
@@ -88,7 +88,7 @@ A tracker takes 18.75 bytes for each place of room and about 1 KB besides, all a
 
 A skip costs what `advance` to the same tick does, however far off its limit is. In test/skipping.stet, a million crystals that lead in turn take a million skips and 0.4 s, and a million random ones take 8 skips and 0.1 s.
 
-Changes of speed that can't change the leader are made in batches of up to 64. No answer depends on that, but `next_overtaking` has to work through those that are waiting, at about 0.1 µs each. So ask for it after a run of changes, and not after each one. `add` and `remove` make any that are waiting, and then replay only the matches above one crystal.
+Changes of speed that can't change the leader are made in batches of up to 64. No answer depends on that. `next_overtaking` makes any that are waiting, so you can ask for it after each change. In test/asking.stet, a million changes and questions take 0.4 s, with crystals that all meet at one instant. `add` and `remove` make the waiting changes too, and then replay only the matches above one crystal.
 
 ## How it works
 | File | What it holds |
@@ -96,7 +96,7 @@ Changes of speed that can't change the leader are made in batches of up to 64. N
 | heats.stet | The first five rounds, for 32 crystals at a time. A match is one word, with its winner and a rough timer (rough.stet). Timers that are too close to call are compared exactly. |
 | bracket.stet | The later rounds, between the heats' winners. |
 | timers.stet | The indexed priority queue, with a timer for each heat and each later match. A timer is one number that sorts as its exact time does. |
-| tournament.stet | Firing the earliest timer, and making a batch of changes (batch.stet). preview.stet answers `next_overtaking` while a batch waits. |
+| tournament.stet | Firing the earliest timer, and making a batch of changes (batch.stet). |
 | seating.stet | Which number sits where. The seat of one that isn't in use holds a tip that's behind every crystal, and never moves. |
 | roster.stet | Which numbers are in use, and the lowest that isn't. |
 | proofs/ | Why each of those keeps every match right. The words that the claims use, such as `is_right`, start beside each type. `ProofOnly` values are never built. |
@@ -112,8 +112,8 @@ These hold for any crystals and any series of calls, and are about the code that
 - **No leader is missed or made up.** `follow` and `skip` find each change of leader on their way, in order, with its exact time and both crystals. Passing those on to `on_change` is only tested. `set_speed`, `add` and `remove` return a change just when the leader changes, with the present tick and both leaders.
 - **A skip stops on the first tick that has another leader,** and returns true. If there's no such tick by its limit, it stops on the limit, and returns false.
 - **Time never runs backwards.** Only `advance`, `follow` and `skip` move the clock. They take any integer, and refuse it just when it's in the past or after the last tick. They say which, and then change nothing. Otherwise `advance` and `follow` leave the clock on that tick.
-- **A time from `next_overtaking` is after now.** That it's the right time is only tested.
-- **Every call of a tracker ends, and none panics.** The exceptions are that `overtakings` could overflow after 2^63, and that `next_overtaking` needs enough stack for some 30 nested calls.
+- **A time from `next_overtaking` is after now, and asking changes nothing that you can read:** not the clock, the leader, any crystal or `overtakings`. That it's the right time is only tested.
+- **Every call of a tracker ends, and none panics.** The exception is that `overtakings` could overflow after 2^63.
 - **No call of a tracker allocates after the start.** How many bytes it takes at the start is only tested.
 
 A program that imports the package proves part of this again when it's released, which takes up to two minutes the first time.
@@ -122,12 +122,12 @@ If your program says `must only panic explicitly`, Stet can't tell that even the
 
 ## What's only tested
 - That `next_overtaking` gives the earliest timer (so the leader can't change before it), and none only if there's none.
-- That `overtakings` counts every timer, and is the same after a skip as after `advance` to the same tick.
+- That `overtakings` counts every timer, whether or not you've asked for the next one, and is the same after a skip as after `advance` to the same tick.
 - That `on_change` hears every change that `follow` or `skip` passes, once and in order, and nothing if the call fails.
 - That `to_float` keeps two times between the same ticks in order, though it may give both the same float.
 - That a tracker asks for at most 18.75 bytes for each place of room and 1 KB besides, for a room of up to a million.
 - That the message for a refused tick gives that tick.
 - That `reach`, `speed` and `set_speed` panic for a crystal that isn't alive.
-- The speed: the loads of test/million.stet, test/melting.stet and test/skipping.stet each take under a minute, and give the right answers. Skipping takes at most three times as long as `advance` to the same ticks. `next_overtaking` isn't much slower when the waiting changes are to neighbors (test/waiting.stet). The times above were measured by hand.
+- The speed: the loads of test/million.stet, test/melting.stet and test/skipping.stet each take under a minute, and give the right answers. Skipping takes at most three times as long as `advance` to the same ticks. `next_overtaking` takes at most twice as long as it does if you move the clock to the present tick first (test/asking.stet), and isn't much slower when the waiting changes are to neighbors (test/waiting.stet). The times above were measured by hand.
 
 The first three are compared with a plain version (plain.tests) after every step of random and exhaustive small runs, as are the leader and every pending timer. Some runs have crystals that form and melt, some have long or full batches of changes, and some have crossings that no float can tell apart.

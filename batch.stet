@@ -4,9 +4,6 @@ import ./tips { TipSpeed }
 
 pub const batch_size = 64
 
-// A set of a batch's changes, as a bit for each one's position.
-pub type Selection = u64
-
 pub type Batch {
   pub readonly seats: [u32; batch_size],
   pub readonly speeds: [TipSpeed; batch_size],
@@ -42,7 +39,7 @@ pub inline fn Batch.clear(edit self) { @size = 0 }
 pub fn Batch.speed_of(self, seat: u32) -> TipSpeed? {
   claim every speed: TipSpeed { (result else speed) == @speed_after(@size, seat, speed) }
 
-  changes = @between(seat, seat)
+  changes = @changes_to(seat)
   prove every speed: TipSpeed {
     @speed_after(@size, seat, speed) == @speed_after(changes.bit_width(), seat, speed)
   } by {
@@ -52,14 +49,12 @@ pub fn Batch.speed_of(self, seat: u32) -> TipSpeed? {
   if changes == 0 { none } else { @speeds[changes.bit_width() - 1] }
 }
 
-// Returns the changes to the seats first..=last.
-pub simd fn Batch.between(self, first: u32, last: u32) -> Selection {
-  claim every i in 0..batch_size {
-    has_bit(result, i) == (i < @size and first <= @seats[i] <= last)
-  }
+// Returns a bit for the position of each change to a seat.
+simd fn Batch.changes_to(self, seat: u32) -> u64 {
+  claim every i in 0..batch_size { has_bit(result, i) == (i < @size and @seats[i] == seat) }
 
   if @size == 0 { return 0 }
-  matching = masks.bitmask_x64(i => (first <= @seats[i]) & (@seats[i] <= last))
+  matching = masks.bitmask_x64(i => @seats[i] == seat)
   matching & (u64.max_value() >> (batch_size - @size))
 }
 

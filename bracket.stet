@@ -121,14 +121,8 @@ pub fn Bracket.standing(self, node: Size) -> Standing {
   Standing { winner: @winners[node], earliest: @timers.earliest[node] }
 }
 
-// Returns the standing that a match would have, if its two sides had these.
-pub fn standing_above(left: Standing, right: Standing, node: Size, now: Tick) -> Standing {
-  (winner, timer) = play(left.winner, right.winner, node, now)
-  Standing { winner, earliest: min(timer, min(left.earliest, right.earliest)) }
-}
-
 // Plays a match afresh, and returns its winner and its timer.
-pub fn play(a: Tip, b: Tip, node: Size, now: Tick) -> (Tip, Timer) {
+fn play(a: Tip, b: Tip, node: Size, now: Tick) -> (Tip, Timer) {
   claim if a.rank != b.rank and node < 1 << 32 {
     is_result(result.0, result.1, a, b, node, Instant.of_tick(now))
       and result.1 > end_of(Instant.of_tick(now))

@@ -234,16 +234,21 @@ pub fn Tracker.speed(self, crystal: Size) -> Speed {
 
 // Returns the time of the earliest timer, which is always after now. The leader can't change before
 // then unless the caller changes a crystal. It's none if no timer will fire by max_tick.
-pub fn Tracker.next_overtaking(self) -> Instant? {
+//
+// It makes the changes of speed that are waiting, which changes nothing that a caller can read.
+pub fn Tracker.next_overtaking(edit self) -> Instant? {
   claim if result is some(time) {
     Instant.of_tick(@now).is_before(time) and instant.is_reduced(time)
   }
 
+  claim @now == old @now and @has_grown_from(old self)
+  claim @leader() == (old self).leader() and @overtakings == old @overtakings
   claim never allocates
-  claim never panics except ["deep recursion"]
+  claim never panics
   claim terminates
 
-  @tournament.next_time(@waiting, @now).map(instant.lowest_terms)
+  @apply_batch()
+  @tournament.next_time(proof_only(@now)).map(instant.lowest_terms)
 }
 
 // Moves the clock to a tick, through every overtaking up to and including it.

@@ -43,11 +43,10 @@ fn Pair.compare(self) {
 
   // The tracker itself keeps its waiting changes, so that later ones join them.
   var settled = copy @tracker
-  settled.apply_batch()
   expected = expected_timers(@window)
+  expect settled.next_overtaking().map(parts_of) == plain.earliest(expected.values())
   expect pending_timers(settled.tournament) == expected
   expect settled.leader() == @window.leader()
-  expect @tracker.next_overtaking().map(parts_of) == plain.earliest(expected.values())
 }
 
 fn parts_of(time: Instant) -> Fraction { (time.numerator, Int(time.denominator)) }
@@ -133,6 +132,15 @@ fn crystals_under(node: Int, size: Int) -> List<Int> {
 
 fn Pair.set_speed(edit self, crystal: Size, speed: Speed) {
   expect @tracker.set_speed(crystal, speed).map(plain_change) == @window.set_speed(crystal, speed)
+  @compare()
+}
+
+// The plain version isn't told, so every later answer has to be as if nobody had asked.
+fn Pair.ask(edit self) {
+  overtakings = @tracker.overtakings
+  expect @tracker.next_overtaking().map(parts_of)
+    == plain.earliest(expected_timers(@window).values())
+  expect @tracker.overtakings == overtakings
   @compare()
 }
 
@@ -410,6 +418,7 @@ test "the leader, its changes and every timer are the ones that a scan finds" (
       // The leader plays in the most matches, so its changes repair the most.
       crystal = if rng.chance(0.4) { try pair.window.leader() } else { rng.below(crystals.size) }
       pair.set_speed(crystal, rng.between(0, scale.speed))
+      if rng.chance(0.2) { pair.ask() }
     }
   }
 
@@ -456,6 +465,18 @@ test "a change that's still waiting is seen by speed and next_overtaking" {
   _ = tracker.set_speed(2, 5)
   expect tracker.waiting.size == 2 and tracker.speed(2) == 5
   expect tracker.next_overtaking() == instant.fraction(5, 2)
+}
+
+test "asking after each change of speed moves nothing, and counts nothing" {
+  var tracker = tracker_of([(10, 1), (3, 3)])
+  expect tracker.next_overtaking() == instant.fraction(7, 2)
+  expect tracker.set_speed(1, 2) is none and tracker.next_overtaking() == Instant.of_tick(7)
+  expect tracker.set_speed(1, 1) is none and tracker.next_overtaking() is none
+  expect tracker.set_speed(1, 8) is none and tracker.next_overtaking() == Instant.of_tick(1)
+  expect tracker.next_overtaking() == Instant.of_tick(1)
+  expect tracker.now == 0 and tracker.overtakings == 0
+  expect changes_until(edit tracker, 5) == [Change { at: (1, 1), previous: 0, leader: 1 }]
+  expect tracker.overtakings == 1
 }
 
 // Rounding to a float puts these times on either side of `late`, whatever their true order.
@@ -619,6 +640,8 @@ fn Pair.stir(edit self, edit rng: random.Rng, scale: Scale, share_added: F64) {
     } else {
       @remove(number)
     }
+
+    if rng.chance(0.1) { @ask() }
   }
 }
 

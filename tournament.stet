@@ -1,14 +1,12 @@
 // The whole tournament: the heats, and the bracket that's played between their winners.
-part preview, proofs/tournament, proofs/batches, proofs/leading, proofs/preview
+part proofs/tournament, proofs/batches, proofs/leading
 
-import masks
-import ./batch { Batch, Selection, batch_size }
+import ./batch { Batch, batch_size }
 import ./bracket { Bracket, Standing, final }
 import ./heats { Effect, Heat, Lane, Progress, heat_size, rounds }
 import ./instant { Instant, Tick }
 import ./seating { Seating }
 import ./timers { Timer, end_of, start_of }
-import ./tree { is_under }
 import ./tips {
   Crossing, Origin, Speed, Start, Tip, TipSpeed, are_level, is_ahead, is_no_worse, precedes,
 }
@@ -147,6 +145,27 @@ pub inline fn Tournament.prefetch(self, seat: u32) {
   proved require seat < @seating.seats
 
   @heats[heat_of(seat)].prefetch(lane_of(seat))
+}
+
+// Returns the time of the earliest timer, or none if it will never fire.
+pub fn Tournament.next_time(self, now: ProofOnly<Tick>) -> Instant? {
+  proved require @is_settled(Instant.of_tick(now))
+  claim (result is not none) == timers.will_fire(@first_timer())
+  claim if result is some(time) {
+    time == @first_time() and Instant.of_tick(now).is_before(time)
+  }
+
+  if not timers.will_fire(@first_timer()) { return none }
+
+  proof first_is_a_crossing(self, Instant.of_tick(now))
+  node = Int(timers.node_of(@first_timer()))
+  crossing = if node >= @heats.size {
+    @heats[node - @heats.size].earliest() else panic("its heat has this timer")
+  } else {
+    tips.crossing(@bracket.winner(2 * node), @bracket.winner(2 * node + 1))
+  }
+
+  crossing.time() else panic("a timer that will fire is due by max_tick")
 }
 
 // Fires timers, and counts them, until the lead changes hands. Returns when that was, or none if it

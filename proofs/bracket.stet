@@ -203,12 +203,3 @@ pub proof fn came_from_heat(bracket: Bracket, node: Int, time: Instant) {
     came_from_heat(bracket, 2 * node + 1, time)
   }
 }
-
-pub proof fn has_result(bracket: Bracket, node: Int, time: Instant) {
-  require bracket.is_right(time), final <= node < bracket.heat_count
-
-  spec left = bracket.winners[2 * node]
-  spec right = bracket.winners[2 * node + 1]
-  claim is_result(bracket.winners[node], bracket.timers.timers[node], left, right, node, time)
-  claim bracket.timers.is_settled(node)
-}

@@ -163,6 +163,31 @@ pub proof fn first_is_due(tournament: Tournament, now: Instant) {
   if node >= count { has_fresh_timer(tournament, node - count, now) }
 }
 
+// A first timer that will fire is for a crossing at its node, which is still to come.
+proof fn first_is_a_crossing(tournament: Tournament, now: Instant) {
+  require tournament.is_settled(now), timers.will_fire(tournament.first_timer())
+
+  spec node = Int(timers.node_of(tournament.first_timer()))
+  spec count = tournament.heats.size
+  spec time = tournament.first_time()
+  spec crossing = tips.as_crossing(time)
+  claim final <= node < 2 * count and now.is_before(time)
+  claim if node < count {
+    tips.crossing(tournament.bracket.winner(2 * node), tournament.bracket.winner(2 * node + 1))
+      == crossing
+  } else {
+    tournament.heats[node - count].earliest() == crossing
+  }
+
+  first_is_next(tournament, now)
+  timers.instants_sort_exactly(now, time)
+  if node < count {
+    bracket.has_fresh_timer(tournament.bracket, node, now)
+  } else {
+    has_fresh_timer(tournament, node - count, now)
+  }
+}
+
 // Nothing has to be done until the first timer.
 pub proof fn stays_right(tournament: Tournament, now: Instant, later: Instant) {
   require tournament.is_right(now),

@@ -22,50 +22,52 @@ fn tracker_of(size: Size, edit rng: random.Rng) -> Tracker {
   Tracker.new(crystals + [Crystal { reach: frost.max_start, speed: 0 }])
 }
 
-// Leaves just these crystals' changes waiting.
-fn change_speeds(edit tracker: Tracker, crystals: [Int], edit rng: random.Rng) {
-  tracker.advance(tracker.now)
-  for crystal in crystals { _ = tracker.set_speed(crystal, rng.below(1_000_000)) }
-}
+// A tracker, and the crystals whose speeds are changed.
+type Load { tracker: Tracker, crystals: List<Int> }
 
-fn time_20_calls(tracker: Tracker) -> Duration {
+// A question leaves nothing waiting, so each has its own run of changes, which is timed with it.
+fn Load.time_20_calls(edit self, edit rng: random.Rng) -> Duration {
   start = Clock.monotonic()
   for _ in 0..20 {
-    if tracker.next_overtaking() is none { panic("random crystals always cross") }
+    for crystal in @crystals { _ = @tracker.set_speed(crystal, rng.below(1_000_000)) }
+    if @tracker.next_overtaking() is none { panic("random crystals always cross") }
   }
 
   Clock.monotonic() - start
 }
 
 // The two take turns, and the best try of each counts, since other programs can only slow one down.
-fn compare(load: Str, tracker: Tracker, apart: Tracker) {
+fn compare(name: Str, edit load: Load, edit apart: Load, edit rng: random.Rng) {
   var time = 1h, usual = 1h
   for _ in 0..100 {
-    time = min(time, time_20_calls(tracker))
-    usual = min(usual, time_20_calls(apart))
+    time = min(time, load.time_20_calls(edit rng))
+    usual = min(usual, apart.time_20_calls(edit rng))
   }
 
-  Console.print("{load}: {time}, against {usual}")
-  if time > usual * most_ratio { fail TooSlow { load } }
+  Console.print("{name}: {time}, against {usual}")
+  if time > usual * most_ratio { fail TooSlow { load: name } }
 }
 
 fn main() {
-  var rng = random.new(1), apart = tracker_of(count, edit rng)
-  change_speeds(edit apart, List.filled_by(waiting, _ => rng.below(count - 1)), edit rng)
+  var rng = random.new(1)
+  var apart = Load {
+    tracker: tracker_of(count, edit rng),
+    crystals: List.filled_by(waiting, _ => rng.below(count - 1)),
+  }
 
   for size in [20, 100, 5000, count] {
-    var tracker = tracker_of(size, edit rng)
+    var load = Load { tracker: tracker_of(size, edit rng), crystals: [] }
 
     // The changes are drawn from ever wider runs of neighbors, starting with one crystal alone.
     var width = 1
     while width < size {
       first = rng.below(size - width)
-      change_speeds(edit tracker, List.filled_by(waiting, _ => first + rng.below(width)), edit rng)
-      compare("{width} neighbors of {size}", tracker, apart)
+      load.crystals = List.filled_by(waiting, _ => first + rng.below(width))
+      compare("{width} neighbors of {size}", edit load, edit apart, edit rng)
       width *= 4
     }
 
-    change_speeds(edit tracker, List.filled_by(waiting, number => number % (size - 1)), edit rng)
-    compare("{size} crystals in order", tracker, apart)
+    load.crystals = List.filled_by(waiting, number => number % (size - 1))
+    compare("{size} crystals in order", edit load, edit apart, edit rng)
   }
 }
