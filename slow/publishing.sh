@@ -14,7 +14,12 @@ stet publish "$work/published" frost 1.0.0 > "$work/printed" 2>&1 || status=$?
 cat "$work/printed"
 [ "$status" = 0 ]
 
-if grep -q 'error:' "$work/printed"; then
-  echo "FAILED: publishing printed an error"
+if grep -q -E 'error:|warning:' "$work/printed"; then
+  echo "FAILED: publishing printed an error or a warning"
+  exit 1
+fi
+
+if ! grep -q 'Programs that trust frost will assume its claims' "$work/printed"; then
+  echo "FAILED: importers would have to prove the claims again"
   exit 1
 fi
