@@ -99,7 +99,7 @@ Changes of speed that can't change the leader are made in batches of up to 64. N
 | tournament.stet | Firing the earliest timer, and making a batch of changes (batch.stet). |
 | seating.stet | Which number sits where. The seat of one that isn't in use holds a tip that's behind every crystal, and never moves. |
 | roster.stet | Which numbers are in use, and the lowest that isn't. |
-| proofs/ | Why each of those keeps every match right. The words that the claims use, such as `is_right`, start beside each type. `ProofOnly` values are never built. |
+| lemmas/ | Why each of those keeps every match right. The words that the claims use, such as `is_right`, start beside each type. `ProofOnly` values are never built. These files can't go in proofs/, which Stet keeps from a published package's importers. |
 
 ## What's proved
 These hold for any crystals and any series of calls, and are about the code that runs. They assume that each reach and speed is in its range, that `reach`, `speed` and `set_speed` are given a living crystal, and that there's memory for the room. Otherwise the call panics. For `follow` and `skip`, the last two rules are proved with an `on_change` that does nothing.

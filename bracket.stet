@@ -1,7 +1,7 @@
 // The later rounds of the tournament, between the winners of the heats.
 //
 // Node 1 is the final, match m is between nodes 2m and 2m + 1, and heat h is node heat_count + h.
-part proofs/bracket
+part lemmas/bracket
 
 import ./heats { heat_size }
 import ./instant { Instant, Tick, max_speed }

@@ -6,7 +6,7 @@
 
 pub module
 
-part proofs/frost
+part lemmas/frost
 
 import ./batch { Batch, batch_size }
 import ./instant

@@ -3,7 +3,7 @@
 // queue.
 //
 // Node 1 is the heat's final, match m is between nodes 2m and 2m + 1, and lane l is node 32 + l.
-part proofs/heats, proofs/firing, proofs/changing
+part lemmas/heats, lemmas/firing, lemmas/changing
 
 import masks
 import ./instant { Instant, Tick, max_speed }

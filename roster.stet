@@ -2,7 +2,7 @@
 //
 // Each number has a bit, and a tree above the words knows the lowest free number under each node.
 // Node n has the children 2n and 2n + 1, and word w is node words.size + w.
-part proofs/roster
+part lemmas/roster
 
 import masks
 

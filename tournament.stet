@@ -1,5 +1,5 @@
 // The whole tournament: the heats, and the bracket that's played between their winners.
-part proofs/tournament, proofs/batches, proofs/leading
+part lemmas/tournament, lemmas/batches, lemmas/leading
 
 import ./batch { Batch, batch_size }
 import ./bracket { Bracket, Standing, final }

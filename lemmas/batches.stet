@@ -1,5 +1,5 @@
 // Why the tournament ends up right after a batch of changes. Each heat sees only its own share of
-// the lists of seats, and proofs/changing.stet follows one heat through the rounds.
+// the lists of seats, and lemmas/changing.stet follows one heat through the rounds.
 part of tournament
 
 // How far a batch has got, as in heats.Progress.
