@@ -27,8 +27,8 @@ pub type Denominator = instant.Denominator
 pub type Speed = tips.Speed
 pub type Start = tips.Start
 
-// A crystal as it forms: how far it reaches then, and how far it grows in each tick.
-pub data Crystal { reach: Start, speed: Speed }
+// A crystal as it forms, as in `Crystal { reach: 10, speed: 1 }`.
+pub type Crystal = tips.Crystal
 
 // From this exact time, `leader` leads in place of `previous`.
 pub data LeadChange { at: Instant, previous: Size, leader: Size }
@@ -161,7 +161,7 @@ fn Tracker.start(size: Size, crystals: [Crystal]) -> Tracker {
     now: 0,
     overtakings: 0,
     roster: Roster.new(size, crystals.size),
-    tournament: Tournament.new(size, crystals.size, n => (crystals[n].reach, crystals[n].speed)),
+    tournament: Tournament.new(size, crystals),
     waiting: batch.empty,
   }
 }

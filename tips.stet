@@ -14,6 +14,9 @@ const max_gap = max_start + 2 * max_growth
 pub type Gap = Int where -max_gap <= it <= max_gap
 pub type Gain = Int where -max_speed <= it <= max_speed
 
+// A crystal as it forms: how far it reaches then, and how far it grows in each tick.
+pub data Crystal { reach: Start, speed: Speed }
+
 // A tip reaches origin + speed * time. The origin is where it would have been at time 0 if it had
 // always had this speed, so two tips can be compared without knowing when their speeds changed.
 // A lower rank means a lower crystal number. The narrow fields keep it to 16 bytes.

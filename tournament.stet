@@ -8,7 +8,7 @@ import ./instant { Instant, Tick }
 import ./seating { Seating }
 import ./timers { Timer, end_of, start_of }
 import ./tips {
-  Crossing, Origin, Speed, Start, Tip, TipSpeed, are_level, is_ahead, is_no_worse, precedes,
+  Crossing, Crystal, Origin, Speed, Tip, TipSpeed, are_level, is_ahead, is_no_worse, precedes,
 }
 
 // This many changes are quicker to make one by one.
@@ -62,31 +62,26 @@ pub spec fn Tournament.has_crystals(self, now: Tick) -> Bool {
   }
 }
 
-// Plays every match at tick 0. `start` returns the reach and speed of each of the first `count`
-// crystals, and the other seats are empty.
-pub inline fn Tournament.new(
-  size: Size,
-  count: Size,
-  start: fn(Size) -> (Start, Speed),
-) -> Tournament {
-  proved require 1 <= size < 1 << 32 and count <= size
+// Plays every match at tick 0. The crystals get the first numbers, and the other seats are empty.
+pub fn Tournament.new(size: Size, crystals: [Crystal]) -> Tournament {
+  proved require 1 <= size < 1 << 32 and crystals.size <= size
   claim result.seating.size == size
     and result.is_settled(Instant.of_tick(0))
     and result.has_crystals(0)
-  claim every crystal in count..size { result.tip_of(crystal).is_empty() }
-  claim every crystal in 0..count {
-    result.tip_of(crystal).origin == start(crystal).0
-      and result.tip_of(crystal).speed == start(crystal).1
+  claim every crystal in crystals.size..size { result.tip_of(crystal).is_empty() }
+  claim every crystal, given in crystals {
+    result.tip_of(crystal).origin == given.reach and result.tip_of(crystal).speed == given.speed
   }
 
   seats = Seating.new(size)
   var all_heats = List.filled(seats.heat_count(), heats.empty)
-  for crystal in 0..count {
+  for crystal in 0..crystals.size {
     invariant all_heats.size == seats.heat_count()
     invariant every seat in 0..seats.seats {
       tip = all_heats[seat / heat_size].tip(seat % heat_size, 0)
       if seats.is_taken(seat) and seats.occupant(seat) < crystal {
-        tip.origin == start(seats.occupant(seat)).0 and tip.speed == start(seats.occupant(seat)).1
+        given = crystals[seats.occupant(seat)]
+        tip.origin == given.reach and tip.speed == given.speed
       } else {
         tip.is_empty()
       }
@@ -94,7 +89,7 @@ pub inline fn Tournament.new(
 
     proof seating.has_own_seat(seats, crystal)
     seat = seats.seat_of(crystal)
-    (reach, speed) = start(crystal)
+    Crystal { reach, speed } = crystals[crystal]
     all_heats[heat_of(seat)].put(lane_of(seat), reach, u32(speed))
   }
 
