@@ -9,6 +9,7 @@ pub module
 part lemmas/frost
 
 import ./batch { Batch, batch_size }
+import ./bracket { final }
 import ./instant
 import ./roster { Roster }
 import ./seating
@@ -93,6 +94,9 @@ NotAlive is Shown {
 //
 // Each call claims that it never panics. `must only panic explicitly` would say so in one line, but
 // a program that imports this then fails to build, as its own proof leaves one guard out.
+//
+// An importer's `must not panic` can't rely on a `proved require` that reaches ordinary code, even
+// through a spec function. So those use spec versions, such as `tip_in` for `tip`.
 pub type Tracker {
   // How many crystals there's room for.
   pub readonly size: Size,
@@ -205,6 +209,11 @@ pub fn Tracker.leader(self) -> Size? {
 
   prove every other in 0..@size { is_first_of(self, leader_of(@tournament), other) } by {
     leads_a_scan(self, other)
+  }
+
+  prove every other in 0..@size { not @is_alive(other) or @is_alive(leader_of(@tournament)) } by {
+    has_a_leader(@tournament, @now, Instant.of_tick(@now))
+    leads_if_bare(@tournament, leader_of(@tournament), other, @now, Instant.of_tick(@now))
   }
 
   if @roster.count == 0 { return none }
@@ -404,10 +413,11 @@ inline fn next_change(
   edit clock: ProofOnly<Instant>,
   since: ProofOnly<Tick>,
 ) -> LeadChange? {
-  spec end = Instant.of_tick(to)
+  spec end = instant.at_tick(to)
   spec previous = leader_of(old tournament)
   proved require tournament.is_settled(clock) and tournament.has_crystals(since)
-  proved require not clock.is_before(Instant.of_tick(since)) and not end.is_before(clock)
+  proved require not instant.is_earlier(clock, instant.at_tick(since))
+    and not instant.is_earlier(end, clock)
   claim tournament.is_settled(clock)
     and tournament.has_crystals(since)
     and tournament.has_tips_of(old tournament)
@@ -601,7 +611,7 @@ pub spec fn Tracker.is_handover(self, change: Handover?, before: Tracker) -> Boo
 
 // Gives a free number a crystal, or takes a living one's away. Returns any change of leader.
 fn Tracker.put(edit self, number: Size, crystal: Crystal?) -> Handover? {
-  proved require number < @size and @is_alive(number) == (crystal is none)
+  proved require number < @size and @roster.holds(number) == (crystal is none)
   claim @is_same_except(old self, number) and @is_handover(result, old self)
   claim if crystal is some(new) { @has_crystal(number, new) } else { not @is_alive(number) }
   claim @alive_count() == (old self).alive_count() + if crystal is none { -1 } else { 1 }
@@ -661,7 +671,7 @@ inline fn Tracker.seat_of(self, crystal: Size) -> u32 {
 fn change_from(tournament: Tournament, rank: u32, time: Instant) -> LeadChange {
   spec seats = tournament.seating
   proved require seats.seat_at(rank) < seats.seats
-    and seats.seat_at(tournament.leader().rank) < seats.seats
+    and seats.seat_at(tournament.bracket.winners[final].rank) < seats.seats
 
   LeadChange {
     at: instant.lowest_terms(time),

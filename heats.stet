@@ -50,10 +50,11 @@ pub spec fn Heat.knows_earliest(self) -> Bool {
     and (if node == 0 {
       limit >= rough.too_late
     } else {
-      @matches[node] <= limit and rough.is_limit_for(limit, @crossing(node))
+      @matches[node] <= limit and rough.is_limit_for(limit, @crossing_at(node))
     })
     and every other in 1..heat_size {
-      @matches[other] >= no_timer or (node != 0 and not precedes(@crossing(other), @crossing(node)))
+      @matches[other] >= no_timer
+        or (node != 0 and not precedes(@crossing_at(other), @crossing_at(node)))
     }
 }
 
@@ -62,14 +63,14 @@ pub spec fn Heat.first_match(self) -> Lane { Int(@matches[0] & lane_bits) }
 
 // True if it's right on a tick, and has fired all the timers that were due by then.
 pub spec fn Heat.is_settled(self, now: Tick, first_rank: u32) -> Bool {
-  time = Instant.of_tick(now)
+  time = instant.at_tick(now)
   @is_right(time, first_rank) and @knows_earliest() and @has_none_due(time)
 }
 
 // True if no tip has got farther than a crystal could, so that the gap between two fits in an Int.
 pub spec fn Heat.is_in_range(self, now: Tick) -> Bool {
   every lane in 0..heat_size {
-    -1 <= @tip(lane, 0).reach(now) <= tips.max_start + max_speed * now
+    -1 <= @tip_in(lane, 0).reach_on(now) <= tips.max_start + max_speed * now
   }
 }
 
@@ -100,7 +101,7 @@ pub spec fn Heat.has_new_speed(self, before: Heat, lane: Lane, speed: Speed, now
 
 // Changes a tip's speed, without playing its matches.
 pub inline fn Heat.put_speed(edit self, lane: Lane, speed: Speed, now: Tick) {
-  proved require @tip(lane, 0).is_possible(now)
+  proved require @tip_in(lane, 0).is_possible(now)
   claim @has_new_speed(old self, lane, speed, now) and @matches == old @matches
 
   tip = @tip(lane, 0).with_speed(speed, now)
@@ -139,7 +140,7 @@ pub fn Heat.play_all(edit self, first_rank: u32) {
 pub fn Heat.set_speed(edit self, lane: Lane, speed: Speed, now: Tick, first_rank: u32) {
   proved require @is_settled(now, first_rank)
     and @is_in_range(now)
-    and @tip(lane, 0).is_possible(now)
+    and @tip_in(lane, 0).is_possible(now)
   claim @is_settled(now, first_rank) and @has_new_speed(old self, lane, speed, now)
   claim are_level(@winner(first_rank), (old self).winner(first_rank), Instant.of_tick(now))
 
@@ -266,7 +267,7 @@ pub inline fn Heat.prefetch(self, lane: Lane) {
 // Returns the timer's time.
 pub inline fn Heat.fire(edit self, first_rank: u32, time: ProofOnly<Instant>) -> Crossing {
   proved require @is_right(time, first_rank) and @knows_earliest()
-  proved require @earliest() is some(at) and tips.is_same_time(at, time)
+  proved require @first_crossing() is some(at) and tips.is_same_time(at, time)
   claim @is_right(time, first_rank) and @has_tips_of(old self) and tips.is_same_time(result, time)
   claim are_level(@winner(first_rank), (old self).winner(first_rank), time)
   claim is_no_worse(@winner(first_rank), (old self).winner(first_rank), time)

@@ -26,6 +26,13 @@ pub Instant is Shown {
 
 pub fn Instant.of_tick(tick: Tick) -> Instant { Instant { numerator: tick, denominator: 1 } }
 
+// What `Instant.of_tick` and `is_before` return.
+pub spec fn at_tick(tick: Tick) -> Instant { Instant { numerator: tick, denominator: 1 } }
+
+pub spec fn is_earlier(a: Instant, b: Instant) -> Bool {
+  a.numerator * b.denominator < b.numerator * a.denominator
+}
+
 pub fn fraction(numerator: Numerator, denominator: Denominator) -> Instant {
   require numerator <= max_tick * Int(denominator)
 

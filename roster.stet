@@ -24,6 +24,9 @@ spec fn is_marked(words: [u64], number: Int) -> Bool {
   0 <= number < word_size * words.size and has_bit(words[number / word_size], number % word_size)
 }
 
+// What `has` returns.
+pub spec fn Roster.holds(self, number: Int) -> Bool { number < @size and is_marked(@words, number) }
+
 // Makes a roster of the numbers 0..size, of which the first `count` are in use.
 pub fn Roster.new(size: Size, count: Size) -> Roster {
   proved require 1 <= size < 1 << 32 and count <= size
@@ -73,7 +76,7 @@ pub fn Roster.first_free(self) -> Size? {
 
 // Takes a free number into use, or frees one that's in use.
 pub fn Roster.set(edit self, number: Size, is_used: Bool) {
-  proved require number < @size and @has(number) != is_used
+  proved require number < @size and @holds(number) != is_used
   claim @size == old @size and @count == old @count + if is_used { 1 } else { -1 }
   claim every other in 0..@size {
     @has(other) == if other == number { is_used } else { (old self).has(other) }

@@ -30,9 +30,12 @@ pub data Crossing { gap: Gap where it >= 0, gain: Gain where it >= 0 }
 
 pub fn Tip.reach(self, tick: Tick) -> Int { @origin + Int(@speed) * tick }
 
+// What `reach` returns.
+pub spec fn Tip.reach_on(self, tick: Tick) -> Int { @origin + @speed * tick }
+
 // True if a crystal could have grown to this reach by now.
 pub spec fn Tip.is_possible(self, now: Tick) -> Bool {
-  0 <= @reach(now) <= max_start + max_speed * now
+  0 <= @reach_on(now) <= max_start + max_speed * now
 }
 
 // True if it's an empty seat's, which is behind every crystal and never moves.
@@ -90,6 +93,11 @@ pub inline fn Outcome.overtaken_at(self) -> Instant? {
 
 // Returns when two tips draw level, for a match that has a timer.
 pub inline fn crossing(a: Tip, b: Tip) -> Crossing {
+  Crossing { gap: (a.origin - b.origin).abs(), gain: (Int(a.speed) - b.speed).abs() }
+}
+
+// What `crossing` returns.
+pub spec fn crossing_of(a: Tip, b: Tip) -> Crossing {
   Crossing { gap: (a.origin - b.origin).abs(), gain: (Int(a.speed) - b.speed).abs() }
 }
 

@@ -33,13 +33,13 @@ pub type Tournament {
 pub spec fn Tournament.is_right(self, time: Instant) -> Bool {
   opaque
   @bracket.is_right(time) and every heat in 0..@heats.size {
-    @heats[heat].is_right(time, @seating.first_rank(heat)) and @is_entered(heat)
+    @heats[heat].is_right(time, @seating.heat_rank(heat)) and @is_entered(heat)
   }
 }
 
 // True if it's right, and every timer that's due has fired.
 pub spec fn Tournament.is_settled(self, time: Instant) -> Bool {
-  @is_right(time) and @first_timer() > end_of(time)
+  @is_right(time) and @bracket.timers.earliest[final] > end_of(time)
 }
 
 pub spec fn Tournament.has_tips_of(self, other: Tournament) -> Bool {
@@ -57,7 +57,7 @@ pub spec fn Tournament.tip_of(self, crystal: Int) -> Tip {
 pub spec fn Tournament.has_crystals(self, now: Tick) -> Bool {
   opaque
   every seat in 0..@seating.seats {
-    tip = @tip(u32(seat))
+    tip = @tip_in(u32(seat))
     tip.is_empty() or (@seating.is_taken(seat) and tip.is_possible(now))
   }
 }
@@ -102,7 +102,7 @@ pub fn Tournament.new(size: Size, crystals: [Crystal]) -> Tournament {
 }
 
 fn Tournament.played(seats: Seating, take unplayed: List<Heat>) -> Tournament {
-  proved require unplayed.size == seats.heat_count()
+  proved require unplayed.size == seats.seats / heat_size
   claim result.seating == seats and result.is_settled(Instant.of_tick(0))
   claim every heat in 0..unplayed.size { result.heats[heat].has_tips_of(unplayed[heat]) }
 
@@ -135,6 +135,14 @@ pub inline fn Tournament.tip(self, seat: u32) -> Tip {
   @heats[heat_of(seat)].tip(lane_of(seat), @seating.first_rank(heat_of(seat)))
 }
 
+// What `tip` returns.
+spec fn Tournament.tip_in(self, seat: u32) -> Tip {
+  require seat < @seating.seats
+
+  heat = Int(seat) >> rounds
+  @heats[heat].tip_in(Int(seat) & (heat_size - 1), @seating.heat_rank(heat))
+}
+
 // Hints that a seat's speed will soon be changed.
 pub inline fn Tournament.prefetch(self, seat: u32) {
   proved require seat < @seating.seats
@@ -144,7 +152,7 @@ pub inline fn Tournament.prefetch(self, seat: u32) {
 
 // Returns the time of the earliest timer, or none if it will never fire.
 pub fn Tournament.next_time(self, now: ProofOnly<Tick>) -> Instant? {
-  proved require @is_settled(Instant.of_tick(now))
+  proved require @is_settled(instant.at_tick(now))
   claim (result is not none) == timers.will_fire(@first_timer())
   claim if result is some(time) {
     time == @first_time() and Instant.of_tick(now).is_before(time)
@@ -171,8 +179,8 @@ pub inline fn Tournament.find_new_leader(
   edit fired: Int,
   edit clock: ProofOnly<Instant>,
 ) -> Instant? {
-  spec end = Instant.of_tick(to)
-  proved require @is_settled(clock) and not end.is_before(clock)
+  spec end = instant.at_tick(to)
+  proved require @is_settled(clock) and not instant.is_earlier(end, clock)
   claim @is_settled(clock) and @has_tips_of(old self) and not end.is_before(clock)
   claim (old self).is_led_between((old self).leader(), old clock, clock)
   claim if result is some(at) {
@@ -234,7 +242,7 @@ pub inline fn add_one(edit fired: Int) { fired += 1 }
 
 // Fires the earliest timer, which has to be due at the present `time`.
 fn Tournament.fire_first(edit self, time: ProofOnly<Instant>) {
-  proved require @is_right(time) and @first_timer() <= end_of(time)
+  proved require @is_right(time) and @bracket.timers.earliest[final] <= end_of(time)
   claim @is_right(time) and @has_tips_of(old self)
   claim @bracket.has_no_worse_leader(old @bracket, time) and @slack() < (old self).slack()
 
@@ -255,7 +263,8 @@ fn Tournament.fire_first(edit self, time: ProofOnly<Instant>) {
 
 fn Tournament.fire_in_heat(edit self, node: Size, now: Timer, time: ProofOnly<Instant>) {
   proved require @is_right(time) and now == end_of(time) and @heats.size <= node < 2 * @heats.size
-  proved require @heats[node - @heats.size].earliest() is some(at) and tips.is_same_time(at, time)
+  proved require @heats[node - @heats.size].first_crossing() is some(at)
+    and tips.is_same_time(at, time)
   claim @is_right(time) and @has_tips_of(old self)
   claim @bracket.has_no_worse_leader(old @bracket, time) and @slack() < (old self).slack()
 
@@ -290,12 +299,12 @@ inline fn Tournament.prefetch_successor(self, fired: Size) {
 }
 
 pub spec fn Tournament.has_crystal_in(self, seat: u32) -> Bool {
-  @seating.is_taken(seat) and not @tip(seat).is_empty()
+  @seating.is_taken(seat) and not @tip_in(seat).is_empty()
 }
 
 // True if it's settled on a tick, and each change is to a living crystal's seat.
 pub spec fn Tournament.can_take(self, changes: Batch, now: Tick) -> Bool {
-  @is_settled(Instant.of_tick(now))
+  @is_settled(instant.at_tick(now))
     and @has_crystals(now)
     and every i in 0..changes.size { @has_crystal_in(changes.seats[i]) }
 }
@@ -465,7 +474,7 @@ inline fn Tournament.take_standings(edit self, stirred: [u32], now: Tick) {
 // Passes a heat's standing to the bracket, after a change of speed. It's the heat of the first of
 // the seats that are `owed` this.
 inline fn Tournament.take_standing(edit self, heat: Size, now: Tick, owed: ProofOnly<List<u32>>) {
-  proved require @is_settling(owed, now) and owed.size > 0 and heat == heat_of(owed[0])
+  proved require @is_settling(owed, now) and owed.size > 0 and heat == Int(owed[0]) >> rounds
   proved require @heats[heat].knows_earliest()
   claim @is_settling(owed[1..], now) and @has_tips_of(old self)
 
@@ -485,10 +494,11 @@ inline fn Tournament.take_standing(edit self, heat: Size, now: Tick, owed: Proof
 // Puts another tip in a seat. Every match that the old one played in is replayed, so none of its
 // timers is left.
 pub fn Tournament.set_tip(edit self, seat: u32, origin: Origin, speed: TipSpeed, now: Tick) {
-  spec time = Instant.of_tick(now)
-  spec tip = Tip { origin, speed, rank: (old @seating).rank_of(seat) }
+  spec time = instant.at_tick(now)
+  spec unranked = Tip { origin, speed, rank: 0 }
   proved require @is_settled(time) and @has_crystals(now) and @seating.is_taken(seat)
-  proved require tip.is_empty() or tip.is_possible(now)
+  proved require unranked.is_empty() or unranked.is_possible(now)
+  spec tip = Tip { ..unranked, rank: (old @seating).rank_of(seat) }
   claim @is_settled(time) and @has_crystals(now) and @seating == old @seating
   claim every each in 0..@seating.seats {
     @tip(u32(each)) == if each == seat { tip } else { (old self).tip(u32(each)) }

@@ -28,7 +28,11 @@ spec fn Sweep.next_round(self) -> Sweep {
 
 spec fn lanes_in(seats: [u32], heat: Int) -> [Int] {
   opaque
-  seats.flat_map(seat => if heat_of(seat) == heat { [Int(lane_of(seat))] } else { [] })
+  seats.flat_map(seat => if Int(seat) >> rounds == heat {
+    [Int(seat) & (heat_size - 1)]
+  } else {
+    []
+  })
 }
 
 spec fn Sweep.progress(self, heat: Size) -> Progress {
@@ -37,7 +41,7 @@ spec fn Sweep.progress(self, heat: Size) -> Progress {
   Progress {
     start: @start.heats[heat],
     now: @now,
-    first_rank: @start.seating.first_rank(heat),
+    first_rank: @start.seating.heat_rank(heat),
     round: @round,
     pending: lanes_in(@pending, heat),
     risen: lanes_in(@risen, heat),
@@ -52,7 +56,7 @@ spec fn Tournament.has_seats(self, seats: [u32]) -> Bool {
 spec fn Tournament.is_midway(self, sweep: Sweep) -> Bool {
   opaque
   1 <= sweep.round <= rounds
-    and sweep.start.is_settled(Instant.of_tick(sweep.now))
+    and sweep.start.is_settled(instant.at_tick(sweep.now))
     and @seating == sweep.start.seating
     and identical(@bracket, sweep.start.bracket)
     and @has_seats(sweep.pending)
@@ -72,7 +76,7 @@ spec fn Tournament.is_midway_at(self, heat: Size, sweep: Sweep) -> Bool {
 
 // True if all is right, except that the heats of some seats haven't passed their standings up.
 spec fn Tournament.is_settling(self, owed: [u32], now: Tick) -> Bool {
-  time = Instant.of_tick(now)
+  time = instant.at_tick(now)
   @bracket.is_right(time)
     and @bracket.has_none_due(end_of(time))
     and @has_seats(owed)
@@ -82,10 +86,10 @@ spec fn Tournament.is_settling(self, owed: [u32], now: Tick) -> Bool {
 spec fn Tournament.is_settling_at(self, heat: Size, owed: [u32], now: Tick) -> Bool {
   require heat < @heats.size
 
-  (time, first_rank) = (Instant.of_tick(now), @seating.first_rank(heat))
+  (time, first_rank) = (instant.at_tick(now), @seating.heat_rank(heat))
   @heats[heat].is_right(time, first_rank)
     and @heats[heat].has_none_due(time)
-    and are_level(@heats[heat].winner(first_rank), @bracket.winners[@heats.size + heat], time)
+    and are_level(@heats[heat].contender(1, first_rank), @bracket.winners[@heats.size + heat], time)
     and (lanes_in(owed, heat).size > 0 or @is_entered(heat))
 }
 

@@ -84,6 +84,11 @@ pub proof fn winner_is_ahead(heat: Heat, lane: Lane, time: Instant, first_rank: 
   require heat.is_right(time, first_rank), heat.has_none_due(time)
   claim is_no_worse(heat.winner(first_rank), heat.tip(lane, first_rank), time)
 
+  // An importer has none of our saved proofs, and its search doesn't find this step.
+  prove every node in 1..heat_size { heat.is_decided(node, time, first_rank) } by {
+    if heat.matches[node] < no_timer { has_exact_timer(heat, node, time, first_rank) }
+  }
+
   beats_node(heat, heat_size + lane, time, first_rank)
 }
 
