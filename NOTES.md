@@ -1,7 +1,7 @@
 # Notes
 
 ## Open questions about the spec
-None.
+- May `overtakings` stop at 2^63 - 1? Moving the clock to a valid tick may neither panic nor fail, and nothing else limits the count, so it stops there. At ten million a second, that takes 29,000 years. An i128 would always be exact, but callers use it as an Int.
 
 ## What must always hold
 1. The leader is the crystal that a scan of the living crystals would find: the farthest, then the fastest, then the lowest number, whatever their ages. It's nobody just when none is alive.

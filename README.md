@@ -66,7 +66,7 @@ demo/main.stet draws a few frames of an animation. Build it with `stet build dem
 | `add(crystal)` | Adds a crystal that has this reach now. It returns `Added { number, change }`: the lowest number that wasn't in use, and a `Handover` if the crystal takes the lead. It fails, and changes nothing, if the tracker is full. |
 | `remove(number)` | Removes a living crystal, and frees its number at once. It returns a `Handover` if that was the leader. It fails, and changes nothing, if the number isn't in use. |
 | `next_overtaking()` | Returns when the next timer fires, in any match, or none. `advance(time.ceil())` jumps there. It needs a tracker that it can change, such as a `var`, but changes nothing that you can read. |
-| `reach(crystal)`, `speed(crystal)`, `is_alive(number)`, `alive_count()`, `now`, `size`, `overtakings` | Read the current state. `is_alive` takes any Int, and `size` is the room. `overtakings` counts the timers that have fired, which adding and removing never do. |
+| `reach(crystal)`, `speed(crystal)`, `is_alive(number)`, `alive_count()`, `now`, `size`, `overtakings` | Read the current state. `is_alive` takes any Int, and `size` is the room. `overtakings` counts the timers that have fired, which adding and removing never do. It stops at 2^63 - 1. |
 
 A `Handover { at, previous, leader }` is like a `LeadChange`, but either crystal may be none, which means nobody. A change that `set_speed`, `add` or `remove` returns isn't reported again by `follow` or `skip`.
 
@@ -113,12 +113,14 @@ These hold for any crystals and any series of calls, and are about the code that
 - **A skip stops on the first tick that has another leader,** and returns true. If there's no such tick by its limit, it stops on the limit, and returns false.
 - **Time never runs backwards.** Only `advance`, `follow` and `skip` move the clock. They take any integer, and refuse it just when it's in the past or after the last tick. They say which, and then change nothing. Otherwise `advance` and `follow` leave the clock on that tick.
 - **A time from `next_overtaking` is after now, and asking changes nothing that you can read:** not the clock, the leader, any crystal or `overtakings`. That it's the right time is only tested.
-- **Every call of a tracker ends, and none panics.** The exception is that `overtakings` could overflow after 2^63.
+- **Every call of a tracker ends, and none panics.**
 - **No call of a tracker allocates after the start.** How many bytes it takes at the start is only tested.
 
-A program that imports the package proves part of this again when it's released, which takes up to two minutes the first time.
+A program that says `must not panic` can use every call. Stet then has it check each number first, as with `Speed.of(n)` and `is_alive(n)`, except a tick, a room, or a number to remove. slow/releasing.sh has such a program.
 
 If your program says `must only panic explicitly`, Stet can't tell that even the leader is alive, and won't let you pass it to `reach`, `speed` or `set_speed`. Both examples above do that, so check it first, with `if not tracker.is_alive(leader) { panic("a leader is alive") }`.
+
+A program that relies on the package's claims proves them again when it's released, which takes up to two minutes the first time.
 
 ## What's only tested
 - That `next_overtaking` gives the earliest timer (so the leader can't change before it), and none only if there's none.

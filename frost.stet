@@ -101,7 +101,8 @@ pub type Tracker {
   // How many crystals there's room for.
   pub readonly size: Size,
   pub readonly now: Tick,
-  // How many timers have fired, anywhere in the tournament. It measures the work done.
+  // How many timers have fired, anywhere in the tournament. It measures the work done, and stops
+  // at the largest Int.
   pub readonly overtakings: Int,
   roster: Roster,
   tournament: Tournament,
@@ -266,7 +267,7 @@ pub fn Tracker.advance(edit self, to: Int) fails InThePast | PastTheLastTick {
   claim (fails PastTheLastTick { .. }) == (to > max_tick)
   claim if fails { identical(self, old self) } else { @now == to and @has_grown_from(old self) }
   claim never allocates
-  claim never panics except [tournaments.add_one]
+  claim never panics
   claim terminates
 
   @follow(to, _ => {})

@@ -846,3 +846,10 @@ test "any integer either moves the clock, or is refused and changes nothing" (
     }
   }
 }
+
+test "the count of overtakings stops at the largest Int, and the clock still moves" {
+  var tracker = tracker_of([(10, 0), (8, 6), (0, 18)])
+  tracker.overtakings = Int.max_value() - 1
+  expect refusal(edit tracker, each(Way.all), 1) is none
+  expect tracker.leader() == 2 and tracker.overtakings == Int.max_value()
+}

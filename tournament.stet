@@ -237,8 +237,9 @@ pub inline fn Tournament.find_new_leader(
   none
 }
 
-// This is the one guard that isn't proved. It would take 2^63 overtakings to fail it.
-pub inline fn add_one(edit fired: Int) { fired += 1 }
+// Moving the clock to a valid tick may neither panic nor fail, so the count stops at the largest
+// Int. No other answer depends on it.
+inline fn add_one(edit fired: Int) { fired = fired.saturating_add(1) }
 
 // Fires the earliest timer, which has to be due at the present `time`.
 fn Tournament.fire_first(edit self, time: ProofOnly<Instant>) {

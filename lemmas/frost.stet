@@ -288,7 +288,7 @@ proof fn is_leader(tracker: Tracker) {
 // These claims would bind a caller's closure too, so they're made of a skip whose closure is empty.
 fn skip_quietly(edit tracker: Tracker, limit: Int) {
   claim never allocates
-  claim never panics except [tournaments.add_one]
+  claim never panics
   claim terminates
 
   tracker.skip(limit, _ => {})
