@@ -90,6 +90,17 @@ A skip costs what `advance` to the same tick does, however far off its limit is.
 
 Changes of speed that can't change the leader are made in batches of up to 64. No answer depends on that. `next_overtaking` makes any that are waiting, so you can ask for it after each change. In test/asking.stet, a million changes and questions take 0.4 s, with crystals that all meet at one instant. `add` and `remove` make the waiting changes too, and then replay only the matches above one crystal.
 
+### In a browser
+**Choose Wasm.** As a script, a million crystals can take a minute, since JavaScript is slow at the 64-bit and 128-bit arithmetic that exact times need. This is the load in which every crystal leads in turn (`race` in test/animations.stet), on the same machine. Each time is the middle one of three runs, and node is version 22.
+
+| Form | Built with | Time |
+|-|-|-:|
+| Native | `stet build` | 0.9 s |
+| Wasm, in node | `stet build --target wasm32-wasip1` | 3.6 s |
+| A script, in node | `stet build --js DIR` | 56 s |
+
+Put the code that uses the tracker in a module of your own, and mark its functions `export`. Build that with `--lib wasm`, and not `--lib js`. A Stet page is a script unless you say otherwise, so name the module in its `site.Config { wasm: […] }` (`stet doc BROWSER.heavy`).
+
 ## How it works
 | File | What it holds |
 |-|-|
