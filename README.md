@@ -131,7 +131,7 @@ A program that says `must not panic` can use every call. Stet then has it check 
 
 If your program says `must only panic explicitly`, Stet can't tell that even the leader is alive, and won't let you pass it to `reach`, `speed` or `set_speed`. Both examples above do that, so check it first, with `if not tracker.is_alive(leader) { panic("a leader is alive") }`.
 
-A program that relies on the package's claims proves them again when it's released, which takes up to two minutes the first time.
+A program that imports the package proves part of this again when it's released. Its first release took about 35 s here. `stet publish` proves the claims for any importer, so a program that adds a published release, and ends its line in package.stet with `trusted`, takes them as proved. That took about 20 s. slow/publishing.sh checks that publishing prints no error or warning.
 
 ## What's only tested
 - That `next_overtaking` gives the earliest timer (so the leader can't change before it), and none only if there's none.
