@@ -127,9 +127,7 @@ These hold for any crystals and any series of calls, and are about the code that
 - **Every call of a tracker ends, and none panics.**
 - **No call of a tracker allocates after the start.** How many bytes it takes at the start is only tested.
 
-A program that says `must not panic` can use every call. Stet then has it check each number first, as with `Speed.of(n)` and `is_alive(n)`, except a tick, a room, or a number to remove. slow/releasing.sh has such a program.
-
-If your program says `must only panic explicitly`, Stet can't tell that even the leader is alive, and won't let you pass it to `reach`, `speed` or `set_speed`. Both examples above do that, so check it first, with `if not tracker.is_alive(leader) { panic("a leader is alive") }`.
+A program that says `must not panic` or `must only panic explicitly` can use every call. Stet then has it check each number that might be out of range, as with `Speed.of(n)` and `is_alive(n)`. A tick that it moves to, a room and a number that it removes need no check. Both examples above release under either line, and slow/releasing.sh releases a program that uses every call.
 
 A program that imports the package proves part of this again when it's released. Its first release took about 35 s here. `stet publish` proves the claims for any importer, so a program that adds a published release, and ends its line in package.stet with `trusted`, takes them as proved. That took about 20 s. slow/publishing.sh checks that publishing prints no error or warning.
 

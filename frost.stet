@@ -92,11 +92,9 @@ NotAlive is Shown {
 
 // The starting crystals are numbered from 0, in the order that they were given.
 //
-// Each call claims that it never panics. `must only panic explicitly` would say so in one line, but
-// a program that imports this then fails to build, as its own proof leaves one guard out.
-//
-// An importer's `must not panic` can't rely on a `proved require` that reaches ordinary code, even
-// through a spec function. So those use spec versions, such as `tip_in` for `tip`.
+// Each call claims that it never panics. An importer's `must not panic` can't rely on a
+// `proved require` that reaches ordinary code, even through a spec function. So those use spec
+// versions, such as `tip_in` for `tip`.
 pub type Tracker {
   // How many crystals there's room for.
   pub readonly size: Size,
