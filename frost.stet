@@ -331,6 +331,8 @@ pub fn Tracker.skip(edit self, limit: Int, on_change: fn(LeadChange)) -> ignorab
     // As in follow, the tournament is settled on the last change's instant.
     invariant @tournament.is_settled(clock) and @tournament.has_tips_of(start.tournament)
     invariant @now <= stop <= limit and not clock.is_before(Instant.of_tick(@now))
+
+    // The final's winner is the one that a scan would find at that instant.
     invariant leads(start.tournament, leader_of(@tournament), clock)
 
     // Each new leader is faster than the last, so the first can't get the lead back.
@@ -345,7 +347,6 @@ pub fn Tracker.skip(edit self, limit: Int, on_change: fn(LeadChange)) -> ignorab
     decreases @tournament.slack()
 
     spec (before, since) = (@tournament, clock)
-    proof grows_steadily(@tournament, start.tournament, @now, @now)
     found = next_change(edit @tournament, stop, edit @overtakings, edit clock, proof_only(@now))
     proof {
       if not has_changed { leads_on_ticks(before, start.tournament, first, @now, clock) }
@@ -494,9 +495,6 @@ pub inline fn Tracker.set_speed(edit self, crystal: Size, speed: Speed) -> LeadC
   @tournament.prefetch(seat)
   is_urgent = @may_change_leader(seat, speed)
   @waiting.add(seat, u32(speed))
-  prove every each in 0..@size {
-    (@tournament.seating.place(each) == seat) == (each == crystal)
-  }
 
   if is_urgent { return apply_at_once(edit @tournament, edit @waiting, @now) }
   if @waiting.size == batch_size { apply(edit @tournament, edit @waiting, @now) }

@@ -236,7 +236,6 @@ pub inline fn Heat.replay(edit self, lane: Lane, round: Int, now: Tick, first_ra
   lead = gap - gain * now
   proof {
     finds_side(lane, round)
-    prove own == @winner_of(side) and rival == @winner_of(other_side(side))
     can_meet(own, rival, side, first_rank)
     prove ((lead ^ gain) >= 0) == ((lead < 0) == (gain < 0))
   }

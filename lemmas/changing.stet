@@ -236,7 +236,6 @@ pub proof fn speed_is_put(heat: Heat, before: Heat, progress: Progress, lane: La
   spec next = progress.with_pending(lane)
   claim heat.is_midway(next)
 
-  tips.on_a_tick(heat.tip(lane, progress.first_rank), progress.now)
   tips.on_a_tick(before.tip(lane, progress.first_rank), progress.now)
   prove heat.has_own_winners()
   prove every node in 16..heat_size { heat.is_in_hand(next, node) } by {
@@ -247,7 +246,6 @@ pub proof fn speed_is_put(heat: Heat, before: Heat, progress: Progress, lane: La
     winner_is_farthest(before, node, progress.time(), progress.first_rank)
     prove heat.is_owed(next, node, 2 * node)
     prove heat.is_owed(next, node, 2 * node + 1)
-    prove heat.is_unstirred(next, node, next.pending)
   }
 }
 
@@ -288,7 +286,6 @@ pub proof fn is_replayed(heat: Heat, before: Heat, progress: Progress, lane: Lan
     prove before.is_in_hand(progress, node)
     prove heat.is_owed(next, node, 2 * node)
     prove heat.is_owed(next, node, 2 * node + 1)
-    prove heat.is_unstirred(next, node, next.pending)
   }
 
   prove every node in 2 * first..heat_size {

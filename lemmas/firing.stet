@@ -56,6 +56,8 @@ pub proof fn stays_right(heat: Heat, now: Instant, later: Instant, first_rank: u
     left = heat.contender(2 * node, first_rank)
     right = heat.contender(2 * node + 1, first_rank)
     prove heat.is_played(node, now, first_rank)
+
+    // No timer is before the first, and the first isn't before `later`.
     if heat.matches[node] < no_timer {
       tips.times_are_ordered(
         heat.crossing(node),
@@ -199,6 +201,4 @@ proof fn stops_rising(heat: Heat, start: Heat, top: Lane, time: Instant, first_r
     and heat.is_no_slower_than(start)
   claim are_level(heat.winner(first_rank), start.winner(first_rank), time)
   claim is_no_worse(heat.winner(first_rank), start.winner(first_rank), time)
-
-  if top > 1 { prove start.is_played(top / 2, time, first_rank) }
 }

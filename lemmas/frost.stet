@@ -138,7 +138,6 @@ proof fn is_not_farther(tournament: Tournament, seat: u32, now: Tick) {
     and tip.reach(now) <= tournament.leader().reach(now)
   claim tip == tournament.leader() or stays_behind(tournament, seat, tip.speed, now)
 
-  has_seat_rank(tournament, seat)
   tournaments.leader_is_seated(tournament, Instant.of_tick(now))
   tournaments.leader_is_ahead(tournament, Instant.of_tick(now))
 }

@@ -157,7 +157,6 @@ proof fn has_exact_timer(heat: Heat, node: Lane, time: Instant, first_rank: u32)
 
   (a, b) = (heat.contender(2 * node, first_rank), heat.contender(2 * node + 1, first_rank))
   prove heat.crossing(node) == tips.crossing(a, b) and heat.crossing(node) == tips.crossing(b, a)
-  tips.lead_at(a, b, time)
   tips.lead_at(b, a, time)
 }
 
@@ -236,8 +235,6 @@ proof fn tip_is_put(heat: Heat, before: Heat, lane: Lane, now: Tick, first_rank:
   prove every node in 1..heat_size {
     is_under((heat_size + lane) / 2, node) or heat.is_decided(node, time, first_rank)
   } by {
-    prove before.is_decided(node, time, first_rank)
-
     // If the lane has won either side of a match, it's under that match.
     side = if before.winner_of(2 * node) == lane { 2 * node } else { 2 * node + 1 }
     if before.winner_of(side) == lane { tree.climb(heat_size + lane, side) }

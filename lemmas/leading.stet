@@ -59,7 +59,6 @@ proof fn same_rank_is_same_leader(
   }
 
   leader_is_seated(tournament, now)
-  leader_is_seated(before, start)
 }
 
 // A new leader that's level with the last one is faster, since a twin would have led all along. So

@@ -1,6 +1,6 @@
 #!/bin/sh
 # Publishes a copy of the package to a folder that's then thrown away, and checks what that prints.
-# It takes a few minutes. Run it from the project's top.
+# It takes about two minutes. Run it from the project's top.
 set -eu
 
 work=$(mktemp -d)

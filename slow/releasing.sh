@@ -1,6 +1,6 @@
 #!/bin/sh
 # Releases a program that forbids every panic and uses every call, on numbers that it's given, and
-# runs it. It takes a few minutes. Run it from the project's top.
+# runs it. It keeps every core busy for up to a minute. Run it from the project's top.
 set -eu
 
 package=$(pwd)
