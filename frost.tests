@@ -853,3 +853,76 @@ test "the count of overtakings stops at the largest Int, and the clock still mov
   expect refusal(edit tracker, each(Way.all), 1) is none
   expect tracker.leader() == 2 and tracker.overtakings == Int.max_value()
 }
+
+test "a start that fails says why" {
+  expect "{BadCount.no_crystals}" == "a tracker needs at least one crystal"
+  expect Tracker.with_room(1, crystals_of([(1, 1), (2, 2)])) fails BadRoom.too_small
+  expect "{BadRoom.too_small}" == "there are more crystals than there's room for"
+
+  // This room is too small as well.
+  expect Tracker.with_room(0, crystals_of([(1, 1)])) fails BadRoom.out_of_range
+  expect "{BadRoom.out_of_range}" == "a tracker has room for 1 to 4294967295 crystals"
+}
+
+test "an addition or a removal that fails says why" {
+  var tracker = tracker_of([(1, 1)])
+  expect tracker.add(Crystal { reach: 2, speed: 2 }) fails NoRoom { size: 1 }
+  expect "{NoRoom { size: 1 }}" == "the tracker is full: it has room for 1 crystal"
+  expect tracker.remove(-1) fails NotAlive { number: -1 }
+  expect "{NotAlive { number: -1 }}" == "no living crystal has the number -1"
+
+  tracker = tracker_of([(1, 1), (2, 2)])
+  expect tracker.add(Crystal { reach: 2, speed: 2 }) fails NoRoom { size: 2 }
+  expect "{NoRoom { size: 2 }}" == "the tracker is full: it has room for 2 crystals"
+}
+
+test "a copy of a tracker keeps its own waiting change" {
+  var tracker = tracker_of([(10, 1), (3, 3)])
+  tracker.advance(2)
+  expect tracker.set_speed(1, 2) is none
+  var saved = copy tracker
+
+  expect tracker.set_speed(1, 7) is none
+  expect changes_until(edit tracker, 10) == [Change { at: (5, 2), previous: 0, leader: 1 }]
+  expect tracker.reach(1) == 65
+
+  expect saved.now == 2 and saved.leader() == 0 and saved.speed(1) == 2 and saved.overtakings == 0
+  expect changes_until(edit saved, 10) == [Change { at: (5, 1), previous: 0, leader: 1 }]
+  expect saved.reach(1) == 25
+}
+
+test "an overtaking on the last tick is the next, and one after it isn't" {
+  var tracker = tracker_of([(4_000_000_001, 0), (0, 1)])
+  expect tracker.next_overtaking() is none
+  _ = tracker.remove(0)
+  expect tracker.add(Crystal { reach: 4_000_000_000, speed: 0 }).number == 0
+  expect tracker.next_overtaking() == Instant.of_tick(4_000_000_000)
+  expect changes_of_skip(edit tracker, 4_000_000_000)
+    == [Change { at: (4_000_000_000, 1), previous: 0, leader: 1 }]
+  expect tracker.overtakings == 1 and tracker.next_overtaking() is none
+}
+
+test "changes of speed pass the lead among three that are level, with no overtaking" {
+  var tracker = tracker_of([(5, 2), (5, 2), (5, 2)])
+  at = Instant.of_tick(0)
+  expect tracker.set_speed(0, 2) is none and tracker.set_speed(2, 2) is none
+  expect tracker.set_speed(2, 3) == LeadChange { at, previous: 0, leader: 2 }
+  expect tracker.set_speed(1, 3) == LeadChange { at, previous: 2, leader: 1 }
+  expect tracker.set_speed(0, 3) == LeadChange { at, previous: 1, leader: 0 }
+  expect tracker.set_speed(0, 0) == LeadChange { at, previous: 0, leader: 1 }
+  expect changes_until(edit tracker, 0).is_empty() and changes_until(edit tracker, 100).is_empty()
+  expect tracker.leader() == 1 and tracker.overtakings == 0
+}
+
+test "a crystal can grow farther than a new one may start, and keeps its lead over one" {
+  farthest = Crystal { reach: max_start, speed: max_speed }
+  var tracker = Tracker.with_room(2, [farthest])
+  tracker.advance(3_000_000_000)
+  expect tracker.reach(0) == 4_000_000_000_000_000_000
+  expect tracker.set_speed(0, 0) is none
+  expect tracker.add(farthest) == Added { number: 1, change: none }
+  expect tracker.next_overtaking() is none
+  expect changes_until(edit tracker, 4_000_000_000).is_empty()
+  expect tracker.reach(0) == 4_000_000_000_000_000_000
+  expect tracker.reach(1) == 2_000_000_000_000_000_000
+}
