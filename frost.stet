@@ -279,25 +279,7 @@ pub fn Tracker.follow(edit self, to: Int, on_change: fn(LeadChange))
   claim (fails PastTheLastTick { .. }) == (to > max_tick)
   claim if fails { identical(self, old self) } else { @now == to and @has_grown_from(old self) }
 
-  check_move(@now, to)
-
-  @apply_batch()
-  spec start = self
-  var clock: ProofOnly<Instant> = proof_only(Instant.of_tick(@now))
-  loop {
-    // Between two changes of the lead, the tournament is settled on the last one's instant.
-    invariant @tournament.is_settled(clock) and @tournament.has_tips_of(start.tournament)
-    invariant not clock.is_before(Instant.of_tick(@now))
-      and not Instant.of_tick(to).is_before(clock)
-    decreases @tournament.slack()
-
-    on_change(
-      next_change(edit @tournament, to, edit @overtakings, edit clock, proof_only(@now)) else break
-    )
-  }
-
-  proof grows_steadily(@tournament, start.tournament, @now, to)
-  @now = to
+  _ = @move_clock(to, stops_early: false, on_change: on_change)
 }
 
 // Does what follow does, but stops on the first whole tick at or after a change of leader. Returns
@@ -319,68 +301,59 @@ pub fn Tracker.skip(edit self, limit: Int, on_change: fn(LeadChange)) -> ignorab
     every tick in old @now..@now { (old self).would_lead(leader, tick) }
   }
 
-  check_move(@now, limit)
+  @move_clock(limit, stops_early: true, on_change: on_change)
+}
+
+// Moves the clock to the limit, or if it `stops_early`, to the first whole tick at or after a
+// change of leader. Returns whether there was one.
+inline fn Tracker.move_clock(
+  edit self,
+  limit: Int,
+  stops_early: Bool,
+  on_change: fn(LeadChange),
+) -> Bool {
+  claim (fails InThePast { .. }) == (limit < old @now)
+  claim (fails PastTheLastTick { .. }) == (limit > max_tick)
+  claim if fails { identical(self, old self) }
+  claim if succeeds { old @now <= @now <= limit and @has_grown_from(old self) }
+  claim if succeeds { @now == limit or (stops_early and result) }
+  claim if succeeds and stops_early { result == (@leader() != (old self).leader()) }
+  claim if succeeds and stops_early and (old self).leader() is some(leader) {
+    every tick in old @now..@now { (old self).would_lead(leader, tick) }
+  }
+
+  if limit < @now { fail InThePast { now: @now, asked: limit } }
+  if limit > max_tick { fail PastTheLastTick { asked: limit } }
 
   @apply_batch()
   spec start = self
-  spec first = leader_of(@tournament)
   var stop = limit, has_changed = false
   var clock: ProofOnly<Instant> = proof_only(Instant.of_tick(@now))
   proof has_a_leader(@tournament, @now, clock)
   loop {
-    // As in follow, the tournament is settled on the last change's instant.
-    invariant @tournament.is_settled(clock) and @tournament.has_tips_of(start.tournament)
-    invariant @now <= stop <= limit and not clock.is_before(Instant.of_tick(@now))
-
-    // The final's winner is the one that a scan would find at that instant.
-    invariant leads(start.tournament, leader_of(@tournament), clock)
-
-    // Each new leader is faster than the last, so the first can't get the lead back.
-    invariant if has_changed {
-      clock.ceil() == stop
-        and leads_before(start.tournament, first, @now, stop)
-        and is_faster(start.tournament, leader_of(@tournament), first)
-    } else {
-      stop == limit and clock == Instant.of_tick(@now) and leader_of(@tournament) == first
-    }
-
+    invariant has_got_to(@tournament, start, clock, has_changed) and @now <= stop <= limit
+    invariant stop == if stops_early and has_changed { clock.ceil() } else { limit }
+    invariant not Instant.of_tick(stop).is_before(clock)
+    invariant if stops_early and has_changed { keeps_lead_before(start, stop) }
     decreases @tournament.slack()
 
     spec (before, since) = (@tournament, clock)
     found = next_change(edit @tournament, stop, edit @overtakings, edit clock, proof_only(@now))
-    proof {
-      if not has_changed { leads_on_ticks(before, start.tournament, first, @now, clock) }
-    }
+    proof if not has_changed { leads_on_ticks(before, start, clock) }
 
     change = found else break
-    proof {
-      overtakes_by_speed(start.tournament, change.previous, change.leader, since, clock)
-      instant.ceil_keeps_order(clock, Instant.of_tick(stop))
-      instant.ceil_keeps_order(clock, change.at)
-      instant.ceil_keeps_order(change.at, clock)
-    }
+    proof passes_change(start.tournament, change, since, clock, stop)
 
     // The first change brings the stop forward, and any others round up to the same tick.
-    stop = change.at.ceil()
+    if stops_early { stop = change.at.ceil() }
     has_changed = true
     on_change(change)
   }
 
   proof grows_steadily(@tournament, start.tournament, @now, stop)
   @now = stop
-  proof {
-    is_leader(self)
-    is_leader(start)
-    would_lead_on_ticks(old self, start, first, stop)
-  }
-
+  proof if stops_early { ends_skip(self, start, old self) }
   has_changed
-}
-
-// Fails unless the clock can go from one tick to the other.
-inline fn check_move(now: Tick, asked: Int) {
-  if asked < now { fail InThePast { now, asked } }
-  if asked > max_tick { fail PastTheLastTick { asked } }
 }
 
 // True if a scan would find this crystal on a later tick, were they all to keep their speeds.

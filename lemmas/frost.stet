@@ -215,9 +215,31 @@ proof fn grows_steadily(tournament: Tournament, before: Tournament, since: Tick,
   }
 }
 
-// True if a scan would find this crystal on every tick from the start, and before the end.
-spec fn leads_before(tournament: Tournament, crystal: Int, start: Tick, end: Tick) -> Bool {
-  every tick in start..end { leads(tournament, crystal, Instant.of_tick(tick)) }
+// True if a move that began with this tracker has got to the instant `clock`, and settled there.
+// Each new leader is faster than the last, so the first can't get the lead back.
+spec fn has_got_to(
+  tournament: Tournament,
+  start: Tracker,
+  clock: Instant,
+  has_changed: Bool,
+) -> Bool {
+  (first, leader) = (leader_of(start.tournament), leader_of(tournament))
+  tournament.is_settled(clock)
+    and tournament.has_tips_of(start.tournament)
+    and not clock.is_before(Instant.of_tick(start.now))
+    and leads(start.tournament, leader, clock)
+    and if has_changed {
+      is_faster(start.tournament, leader, first)
+    } else {
+      clock == Instant.of_tick(start.now) and leader == first
+    }
+}
+
+// True if a scan would find a tracker's present leader on every tick from now, and before the end.
+spec fn keeps_lead_before(start: Tracker, end: Tick) -> Bool {
+  every tick in start.now..end {
+    leads(start.tournament, leader_of(start.tournament), Instant.of_tick(tick))
+  }
 }
 
 spec fn is_faster(tournament: Tournament, a: Int, b: Int) -> Bool {
@@ -246,42 +268,69 @@ proof fn overtakes_by_speed(
   }
 }
 
-proof fn leads_on_ticks(
+// A new leader is faster than the last, and its time rounds up to a tick that's not past the stop.
+proof fn passes_change(
   tournament: Tournament,
-  twin: Tournament,
-  crystal: Int,
-  start: Tick,
-  end: Instant,
+  change: LeadChange,
+  since: Instant,
+  clock: Instant,
+  stop: Tick,
 ) {
-  require tournament.has_tips_of(twin)
+  require leads(tournament, change.previous, since), leads(tournament, change.leader, clock)
+  require change.previous != change.leader, tips.is_same_time(tips.as_crossing(change.at), clock)
+  require since.is_before(clock), not Instant.of_tick(stop).is_before(clock)
+  claim is_faster(tournament, change.leader, change.previous)
+  claim change.at.ceil() == clock.ceil() and since.ceil() <= clock.ceil() <= stop
+
+  overtakes_by_speed(tournament, change.previous, change.leader, since, clock)
+  instant.ceil_keeps_order(since, clock)
+  instant.ceil_keeps_order(clock, Instant.of_tick(stop))
+  instant.ceil_keeps_order(clock, change.at)
+  instant.ceil_keeps_order(change.at, clock)
+}
+
+proof fn leads_on_ticks(tournament: Tournament, start: Tracker, end: Instant) {
+  require tournament.has_tips_of(start.tournament)
   require every time: Instant {
-    if not time.is_before(Instant.of_tick(start)) and time.is_before(end) {
-      leads(tournament, crystal, time)
+    if not time.is_before(Instant.of_tick(start.now)) and time.is_before(end) {
+      leads(tournament, leader_of(start.tournament), time)
     }
   }
 
-  claim leads_before(twin, crystal, start, end.ceil())
+  claim keeps_lead_before(start, end.ceil())
 }
 
-proof fn would_lead_on_ticks(tracker: Tracker, applied: Tracker, crystal: Int, end: Tick) {
-  require applied.has_grown_from(tracker), applied.now == tracker.now, applied.waiting.size == 0
-  require leads_before(applied.tournament, crystal, applied.now, end)
-  claim every tick in tracker.now..end { tracker.would_lead(crystal, tick) }
+// From the finals' winners to what a skip's caller sees. `start` is the tracker that they had
+// `given`, once its waiting changes were made.
+proof fn ends_skip(tracker: Tracker, start: Tracker, given: Tracker) {
+  require start.has_grown_from(given), start.now == given.now, start.waiting.size == 0
+  require keeps_lead_before(start, tracker.now)
 
-  prove every tick in tracker.now..end { tracker.would_lead(crystal, tick) } by {
-    prove leads(applied.tournament, crystal, Instant.of_tick(tick))
-    prove applied.would_lead(crystal, tick)
+  spec first = leader_of(start.tournament)
+  claim names_winner(tracker) and names_winner(start)
+  claim every tick in given.now..tracker.now { given.would_lead(first, tick) }
+
+  is_leader(tracker)
+  is_leader(start)
+  prove every tick in given.now..tracker.now { given.would_lead(first, tick) } by {
+    prove leads(start.tournament, first, Instant.of_tick(tick))
+    prove start.would_lead(first, tick)
   }
 }
 
-// The final's winner is the one that `leader` returns, unless the window is bare.
-proof fn is_leader(tracker: Tracker) {
-  spec winner = leader_of(tracker.tournament)
-  claim 0 <= winner < tracker.size
-  claim if tracker.leader() is some(leader) { leader == winner } else { winner == 0 }
+// True if the final's winner is the one that `leader` returns, unless the window is bare.
+spec fn names_winner(tracker: Tracker) -> Bool {
+  winner = leader_of(tracker.tournament)
+  0 <= winner < tracker.size
+    and if tracker.leader() is some(leader) { leader == winner } else { winner == 0 }
+}
 
-  has_a_leader(tracker.tournament, tracker.now, Instant.of_tick(tracker.now))
-  leads_if_bare(tracker.tournament, winner, 0, tracker.now, Instant.of_tick(tracker.now))
+proof fn is_leader(tracker: Tracker) {
+  claim names_winner(tracker)
+
+  (winner, time) = (leader_of(tracker.tournament), Instant.of_tick(tracker.now))
+  has_a_leader(tracker.tournament, tracker.now, time)
+  leads_if_bare(tracker.tournament, winner, 0, tracker.now, time)
 }
 
 // These claims would bind a caller's closure too, so they're made of a skip whose closure is empty.
