@@ -255,7 +255,7 @@ pub fn Tracker.next_overtaking(edit self) -> Instant? {
   claim never panics
   claim terminates
 
-  @apply_batch()
+  @make_waiting_changes()
   @tournament.next_time(proof_only(@now)).map(instant.lowest_terms)
 }
 
@@ -325,7 +325,7 @@ inline fn Tracker.move_clock(
   if limit < @now { fail InThePast { now: @now, asked: limit } }
   if limit > max_tick { fail PastTheLastTick { asked: limit } }
 
-  @apply_batch()
+  @make_waiting_changes()
   spec start = self
   var stop = limit, has_changed = false
   var clock: ProofOnly<Instant> = proof_only(Instant.of_tick(@now))
@@ -469,8 +469,11 @@ pub inline fn Tracker.set_speed(edit self, crystal: Size, speed: Speed) -> LeadC
   is_urgent = @may_change_leader(seat, speed)
   @waiting.add(seat, u32(speed))
 
-  if is_urgent { return apply_at_once(edit @tournament, edit @waiting, @now) }
-  if @waiting.size == batch_size { apply(edit @tournament, edit @waiting, @now) }
+  if is_urgent {
+    return make_urgent_change(edit @tournament, edit @waiting, @now)
+  }
+
+  if @waiting.size == batch_size { make_changes(edit @tournament, edit @waiting, @now) }
   none
 }
 
@@ -488,9 +491,10 @@ inline fn Tracker.may_change_leader(self, seat: u32, speed: Speed) -> Bool {
     and @tournament.tip(seat).reach(@now) == leader.reach(@now)
 }
 
-fn apply_at_once(edit tournament: Tournament, edit waiting: Batch, now: Tick) -> LeadChange? {
+// Makes a batch whose last change couldn't wait, and returns any change of leader that it causes.
+fn make_urgent_change(edit tournament: Tournament, edit waiting: Batch, now: Tick) -> LeadChange? {
   proved require tournament.can_take(waiting, now)
-  claim has_applied(tournament, old tournament, old waiting, now) and waiting.size == 0
+  claim has_new_speeds(tournament, old tournament, old waiting, now) and waiting.size == 0
   claim (result is none) == (leader_of(tournament) == leader_of(old tournament))
   claim if result is some(change) {
     change == LeadChange {
@@ -502,7 +506,7 @@ fn apply_at_once(edit tournament: Tournament, edit waiting: Batch, now: Tick) ->
 
   proof has_a_leader(tournament, now, Instant.of_tick(now))
   previous = tournament.leader().rank
-  apply(edit tournament, edit waiting, now)
+  make_changes(edit tournament, edit waiting, now)
   proof has_a_leader(tournament, now, Instant.of_tick(now))
   if tournament.leader().rank == previous { return none }
   change_from(tournament, previous, Instant.of_tick(now))
@@ -587,7 +591,7 @@ fn Tracker.put(edit self, number: Size, crystal: Crystal?) -> Handover? {
   claim @alive_count() == (old self).alive_count() + if crystal is none { -1 } else { 1 }
 
   // A waiting change may be to this number, or may matter once there's another leader.
-  @apply_batch()
+  @make_waiting_changes()
   previous = @leader()
   (origin, speed) = if crystal is some(new) {
     (new.reach - new.speed * @now, new.speed)
@@ -607,16 +611,20 @@ fn Tracker.put(edit self, number: Size, crystal: Crystal?) -> Handover? {
   if leader == previous { none } else { Handover { at: Instant.of_tick(@now), previous, leader } }
 }
 
-inline fn Tracker.apply_batch(edit self) {
+// Makes the changes that a tracker has kept waiting since earlier calls. None of those can change
+// the leader, so there's nothing to report.
+inline fn Tracker.make_waiting_changes(edit self) {
   claim @waiting.size == 0 and @now == old @now and @has_grown_from(old self)
   claim @tournament.leader() == (old @tournament).leader()
 
-  apply(edit @tournament, edit @waiting, @now)
+  make_changes(edit @tournament, edit @waiting, @now)
 }
 
-inline fn apply(edit tournament: Tournament, edit waiting: Batch, now: Tick) {
+// Makes any batch of changes, and empties it. This and make_urgent_change take a tracker's fields,
+// since set_speed calls them while its batch is full or urgent, which a whole Tracker's never is.
+inline fn make_changes(edit tournament: Tournament, edit waiting: Batch, now: Tick) {
   proved require tournament.can_take(waiting, now)
-  claim has_applied(tournament, old tournament, old waiting, now) and waiting.size == 0
+  claim has_new_speeds(tournament, old tournament, old waiting, now) and waiting.size == 0
   claim if can_wait(old tournament, old waiting, now) {
     tournament.leader() == (old tournament).leader()
   }

@@ -66,7 +66,12 @@ spec fn can_wait(tournament: Tournament, changes: Batch, now: Tick) -> Bool {
   }
 }
 
-spec fn has_applied(tournament: Tournament, before: Tournament, changes: Batch, now: Tick) -> Bool {
+spec fn has_new_speeds(
+  tournament: Tournament,
+  before: Tournament,
+  changes: Batch,
+  now: Tick,
+) -> Bool {
   tournament.is_settled(Instant.of_tick(now))
     and tournament.has_crystals(now)
     and tournament.seating == before.seating
@@ -194,7 +199,7 @@ proof fn keeps_leader(tournament: Tournament, before: Tournament, changes: Batch
 proof fn keeps_crystals(tournament: Tournament, before: Tournament, changes: Batch, now: Tick) {
   require before.can_take(changes, now), tournament.is_settled(Instant.of_tick(now))
   require tournament.has_made(before, changes, changes.size, now)
-  claim has_applied(tournament, before, changes, now)
+  claim has_new_speeds(tournament, before, changes, now)
 
   prove every seat in 0..before.seating.seats {
     tip = tournament.tip(u32(seat))
