@@ -1,23 +1,6 @@
 // From seats and tips to crystals, and why a change of speed that waits can't affect the leader.
 part of frost
 
-// What `reach` and `speed` return.
-pub spec fn Tracker.reach_of(self, crystal: Int) -> Int {
-  require 0 <= crystal < @size
-
-  @tournament.tip_of(crystal).reach(@now)
-}
-
-pub spec fn Tracker.speed_of(self, crystal: Int) -> Int {
-  require 0 <= crystal < @size
-
-  @waiting.speed_after(
-    @waiting.size,
-    @tournament.seating.place(crystal),
-    @tournament.tip_of(crystal).speed,
-  )
-}
-
 // True if the numbers that are in use are just those whose seats aren't empty.
 spec fn is_roster_of(roster: Roster, tournament: Tournament) -> Bool {
   roster.size == tournament.seating.size and every number in 0..roster.size {
