@@ -112,6 +112,14 @@ Put the code that uses the tracker in a module of your own, and mark its functio
 | roster.stet | Which numbers are in use, and the lowest that isn't. |
 | lemmas/ | Why each of those keeps every match right. The words that the claims use, such as `is_right`, start beside each type. `ProofOnly` values are never built. These files can't go in proofs/, which Stet keeps from a published package's importers. |
 
+### Spec twins
+Some small functions are written twice. The twin of `tip` is the spec function `spec_tip`, which stands just below it and returns the same answer, and every twin is named and placed in that way.
+
+- **Why they exist.** A `proved require` that calls ordinary code holds only if that code returns, and an importer's `must not panic` won't assume that it does. One index or sum in a getter is enough to have the importer's release refused. A spec function never runs, so it can't panic.
+- **When to use the twin.** Use it in a `proved require`, and in every spec function and `spec` value that one reaches, at any depth. If the function that you need there has no twin, write one.
+- **When to use the function.** Code that runs has to. Other claims, invariants and lemmas may use either.
+- **Keep them apart.** If a twin calls its function, or is replaced by it, `stet prove` still passes here. Only the scripts that release an importer show the harm.
+
 ## What's proved
 These hold for any crystals and any series of calls, and are about the code that runs. They assume that each reach and speed is in its range, that `reach`, `speed` and `set_speed` are given a living crystal, and that there's memory for the room. Otherwise the call panics. For `follow` and `skip`, the last two rules are proved with an `on_change` that does nothing.
 

@@ -210,7 +210,7 @@ pub inline fn Bracket.heat_changed(
 // with the last one, as repair requires, so the matches are played afresh until one keeps its
 // winner.
 pub inline fn Bracket.heat_reseated(edit self, start: Size, standing: Standing, now: Tick) {
-  spec time = instant.at_tick(now)
+  spec time = Instant.spec_of_tick(now)
   proved require @is_right(time) and @has_none_due(end_of(time))
   proved require @heat_count <= start < 2 * @heat_count and @home(standing.winner) == start
   claim @is_right(time) and @has_none_due(end_of(time))

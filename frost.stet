@@ -44,10 +44,6 @@ pub data Handover { at: Instant, previous: Size?, leader: Size? }
 pub data Added { number: Size, change: Handover? }
 
 // The starting crystals are numbered from 0, in the order that they were given.
-//
-// Each call claims that it never panics. An importer's `must not panic` can't rely on a
-// `proved require` that reaches ordinary code, even through a spec function. So those use spec
-// versions, such as `tip_in` for `tip`.
 pub type Tracker {
   // How many crystals there's room for.
   pub readonly size: Size,

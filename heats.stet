@@ -50,11 +50,11 @@ pub spec fn Heat.knows_earliest(self) -> Bool {
     and (if node == 0 {
       limit >= rough.too_late
     } else {
-      @matches[node] <= limit and rough.is_limit_for(limit, @crossing_at(node))
+      @matches[node] <= limit and rough.is_limit_for(limit, @spec_crossing(node))
     })
     and every other in 1..heat_size {
       @matches[other] >= no_timer
-        or (node != 0 and not precedes(@crossing_at(other), @crossing_at(node)))
+        or (node != 0 and not precedes(@spec_crossing(other), @spec_crossing(node)))
     }
 }
 
@@ -63,14 +63,14 @@ pub spec fn Heat.first_match(self) -> Lane { Int(@matches[0] & lane_bits) }
 
 // True if it's right on a tick, and has fired all the timers that were due by then.
 pub spec fn Heat.is_settled(self, now: Tick, first_rank: u32) -> Bool {
-  time = instant.at_tick(now)
+  time = Instant.spec_of_tick(now)
   @is_right(time, first_rank) and @knows_earliest() and @has_none_due(time)
 }
 
 // True if no tip has got farther than a crystal could, so that the gap between two fits in an Int.
 pub spec fn Heat.is_in_range(self, now: Tick) -> Bool {
   every lane in 0..heat_size {
-    -1 <= @tip_in(lane, 0).reach_on(now) <= tips.max_start + max_speed * now
+    -1 <= @spec_tip(lane, 0).spec_reach(now) <= tips.max_start + max_speed * now
   }
 }
 
@@ -80,6 +80,11 @@ pub spec fn Heat.has_tips_of(self, other: Heat) -> Bool {
 
 // The rank of a heat's first lane is passed in, as `first_rank`, wherever a tie may be broken.
 pub inline fn Heat.tip(self, lane: Lane, first_rank: u32) -> Tip {
+  Tip { origin: @origins[lane], speed: @speeds[lane], rank: first_rank +% u32(lane) }
+}
+
+// Its spec twin, which a `proved require` must use so that importers can release (see README.md).
+pub spec fn Heat.spec_tip(self, lane: Lane, first_rank: u32) -> Tip {
   Tip { origin: @origins[lane], speed: @speeds[lane], rank: first_rank +% u32(lane) }
 }
 
@@ -101,7 +106,7 @@ pub spec fn Heat.has_new_speed(self, before: Heat, lane: Lane, speed: Speed, now
 
 // Changes a tip's speed, without playing its matches.
 pub inline fn Heat.put_speed(edit self, lane: Lane, speed: Speed, now: Tick) {
-  proved require @tip_in(lane, 0).is_possible(now)
+  proved require @spec_tip(lane, 0).is_possible(now)
   claim @has_new_speed(old self, lane, speed, now) and @matches == old @matches
 
   tip = @tip(lane, 0).with_speed(speed, now)
@@ -114,6 +119,14 @@ pub inline fn Heat.winner_of(self, node: Node) -> Lane {
   lane = node & (heat_size - 1)
   recorded = Int(@matches[lane] & lane_bits)
   if node >= heat_size { lane } else { recorded }
+}
+
+// Its spec twin, which a `proved require` must use so that importers can release (see README.md).
+spec fn Heat.spec_winner_of(self, node: Node) -> Lane {
+  claim result == @winner_of(node)  // This helps other proofs.
+
+  lane = node & (heat_size - 1)
+  if node >= heat_size { lane } else { Int(@matches[lane] & lane_bits) }
 }
 
 // Plays every match at tick 0.
@@ -140,7 +153,7 @@ pub fn Heat.play_all(edit self, first_rank: u32) {
 pub fn Heat.set_speed(edit self, lane: Lane, speed: Speed, now: Tick, first_rank: u32) {
   proved require @is_settled(now, first_rank)
     and @is_in_range(now)
-    and @tip_in(lane, 0).is_possible(now)
+    and @spec_tip(lane, 0).is_possible(now)
   claim @is_settled(now, first_rank) and @has_new_speed(old self, lane, speed, now)
   claim are_level(@winner(first_rank), (old self).winner(first_rank), Instant.of_tick(now))
 
@@ -266,7 +279,7 @@ pub inline fn Heat.prefetch(self, lane: Lane) {
 // Returns the timer's time.
 pub inline fn Heat.fire(edit self, first_rank: u32, time: ProofOnly<Instant>) -> Crossing {
   proved require @is_right(time, first_rank) and @knows_earliest()
-  proved require @first_crossing() is some(at) and tips.is_same_time(at, time)
+  proved require @spec_earliest() is some(at) and tips.is_same_time(at, time)
   claim @is_right(time, first_rank) and @has_tips_of(old self) and tips.is_same_time(result, time)
   claim are_level(@winner(first_rank), (old self).winner(first_rank), time)
   claim is_no_worse(@winner(first_rank), (old self).winner(first_rank), time)
@@ -399,6 +412,18 @@ pub inline fn Heat.earliest(self) -> Crossing? {
   if node == 0 { none } else { @crossing(node) }
 }
 
+// Its spec twin, which a `proved require` must use so that importers can release (see README.md).
+pub spec fn Heat.spec_earliest(self) -> Crossing? {
+  if @first_match() == 0 { none } else { @spec_crossing(@first_match()) }
+}
+
 pub inline fn Heat.crossing(self, node: Lane) -> Crossing {
   tips.crossing(@tip(@winner_of(2 * node), 0), @tip(@winner_of(2 * node + 1), 0))
+}
+
+// Its spec twin, which a `proved require` must use so that importers can release (see README.md).
+spec fn Heat.spec_crossing(self, node: Lane) -> Crossing {
+  claim result == @crossing(node)  // This helps other proofs.
+
+  tips.spec_crossing(@contender(2 * node, 0), @contender(2 * node + 1, 0))
 }

@@ -26,11 +26,9 @@ pub Instant is Shown {
 
 pub fn Instant.of_tick(tick: Tick) -> Instant { Instant { numerator: tick, denominator: 1 } }
 
-// What `Instant.of_tick` and `is_before` return.
-pub spec fn at_tick(tick: Tick) -> Instant { Instant { numerator: tick, denominator: 1 } }
-
-pub spec fn is_earlier(a: Instant, b: Instant) -> Bool {
-  a.numerator * b.denominator < b.numerator * a.denominator
+// Its spec twin, which a `proved require` must use so that importers can release (see README.md).
+internal spec fn Instant.spec_of_tick(tick: Tick) -> Instant {
+  Instant { numerator: tick, denominator: 1 }
 }
 
 pub fn fraction(numerator: Numerator, denominator: Denominator) -> Instant {
@@ -44,6 +42,11 @@ pub fn Instant.is_before(self, other: Instant) -> Bool {
   claim never panics
 
   i128(@numerator) * i128(other.denominator) < i128(other.numerator) * i128(@denominator)
+}
+
+// Its spec twin, which a `proved require` must use so that importers can release (see README.md).
+internal spec fn Instant.spec_is_before(self, other: Instant) -> Bool {
+  @numerator * other.denominator < other.numerator * @denominator
 }
 
 pub proof fn stays_after(first: Instant, second: Instant, third: Instant) {

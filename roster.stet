@@ -24,9 +24,6 @@ spec fn is_marked(words: [u64], number: Int) -> Bool {
   0 <= number < word_size * words.size and has_bit(words[number / word_size], number % word_size)
 }
 
-// What `has` returns.
-pub spec fn Roster.holds(self, number: Int) -> Bool { number < @size and is_marked(@words, number) }
-
 // Makes a roster of the numbers 0..size, of which the first `count` are in use.
 pub fn Roster.new(size: Size, count: Size) -> Roster {
   proved require 1 <= size < 1 << 32 and count <= size
@@ -56,6 +53,11 @@ pub inline fn Roster.has(self, number: Int) -> Bool {
   0 <= number < @size and (@count == @size or @words[number / word_size] & bit_of(number) != 0)
 }
 
+// Its spec twin, which a `proved require` must use so that importers can release (see README.md).
+pub spec fn Roster.spec_has(self, number: Int) -> Bool {
+  number < @size and is_marked(@words, number)
+}
+
 // Returns the lowest number that isn't in use.
 pub fn Roster.first_free(self) -> Size? {
   claim (result is none) == (@count == @size)
@@ -76,7 +78,7 @@ pub fn Roster.first_free(self) -> Size? {
 
 // Takes a free number into use, or frees one that's in use.
 pub fn Roster.set(edit self, number: Size, is_used: Bool) {
-  proved require number < @size and @holds(number) != is_used
+  proved require number < @size and @spec_has(number) != is_used
   claim @size == old @size and @count == old @count + if is_used { 1 } else { -1 }
   claim every other in 0..@size {
     @has(other) == if other == number { is_used } else { (old self).has(other) }

@@ -86,8 +86,10 @@ inline fn seat_below(start: Int, seats: Size) -> u32 {
 // A seat's place in that order is its rank. This returns the rank of a heat's first seat.
 pub fn Seating.first_rank(self, heat: Size) -> u32 { u32.wrap(heat * heat_size - @first_seat) }
 
-// What `first_rank` returns.
-pub spec fn Seating.heat_rank(self, heat: Size) -> u32 { u32.wrap(heat * heat_size - @first_seat) }
+// Its spec twin, which a `proved require` must use so that importers can release (see README.md).
+pub spec fn Seating.spec_first_rank(self, heat: Size) -> u32 {
+  u32.wrap(heat * heat_size - @first_seat)
+}
 
 pub fn Seating.rank_of(self, seat: u32) -> u32 { seat -% @first_seat }
 

@@ -30,12 +30,12 @@ pub data Crossing { gap: Gap where it >= 0, gain: Gain where it >= 0 }
 
 pub fn Tip.reach(self, tick: Tick) -> Int { @origin + Int(@speed) * tick }
 
-// What `reach` returns.
-pub spec fn Tip.reach_on(self, tick: Tick) -> Int { @origin + @speed * tick }
+// Its spec twin, which a `proved require` must use so that importers can release (see README.md).
+pub spec fn Tip.spec_reach(self, tick: Tick) -> Int { @origin + @speed * tick }
 
 // True if a crystal could have grown to this reach by now.
 pub spec fn Tip.is_possible(self, now: Tick) -> Bool {
-  0 <= @reach_on(now) <= max_start + max_speed * now
+  0 <= @spec_reach(now) <= max_start + max_speed * now
 }
 
 // True if it's an empty seat's, which is behind every crystal and never moves.
@@ -96,8 +96,8 @@ pub inline fn crossing(a: Tip, b: Tip) -> Crossing {
   Crossing { gap: (a.origin - b.origin).abs(), gain: (Int(a.speed) - b.speed).abs() }
 }
 
-// What `crossing` returns.
-pub spec fn crossing_of(a: Tip, b: Tip) -> Crossing {
+// Its spec twin, which a `proved require` must use so that importers can release (see README.md).
+pub spec fn spec_crossing(a: Tip, b: Tip) -> Crossing {
   Crossing { gap: (a.origin - b.origin).abs(), gain: (Int(a.speed) - b.speed).abs() }
 }
 

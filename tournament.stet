@@ -33,7 +33,7 @@ pub type Tournament {
 pub spec fn Tournament.is_right(self, time: Instant) -> Bool {
   opaque
   @bracket.is_right(time) and every heat in 0..@heats.size {
-    @heats[heat].is_right(time, @seating.heat_rank(heat)) and @is_entered(heat)
+    @heats[heat].is_right(time, @seating.spec_first_rank(heat)) and @is_entered(heat)
   }
 }
 
@@ -57,7 +57,7 @@ pub spec fn Tournament.tip_of(self, crystal: Int) -> Tip {
 pub spec fn Tournament.has_crystals(self, now: Tick) -> Bool {
   opaque
   every seat in 0..@seating.seats {
-    tip = @tip_in(u32(seat))
+    tip = @spec_tip(u32(seat))
     tip.is_empty() or (@seating.is_taken(seat) and tip.is_possible(now))
   }
 }
@@ -135,12 +135,12 @@ pub inline fn Tournament.tip(self, seat: u32) -> Tip {
   @heats[heat_of(seat)].tip(lane_of(seat), @seating.first_rank(heat_of(seat)))
 }
 
-// What `tip` returns.
-spec fn Tournament.tip_in(self, seat: u32) -> Tip {
+// Its spec twin, which a `proved require` must use so that importers can release (see README.md).
+spec fn Tournament.spec_tip(self, seat: u32) -> Tip {
   require seat < @seating.seats
 
   heat = Int(seat) >> rounds
-  @heats[heat].tip_in(Int(seat) & (heat_size - 1), @seating.heat_rank(heat))
+  @heats[heat].spec_tip(Int(seat) & (heat_size - 1), @seating.spec_first_rank(heat))
 }
 
 // Hints that a seat's speed will soon be changed.
@@ -152,7 +152,7 @@ pub inline fn Tournament.prefetch(self, seat: u32) {
 
 // Returns the time of the earliest timer, or none if it will never fire.
 pub fn Tournament.next_time(self, now: ProofOnly<Tick>) -> Instant? {
-  proved require @is_settled(instant.at_tick(now))
+  proved require @is_settled(Instant.spec_of_tick(now))
   claim (result is not none) == timers.will_fire(@first_timer())
   claim if result is some(time) {
     time == @first_time() and Instant.of_tick(now).is_before(time)
@@ -179,8 +179,8 @@ pub inline fn Tournament.find_new_leader(
   edit fired: Int,
   edit clock: ProofOnly<Instant>,
 ) -> Instant? {
-  spec end = instant.at_tick(to)
-  proved require @is_settled(clock) and not instant.is_earlier(end, clock)
+  spec end = Instant.spec_of_tick(to)
+  proved require @is_settled(clock) and not end.spec_is_before(clock)
   claim @is_settled(clock) and @has_tips_of(old self) and not end.is_before(clock)
   claim (old self).is_led_between((old self).leader(), old clock, clock)
   claim if result is some(at) {
@@ -264,7 +264,7 @@ fn Tournament.fire_first(edit self, time: ProofOnly<Instant>) {
 
 fn Tournament.fire_in_heat(edit self, node: Size, now: Timer, time: ProofOnly<Instant>) {
   proved require @is_right(time) and now == end_of(time) and @heats.size <= node < 2 * @heats.size
-  proved require @heats[node - @heats.size].first_crossing() is some(at)
+  proved require @heats[node - @heats.size].spec_earliest() is some(at)
     and tips.is_same_time(at, time)
   claim @is_right(time) and @has_tips_of(old self)
   claim @bracket.has_no_worse_leader(old @bracket, time) and @slack() < (old self).slack()
@@ -300,12 +300,12 @@ inline fn Tournament.prefetch_successor(self, fired: Size) {
 }
 
 pub spec fn Tournament.has_crystal_in(self, seat: u32) -> Bool {
-  @seating.is_taken(seat) and not @tip_in(seat).is_empty()
+  @seating.is_taken(seat) and not @spec_tip(seat).is_empty()
 }
 
 // True if it's settled on a tick, and each change is to a living crystal's seat.
 pub spec fn Tournament.can_take(self, changes: Batch, now: Tick) -> Bool {
-  @is_settled(instant.at_tick(now))
+  @is_settled(Instant.spec_of_tick(now))
     and @has_crystals(now)
     and every i in 0..changes.size { @has_crystal_in(changes.seats[i]) }
 }
@@ -495,7 +495,7 @@ inline fn Tournament.take_standing(edit self, heat: Size, now: Tick, owed: Proof
 // Puts another tip in a seat. Every match that the old one played in is replayed, so none of its
 // timers is left.
 pub fn Tournament.set_tip(edit self, seat: u32, origin: Origin, speed: TipSpeed, now: Tick) {
-  spec time = instant.at_tick(now)
+  spec time = Instant.spec_of_tick(now)
   spec unranked = Tip { origin, speed, rank: 0 }
   proved require @is_settled(time) and @has_crystals(now) and @seating.is_taken(seat)
   proved require unranked.is_empty() or unranked.is_possible(now)

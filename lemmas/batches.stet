@@ -41,7 +41,7 @@ spec fn Sweep.progress(self, heat: Size) -> Progress {
   Progress {
     start: @start.heats[heat],
     now: @now,
-    first_rank: @start.seating.heat_rank(heat),
+    first_rank: @start.seating.spec_first_rank(heat),
     round: @round,
     pending: lanes_in(@pending, heat),
     risen: lanes_in(@risen, heat),
@@ -56,7 +56,7 @@ spec fn Tournament.has_seats(self, seats: [u32]) -> Bool {
 spec fn Tournament.is_midway(self, sweep: Sweep) -> Bool {
   opaque
   1 <= sweep.round <= rounds
-    and sweep.start.is_settled(instant.at_tick(sweep.now))
+    and sweep.start.is_settled(Instant.spec_of_tick(sweep.now))
     and @seating == sweep.start.seating
     and identical(@bracket, sweep.start.bracket)
     and @has_seats(sweep.pending)
@@ -76,7 +76,7 @@ spec fn Tournament.is_midway_at(self, heat: Size, sweep: Sweep) -> Bool {
 
 // True if all is right, except that the heats of some seats haven't passed their standings up.
 spec fn Tournament.is_settling(self, owed: [u32], now: Tick) -> Bool {
-  time = instant.at_tick(now)
+  time = Instant.spec_of_tick(now)
   @bracket.is_right(time)
     and @bracket.has_none_due(end_of(time))
     and @has_seats(owed)
@@ -86,7 +86,7 @@ spec fn Tournament.is_settling(self, owed: [u32], now: Tick) -> Bool {
 spec fn Tournament.is_settling_at(self, heat: Size, owed: [u32], now: Tick) -> Bool {
   require heat < @heats.size
 
-  (time, first_rank) = (instant.at_tick(now), @seating.heat_rank(heat))
+  (time, first_rank) = (Instant.spec_of_tick(now), @seating.spec_first_rank(heat))
   @heats[heat].is_right(time, first_rank)
     and @heats[heat].has_none_due(time)
     and are_level(@heats[heat].contender(1, first_rank), @bracket.winners[@heats.size + heat], time)

@@ -34,7 +34,7 @@ pub spec fn Progress.next_round(self) -> Progress {
   Progress { ..self, round: @round + 1, pending: @risen, risen: [] }
 }
 
-spec fn Progress.time(self) -> Instant { instant.at_tick(@now) }
+spec fn Progress.time(self) -> Instant { Instant.spec_of_tick(@now) }
 
 // A round's matches are the nodes from this one up to twice this.
 spec fn Progress.first_node(self) -> Int {
@@ -64,7 +64,7 @@ spec fn has_lane_under(lanes: [Int], node: Int) -> Bool {
 
 // True if the tip that wins a node is the very one that won it at the start.
 spec fn Heat.is_untouched(self, progress: Progress, node: Node) -> Bool {
-  @winning_lane(node) == progress.start.winning_lane(node)
+  @spec_winner_of(node) == progress.start.spec_winner_of(node)
     and @contender(node, progress.first_rank) == progress.start.contender(node, progress.first_rank)
 }
 
@@ -113,8 +113,8 @@ spec fn Heat.is_owed(self, progress: Progress, node: Lane, side: Node) -> Bool {
   own = scaled_reach(@contender(side, progress.first_rank), progress.time())
   rival = scaled_reach(@contender(other_side(side), progress.first_rank), progress.time())
   has_lane_under(progress.pending, side)
-    or ((own <= rival or @winning_lane(node) == @winning_lane(side))
-      and (not is_under(heat_size + @winning_lane(node), side)
+    or ((own <= rival or @spec_winner_of(node) == @spec_winner_of(side))
+      and (not is_under(heat_size + @spec_winner_of(node), side)
         or @is_untouched(progress, node)
         or has_lane_under(progress.risen, node)))
 }

@@ -1,32 +1,10 @@
 // What it means for a heat to be right, and why it finds its earliest timer.
 part of heats
 
-// What `tip`, `winner_of`, `crossing` and `earliest` return. The two claims help other proofs.
-pub spec fn Heat.tip_in(self, lane: Lane, first_rank: u32) -> Tip {
-  Tip { origin: @origins[lane], speed: @speeds[lane], rank: first_rank +% u32(lane) }
-}
-
-spec fn Heat.winning_lane(self, node: Node) -> Lane {
-  claim result == @winner_of(node)
-
-  lane = node & (heat_size - 1)
-  if node >= heat_size { lane } else { Int(@matches[lane] & lane_bits) }
-}
-
-spec fn Heat.crossing_at(self, node: Lane) -> Crossing {
-  claim result == @crossing(node)
-
-  tips.crossing_of(@contender(2 * node, 0), @contender(2 * node + 1, 0))
-}
-
-pub spec fn Heat.first_crossing(self) -> Crossing? {
-  if @first_match() == 0 { none } else { @crossing_at(@first_match()) }
-}
-
 // True if a word has the timer for when this loser will overtake this winner.
 spec fn is_word_for(word: u32, winner: Tip, loser: Tip) -> Bool {
   if loser.speed > winner.speed {
-    winner.origin > loser.origin and rough.is_timer_for(word, tips.crossing_of(winner, loser))
+    winner.origin > loser.origin and rough.is_timer_for(word, tips.spec_crossing(winner, loser))
   } else {
     word >= no_timer
   }
@@ -40,12 +18,12 @@ spec fn is_result(word: u32, a_lane: Int, a: Tip, b_lane: Int, b: Tip, time: Ins
 }
 
 pub spec fn Heat.contender(self, node: Node, first_rank: u32) -> Tip {
-  @tip_in(@winning_lane(node), first_rank)
+  @spec_tip(@spec_winner_of(node), first_rank)
 }
 
 spec fn Heat.is_played(self, node: Lane, time: Instant, first_rank: u32) -> Bool {
-  (a, b) = (@winning_lane(2 * node), @winning_lane(2 * node + 1))
-  is_result(@matches[node], a, @tip_in(a, first_rank), b, @tip_in(b, first_rank), time)
+  (a, b) = (@spec_winner_of(2 * node), @spec_winner_of(2 * node + 1))
+  is_result(@matches[node], a, @spec_tip(a, first_rank), b, @spec_tip(b, first_rank), time)
 }
 
 spec fn Heat.is_level(self, node: Lane, time: Instant, first_rank: u32) -> Bool {
@@ -61,12 +39,12 @@ spec fn Heat.is_decided(self, node: Lane, time: Instant, first_rank: u32) -> Boo
 pub spec fn Heat.has_none_due(self, time: Instant) -> Bool {
   opaque
   every node in 1..heat_size {
-    @matches[node] >= no_timer or precedes(tips.as_crossing(time), @crossing_at(node))
+    @matches[node] >= no_timer or precedes(tips.as_crossing(time), @spec_crossing(node))
   }
 }
 
 pub spec fn Heat.has_own_winners(self) -> Bool {
-  every node in 1..2 * heat_size { is_under(heat_size + @winning_lane(node), node) }
+  every node in 1..2 * heat_size { is_under(heat_size + @spec_winner_of(node), node) }
 }
 
 pub spec fn Heat.has_matches_of(self, other: Heat) -> Bool {

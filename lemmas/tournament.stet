@@ -5,7 +5,7 @@ part of tournament
 spec fn is_standing(standing: Standing, heat: Heat, node: Int, first_rank: u32) -> Bool {
   opaque
   standing.winner == heat.contender(1, first_rank)
-    and if heat.first_crossing() is some(at) {
+    and if heat.spec_earliest() is some(at) {
       timers.is_set_for(standing.earliest, at.gap, at.gain, node)
     } else {
       standing.earliest == timers.unset
@@ -18,7 +18,7 @@ spec fn Tournament.is_entered(self, heat: Size) -> Bool {
 
   node = @heats.size + heat
   @heats[heat].knows_earliest()
-    and is_standing(@bracket.standing(node), @heats[heat], node, @seating.heat_rank(heat))
+    and is_standing(@bracket.standing(node), @heats[heat], node, @seating.spec_first_rank(heat))
 }
 
 // Every overtaking makes this smaller, so there can only be so many.

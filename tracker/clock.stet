@@ -62,11 +62,11 @@ inline fn next_change(
   edit clock: ProofOnly<Instant>,
   since: ProofOnly<Tick>,
 ) -> LeadChange? {
-  spec end = instant.at_tick(to)
+  spec end = Instant.spec_of_tick(to)
   spec previous = leader_of(old tournament)
   proved require tournament.is_settled(clock) and tournament.has_crystals(since)
-  proved require not instant.is_earlier(clock, instant.at_tick(since))
-    and not instant.is_earlier(end, clock)
+  proved require not clock.spec_is_before(Instant.spec_of_tick(since))
+    and not end.spec_is_before(clock)
   claim tournament.is_settled(clock)
     and tournament.has_crystals(since)
     and tournament.has_tips_of(old tournament)

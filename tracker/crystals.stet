@@ -17,7 +17,7 @@ fn Tracker.start(size: Size, crystals: [Crystal]) -> Tracker {
 
 // Gives a free number a crystal, or takes a living one's away. Returns any change of leader.
 fn Tracker.put(edit self, number: Size, crystal: Crystal?) -> Handover? {
-  proved require number < @size and @roster.holds(number) == (crystal is none)
+  proved require number < @size and @roster.spec_has(number) == (crystal is none)
   claim @is_same_except(old self, number) and @is_handover(result, old self)
   claim if crystal is some(new) { @has_crystal(number, new) } else { not @is_alive(number) }
   claim @alive_count() == (old self).alive_count() + if crystal is none { -1 } else { 1 }
