@@ -117,6 +117,7 @@ Some small functions are written twice. The twin of `tip` is the spec function `
 
 - **Why they exist.** A `proved require` that calls ordinary code holds only if that code returns, and an importer's `must not panic` won't assume that it does. One index or sum in a getter is enough to have the importer's release refused. A spec function never runs, so it can't panic.
 - **When to use the twin.** Use it in a `proved require`, and in every spec function and `spec` value that one reaches, at any depth. If the function that you need there has no twin, write one.
+- **If a new twin breaks a proof,** make it `inline`, as several are. The prover then sees its body in place of the call.
 - **When to use the function.** Code that runs has to. Other claims, invariants and lemmas may use either.
 - **Keep them apart.** If a twin calls its function, or is replaced by it, `stet prove` still passes here. Only the scripts that release an importer show the harm.
 

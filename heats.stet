@@ -115,6 +115,9 @@ pub inline fn Heat.put_speed(edit self, lane: Lane, speed: Speed, now: Tick) {
 
 pub inline fn Heat.winner(self, first_rank: u32) -> Tip { @tip(@winner_of(1), first_rank) }
 
+// Its spec twin, which a `proved require` must use so that importers can release (see README.md).
+pub inline spec fn Heat.spec_winner(self, first_rank: u32) -> Tip { @contender(1, first_rank) }
+
 pub inline fn Heat.winner_of(self, node: Node) -> Lane {
   lane = node & (heat_size - 1)
   recorded = Int(@matches[lane] & lane_bits)

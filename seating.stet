@@ -61,6 +61,9 @@ pub fn Seating.new(size: Size) -> Seating {
 
 pub fn Seating.heat_count(self) -> Size { @seats / heat_size }
 
+// Its spec twin, which a `proved require` must use so that importers can release (see README.md).
+pub inline spec fn Seating.spec_heat_count(self) -> Size { @seats / heat_size }
+
 pub inline fn Seating.seat_of(self, crystal: Size) -> u32 {
   proved require crystal < @size
   claim result == @place(crystal)

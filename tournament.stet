@@ -39,7 +39,7 @@ pub spec fn Tournament.is_right(self, time: Instant) -> Bool {
 
 // True if it's right, and every timer that's due has fired.
 pub spec fn Tournament.is_settled(self, time: Instant) -> Bool {
-  @is_right(time) and @bracket.timers.earliest[final] > end_of(time)
+  @is_right(time) and @spec_first_timer() > end_of(time)
 }
 
 pub spec fn Tournament.has_tips_of(self, other: Tournament) -> Bool {
@@ -102,7 +102,7 @@ pub fn Tournament.new(size: Size, crystals: [Crystal]) -> Tournament {
 }
 
 fn Tournament.played(seats: Seating, take unplayed: List<Heat>) -> Tournament {
-  proved require unplayed.size == seats.seats / heat_size
+  proved require unplayed.size == seats.spec_heat_count()
   claim result.seating == seats and result.is_settled(Instant.of_tick(0))
   claim every heat in 0..unplayed.size { result.heats[heat].has_tips_of(unplayed[heat]) }
 
@@ -127,7 +127,14 @@ fn Tournament.played(seats: Seating, take unplayed: List<Heat>) -> Tournament {
 }
 
 pub inline fn Tournament.leader(self) -> Tip { @bracket.winner(final) }
+
+// Its spec twin, which a `proved require` must use so that importers can release (see README.md).
+pub inline spec fn Tournament.spec_leader(self) -> Tip { @bracket.winners[final] }
+
 pub inline fn Tournament.first_timer(self) -> Timer { @bracket.first_timer() }
+
+// Its spec twin, which a `proved require` must use so that importers can release (see README.md).
+inline spec fn Tournament.spec_first_timer(self) -> Timer { @bracket.timers.earliest[final] }
 
 pub inline fn Tournament.tip(self, seat: u32) -> Tip {
   proved require seat < @seating.seats
@@ -139,8 +146,8 @@ pub inline fn Tournament.tip(self, seat: u32) -> Tip {
 spec fn Tournament.spec_tip(self, seat: u32) -> Tip {
   require seat < @seating.seats
 
-  heat = Int(seat) >> rounds
-  @heats[heat].spec_tip(Int(seat) & (heat_size - 1), @seating.spec_first_rank(heat))
+  heat = spec_heat_of(seat)
+  @heats[heat].spec_tip(spec_lane_of(seat), @seating.spec_first_rank(heat))
 }
 
 // Hints that a seat's speed will soon be changed.
@@ -243,7 +250,7 @@ inline fn add_one(edit fired: Int) { fired = fired.saturating_add(1) }
 
 // Fires the earliest timer, which has to be due at the present `time`.
 fn Tournament.fire_first(edit self, time: ProofOnly<Instant>) {
-  proved require @is_right(time) and @bracket.timers.earliest[final] <= end_of(time)
+  proved require @is_right(time) and @spec_first_timer() <= end_of(time)
   claim @is_right(time) and @has_tips_of(old self)
   claim @bracket.has_no_worse_leader(old @bracket, time) and @slack() < (old self).slack()
 
@@ -475,7 +482,7 @@ inline fn Tournament.take_standings(edit self, stirred: [u32], now: Tick) {
 // Passes a heat's standing to the bracket, after a change of speed. It's the heat of the first of
 // the seats that are `owed` this.
 inline fn Tournament.take_standing(edit self, heat: Size, now: Tick, owed: ProofOnly<List<u32>>) {
-  proved require @is_settling(owed, now) and owed.size > 0 and heat == Int(owed[0]) >> rounds
+  proved require @is_settling(owed, now) and owed.size > 0 and heat == spec_heat_of(owed[0])
   proved require @heats[heat].knows_earliest()
   claim @is_settling(owed[1..], now) and @has_tips_of(old self)
 
@@ -531,7 +538,14 @@ inline fn standing_of(heat: Heat, node: Size, first_rank: u32) -> Standing {
 }
 
 fn heat_of(seat: u32) -> Size { Int(seat) >> rounds }
+
+// Its spec twin, which a `proved require` must use so that importers can release (see README.md).
+inline spec fn spec_heat_of(seat: u32) -> Size { Int(seat) >> rounds }
+
 fn lane_of(seat: u32) -> Lane { Int(seat) & (heat_size - 1) }
+
+// Its spec twin, which a `proved require` must use so that importers can release (see README.md).
+inline spec fn spec_lane_of(seat: u32) -> Lane { Int(seat) & (heat_size - 1) }
 
 // A list of seats on the stack.
 type Seats<capacity> { items: [u32; capacity], size: Int }

@@ -28,11 +28,7 @@ spec fn Sweep.next_round(self) -> Sweep {
 
 spec fn lanes_in(seats: [u32], heat: Int) -> [Int] {
   opaque
-  seats.flat_map(seat => if Int(seat) >> rounds == heat {
-    [Int(seat) & (heat_size - 1)]
-  } else {
-    []
-  })
+  seats.flat_map(seat => if spec_heat_of(seat) == heat { [Int(spec_lane_of(seat))] } else { [] })
 }
 
 spec fn Sweep.progress(self, heat: Size) -> Progress {
@@ -89,7 +85,7 @@ spec fn Tournament.is_settling_at(self, heat: Size, owed: [u32], now: Tick) -> B
   (time, first_rank) = (Instant.spec_of_tick(now), @seating.spec_first_rank(heat))
   @heats[heat].is_right(time, first_rank)
     and @heats[heat].has_none_due(time)
-    and are_level(@heats[heat].contender(1, first_rank), @bracket.winners[@heats.size + heat], time)
+    and are_level(@heats[heat].spec_winner(first_rank), @bracket.winners[@heats.size + heat], time)
     and (lanes_in(owed, heat).size > 0 or @is_entered(heat))
 }
 

@@ -4,7 +4,7 @@ part of tournament
 // True if these are a heat's winner and its earliest timer.
 spec fn is_standing(standing: Standing, heat: Heat, node: Int, first_rank: u32) -> Bool {
   opaque
-  standing.winner == heat.contender(1, first_rank)
+  standing.winner == heat.spec_winner(first_rank)
     and if heat.spec_earliest() is some(at) {
       timers.is_set_for(standing.earliest, at.gap, at.gain, node)
     } else {

@@ -120,7 +120,7 @@ inline fn next_change(
 fn change_from(tournament: Tournament, rank: u32, time: Instant) -> LeadChange {
   spec seats = tournament.seating
   proved require seats.seat_at(rank) < seats.seats
-    and seats.seat_at(tournament.bracket.winners[final].rank) < seats.seats
+    and seats.seat_at(tournament.spec_leader().rank) < seats.seats
 
   LeadChange {
     at: instant.lowest_terms(time),

@@ -1,7 +1,7 @@
 // The words that the claims in frost.stet use, which an importer's claims can use too.
 part of frost
 
-// What `reach` and `speed` return.
+// What `reach` and `speed` return, but for any number that there's room for, alive or not.
 pub spec fn Tracker.reach_of(self, crystal: Int) -> Int {
   require 0 <= crystal < @size
 
