@@ -2,66 +2,27 @@ import random
 import sim
 import tasks
 import ./heats { Heat, heat_size }
-import ./plain { Change, Fraction, Grower, Window }
+import ./plain { Change }
 import ./rough
+import ./tests/helpers {
+  Scale, changes_of_skip, changes_until, crystals_of, handover, plain_change, random_crystal,
+  tracker_of,
+}
+import ./tests/pair { Pair }
 import ./timers
 
-fn crystals_of(pairs: [(Start, Speed)]) -> List<Crystal> {
-  pairs.map(((reach, speed)) => Crystal { reach, speed })
-}
-
-fn tracker_of(crystals: [(Start, Speed)]) -> Tracker { Tracker.new(crystals_of(crystals)) }
-
-// A tracker and its plain version, which are compared after every step.
-type Pair { tracker: Tracker, window: Window }
-
-fn Pair.new(crystals: [Crystal]) -> Pair { Pair.of(Tracker.new(crystals), crystals.size, crystals) }
-
-fn Pair.with_room(room: Size, crystals: [Crystal]) -> Pair {
-  Pair.of(Tracker.with_room(room, crystals), room, crystals)
-}
-
-fn Pair.of(take tracker: Tracker, room: Size, crystals: [Crystal]) -> Pair {
-  growers = List.filled_by(room, number => crystals.get(number).map(grower_of))
-  pair = Pair { tracker, window: Window { crystals: growers } }
-  pair.compare()
-  pair
-}
-
-fn grower_of(crystal: Crystal) -> Grower { Grower { reach: crystal.reach, speed: crystal.speed } }
-
-fn Pair.compare(self) {
-  expect @tracker.now == @window.now
-  expect @tracker.leader() == @window.leader()
-  expect @tracker.size == @window.crystals.size
-  expect @tracker.alive_count() == @window.crystals.count(place => place is not none)
-  for number, place in @window.crystals {
-    expect @tracker.is_alive(number) == (place is not none)
-    crystal = place else continue
-    expect @tracker.reach(number) == crystal.reach and @tracker.speed(number) == crystal.speed
-  }
-
-  // The tracker itself keeps its waiting changes, so that later ones join them.
-  var settled = copy @tracker
-  expected = expected_timers(@window)
-  expect settled.next_overtaking().map(parts_of) == plain.earliest(expected.values())
-  expect pending_timers(settled.tournament) == expected
-  expect settled.leader() == @window.leader()
-}
-
-fn parts_of(time: Instant) -> Fraction { (time.numerator, Int(time.denominator)) }
-fn fraction_of(time: Instant) -> Fraction { parts_of(instant.lowest_terms(time)) }
-
-// Empties a copy of the queue, and returns every timer by its match's node in the whole tree.
-fn pending_timers(tree: Tournament) -> Map<Int, Fraction> {
-  var queue = copy tree.bracket.timers, pending = Map<Int, Fraction>()
+// Empties a copy of the queue, and returns every timer by its match's node in the whole tree. The
+// times are reduced here, since a tournament doesn't keep them in lowest terms.
+pub fn pending_timers(tracker: Tracker) -> Map<Int, Instant> {
+  tree = tracker.tournament
+  var queue = copy tree.bracket.timers, pending = Map<Int, Instant>()
   while timers.will_fire(queue.first()) {
     node = Int(timers.node_of(queue.first()))
     if node < tree.heats.size {
       sides = (tree.bracket.winner(2 * node), tree.bracket.winner(2 * node + 1))
       time = tips.crossing(sides.0, sides.1).time() else panic("it's after max_tick")
       expect queue.first() == timer_at(time, node) and not pending.has(node)
-      pending[node] = fraction_of(time)
+      pending[node] = instant.lowest_terms(time)
       queue.put(node, timers.unset)
       queue.settle(node)
     } else {
@@ -80,134 +41,17 @@ fn timer_at(time: Instant, node: Int) -> timers.Timer {
 }
 
 // Adds the timers of the heat at a node, and returns the earliest.
-fn add_timers(edit pending: Map<Int, Fraction>, heat: Heat, node: Int) -> Instant? {
+fn add_timers(edit pending: Map<Int, Instant>, heat: Heat, node: Int) -> Instant? {
   var earliest: Instant? = none
   for inner in 1..heat_size {
     if heat.matches[inner] >= rough.no_timer { continue }
     time = heat.crossing(inner).time() else continue
     expect (F64(F32.from_bits(heat.matches[inner])) / time.to_float() - 1.0).abs() < 0.000005
-    pending[((node - 1) << (inner.bit_width() - 1)) + inner] = fraction_of(time)
+    pending[((node - 1) << (inner.bit_width() - 1)) + inner] = instant.lowest_terms(time)
     if time.is_before(earliest else time) or earliest is none { earliest = time }
   }
 
   earliest
-}
-
-// Each match should have a timer just when the leaders of its two halves will cross.
-fn expected_timers(window: Window) -> Map<Int, Fraction> {
-  size = window.crystals.size
-  var expected = Map<Int, Fraction>()
-  for node in 1..size {
-    left = window.leader_of(crystals_under(2 * node, size)) else continue
-    right = window.leader_of(crystals_under(2 * node + 1, size)) else continue
-    if window.crossing(left, right) is some(time) and plain.is_by(time, max_tick) {
-      expected[node] = time
-    }
-  }
-
-  expected
-}
-
-// A match's timer fires whenever the two that have been leading its halves cross.
-fn expected_overtakings(window: Window, to: Tick) -> Int {
-  size = window.crystals.size
-  var total = 0
-  for node in 1..size {
-    left = window.reigns(crystals_under(2 * node, size), to)
-    right = window.reigns(crystals_under(2 * node + 1, size), to)
-    for a in left {
-      total += right.count(b => {
-        window.crossing(a.leader, b.leader) is some(time) and a.covers(time) and b.covers(time)
-      })
-    }
-  }
-
-  total
-}
-
-fn crystals_under(node: Int, size: Int) -> List<Int> {
-  if node >= size { return [node - size] }
-  crystals_under(2 * node, size) + crystals_under(2 * node + 1, size)
-}
-
-fn Pair.set_speed(edit self, crystal: Size, speed: Speed) {
-  expect @tracker.set_speed(crystal, speed).map(plain_change) == @window.set_speed(crystal, speed)
-  @compare()
-}
-
-// The plain version isn't told, so every later answer has to be as if nobody had asked.
-fn Pair.ask(edit self) {
-  overtakings = @tracker.overtakings
-  expect @tracker.next_overtaking().map(parts_of)
-    == plain.earliest(expected_timers(@window).values())
-  expect @tracker.overtakings == overtakings
-  @compare()
-}
-
-fn Pair.add(edit self, crystal: Crystal) {
-  overtakings = @tracker.overtakings
-  if @window.add(grower_of(crystal)) is some((number, change)) {
-    added = @tracker.add(crystal)
-    expect added.number == number and added.change.map(plain_handover) == change
-  } else {
-    expect @tracker.add(crystal) fails NoRoom { .. }
-  }
-
-  expect @tracker.overtakings == overtakings
-  @compare()
-}
-
-fn Pair.remove(edit self, number: Int) {
-  overtakings = @tracker.overtakings
-  if @window.is_alive(number) {
-    expect @tracker.remove(number).map(plain_handover) == @window.remove(number)
-  } else {
-    expect @tracker.remove(number) fails NotAlive { .. }
-  }
-
-  expect @tracker.overtakings == overtakings
-  @compare()
-}
-
-fn Pair.advance(edit self, to: Tick) {
-  overtakings = @tracker.overtakings + expected_overtakings(@window, to)
-  expect changes_until(edit @tracker, to) == @window.advance(to)
-  expect @tracker.overtakings == overtakings
-  @compare()
-}
-
-// A skip also has to leave all that advance would have, on the tick that it stops on.
-fn Pair.skip(edit self, limit: Tick) {
-  var advanced = copy @tracker
-  expect changes_of_skip(edit @tracker, limit) == @window.skip(limit)
-  advanced.advance(@window.now)
-  expect @tracker.overtakings == advanced.overtakings
-  @compare()
-}
-
-fn plain_change(change: LeadChange) -> Change {
-  Change { at: parts_of(change.at), previous: change.previous, leader: change.leader }
-}
-
-fn plain_handover(change: Handover) -> Change {
-  Change { at: parts_of(change.at), previous: change.previous, leader: change.leader }
-}
-
-fn handover(tick: Tick, previous: Size?, leader: Size?) -> Handover {
-  Handover { at: Instant.of_tick(tick), previous, leader }
-}
-
-fn changes_until(edit tracker: Tracker, to: Tick) -> List<Change> {
-  var changes = List<Change>()
-  tracker.follow(to, change => changes.push(plain_change(change)))
-  changes
-}
-
-fn changes_of_skip(edit tracker: Tracker, limit: Tick) -> List<Change> {
-  var changes = List<Change>()
-  has_changed = tracker.skip(limit, change => changes.push(plain_change(change)))
-  expect has_changed == not changes.is_empty()
-  changes
 }
 
 test "a faster crystal takes the lead on the tick that it draws level" {
@@ -390,27 +234,13 @@ test "the extremes of every range work together" {
   pair.advance(max_tick)
 }
 
-// The bounds of a random window. Small ones are full of ties and simultaneous overtakings.
-table Scale | reach: Start | speed: Speed | step: Tick {
-  tiny      | 6            | 3            | 1
-  small     | 300          | 12           | 3
-  large     | 10_000_000   | 100_000      | 20
-  largest   | max_start    | max_speed    | max_tick / 40
-}
-
-fn random_crystal(edit rng: random.Rng, scale: Scale) -> Crystal {
-  Crystal { reach: rng.between(0, scale.reach), speed: rng.between(0, scale.speed) }
-}
-
 test "the leader, its changes and every timer are the ones that a scan finds" (
   seed: u32,
   scale: Scale,
 ) {
   var rng = random.new(seed)
-  crystals = List.filled_by(rng.between(1, if rng.chance(0.7) { 70 } else { 300 }), _ => {
-    Crystal { reach: rng.between(0, scale.reach), speed: rng.between(0, scale.speed) }
-  })
-
+  count = rng.between(1, if rng.chance(0.7) { 70 } else { 300 })
+  crystals = List.filled_by(count, _ => random_crystal(edit rng, scale))
   var pair = Pair.new(crystals)
   for _ in 0..40 {
     pair.advance(pair.window.now + rng.between(0, scale.step))
@@ -427,10 +257,7 @@ test "the leader, its changes and every timer are the ones that a scan finds" (
 
 test "a long run of changes on one tick agrees with a scan" (seed: u32, scale: Scale) {
   var rng = random.new(seed)
-  crystals = List.filled_by(rng.between(1, 400), _ => {
-    Crystal { reach: rng.between(0, scale.reach), speed: rng.between(0, scale.speed) }
-  })
-
+  crystals = List.filled_by(rng.between(1, 400), _ => random_crystal(edit rng, scale))
   var pair = Pair.new(crystals)
   for _ in 0..4 {
     for _ in 0..rng.below(3 * batch_size) {
@@ -621,28 +448,6 @@ test "the extremes of every range can form and melt at any time" {
   pair.set_speed(1, each(0, max_speed))
   pair.remove(each(0..3))
   pair.advance(max_tick)
-}
-
-// Makes a few random changes of speed, additions and removals, all on the present tick.
-fn Pair.stir(edit self, edit rng: random.Rng, scale: Scale, share_added: F64) {
-  while rng.chance(0.75) {
-    anywhere = rng.between(-1, @tracker.size)
-    number = if rng.chance(0.4) { @window.leader() else anywhere } else { anywhere }
-    if rng.chance(0.3) and @window.is_alive(number) {
-      @set_speed(number, rng.between(0, scale.speed))
-    } else if rng.chance(share_added) {
-      // Half are put level with a crystal that has had time to grow.
-      crystal = random_crystal(edit rng, scale)
-      is_level = rng.chance(0.5) and @window.is_alive(number)
-      reach = if is_level { min(@window.crystal(number).reach, max_start) } else { crystal.reach }
-
-      @add(Crystal { ..crystal, reach })
-    } else {
-      @remove(number)
-    }
-
-    if rng.chance(0.1) { @ask() }
-  }
 }
 
 test "crystals that form and melt agree with a scan" (seed: u32, scale: Scale) {
