@@ -2,6 +2,7 @@
 // the caller hears and reads. To run just one, pass its name.
 import frost { Crystal, LeadChange, Tracker }
 import random
+import ./loads { random_crystals }
 
 const count = 1_000_000
 const frames = 3600
@@ -32,9 +33,7 @@ fn Record.hear(edit self, change: LeadChange) {
 
 fn crystals_of(animation: Animation, edit rng: random.Rng) -> List<Crystal> {
   match animation {
-    :scattered => List.filled_by(count, _ => {
-      Crystal { reach: rng.below(1_000_000_000), speed: rng.below(1_000_000) }
-    })
+    :scattered => random_crystals(count, edit rng)
     :level => List.filled_by(count, _ => Crystal { reach: 0, speed: rng.below(10) })
     :race => {
       var crystals =

@@ -2,17 +2,12 @@
 // with that of a caller who moves the clock to the present tick before each question.
 import frost { Crystal, Instant, LeadChange, Tracker }
 import random
+import ./loads { check, random_crystal }
 
 const count = 1_000_000
 
 // Asking may take at most this many times as long as it does after moving the clock.
 const most_ratio = 2
-
-data Failed { what: Text }
-
-fn check(holds: Bool, what: Str) {
-  if not holds { fail Failed { what } }
-}
 
 // A caller, with what they've been told, and how long each of their turns took.
 type Asker {
@@ -84,7 +79,7 @@ type Shape = scattered | level | meeting | nearly_meeting | relay
 
 fn crystal_of(shape: Shape, rank: Int, edit rng: random.Rng) -> Crystal {
   match shape {
-    :scattered => Crystal { reach: rng.below(1_000_000_000), speed: rng.below(1_000_000) }
+    :scattered => random_crystal(edit rng)
     :level => Crystal { reach: 0, speed: rng.below(10) }
     :meeting => Crystal { reach: 1000 * (count - rank), speed: rank }
     :nearly_meeting => Crystal { reach: 1_000_000_000 * (count - rank) + rng.below(3), speed: rank }

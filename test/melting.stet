@@ -2,6 +2,7 @@
 // times.
 import frost { Crystal, Handover, Instant, Tracker }
 import random
+import ./loads { check, random_crystal, report }
 
 const room = 1_000_000
 const frames = 3600
@@ -9,21 +10,6 @@ const ticks_per_frame = 16
 const added_per_frame = 1250
 const removed_per_frame = 1000
 const frames_per_scan = 60
-
-// Each load takes a few seconds at most. This leaves room for a slow machine, but not for a scan in
-// each call.
-const time_limit = 60s
-
-data Failed { what: Text }
-
-fn check(holds: Bool, what: Str) {
-  if not holds { fail Failed { what } }
-}
-
-fn report(load: Str, tracker: Tracker, time: Duration) {
-  Console.print("{load}: {tracker.overtakings.with_commas()} overtakings in {time.ms()} ms")
-  check(time < time_limit, "{load} took {time}")
-}
 
 // A living crystal, and where its tip would have been at tick 0.
 data Grower { number: Size, origin: Int, speed: Int }
@@ -63,7 +49,7 @@ fn shot() {
   for frame in 1..=frames {
     tracker.follow(frame * ticks_per_frame, change => heard.hear(change.previous, change.leader))
     for _ in 0..added_per_frame {
-      (reach, speed) = (rng.below(1_000_000_000), rng.below(1_000_000))
+      Crystal { reach, speed } = random_crystal(edit rng)
       added = tracker.add(Crystal { reach, speed })
       living.add(Grower { number: added.number, origin: reach - speed * tracker.now, speed })
       if added.change is some(change) { heard.hear(change.previous, change.leader) }

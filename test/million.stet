@@ -1,23 +1,9 @@
 // Runs a million crystals through three loads, checks the answers, and prints the times.
 import frost { Crystal, Tracker }
 import random
+import ./loads { check, random_crystals, report }
 
 const count = 1_000_000
-
-// Each load takes a few seconds at most. This leaves room for a slow machine, but not for work that
-// grows with the square of the count.
-const time_limit = 60s
-
-data Failed { what: Text }
-
-fn check(holds: Bool, what: Str) {
-  if not holds { fail Failed { what } }
-}
-
-fn report(load: Str, tracker: Tracker, time: Duration) {
-  Console.print("{load}: {tracker.overtakings.with_commas()} overtakings in {time.ms()} ms")
-  check(time < time_limit, "{load} took {time}")
-}
 
 fn shuffled_ranks() -> List<Int> {
   var ranks = List.filled_by(count, rank => rank), rng = random.new(1)
@@ -29,10 +15,7 @@ fn shuffled_ranks() -> List<Int> {
 // checked against a scan, which isn't timed.
 fn gusts() {
   var rng = random.new(2)
-  var crystals = List.filled_by(count, _ => {
-    Crystal { reach: rng.below(1_000_000_000), speed: rng.below(1_000_000) }
-  })
-
+  var crystals = random_crystals(count, edit rng)
   var tracker = Tracker.new(crystals), time = 0s
   for frame in 1..=100 {
     var changes = List.filled_by(30_000, _ => (rng.below(count), rng.below(1_000_000)))

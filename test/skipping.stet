@@ -2,21 +2,12 @@
 // the time with that of moving the clock to the same ticks.
 import frost { Crystal, Instant, LeadChange, Tracker, max_tick }
 import random
+import ./loads { check, random_crystals, time_limit }
 
 const count = 1_000_000
 
-// Each load takes a second or two at most. This leaves room for a slow machine, but not for a scan
-// in each skip.
-const time_limit = 60s
-
 // Skipping may take at most this many times as long as advance does.
 const most_ratio = 3
-
-data Failed { what: Text }
-
-fn check(holds: Bool, what: Str) {
-  if not holds { fail Failed { what } }
-}
 
 // Skips to the last tick, and returns each tick that the clock stopped on.
 fn stops_of(edit tracker: Tracker, on_change: fn(LeadChange)) -> List<frost.Tick> {
@@ -64,10 +55,7 @@ fn relay() {
 // Nearly every overtaking is far back in the field.
 fn scattered() {
   var rng = random.new(1)
-  crystals = List.filled_by(count, _ => {
-    Crystal { reach: rng.below(1_000_000_000), speed: rng.below(1_000_000) }
-  })
-
+  crystals = random_crystals(count, edit rng)
   var skipped = Tracker.new(crystals), heard = List<LeadChange>()
   stops = stops_of(edit skipped, change => heard.push(change))
 

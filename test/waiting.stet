@@ -2,6 +2,7 @@
 // changes are to. Loads are compared with each other, so the machine's speed doesn't matter.
 import frost { Crystal, Tracker }
 import random
+import ./loads { check, random_crystals }
 
 const count = 1_000_000
 
@@ -11,14 +12,9 @@ const waiting = 63
 // No load may take more than this many times as long as changes to crystals that are far apart.
 const most_ratio = 3
 
-data TooSlow { load: Text }
-
 // The last crystal is far ahead, so that a change to any other can wait.
 fn tracker_of(size: Size, edit rng: random.Rng) -> Tracker {
-  crystals = List.filled_by(size - 1, _ => {
-    Crystal { reach: rng.below(1_000_000_000), speed: rng.below(1_000_000) }
-  })
-
+  crystals = random_crystals(size - 1, edit rng)
   Tracker.new(crystals + [Crystal { reach: frost.max_start, speed: 0 }])
 }
 
@@ -45,7 +41,7 @@ fn compare(name: Str, edit load: Load, edit apart: Load, edit rng: random.Rng) {
   }
 
   Console.print("{name}: {time}, against {usual}")
-  if time > usual * most_ratio { fail TooSlow { load: name } }
+  check(time <= usual * most_ratio, "{name} took {time}")
 }
 
 fn main() {
