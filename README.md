@@ -136,7 +136,7 @@ These hold for any crystals and any series of calls, and are about the code that
 - **Every call of a tracker ends, and none panics.**
 - **No call of a tracker allocates after the start.** How many bytes it takes at the start is only tested.
 
-A program that says `must not panic` or `must only panic explicitly` can use every call. Stet then has it check each number that might be out of range, as with `Speed.of(n)` and `is_alive(n)`. A tick that it moves to, a room and a number that it removes need no check. Both examples above release under either line, and slow/releasing.sh releases a program that uses every call.
+A program that says `must not panic` or `must only panic explicitly` can use every call. Stet then has it check each number that might be out of range, as with `Speed.of(n)` and `is_alive(n)`. A tick that it moves to, a room and a number that it removes need no check. Both examples above release under either line, and slow/releasing_every_call.sh releases a program that uses every call.
 
 A program that imports the package proves part of this again when it's released. Its first release took about 35 s here. `stet publish` proves the claims for any importer, so a program that adds a published release, and ends its line in package.stet with `trusted`, takes them as proved. That took about 20 s. slow/publishing.sh checks that publishing prints no error or warning.
 
@@ -148,6 +148,6 @@ A program that imports the package proves part of this again when it's released.
 - That a tracker asks for at most 18.75 bytes for each place of room and 1 KB besides, for a room of up to a million.
 - That the message for a refused tick gives that tick.
 - That `reach`, `speed` and `set_speed` panic for a crystal that isn't alive.
-- The speed: the loads of test/million.stet, test/melting.stet and test/skipping.stet each take under a minute, and give the right answers. Skipping takes at most three times as long as `advance` to the same ticks. `next_overtaking` takes at most twice as long as it does if you move the clock to the present tick first (test/asking.stet), and isn't much slower when the waiting changes are to neighbors (test/waiting.stet). The times above were measured by hand.
+- The speed: the loads of test/million.stet, test/melting.stet and test/skipping.stet each take under a minute, and give the right answers. Skipping takes at most three times as long as `advance` to the same ticks. `next_overtaking` takes at most twice as long as it does if you move the clock to the present tick first (test/asking.stet), and isn't much slower when the waiting changes are to neighbors (test/changing_neighbors.stet). The times above were measured by hand.
 
 The first three are compared with a plain version (plain.tests) after every step of random and exhaustive small runs, as are the leader and every pending timer. Some runs have crystals that form and melt, some have long or full batches of changes, and some have crossings that no float can tell apart.

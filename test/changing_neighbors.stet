@@ -1,5 +1,7 @@
-// Checks that next_overtaking takes about as long for each waiting change, whichever crystals the
-// changes are to. Loads are compared with each other, so the machine's speed doesn't matter.
+// Checks that a batch of changes of speed takes about as long for neighbors, which share matches,
+// as for crystals that are far apart. Loads are compared with each other, so the machine's speed
+// doesn't matter. It calls next_overtaking to have each batch made, and asking.stet times that
+// call.
 import frost { Crystal, Tracker }
 import random
 import ./loads { check, random_crystals }
@@ -22,7 +24,7 @@ fn tracker_of(size: Size, edit rng: random.Rng) -> Tracker {
 type Load { tracker: Tracker, crystals: List<Int> }
 
 // A question leaves nothing waiting, so each has its own run of changes, which is timed with it.
-fn Load.time_20_calls(edit self, edit rng: random.Rng) -> Duration {
+fn Load.time_20_batches(edit self, edit rng: random.Rng) -> Duration {
   start = Clock.monotonic()
   for _ in 0..20 {
     for crystal in @crystals { _ = @tracker.set_speed(crystal, rng.below(1_000_000)) }
@@ -36,8 +38,8 @@ fn Load.time_20_calls(edit self, edit rng: random.Rng) -> Duration {
 fn compare(name: Str, edit load: Load, edit apart: Load, edit rng: random.Rng) {
   var time = 1h, usual = 1h
   for _ in 0..100 {
-    time = min(time, load.time_20_calls(edit rng))
-    usual = min(usual, apart.time_20_calls(edit rng))
+    time = min(time, load.time_20_batches(edit rng))
+    usual = min(usual, apart.time_20_batches(edit rng))
   }
 
   Console.print("{name}: {time}, against {usual}")

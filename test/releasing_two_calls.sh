@@ -1,5 +1,6 @@
 #!/bin/sh
-# Releases a program that imports the package and forbids every panic, and runs it.
+# Releases a program that forbids every panic and calls only with_room and leader, and runs it.
+# slow/releasing_every_call.sh covers the other calls, which take too long for the gate.
 set -eu
 
 package=$(pwd)
