@@ -20,9 +20,12 @@ pub const heat_size = 1 << rounds
 pub type Lane = Int where 0 <= it < heat_size
 pub type Node = Int where 0 <= it < 2 * heat_size
 
+// There's no match 0, so that word holds a summary of the timers, which keeps a heat to 512 bytes.
+// Its low bits are `earliest_match`, and the rest are `close_limit`.
+const summary = 0
+
 pub type Heat {
-  // There's no match 0. That word names the match with the earliest timer in its low bits, and has
-  // the latest rough time that's too close to call against it in the rest.
+  // The matches are at 1 to 31, after the summary.
   pub readonly matches: [u32; heat_size],
   pub readonly origins: [Origin; heat_size],
   pub readonly speeds: [TipSpeed; heat_size],
@@ -41,11 +44,11 @@ pub spec fn Heat.is_right(self, time: Instant, first_rank: u32) -> Bool {
   @has_own_winners() and every node in 1..heat_size { @is_played(node, time, first_rank) }
 }
 
-// True if word 0 is up to date.
+// True if the summary is up to date.
 pub spec fn Heat.knows_earliest(self) -> Bool {
   opaque
-  node = @first_match()
-  limit = @matches[0] | lane_bits
+  node = @spec_earliest_match()
+  limit = @spec_close_limit()
   limit < no_timer
     and (if node == 0 {
       limit >= rough.too_late
@@ -57,9 +60,6 @@ pub spec fn Heat.knows_earliest(self) -> Bool {
         or (node != 0 and not precedes(@spec_crossing(other), @spec_crossing(node)))
     }
 }
-
-// The match whose timer is the earliest, or 0.
-pub spec fn Heat.first_match(self) -> Lane { Int(@matches[0] & lane_bits) }
 
 // True if it's right on a tick, and has fired all the timers that were due by then.
 pub spec fn Heat.is_settled(self, now: Tick, first_rank: u32) -> Bool {
@@ -87,6 +87,19 @@ pub inline fn Heat.tip(self, lane: Lane, first_rank: u32) -> Tip {
 pub spec fn Heat.spec_tip(self, lane: Lane, first_rank: u32) -> Tip {
   Tip { origin: @origins[lane], speed: @speeds[lane], rank: first_rank +% u32(lane) }
 }
+
+// Returns the match whose timer is the earliest, or 0 if none has a timer.
+inline fn Heat.earliest_match(self) -> Lane { Int(@matches[summary] & lane_bits) }
+
+// Its spec twin, which a `proved require` must use so that importers can release (see README.md).
+pub spec fn Heat.spec_earliest_match(self) -> Lane { Int(@matches[summary] & lane_bits) }
+
+// Returns the last word whose rough timer is too close to call against the earliest. A match whose
+// word is above this can't have the earliest timer.
+inline fn Heat.close_limit(self) -> u32 { @matches[summary] | lane_bits }
+
+// Its spec twin, which a `proved require` must use so that importers can release (see README.md).
+inline spec fn Heat.spec_close_limit(self) -> u32 { @matches[summary] | lane_bits }
 
 // Puts a tip in a lane, without playing its matches.
 pub inline fn Heat.put(edit self, lane: Lane, origin: Origin, speed: TipSpeed) {
@@ -247,7 +260,7 @@ pub inline fn Heat.replay(edit self, lane: Lane, round: Int, now: Tick, first_ra
   own = if round == 1 { lane } else { Int(@matches[side] & lane_bits) }
   rival = if round == 1 { lane ^ 1 } else { Int(@matches[side ^ 1] & lane_bits) }
   before = @matches[node]
-  limit = @matches[0] | lane_bits
+  limit = @close_limit()
   (gap, gain) = (@gap(own, rival), @gain(own, rival))
   lead = gap - gain * now
   proof {
@@ -287,12 +300,12 @@ pub inline fn Heat.fire(edit self, first_rank: u32, time: ProofOnly<Instant>) ->
   claim are_level(@winner(first_rank), (old self).winner(first_rank), time)
   claim is_no_worse(@winner(first_rank), (old self).winner(first_rank), time)
   claim @is_no_slower_than(old self)
-  claim @winning_speed((old self).first_match())
-    > (old self).winning_speed((old self).first_match())
+  claim @winning_speed((old self).spec_earliest_match())
+    > (old self).winning_speed((old self).spec_earliest_match())
 
-  spec first = @first_match()
+  spec first = @spec_earliest_match()
   proof is_overtaken(self, first, time, first_rank)
-  var node = Int(@matches[0] & lane_bits)
+  var node = @earliest_match()
   loser = @winner_of(node)
   var lane = @winner_of(2 * node) ^ @winner_of(2 * node + 1) ^ loser
   @matches[node] = no_timer | u32(lane)
@@ -384,8 +397,8 @@ pub inline fn Heat.find_earliest(
     prove has_bit(close, node) and has_bit(close, earliest)
   }
 
-  @matches[0] = (limit & ~lane_bits) | u32(earliest)
-  prove @matches[0] | lane_bits == limit and @matches[0] & lane_bits == earliest
+  @matches[summary] = (limit & ~lane_bits) | u32(earliest)
+  prove @spec_close_limit() == limit and @spec_earliest_match() == earliest
   proof is_earliest(self, now, least)
 }
 
@@ -400,7 +413,7 @@ simd fn close_to_earliest(matches: [u32; heat_size]) -> (u32, u32, ProofOnly<u32
 
   var words = matches, least = rough.too_late
   for node in 0..heat_size {
-    words[node] |= if node == 0 { no_timer } else { 0 }
+    words[node] |= if node == summary { no_timer } else { 0 }
   }
 
   for node in 0..heat_size { least = min(least, words[node]) }
@@ -411,13 +424,13 @@ simd fn close_to_earliest(matches: [u32; heat_size]) -> (u32, u32, ProofOnly<u32
 
 // Returns the time of the timer that find_earliest chose.
 pub inline fn Heat.earliest(self) -> Crossing? {
-  node = Int(@matches[0] & lane_bits)
+  node = @earliest_match()
   if node == 0 { none } else { @crossing(node) }
 }
 
 // Its spec twin, which a `proved require` must use so that importers can release (see README.md).
 pub spec fn Heat.spec_earliest(self) -> Crossing? {
-  if @first_match() == 0 { none } else { @spec_crossing(@first_match()) }
+  if @spec_earliest_match() == 0 { none } else { @spec_crossing(@spec_earliest_match()) }
 }
 
 pub inline fn Heat.crossing(self, node: Lane) -> Crossing {

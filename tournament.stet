@@ -283,7 +283,7 @@ fn Tournament.fire_in_heat(edit self, node: Size, now: Timer, time: ProofOnly<In
   crossing = heat.fire(first_rank, time)
   heat.find_earliest(crossing, time, proof_only(first_rank))
   proof {
-    heats.slack_shrinks(heat, before, before.first_match(), heat_size - 1)
+    heats.slack_shrinks(heat, before, before.spec_earliest_match(), heat_size - 1)
     winner_is_seated(@seating, heat, node - old @heats.size)
   }
 

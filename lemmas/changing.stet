@@ -123,7 +123,7 @@ spec fn Heat.is_owed(self, progress: Progress, node: Lane, side: Node) -> Bool {
 spec fn Heat.is_unstirred(self, progress: Progress, node: Lane, pending: [Int]) -> Bool {
   word = progress.start.matches[node]
   progress.is_stirred
-    or min(@matches[node], word) > progress.start.matches[0] | lane_bits
+    or min(@matches[node], word) > progress.start.spec_close_limit()
     or (@matches[node] == word
       and (@is_untouched(progress, 2 * node) or has_lane_under(pending, 2 * node))
       and (@is_untouched(progress, 2 * node + 1) or has_lane_under(pending, 2 * node + 1)))
@@ -147,7 +147,7 @@ pub spec fn Heat.is_replay_of(
   @has_replayed(before, side, time, first_rank)
     and effect.rises == (has_won or (is_tie and @winner_of(node) != before.winner_of(node)))
     and effect.stirs
-      == (not is_tie and min(before.matches[node], @matches[node]) <= before.matches[0] | lane_bits)
+      == (not is_tie and min(before.matches[node], @matches[node]) <= before.spec_close_limit())
     and (not is_tie or @matches[node] >= no_timer)
 }
 
@@ -192,7 +192,7 @@ proof fn at_the_start(progress: Progress, node: Lane) {
 
   claim scaled_reach(start.contender(node, progress.first_rank), progress.time())
     == max(left, right)
-  claim start.matches[0] | lane_bits < no_timer
+  claim start.spec_close_limit() < no_timer
 
   have_none_due(start, progress.time(), progress.first_rank)
   winner_is_farthest(start, node, progress.time(), progress.first_rank)
@@ -318,7 +318,7 @@ proof fn replay_is_in_hand(
   spec node = side / 2
 
   require before.has_own_winners(), before.is_unmoved(progress), before.is_in_hand(progress, node)
-  require before.matches[0] == progress.start.matches[0]
+  require before.matches[summary] == progress.start.matches[summary]
   require heat.is_replay_of(before, side, effect, progress.now, progress.first_rank)
   require next == Progress {
     ..progress,
@@ -401,7 +401,9 @@ pub proof fn ends(heat: Heat, progress: Progress) {
 proof fn keeps_earliest(heat: Heat, progress: Progress) {
   spec start = progress.start
 
-  require start.knows_earliest(), heat.matches[0] == start.matches[0], not progress.is_stirred
+  require start.knows_earliest(),
+    heat.matches[summary] == start.matches[summary],
+    not progress.is_stirred
   require every node in 1..heat_size {
     heat.is_played(node, progress.time(), progress.first_rank)
       and heat.is_unstirred(progress, node, [])
@@ -409,8 +411,8 @@ proof fn keeps_earliest(heat: Heat, progress: Progress) {
 
   claim heat.knows_earliest() and heat.earliest() == start.earliest()
 
-  first = start.first_match()
-  limit = start.matches[0] | lane_bits
+  first = start.spec_earliest_match()
+  limit = start.spec_close_limit()
   prove every node in 1..heat_size {
     if min(heat.matches[node], start.matches[node]) <= limit {
       heat.matches[node] == start.matches[node] and heat.crossing(node) == start.crossing(node)

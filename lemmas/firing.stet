@@ -32,7 +32,7 @@ pub proof fn earliest_is_first_due(heat: Heat, time: Instant, first_rank: u32) {
   claim heat.has_none_due(time)
     == (if heat.earliest() is some(at) { precedes(now, at) } else { true })
 
-  first = heat.first_match()
+  first = heat.spec_earliest_match()
   if first != 0 {
     has_exact_timer(heat, first, time, first_rank)
     prove every node in 1..heat_size {
@@ -61,7 +61,7 @@ pub proof fn stays_right(heat: Heat, now: Instant, later: Instant, first_rank: u
     if heat.matches[node] < no_timer {
       tips.times_are_ordered(
         heat.crossing(node),
-        heat.crossing(heat.first_match()),
+        heat.crossing(heat.spec_earliest_match()),
         tips.as_crossing(later),
       )
     }
@@ -122,7 +122,7 @@ spec fn Heat.is_rising(self, start: Heat, top: Lane, time: Instant, first_rank: 
 
 // When a match's timer is due, its loser has drawn level, and is the faster.
 proof fn is_overtaken(heat: Heat, node: Lane, time: Instant, first_rank: u32) {
-  require heat.is_right(time, first_rank), heat.knows_earliest(), node == heat.first_match()
+  require heat.is_right(time, first_rank), heat.knows_earliest(), node == heat.spec_earliest_match()
   require node != 0, tips.is_same_time(heat.crossing(node), time)
 
   spec left = heat.winner_of(2 * node)

@@ -169,8 +169,8 @@ proof fn have_rough_timers(heat: Heat, now: Crossing, time: Instant, first_rank:
 
 // The earliest of the timers that are too close to call is the earliest of all.
 proof fn is_earliest(heat: Heat, now: Crossing, least: u32) {
-  spec earliest = heat.first_match()
-  spec limit = heat.matches[0] | lane_bits
+  spec earliest = heat.spec_earliest_match()
+  spec limit = heat.spec_close_limit()
 
   require heat.has_rough_timers(now),
     is_least(least, heat.matches),
