@@ -70,7 +70,7 @@ pub spec fn Heat.is_settled(self, now: Tick, first_rank: u32) -> Bool {
 // True if no tip has got farther than a crystal could, so that the gap between two fits in an Int.
 pub spec fn Heat.is_in_range(self, now: Tick) -> Bool {
   every lane in 0..heat_size {
-    -1 <= @spec_tip(lane, 0).spec_reach(now) <= tips.max_start + max_speed * now
+    tips.empty_origin <= @spec_tip(lane, 0).spec_reach(now) <= tips.max_start + max_speed * now
   }
 }
 
@@ -143,6 +143,12 @@ spec fn Heat.spec_winner_of(self, node: Node) -> Lane {
 
   lane = node & (heat_size - 1)
   if node >= heat_size { lane } else { Int(@matches[lane] & lane_bits) }
+}
+
+// Returns the lane that's losing a match. The winner is one of the two sides' lanes, so XOR cancels
+// that one and leaves the other, with no branch to predict.
+inline fn Heat.loser_of(self, node: Lane) -> Lane {
+  @winner_of(2 * node) ^ @winner_of(2 * node + 1) ^ @winner_of(node)
 }
 
 // Plays every match at tick 0.
@@ -226,7 +232,7 @@ pub inline fn Heat.set_tip(
   first_rank: u32,
 ) {
   proved require @is_settled(now, first_rank) and @is_in_range(now)
-  proved require -1 <= origin + speed * now <= tips.max_start + max_speed * now
+  proved require tips.empty_origin <= origin + speed * now <= tips.max_start + max_speed * now
   claim @is_settled(now, first_rank) and @has_new_tip(old self, lane, origin, speed)
 
   spec time = Instant.of_tick(now)
@@ -306,11 +312,11 @@ pub inline fn Heat.fire(edit self, first_rank: u32, time: ProofOnly<Instant>) ->
   spec first = @spec_earliest_match()
   proof is_overtaken(self, first, time, first_rank)
   var node = @earliest_match()
-  loser = @winner_of(node)
-  var lane = @winner_of(2 * node) ^ @winner_of(2 * node + 1) ^ loser
+  overtaken = @winner_of(node)
+  var lane = @loser_of(node)
   @matches[node] = no_timer | u32(lane)
 
-  now = Crossing { gap: @gap(loser, lane), gain: @gain(loser, lane) }
+  now = Crossing { gap: @gap(overtaken, lane), gain: @gain(overtaken, lane) }
   proof starts_rising(self, old self, node, time, first_rank)
   while node > 1 {
     // Only the match above this node may be wrong.

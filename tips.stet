@@ -3,6 +3,8 @@ import ./instant { Instant, Tick, max_speed, max_tick }
 
 const max_growth = max_tick * max_speed
 pub const max_start = 1_000_000_000_000_000_000
+
+// An empty seat's tip never moves, so this is also its reach at any time.
 pub const empty_origin = -1
 
 pub type Speed = Int where 0 <= it <= max_speed

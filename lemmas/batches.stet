@@ -154,10 +154,12 @@ proof fn is_in_range(tournament: Tournament, heat: Size, now: Tick) {
   claim tournament.heats[heat].is_in_range(now)
 
   prove every lane in 0..heat_size {
-    -1 <= tournament.heats[heat].tip(lane, 0).reach(now) <= tips.max_start + instant.max_speed * now
+    tips.empty_origin
+      <= tournament.heats[heat].tip(lane, 0).reach(now)
+      <= tips.max_start + instant.max_speed * now
   } by {
     tip = tournament.tip(u32(heat * heat_size + lane))
-    prove tip.is_possible(now) or (tip.origin == -1 and tip.speed == 0)
+    prove tip.is_possible(now) or tip.is_empty()
   }
 }
 

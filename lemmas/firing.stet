@@ -131,7 +131,7 @@ proof fn is_overtaken(heat: Heat, node: Lane, time: Instant, first_rank: u32) {
   spec winner = heat.contender(node, first_rank)
   spec loser = heat.tip(lane, first_rank)
   claim heat.winner_of(node) == left or heat.winner_of(node) == right
-  claim left ^ right ^ heat.winner_of(node) == lane
+  claim heat.loser_of(node) == lane
   claim are_level(winner, loser, time)
     and loser.speed > winner.speed
     and winner.origin > loser.origin
