@@ -155,17 +155,17 @@ pub inline fn Bracket.prefetch(self, node: Size) {
 }
 
 // Fires a match's timer, which has to be due. Here and below, `time` is the present instant, and
-// `now` is its end, as a timer.
-pub inline fn Bracket.fire(edit self, node: Size, now: Timer, time: ProofOnly<Instant>) {
-  proved require @is_right(time) and now == end_of(time)
-  proved require final <= node < @heat_count and @timers.timers[node] <= now
+// `instant_end` is its end, as a timer.
+pub inline fn Bracket.fire(edit self, node: Size, instant_end: Timer, time: ProofOnly<Instant>) {
+  proved require @is_right(time) and instant_end == end_of(time)
+  proved require final <= node < @heat_count and @timers.timers[node] <= instant_end
   claim @is_right(time) and @has_heats_of(old self, 0)
   claim @slack() < (old self).slack() and @has_no_worse_leader(old self, time)
 
   proof is_overtaken(self, node, time)
   left_led = @winners[2 * node].rank == @winners[node].rank
   @timers.put(node, timers.unset)
-  _ = @repair(node, @winners[2 * node + Int(left_led)], now, time)
+  _ = @repair(node, @winners[2 * node + Int(left_led)], instant_end, time)
   @timers.settle(node)
 }
 
@@ -174,17 +174,22 @@ pub inline fn Bracket.heat_fired(
   edit self,
   node: Size,
   standing: Standing,
-  now: Timer,
+  instant_end: Timer,
   time: ProofOnly<Instant>,
 ) {
-  proved require @is_right(time) and now == end_of(time) and @can_take(node, standing.winner, time)
+  proved require @is_right(time)
+    and instant_end == end_of(time)
+    and @can_take(node, standing.winner, time)
   proved require is_no_worse(standing.winner, @winners[node], time)
   proved require standing.winner.rank != @winners[node].rank or standing.winner == @winners[node]
   claim @is_right(time) and @has_heats_of(old self, node) and @standing(node) == standing
   claim @slack() <= (old self).slack() and @has_no_worse_leader(old self, time)
 
   @timers.put_leaf(node, standing.earliest)
-  if standing.winner.rank != @winners[node].rank { _ = @repair(node, standing.winner, now, time) }
+  if standing.winner.rank != @winners[node].rank {
+    _ = @repair(node, standing.winner, instant_end, time)
+  }
+
   if node > final { @timers.settle(node >> 1) }
 }
 
@@ -193,16 +198,18 @@ pub inline fn Bracket.heat_changed(
   edit self,
   node: Size,
   standing: Standing,
-  now: Timer,
+  instant_end: Timer,
   time: ProofOnly<Instant>,
 ) {
-  proved require @is_right(time) and now == end_of(time) and @can_take(node, standing.winner, time)
+  proved require @is_right(time)
+    and instant_end == end_of(time)
+    and @can_take(node, standing.winner, time)
   claim @is_right(time) and @has_heats_of(old self, node) and @standing(node) == standing
-  claim if (old self).has_none_due(now) { @has_none_due(now) }
+  claim if (old self).has_none_due(instant_end) { @has_none_due(instant_end) }
 
   @timers.put_leaf(node, standing.earliest)
   is_same = standing.winner == @winners[node]
-  top = if is_same { node } else { @repair(node, standing.winner, now, time) }
+  top = if is_same { node } else { @repair(node, standing.winner, instant_end, time) }
   @timers.settle_to(node >> 1, top)
 }
 
@@ -259,8 +266,8 @@ pub spec fn Bracket.has_no_worse_leader(self, before: Bracket, time: Instant) ->
     and is_no_worse(@winners[final], before.winners[final], time)
 }
 
-pub spec fn Bracket.has_none_due(self, now: Int) -> Bool {
-  every node in final..@heat_count { @timers.timers[node] > now }
+pub spec fn Bracket.has_none_due(self, instant_end: Int) -> Bool {
+  every node in final..@heat_count { @timers.timers[node] > instant_end }
 }
 
 // Gives a node a new winner, and replays the matches above it for as long as a different tip comes
@@ -272,22 +279,22 @@ inline fn Bracket.repair(
   edit self,
   start: Size,
   new_tip: Tip,
-  now: Timer,
+  instant_end: Timer,
   time: ProofOnly<Instant>,
 ) -> Size {
-  proved require now == end_of(time) and @awaits(start, new_tip, time)
+  proved require instant_end == end_of(time) and @awaits(start, new_tip, time)
   spec is_better = is_no_worse(new_tip, (old @winners)[start], time)
   spec speedup = new_tip.speed - (old @winners)[start].speed
   claim @has_own_winners() and @is_played_except(0, time)
   claim @has_heats_of(old self, start) and @winners[start] == new_tip
-  claim @has_new_timers(old self, start, result, now)
+  claim @has_new_timers(old self, start, result, instant_end)
   claim if is_better {
     @slack() <= (old self).slack() - speedup and @has_no_worse_leader(old self, time)
   }
 
   var node = start, tip = new_tip
   loop {
-    invariant is_under(start, node) and @has_new_timers(old self, start, node, now)
+    invariant is_under(start, node) and @has_new_timers(old self, start, node, instant_end)
     invariant @awaits(node, tip, time)
     invariant if node == start { tip == new_tip } else { @winners[start] == new_tip }
     invariant if node == start { @winners == old @winners }
@@ -309,8 +316,8 @@ inline fn Bracket.repair(
     rival = @winners[node ^ 1]
     node >>= 1
     if rival.rank == @winners[node].rank {
-      if @holds_lead(node, rival, tip, now, time) { return node }
-    } else if not @holds_lead(node, tip, rival, now, time) {
+      if @holds_lead(node, rival, tip, instant_end, time) { return node }
+    } else if not @holds_lead(node, tip, rival, instant_end, time) {
       tip = rival
     }
   }
@@ -322,14 +329,14 @@ inline fn Bracket.holds_lead(
   node: Size,
   winner: Tip,
   loser: Tip,
-  now: Timer,
+  instant_end: Timer,
   time: ProofOnly<Instant>,
 ) -> Bool {
-  proved require node < @heat_count and now == end_of(time) and winner.rank != loser.rank
+  proved require node < @heat_count and instant_end == end_of(time) and winner.rank != loser.rank
   proved require scaled_reach(winner, time) >= scaled_reach(loser, time)
   claim result == is_ahead(winner, loser, time)
   claim @timers.timers == (old @timers.timers).with_item_at(node, @timers.timers[node])
-  claim @timers.earliest == old @timers.earliest and @timers.timers[node] > now
+  claim @timers.earliest == old @timers.earliest and @timers.timers[node] > instant_end
   claim if result {
     is_timer_between(@timers.timers[node], winner, loser, node)
   } else {
@@ -344,7 +351,7 @@ inline fn Bracket.holds_lead(
 
   @timers.put(node, timer)
   is_twin = winner.origin == loser.origin and winner.speed == loser.speed
-  if now < timer and not (is_twin and loser.rank < winner.rank) { return true }
+  if instant_end < timer and not (is_twin and loser.rank < winner.rank) { return true }
 
   @timers.put(node, timers.unset)
   false

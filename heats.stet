@@ -316,7 +316,7 @@ pub inline fn Heat.fire(edit self, first_rank: u32, time: ProofOnly<Instant>) ->
   var lane = @loser_of(node)
   @matches[node] = no_timer | u32(lane)
 
-  now = Crossing { gap: @gap(overtaken, lane), gain: @gain(overtaken, lane) }
+  present = Crossing { gap: @gap(overtaken, lane), gain: @gain(overtaken, lane) }
   proof starts_rising(self, old self, node, time, first_rank)
   while node > 1 {
     // Only the match above this node may be wrong.
@@ -331,8 +331,8 @@ pub inline fn Heat.fire(edit self, first_rank: u32, time: ProofOnly<Instant>) ->
     node >>= 1
     rival_led = @winner_of(node) == rival
     (gap, gain) = (@gap(lane, rival), @gain(lane, rival))
-    proof tips.cross_at(@tip(lane, first_rank), @tip(rival, first_rank), now, time)
-    if i128(gap) * now.gain == i128(gain) * now.gap {
+    proof tips.cross_at(@tip(lane, first_rank), @tip(rival, first_rank), present, time)
+    if i128(gap) * present.gain == i128(gain) * present.gap {
       lane = @break_tie(node, lane, rival, first_rank)
       proof keeps_rising(self, before, old self, side, time, first_rank)
       if rival_led and lane == rival { break }
@@ -347,7 +347,7 @@ pub inline fn Heat.fire(edit self, first_rank: u32, time: ProofOnly<Instant>) ->
   }
 
   proof stops_rising(self, old self, node, time, first_rank)
-  now
+  present
 }
 
 // How far a is ahead of b at time 0, and how much of that b makes up in each tick.
@@ -362,22 +362,23 @@ inline fn Heat.break_tie(edit self, node: Lane, a: Lane, b: Lane, first_rank: u3
 }
 
 // Chooses the earliest timer, or of several the highest in the tree, or match 0 if there's none.
-// No timer is before `now`, so the search can stop at one that's due then.
+// `present` is the `time` as a Crossing. No timer is before it, so the search can stop at one
+// that's due then.
 pub inline fn Heat.find_earliest(
   edit self,
-  now: Crossing,
+  present: Crossing,
   time: ProofOnly<Instant>,
   first_rank: ProofOnly<u32>,
 ) {
-  proved require @is_right(time, first_rank) and tips.is_same_time(now, time)
+  proved require @is_right(time, first_rank) and tips.is_same_time(present, time)
   claim @is_right(time, first_rank) and @knows_earliest() and @has_matches_of(old self)
   claim if (old self).has_none_due(time) { @has_none_due(time) }
 
-  proof have_rough_timers(self, now, time, first_rank)
+  proof have_rough_timers(self, present, time, first_rank)
   (limit, close, least) = close_to_earliest(@matches)
   var earliest = masks.first_set_bit(close) & (heat_size - 1)
   var others = masks.clear_first_set_bit(close)
-  while others != 0 and now.is_before(@crossing(earliest)) {
+  while others != 0 and present.is_before(@crossing(earliest)) {
     invariant 0 <= earliest < heat_size
     invariant if close == 0 { earliest == 0 and others == 0 } else { has_bit(close, earliest) }
     invariant every node in 0..64 {
@@ -405,7 +406,7 @@ pub inline fn Heat.find_earliest(
 
   @matches[summary] = (limit & ~lane_bits) | u32(earliest)
   prove @spec_close_limit() == limit and @spec_earliest_match() == earliest
-  proof is_earliest(self, now, least)
+  proof is_earliest(self, present, least)
 }
 
 // Returns the last word whose timer could be the earliest, and a bit for each match up to that. The

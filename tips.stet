@@ -53,26 +53,26 @@ pub fn Tip.with_speed(self, speed: Speed, now: Tick) -> Tip {
 }
 
 // Plays a match. Who wins can't be predicted, so the only branch is for a tie.
-pub inline fn play(a: Tip, b: Tip, now: Instant) -> Outcome {
+pub inline fn play(a: Tip, b: Tip, time: Instant) -> Outcome {
   spec winner = if result.a_wins { a } else { b }
   spec loser = if result.a_wins { b } else { a }
 
   claim never panics
 
-  // The winner stays ahead from now until the overtaking, and is behind from then on.
-  claim if result.overtaken_at() is some(at) { now.is_before(at) }
+  // The winner stays ahead from this time until the overtaking, and is behind from then on.
+  claim if result.overtaken_at() is some(at) { time.is_before(at) }
   claim if a.rank != b.rank {
-    every time: Instant {
-      if not time.is_before(now) {
-        is_ahead(winner, loser, time)
-          == (if result.overtaken_at() is some(at) { time.is_before(at) } else { true })
+    every later: Instant {
+      if not later.is_before(time) {
+        is_ahead(winner, loser, later)
+          == (if result.overtaken_at() is some(at) { later.is_before(at) } else { true })
       }
     }
   }
 
   gap = a.origin - b.origin
   gain = Int(b.speed) - Int(a.speed)
-  lead = i128(gap) * Int(now.denominator) - i128(gain) * now.numerator
+  lead = i128(gap) * Int(time.denominator) - i128(gain) * time.numerator
 
   // The faster tip wins a tie, so a match that's replayed at its crossing never sets that timer
   // again.
@@ -171,14 +171,14 @@ pub proof fn never_shrinks(tip: Tip, since: Tick, time: Instant) {
 }
 
 // A winner stays ahead unless the loser is faster.
-pub proof fn stays_ahead(winner: Tip, loser: Tip, now: Instant, later: Instant) {
-  require may_lead(winner, loser, now), not later.is_before(now)
+pub proof fn stays_ahead(winner: Tip, loser: Tip, time: Instant, later: Instant) {
+  require may_lead(winner, loser, time), not later.is_before(time)
   claim if loser.speed <= winner.speed { is_ahead(winner, loser, later) }
 
-  lead_at(winner, loser, now)
+  lead_at(winner, loser, time)
   if loser.speed <= winner.speed {
     gain = gain_between(winner, loser)
-    prove gain * (later.numerator * now.denominator) <= gain * (now.numerator * later.denominator)
+    prove gain * (later.numerator * time.denominator) <= gain * (time.numerator * later.denominator)
   }
 }
 
@@ -192,12 +192,12 @@ pub spec fn is_same_time(crossing: Crossing, time: Instant) -> Bool {
 }
 
 // Two tips are level just when it's the time of their crossing, however that time is written.
-pub proof fn cross_at(a: Tip, b: Tip, now: Crossing, time: Instant) {
-  require is_same_time(now, time)
+pub proof fn cross_at(a: Tip, b: Tip, present: Crossing, time: Instant) {
+  require is_same_time(present, time)
 
   spec gap = gap_between(a, b)
   spec gain = gain_between(a, b)
-  claim are_level(a, b, time) == (gap * now.gain == gain * now.gap)
+  claim are_level(a, b, time) == (gap * present.gain == gain * present.gap)
   claim if scaled_reach(a, time) > scaled_reach(b, time) and gain >= 0 { gap > 0 }
   claim if scaled_reach(a, time) < scaled_reach(b, time) and gain <= 0 { gap < 0 }
 }

@@ -3,8 +3,8 @@ const fast = Tip { origin: 0, speed: 3, rank: 1 }
 
 data Verdict { winner: Tip, overtaken_at: Instant? }
 
-fn verdict(a: Tip, b: Tip, now: Instant) -> Verdict {
-  outcome = play(a, b, now)
+fn verdict(a: Tip, b: Tip, time: Instant) -> Verdict {
+  outcome = play(a, b, time)
   Verdict { winner: if outcome.a_wins { a } else { b }, overtaken_at: outcome.overtaken_at() }
 }
 

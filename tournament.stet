@@ -1,4 +1,8 @@
 // The whole tournament: the heats, and the bracket that's played between their winners.
+//
+// The present has a name for each of its forms, here and in the heats, the bracket and the lemmas.
+// `now` is a whole Tick, `time` is an exact Instant, `present` is that instant as a Crossing, and
+// `instant_end` is the last Timer that's due at it. A `clock` is a `time` that's being moved.
 part lemmas/tournament, lemmas/batches, lemmas/leading
 
 import ./batch { Batch, batch_size }
@@ -256,21 +260,23 @@ fn Tournament.fire_first(edit self, time: ProofOnly<Instant>) {
 
   proof first_is_due(self, time)
   node = Int(timers.node_of(@first_timer()))
-  now = timers.end_of_instant(@first_timer())
+  instant_end = timers.end_of_instant(@first_timer())
   if node < @heats.size {
-    @bracket.fire(node, now, time)
+    @bracket.fire(node, instant_end, time)
     prove every heat in 0..@heats.size { @is_entered(heat) } by {
       prove (old self).is_entered(heat)
     }
   } else {
-    @fire_in_heat(node, now, time)
+    @fire_in_heat(node, instant_end, time)
   }
 
   @prefetch_successor(node)
 }
 
-fn Tournament.fire_in_heat(edit self, node: Size, now: Timer, time: ProofOnly<Instant>) {
-  proved require @is_right(time) and now == end_of(time) and @heats.size <= node < 2 * @heats.size
+fn Tournament.fire_in_heat(edit self, node: Size, instant_end: Timer, time: ProofOnly<Instant>) {
+  proved require @is_right(time)
+    and instant_end == end_of(time)
+    and @heats.size <= node < 2 * @heats.size
   proved require @heats[node - @heats.size].spec_earliest() is some(at)
     and tips.is_same_time(at, time)
   claim @is_right(time) and @has_tips_of(old self)
@@ -287,7 +293,7 @@ fn Tournament.fire_in_heat(edit self, node: Size, now: Timer, time: ProofOnly<In
     winner_is_seated(@seating, heat, node - old @heats.size)
   }
 
-  @bracket.heat_fired(node, standing_of(heat, node, first_rank), now, time)
+  @bracket.heat_fired(node, standing_of(heat, node, first_rank), instant_end, time)
   prove every other in 0..@heats.size { @is_entered(other) } by {
     prove (old self).is_entered(other)
   }

@@ -50,12 +50,18 @@ spec fn Bracket.awaits(self, node: Int, tip: Tip, time: Instant) -> Bool {
 }
 
 // True if timers were only replaced above `start` and up to `top`, by ones that aren't yet due.
-spec fn Bracket.has_new_timers(self, before: Bracket, start: Int, top: Int, now: Int) -> Bool {
+spec fn Bracket.has_new_timers(
+  self,
+  before: Bracket,
+  start: Int,
+  top: Int,
+  instant_end: Int,
+) -> Bool {
   @heat_count == before.heat_count
     and @timers.earliest == before.timers.earliest
     and every node in final..@heat_count {
       @timers.timers[node] == before.timers.timers[node]
-        or (top <= node < start and is_under(start, node) and @timers.timers[node] > now)
+        or (top <= node < start and is_under(start, node) and @timers.timers[node] > instant_end)
     }
 }
 
@@ -94,11 +100,11 @@ pub proof fn timer_is_exact(
   winner: Tip,
   loser: Tip,
   node: Int,
-  now: Instant,
+  since: Instant,
   time: Instant,
 ) {
   require is_timer_between(timer, winner, loser, node)
-  require scaled_reach(winner, now) >= scaled_reach(loser, now)
+  require scaled_reach(winner, since) >= scaled_reach(loser, since)
 
   spec is_closing = loser.speed > winner.speed
   claim (timer < start_of(time))
@@ -134,8 +140,10 @@ proof fn is_overtaken(bracket: Bracket, node: Int, time: Instant) {
 }
 
 // The bracket stays right until its earliest timer.
-pub proof fn stays_right(bracket: Bracket, now: Instant, later: Instant) {
-  require bracket.is_right(now), not later.is_before(now), bracket.has_none_due(start_of(later) - 1)
+pub proof fn stays_right(bracket: Bracket, time: Instant, later: Instant) {
+  require bracket.is_right(time),
+    not later.is_before(time),
+    bracket.has_none_due(start_of(later) - 1)
   claim bracket.is_right(later)
 
   prove every node in final..bracket.heat_count { bracket.is_played(node, later) } by {
@@ -144,10 +152,10 @@ pub proof fn stays_right(bracket: Bracket, now: Instant, later: Instant) {
       bracket.winners[node],
       bracket.loser(node),
       node,
-      now,
+      time,
       later,
     )
-    tips.stays_ahead(bracket.winners[node], bracket.loser(node), now, later)
+    tips.stays_ahead(bracket.winners[node], bracket.loser(node), time, later)
   }
 }
 

@@ -27,17 +27,17 @@ pub proof fn slack_shrinks(heat: Heat, before: Heat, faster: Lane, last: Lane) {
 pub proof fn earliest_is_first_due(heat: Heat, time: Instant, first_rank: u32) {
   require heat.is_right(time, first_rank), heat.knows_earliest()
 
-  spec now = tips.as_crossing(time)
-  claim if heat.earliest() is some(at) { at.gap > 0 and at.gain > 0 and not precedes(at, now) }
+  spec present = tips.as_crossing(time)
+  claim if heat.earliest() is some(at) { at.gap > 0 and at.gain > 0 and not precedes(at, present) }
   claim heat.has_none_due(time)
-    == (if heat.earliest() is some(at) { precedes(now, at) } else { true })
+    == (if heat.earliest() is some(at) { precedes(present, at) } else { true })
 
   first = heat.spec_earliest_match()
   if first != 0 {
     has_exact_timer(heat, first, time, first_rank)
     prove every node in 1..heat_size {
-      if heat.matches[node] < no_timer and precedes(now, heat.crossing(first)) {
-        precedes(now, heat.crossing(node))
+      if heat.matches[node] < no_timer and precedes(present, heat.crossing(first)) {
+        precedes(present, heat.crossing(node))
       }
     } by {
       has_exact_timer(heat, node, time, first_rank)
@@ -46,16 +46,16 @@ pub proof fn earliest_is_first_due(heat: Heat, time: Instant, first_rank: u32) {
 }
 
 // A heat stays right until its earliest timer.
-pub proof fn stays_right(heat: Heat, now: Instant, later: Instant, first_rank: u32) {
-  require heat.is_right(now, first_rank), heat.knows_earliest(), not later.is_before(now)
+pub proof fn stays_right(heat: Heat, time: Instant, later: Instant, first_rank: u32) {
+  require heat.is_right(time, first_rank), heat.knows_earliest(), not later.is_before(time)
   require if heat.earliest() is some(at) { not precedes(at, tips.as_crossing(later)) }
   claim heat.is_right(later, first_rank)
 
-  earliest_is_first_due(heat, now, first_rank)
+  earliest_is_first_due(heat, time, first_rank)
   prove every node in 1..heat_size { heat.is_played(node, later, first_rank) } by {
     left = heat.contender(2 * node, first_rank)
     right = heat.contender(2 * node + 1, first_rank)
-    prove heat.is_played(node, now, first_rank)
+    prove heat.is_played(node, time, first_rank)
 
     // No timer is before the first, and the first isn't before `later`.
     if heat.matches[node] < no_timer {
@@ -66,19 +66,19 @@ pub proof fn stays_right(heat: Heat, now: Instant, later: Instant, first_rank: u
       )
     }
 
-    keeps_lead(heat.matches[node], left, right, now, later)
-    keeps_lead(heat.matches[node], right, left, now, later)
+    keeps_lead(heat.matches[node], left, right, time, later)
+    keeps_lead(heat.matches[node], right, left, time, later)
   }
 }
 
-proof fn keeps_lead(word: u32, winner: Tip, loser: Tip, now: Instant, later: Instant) {
-  require not later.is_before(now)
+proof fn keeps_lead(word: u32, winner: Tip, loser: Tip, time: Instant, later: Instant) {
+  require not later.is_before(time)
   require word >= no_timer or not precedes(tips.crossing(winner, loser), tips.as_crossing(later))
-  claim if tips.may_lead(winner, loser, now) and is_word_for(word, winner, loser) {
+  claim if tips.may_lead(winner, loser, time) and is_word_for(word, winner, loser) {
     tips.may_lead(winner, loser, later)
   }
 
-  if tips.may_lead(winner, loser, now) { tips.stays_ahead(winner, loser, now, later) }
+  if tips.may_lead(winner, loser, time) { tips.stays_ahead(winner, loser, time, later) }
 }
 
 // With no timer due, the heat's winner is ahead of the tip in every other lane.

@@ -241,18 +241,18 @@ proof fn overtakes_by_speed(
   previous: Int,
   leader: Int,
   since: Instant,
-  now: Instant,
+  time: Instant,
 ) {
-  require leads(tournament, previous, since), leads(tournament, leader, now)
-  require previous != leader, since.is_before(now)
+  require leads(tournament, previous, since), leads(tournament, leader, time)
+  require previous != leader, since.is_before(time)
   claim is_faster(tournament, leader, previous)
 
   (a, b) = (tournament.tip_of(previous), tournament.tip_of(leader))
   tips.lead_at(a, b, since)
-  tips.lead_at(a, b, now)
+  tips.lead_at(a, b, time)
   if b.speed <= a.speed {
     gain = tips.gain_between(a, b)
-    prove gain * (now.numerator * since.denominator) <= gain * (since.numerator * now.denominator)
+    prove gain * (time.numerator * since.denominator) <= gain * (since.numerator * time.denominator)
   }
 }
 

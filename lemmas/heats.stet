@@ -51,12 +51,12 @@ pub spec fn Heat.has_matches_of(self, other: Heat) -> Bool {
   @has_tips_of(other) and every node in 1..heat_size { @matches[node] == other.matches[node] }
 }
 
-// True if no timer is before `now`, and each is near its exact time.
-spec fn Heat.has_rough_timers(self, now: Crossing) -> Bool {
+// True if no timer is before `present`, and each is near its exact time.
+spec fn Heat.has_rough_timers(self, present: Crossing) -> Bool {
   every node in 1..heat_size {
     @matches[node] >= no_timer
       or (rough.is_timer_for(@matches[node], @crossing(node))
-        and not precedes(@crossing(node), now))
+        and not precedes(@crossing(node), present))
   }
 }
 
@@ -153,14 +153,14 @@ proof fn have_none_due(heat: Heat, time: Instant, first_rank: u32) {
   }
 }
 
-proof fn have_rough_timers(heat: Heat, now: Crossing, time: Instant, first_rank: u32) {
-  require heat.is_right(time, first_rank), tips.is_same_time(now, time)
-  claim heat.has_rough_timers(now)
+proof fn have_rough_timers(heat: Heat, present: Crossing, time: Instant, first_rank: u32) {
+  require heat.is_right(time, first_rank), tips.is_same_time(present, time)
+  claim heat.has_rough_timers(present)
 
   prove every node in 1..heat_size {
     if heat.matches[node] < no_timer {
       rough.is_timer_for(heat.matches[node], heat.crossing(node))
-        and not precedes(heat.crossing(node), now)
+        and not precedes(heat.crossing(node), present)
     }
   } by {
     has_exact_timer(heat, node, time, first_rank)
@@ -168,11 +168,11 @@ proof fn have_rough_timers(heat: Heat, now: Crossing, time: Instant, first_rank:
 }
 
 // The earliest of the timers that are too close to call is the earliest of all.
-proof fn is_earliest(heat: Heat, now: Crossing, least: u32) {
+proof fn is_earliest(heat: Heat, present: Crossing, least: u32) {
   spec earliest = heat.spec_earliest_match()
   spec limit = heat.spec_close_limit()
 
-  require heat.has_rough_timers(now),
+  require heat.has_rough_timers(present),
     is_least(least, heat.matches),
     limit == rough.limit_after(least)
   require earliest == 0 or heat.matches[earliest] <= limit

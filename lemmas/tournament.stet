@@ -63,34 +63,35 @@ proof fn heat_timer_is_exact(
   standing: Standing,
   heat: Heat,
   node: Int,
-  now: Instant,
+  time: Instant,
   first_rank: u32,
 ) {
-  require heat.is_right(now, first_rank),
+  require heat.is_right(time, first_rank),
     heat.knows_earliest(),
     is_standing(standing, heat, node, first_rank)
-  claim standing.earliest >= start_of(now)
-  claim (standing.earliest > end_of(now)) == heat.has_none_due(now)
-  claim if standing.earliest <= end_of(now) {
-    heat.earliest() is some(at) and tips.is_same_time(at, now)
+  claim standing.earliest >= start_of(time)
+  claim (standing.earliest > end_of(time)) == heat.has_none_due(time)
+  claim if standing.earliest <= end_of(time) {
+    heat.earliest() is some(at) and tips.is_same_time(at, time)
   }
 
-  heats.earliest_is_first_due(heat, now, first_rank)
-  timers.is_by_last_tick(now)
+  heats.earliest_is_first_due(heat, time, first_rank)
+  timers.is_by_last_tick(time)
   if heat.earliest() is some(at) {
-    timers.sorts_exactly(standing.earliest, at.gap, at.gain, node, now)
+    timers.sorts_exactly(standing.earliest, at.gap, at.gain, node, time)
   }
 }
 
-proof fn has_fresh_timer(tournament: Tournament, heat: Size, now: Instant) {
-  require tournament.is_right(now), heat < tournament.heats.size
+proof fn has_fresh_timer(tournament: Tournament, heat: Size, time: Instant) {
+  require tournament.is_right(time), heat < tournament.heats.size
 
   spec timer = tournament.bracket.timers.timer(tournament.heats.size + heat)
   claim tournament.is_entered(heat)
-    and tournament.heats[heat].is_right(now, tournament.seating.first_rank(heat))
-  claim timer >= start_of(now) and (timer > end_of(now)) == tournament.heats[heat].has_none_due(now)
-  claim if timer <= end_of(now) {
-    tournament.heats[heat].earliest() is some(at) and tips.is_same_time(at, now)
+    and tournament.heats[heat].is_right(time, tournament.seating.first_rank(heat))
+  claim timer >= start_of(time)
+    and (timer > end_of(time)) == tournament.heats[heat].has_none_due(time)
+  claim if timer <= end_of(time) {
+    tournament.heats[heat].earliest() is some(at) and tips.is_same_time(at, time)
   }
 
   node = tournament.heats.size + heat
@@ -98,80 +99,80 @@ proof fn has_fresh_timer(tournament: Tournament, heat: Size, now: Instant) {
     tournament.bracket.standing(node),
     tournament.heats[heat],
     node,
-    now,
+    time,
     tournament.seating.first_rank(heat),
   )
 }
 
 // The queue's first timer is due just if some match's is.
-proof fn has_none_due(tournament: Tournament, now: Instant) {
-  require tournament.is_right(now)
+proof fn has_none_due(tournament: Tournament, time: Instant) {
+  require tournament.is_right(time)
 
   spec count = tournament.heats.size
-  claim (tournament.first_timer() > end_of(now))
-    == (tournament.bracket.has_none_due(end_of(now))
-      and every heat in 0..count { tournament.heats[heat].has_none_due(now) })
+  claim (tournament.first_timer() > end_of(time))
+    == (tournament.bracket.has_none_due(end_of(time))
+      and every heat in 0..count { tournament.heats[heat].has_none_due(time) })
 
   queue = tournament.bracket.timers
   timers.first_is_earliest(queue)
   prove every heat in 0..count {
-    if tournament.first_timer() > end_of(now) { tournament.heats[heat].has_none_due(now) }
+    if tournament.first_timer() > end_of(time) { tournament.heats[heat].has_none_due(time) }
   } by {
-    has_fresh_timer(tournament, heat, now)
+    has_fresh_timer(tournament, heat, time)
   }
 
   if queue.source(final) >= count {
-    has_fresh_timer(tournament, queue.source(final) - count, now)
+    has_fresh_timer(tournament, queue.source(final) - count, time)
   }
 }
 
 // The first timer isn't in the past. If it will fire, it has its own node and its own time.
-pub proof fn first_is_next(tournament: Tournament, now: Instant) {
-  require tournament.is_right(now)
+pub proof fn first_is_next(tournament: Tournament, time: Instant) {
+  require tournament.is_right(time)
 
   spec first = tournament.first_timer()
   spec node = tournament.bracket.timers.source(final)
-  spec time = tournament.first_time()
-  claim first >= start_of(now) and first == tournament.bracket.timers.timer(node)
+  spec due = tournament.first_time()
+  claim first >= start_of(time) and first == tournament.bracket.timers.timer(node)
   claim if timers.will_fire(first) {
-    timers.node_of(first) == node and first == start_of(time) + node
+    timers.node_of(first) == node and first == start_of(due) + node
   }
 
   timers.first_is_earliest(tournament.bracket.timers)
   if node < tournament.heats.size {
-    bracket.has_fresh_timer(tournament.bracket, node, now)
+    bracket.has_fresh_timer(tournament.bracket, node, time)
   } else {
-    has_fresh_timer(tournament, node - tournament.heats.size, now)
+    has_fresh_timer(tournament, node - tournament.heats.size, time)
   }
 }
 
-pub proof fn first_is_due(tournament: Tournament, now: Instant) {
-  require tournament.is_right(now), tournament.first_timer() <= end_of(now)
+pub proof fn first_is_due(tournament: Tournament, time: Instant) {
+  require tournament.is_right(time), tournament.first_timer() <= end_of(time)
 
   spec first = tournament.first_timer()
   spec node = Int(timers.node_of(first))
   spec count = tournament.heats.size
-  claim final <= node < 2 * count and timers.end_of_instant(first) == end_of(now)
+  claim final <= node < 2 * count and timers.end_of_instant(first) == end_of(time)
   claim if node < count {
     tournament.bracket.timers.timers[node] == first
   } else {
-    tournament.heats[node - count].earliest() is some(at) and tips.is_same_time(at, now)
+    tournament.heats[node - count].earliest() is some(at) and tips.is_same_time(at, time)
   }
 
-  timers.is_by_last_tick(now)
-  first_is_next(tournament, now)
-  if node >= count { has_fresh_timer(tournament, node - count, now) }
+  timers.is_by_last_tick(time)
+  first_is_next(tournament, time)
+  if node >= count { has_fresh_timer(tournament, node - count, time) }
 }
 
 // A first timer that will fire is for a crossing at its node, which is still to come.
-proof fn first_is_a_crossing(tournament: Tournament, now: Instant) {
-  require tournament.is_settled(now), timers.will_fire(tournament.first_timer())
+proof fn first_is_a_crossing(tournament: Tournament, time: Instant) {
+  require tournament.is_settled(time), timers.will_fire(tournament.first_timer())
 
   spec node = Int(timers.node_of(tournament.first_timer()))
   spec count = tournament.heats.size
-  spec time = tournament.first_time()
-  spec crossing = tips.as_crossing(time)
-  claim final <= node < 2 * count and now.is_before(time)
+  spec due = tournament.first_time()
+  spec crossing = tips.as_crossing(due)
+  claim final <= node < 2 * count and time.is_before(due)
   claim if node < count {
     tips.crossing(tournament.bracket.winner(2 * node), tournament.bracket.winner(2 * node + 1))
       == crossing
@@ -179,26 +180,26 @@ proof fn first_is_a_crossing(tournament: Tournament, now: Instant) {
     tournament.heats[node - count].earliest() == crossing
   }
 
-  first_is_next(tournament, now)
-  timers.instants_sort_exactly(now, time)
+  first_is_next(tournament, time)
+  timers.instants_sort_exactly(time, due)
   if node < count {
-    bracket.has_fresh_timer(tournament.bracket, node, now)
+    bracket.has_fresh_timer(tournament.bracket, node, time)
   } else {
-    has_fresh_timer(tournament, node - count, now)
+    has_fresh_timer(tournament, node - count, time)
   }
 }
 
 // Nothing has to be done until the first timer.
-pub proof fn stays_right(tournament: Tournament, now: Instant, later: Instant) {
-  require tournament.is_right(now),
-    not later.is_before(now),
+pub proof fn stays_right(tournament: Tournament, time: Instant, later: Instant) {
+  require tournament.is_right(time),
+    not later.is_before(time),
     start_of(later) <= tournament.first_timer()
   claim tournament.is_right(later)
 
   queue = tournament.bracket.timers
   timers.first_is_earliest(queue)
 
-  bracket.stays_right(tournament.bracket, now, later)
+  bracket.stays_right(tournament.bracket, time, later)
   prove every heat in 0..tournament.heats.size {
     tournament.heats[heat].is_right(later, tournament.seating.first_rank(heat))
   } by {
@@ -207,37 +208,37 @@ pub proof fn stays_right(tournament: Tournament, now: Instant, later: Instant) {
       timers.sorts_exactly(queue.timer(node), at.gap, at.gain, node, later)
     }
 
-    heats.stays_right(tournament.heats[heat], now, later, tournament.seating.first_rank(heat))
+    heats.stays_right(tournament.heats[heat], time, later, tournament.seating.first_rank(heat))
   }
 }
 
 // With no timer due, the final's winner is ahead of every other seat.
-pub proof fn leader_is_ahead(tournament: Tournament, now: Instant) {
-  require tournament.is_settled(now)
-  claim tournament.is_led_by(tournament.leader(), now)
+pub proof fn leader_is_ahead(tournament: Tournament, time: Instant) {
+  require tournament.is_settled(time)
+  claim tournament.is_led_by(tournament.leader(), time)
 
-  has_none_due(tournament, now)
+  has_none_due(tournament, time)
   prove every seat in 0..tournament.seating.seats {
-    is_no_worse(tournament.leader(), tournament.tip(u32(seat)), now)
+    is_no_worse(tournament.leader(), tournament.tip(u32(seat)), time)
   } by {
     heat = heat_of(u32(seat))
-    has_fresh_timer(tournament, heat, now)
+    has_fresh_timer(tournament, heat, time)
     heats.winner_is_ahead(
       tournament.heats[heat],
       lane_of(u32(seat)),
-      now,
+      time,
       tournament.seating.first_rank(heat),
     )
-    bracket.leader_is_ahead(tournament.bracket, tournament.heats.size + heat, now)
+    bracket.leader_is_ahead(tournament.bracket, tournament.heats.size + heat, time)
   }
 }
 
 // The final's winner is the tip that's in its seat now.
-pub proof fn leader_is_seated(tournament: Tournament, now: Instant) {
-  require tournament.is_right(now)
+pub proof fn leader_is_seated(tournament: Tournament, time: Instant) {
+  require tournament.is_right(time)
 
   spec seat = tournament.seating.seat_at(tournament.leader().rank)
   claim seat < tournament.seating.seats and tournament.leader() == tournament.tip(seat)
 
-  bracket.came_from_heat(tournament.bracket, final, now)
+  bracket.came_from_heat(tournament.bracket, final, time)
 }
