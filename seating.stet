@@ -119,18 +119,4 @@ pub proof fn has_own_seat(seating: Seating, crystal: Int) {
   claim seating.occupant(seating.place(crystal)) == crystal
 }
 
-// A lower rank means a lower crystal number.
-pub proof fn ranks_are_in_order(seating: Seating, a: Int, b: Int) {
-  require 0 <= a < seating.size, 0 <= b < seating.size
-  claim (seating.rank_of(seating.place(a)) < seating.rank_of(seating.place(b))) == (a < b)
-}
-
 pub proof fn zero_ranks_first(seating: Seating) { claim seating.rank_of(seating.place(0)) == 0 }
-
-pub proof fn rank_names_seat(seating: Seating, heat: Size, lane: Int) {
-  require heat < seating.heat_count(), 0 <= lane < heat_size
-
-  spec seat = u32(heat * heat_size + lane)
-  claim seating.first_rank(heat) +% u32(lane) == seating.rank_of(seat)
-  claim seating.seat_at(seating.rank_of(seat)) == seat
-}

@@ -78,13 +78,6 @@ pub spec fn time_limit(gap: Int, gain: Gain) -> Instant {
   if is_in_range(gap, gain) { instant.fraction(gap, u32(gain)) } else { Instant.of_tick(max_tick) }
 }
 
-// A timer that will fire has its node, and is due at its own time.
-pub proof fn reads_back(timer: Timer, gap: Int, gain: Gain, node: Int) {
-  require is_set_for(timer, gap, gain, node), will_fire(timer)
-  claim is_in_range(gap, gain) and node_of(timer) == node
-  claim timer == start_of(time_limit(gap, gain)) + node and 0 <= node <= node_bits
-}
-
 pub proof fn is_by_last_tick(time: Instant) { claim 0 <= start_of(time) <= max_tick << 95 }
 
 // Returns a node's timer for when a tip that's `gap` behind at time 0 will draw level, if it gains

@@ -160,11 +160,6 @@ pub proof fn on_a_tick(tip: Tip, tick: Tick) {
   claim scaled_reach(tip, Instant.of_tick(tick)) == tip.reach(tick)
 }
 
-pub proof fn stays_possible(tip: Tip, since: Tick, now: Tick) {
-  require tip.is_possible(since), since <= now
-  claim tip.is_possible(now)
-}
-
 pub proof fn never_shrinks(tip: Tip, since: Tick, time: Instant) {
   require tip.is_possible(since), not time.is_before(Instant.of_tick(since))
   claim scaled_reach(tip, time) >= 0

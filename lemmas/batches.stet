@@ -171,11 +171,6 @@ spec fn Tournament.is_same_except(self, before: Tournament, heat: Size) -> Bool 
     and every other in 0..@heats.size { other == heat or @heats[other] == before.heats[other] }
 }
 
-pub proof fn has_same_tips(tournament: Tournament, before: Tournament) {
-  require tournament.has_tips_of(before)
-  claim every seat in 0..before.seating.seats { tournament.tip(u32(seat)) == before.tip(u32(seat)) }
-}
-
 proof fn sweep_begins(tournament: Tournament, now: Tick) {
   require tournament.is_settled(Instant.of_tick(now)), tournament.has_crystals(now)
 

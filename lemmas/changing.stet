@@ -224,11 +224,6 @@ pub proof fn begins(heat: Heat, now: Tick, first_rank: u32) {
   }
 }
 
-pub proof fn can_replay(heat: Heat, progress: Progress) {
-  require heat.is_midway(progress)
-  claim heat.has_own_winners() and heat.is_in_range(progress.now)
-}
-
 pub proof fn speed_is_put(heat: Heat, before: Heat, progress: Progress, lane: Lane, speed: Speed) {
   require before.is_midway(progress), progress.round == 1, progress.pending.is_empty()
   require heat.has_new_speed(before, lane, speed, progress.now), heat.matches == before.matches
