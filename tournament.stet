@@ -219,7 +219,7 @@ pub inline fn Tournament.find_new_leader(
     clock = proof_only(@first_time())
     previous = @leader()
     instant_end = timers.end_of_instant(@first_timer())
-    add_one(edit fired)
+    count_overtaking(edit fired)
     @fire_first(clock)
     proof {
       first_is_next(self, clock)
@@ -235,7 +235,7 @@ pub inline fn Tournament.find_new_leader(
       invariant @is_right(clock) and @has_tips_of(old self) and @slack() < (old self).slack()
       decreases @slack()
 
-      add_one(edit fired)
+      count_overtaking(edit fired)
       @fire_first(clock)
     }
 
@@ -250,7 +250,7 @@ pub inline fn Tournament.find_new_leader(
 
 // Moving the clock to a valid tick may neither panic nor fail, so the count stops at the largest
 // Int. No other answer depends on it.
-inline fn add_one(edit fired: Int) { fired = fired.saturating_add(1) }
+inline fn count_overtaking(edit fired: Int) { fired = fired.saturating_add(1) }
 
 // Fires the earliest timer, which has to be due at the present `time`.
 fn Tournament.fire_first(edit self, time: ProofOnly<Instant>) {
