@@ -14,5 +14,3 @@
 
 ## Other rules
 - Every timer that comes due fires, and is counted in `overtakings`, even if others are due at the same instant.
-- A negative number is treated like any other that's out of range: it's refused as a room, it isn't alive, and removing it fails.
-- If a room is both out of range and too small for its crystals, the failure says that it's out of range.
