@@ -272,7 +272,6 @@ proof fn passes_change(
 
   overtakes_by_speed(tournament, change.previous, change.leader, since, clock)
   instant.ceil_keeps_order(since, clock)
-  instant.ceil_keeps_order(clock, Instant.of_tick(stop))
   instant.ceil_keeps_order(clock, change.at)
   instant.ceil_keeps_order(change.at, clock)
 }

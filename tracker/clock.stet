@@ -101,7 +101,6 @@ inline fn next_change(
   found = tournament.find_new_leader(to, edit fired, edit clock)
   proof {
     instant.stays_after(Instant.of_tick(since), old clock, clock)
-    grows_steadily(tournament, old tournament, since, since)
     has_a_leader(tournament, since, clock)
     leads_if_bare(tournament, leader_of(tournament), previous, since, clock)
     leads_if_bare(old tournament, previous, leader_of(tournament), since, old clock)
